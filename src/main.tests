@@ -1,0 +1,47 @@
+// These tests run the real server on a simulated network, disk and clock.
+import json
+import server/scenarios { TestClient, anonymous, as_user, kill, start }
+
+with scenarios
+
+const lead_token = "the-lead's-test-token"
+
+fn with_server(scene: fn()) {
+  scenarios.run(main, settings: ["LEAD_TOKEN={lead_token}"], scene)
+}
+
+fn with_token(name: Str, token: Str) -> TestClient {
+  as_user(name).with_header("authorization", "Bearer {token}")
+}
+
+fn lead() -> TestClient { with_token("lead", lead_token) }
+
+fn holder(name: Str, role: Str) -> Text {
+  json.object().put("name", name).put("role", role).finish()
+}
+
+fn enroll(name: Str, role: Str) -> TestClient {
+  with_token(name, lead().post("/keys", holder(name, role)).text_at("token"))
+}
+
+test "only the lead issues keys, and they outlast a crash" {
+  with_server(() => {
+    ann = enroll("ann", "researcher")
+    kill()
+    start([])
+    expect ann.post("/keys", holder("bo", "guest")).status() == 403
+    expect anonymous().post("/keys", holder("bo", "guest")).status() == 401
+    expect with_token("eve", "a-token-nobody-issued").post("/keys", holder("bo", "guest")).status()
+      == 401
+  })
+}
+
+test "a key can't take a name that's in use, or the lead's role" {
+  with_server(() => {
+    _ = enroll("ann", "researcher")
+    expect lead().post("/keys", holder("ann", "guest")).status() == 409
+    expect lead().post("/keys", holder("lead", "guest")).status() == 409
+    expect lead().post("/keys", holder("bo", "lead")).status() == 400
+    expect lead().post("/keys", holder("b/o", "guest")).status() == 400
+  })
+}
