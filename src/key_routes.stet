@@ -7,9 +7,14 @@ import server/http { Request, Response, Staff }
 import server/verbs { Verbs }
 import ./access { Role }
 import ./names { Name }
+import ./paging { Listing, Paging }
 import ./state { database, Key }
 
-pub fn add_routes(edit router: http.Router<Text>) { router.write("POST /keys", issue) }
+pub fn add_routes(edit router: http.Router<Text>) {
+  router.write("POST /keys", issue)
+  router.read("GET /keys", list)
+  router.write("DELETE /keys/:name", revoke)
+}
 
 data Holder is Json { name: Name, role: Role }
 
@@ -27,5 +32,20 @@ fn issue(lead: Staff<Text>, request: Request, holder: Holder) -> Response {
     token = auth.new_token()
     state.keys.insert(holder.name, Key { role: holder.role, hash: codec.hex(token.hash) })
     http.json_of(201, holder).with_token("token", token)
+  })
+}
+
+fn list(_: Staff<Text>, request: Request, paging: Paging) -> Listing<Holder> {
+  database.read(request, state => {
+    Listing(state.keys.all()
+      .page(paging.cursor, paging.limit, (name, key) => some(Holder { name, role: key.role })))
+  })
+}
+
+fn revoke(lead: Staff<Text>, request: Request, name: Name) -> Response {
+  database.write(request, lead, (state, _) => {
+    if not state.keys.has(name) { fail error.not_found() }
+    state.keys.remove(name)
+    http.empty(204)
   })
 }

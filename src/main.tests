@@ -45,3 +45,19 @@ test "a key can't take a name that's in use, or the lead's role" {
     expect lead().post("/keys", holder("b/o", "guest")).status() == 400
   })
 }
+
+test "the lead lists keys in pages, and a revoked key stops working" {
+  with_server(() => {
+    (ann, _) = (enroll("ann", "researcher"), enroll("bo", "guest"))
+    first = lead().get("/keys?limit=1")
+    expect first.json_at("items") == `[{"name":"ann","role":"researcher"}]`
+    second = lead().get("/keys?cursor={first.text_at("next")}")
+    expect second.body == `{"items":[{"name":"bo","role":"guest"}],"next":null}`
+
+    expect ann.get("/keys").status() == 403
+    expect lead().delete("/keys/ann").status() == 204
+    expect lead().delete("/keys/ann").status() == 404
+    _ = enroll("ann", "researcher")
+    expect ann.get("/keys").status() == 401
+  })
+}

@@ -3,17 +3,18 @@ import error
 import server/saved_state { Tx }
 import server/store
 import ./access { Role }
+import ./names { Name }
 
 // Only a hash of the key's token is kept.
 pub data Key { role: Role, hash: Text }
 pub data KeyIndexes { hash: store.Index<Text> }
 
-KeyIndexes is store.Indexes<Text, Key> {
-  fn add_keys(edit self, _name: Text, key: Key) { @hash.add_unique(key.hash) }
+KeyIndexes is store.Indexes<Name, Key> {
+  fn add_keys(edit self, _name: Name, key: Key) { @hash.add_unique(key.hash) }
 }
 
 pub type State {
-  pub keys: store.Table<Text, Key, store.InMemory, KeyIndexes> = store.Table(),  // by holder's name
+  pub keys: store.Table<Name, Key, store.InMemory, KeyIndexes> = store.Table(),  // by holder's name
 }
 
 pub State is store.Tables
