@@ -1,6 +1,6 @@
 // These tests run the real server on a simulated network, disk and clock.
 import json
-import server/scenarios { TestClient, anonymous, as_user, kill, start }
+import server/scenarios { Reply, TestClient, anonymous, as_user, kill, start }
 
 with scenarios
 
@@ -59,5 +59,27 @@ test "the lead lists keys in pages, and a revoked key stops working" {
     expect lead().delete("/keys/ann").status() == 404
     _ = enroll("ann", "researcher")
     expect ann.get("/keys").status() == 401
+  })
+}
+
+const small = `{"name":"small","min_strength":2}`
+const large = `{"name":"large","min_strength":20}`
+
+fn set_bands(bands: [Str], ratio: Str = "2") -> Reply {
+  lead().put("/bands", "\{\"signal_to_noise\":{ratio},\"bands\":[{bands.join(",")}]}")
+}
+
+test "the lead sets the bands, which have to be distinct and in order" {
+  with_server(() => {
+    guest = enroll("gil", "guest")
+    expect guest.get("/bands").status() == 404
+    expect set_bands([small, large]).status() == 200
+
+    expect set_bands([]).status() == 400
+    expect set_bands([large, small]).contains("from weakest to strongest")
+    expect set_bands([small, `{"name":"twin","min_strength":2}`]).status() == 400
+    expect set_bands([small, `{"name":"small","min_strength":3}`]).contains("different names")
+    expect set_bands([small], ratio: "0").status() == 400
+    expect guest.get("/bands").text_at("bands.1.name") == "large"
   })
 }

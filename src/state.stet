@@ -3,6 +3,7 @@ import error
 import server/saved_state { Tx }
 import server/store
 import ./access { Role }
+import ./bands { Scale }
 import ./names { Name }
 
 // Only a hash of the key's token is kept.
@@ -15,6 +16,7 @@ KeyIndexes is store.Indexes<Name, Key> {
 
 pub type State {
   pub keys: store.Table<Name, Key, store.InMemory, KeyIndexes> = store.Table(),  // by holder's name
+  pub scale: Scale? = none,
 }
 
 pub State is store.Tables
@@ -25,11 +27,12 @@ pub State is saved_state.Stored {
   // The routes refuse all of these first, so a broken rule means that one of them has a bug.
   fn rules(before: State, after: State, edit tx: Tx) {
     // A new table won't compile until it's listed here.
-    State { keys } = after
+    State { keys, scale } = after
     is_lead = tx.role == Role.lead.number
 
     keys_by_lead = keys.all_changes(before.keys, (_, _, _) => is_lead)
     tx.guard_rule("only the lead issues and revokes keys", keys_by_lead)
+    tx.guard_rule("only the lead sets the bands", is_lead or scale == before.scale)
   }
 
   // A key may be revoked while a request that used it is still running.

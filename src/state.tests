@@ -16,3 +16,8 @@ test "only the lead issues and revokes keys" {
   key = Key { role: :guest, hash: "00" }
   expect roles_allowed(State {}, state => state.keys.insert("bo", key)) == [:lead]
 }
+
+test "only the lead sets the bands" {
+  scale = Scale { signal_to_noise: 2, bands: [bands.Band { name: "all", min_strength: 1 }] }
+  expect roles_allowed(State {}, state => state.scale = scale) == [:lead]
+}

@@ -1,0 +1,58 @@
+// Strength bands, and how quiet it has to be to hear each of them.
+import json { Json }
+import ./names { Name }
+
+// A quake's strength or a noise level, in whichever unit the team uses for both. It's a decimal so
+// that a level that's right on a band's limit isn't left to rounding.
+pub type Amplitude = Decimal(6) where 0 <= it <= 1_000_000_000
+
+pub type Ratio = Decimal(3) where 0 < it <= 1_000_000
+
+pub data Band is Json { name: Name, min_strength: Amplitude }
+
+const max_bands = 32
+
+// Each band runs from its `min_strength` up to, but not including, the next band's.
+pub data Scale { signal_to_noise: Ratio, bands: List<Band> }
+  where 1 <= bands.size <= max_bands, "must have 1 to 32 bands",
+    every j in 0..bands.size {
+      every i in 0..j { bands[i].min_strength < bands[j].min_strength }
+    }, "bands must go from weakest to strongest",
+    every j in 0..bands.size {
+      every i in 0..j { bands[i].name != bands[j].name }
+    }, "bands must have different names"
+
+pub Scale is Json
+
+// A band is heard only when its weakest quake would be. Otherwise some of its quakes would be
+// missed during its listening time, and its rate would be too low.
+pub fn Scale.hears(self, band: Size, noise: Amplitude) -> Bool {
+  require band < @bands.size
+  claim result == (noise.units * @signal_to_noise.units <= @bands[band].min_strength.units * 1000)
+
+  i128(noise.units) * @signal_to_noise.units <= i128(@bands[band].min_strength.units) * 1000
+}
+
+// Returns none for a quake that's weaker than every band.
+pub fn Scale.band_of(self, strength: Amplitude) -> Size? {
+  claim every band in 0..@bands.size { (result == some(band)) == @is_in_band(band, strength) }
+  claim if result is some(band) { band < @bands.size }
+
+  @bands.find_last_where(band => band.min_strength <= strength)
+}
+
+pub spec fn Scale.is_in_band(self, band: Int, strength: Amplitude) -> Bool {
+  0 <= band < @bands.size
+    and @bands[band].min_strength <= strength
+    and (band + 1 == @bands.size or strength < @bands[band + 1].min_strength)
+}
+
+pub proof fn stronger_bands_are_heard_too(
+  scale: Scale,
+  weak: Size,
+  strong: Size,
+  noise: Amplitude,
+) {
+  require weak <= strong < scale.bands.size
+  claim if scale.hears(weak, noise) { scale.hears(strong, noise) }
+}

@@ -1,0 +1,21 @@
+// What the lead sets. Rates are worked out when they're asked for, so a change applies to all data.
+import error
+import server/http { Request, Response, SignedIn, Staff }
+import server/verbs { Verbs }
+import ./bands { Scale }
+import ./state { database }
+
+pub fn add_routes(edit router: http.Router<Text>) {
+  // allow(mass-assignment): the lead is meant to set every field.
+  router.write("PUT /bands", set_bands)
+  router.read("GET /bands", show_bands)
+}
+
+fn set_bands(lead: Staff<Text>, request: Request, scale: Scale) -> Response {
+  database.write(request, lead, (state, _) => {
+    state.scale = scale
+    http.json_of(200, scale)
+  })
+}
+
+fn show_bands(_: SignedIn<Text>) -> Scale { error.found(database.state().scale) }
