@@ -1,10 +1,12 @@
 // Who is calling. The lead's token is a setting, and everyone else has a key that the lead issued.
 import codec
+import error
 import json { Json }
 import keys
 import settings
 import server/auth
 import server/http
+import server/verbs
 import ./state { database }
 
 // The server library knows a role by its number. A higher one doesn't include the lower ones here.
@@ -37,4 +39,14 @@ pub fn sign_in(request: http.SignInRequest, lead_token: keys.Key) -> auth.SignIn
     (name, key) = database.state().keys.find(it => it.hash, codec.hex(hash)) else return :unknown
     :found(name, key.role.number)
   })
+}
+
+pub check Pipeline { pub caller: http.SignedIn<Text> }
+
+pub Pipeline is verbs.Caller<Text> {
+  checks = ["pipeline"]
+  fn admit(take by: http.SignedIn<Text>, _given: (), edit _tx: verbs.NoDatabase) -> Pipeline {
+    if by.role != Role.pipeline.number { fail error.forbidden("only the pipeline may do that") }
+    Pipeline { caller: by }
+  }
 }

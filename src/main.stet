@@ -8,12 +8,14 @@ import server/http
 import server/saved_state
 import ./access { Role }
 import ./key_routes
+import ./noise_routes
 import ./setting_routes
 import ./state { database }
 
 fn add_routes(edit router: http.Router<Text>) {
   key_routes.add_routes(edit router)
   setting_routes.add_routes(edit router)
+  noise_routes.add_routes(edit router)
   router.health("/healthz", () => true)
 }
 

@@ -1,5 +1,7 @@
 // These tests run the real server on a simulated network, disk and clock.
 import json
+import tasks
+import time
 import server/scenarios { Reply, TestClient, anonymous, as_user, kill, start }
 
 with scenarios
@@ -81,5 +83,66 @@ test "the lead sets the bands, which have to be distinct and in order" {
     expect set_bands([small, `{"name":"small","min_strength":3}`]).contains("different names")
     expect set_bands([small], ratio: "0").status() == 400
     expect guest.get("/bands").text_at("bands.1.name") == "large"
+  })
+}
+
+// The time that's this many hours into 2026.
+fn hour(n: Int) -> Text { time.format(Moment.from_seconds(1_767_225_600 + n * 3600)) }
+
+fn noise(start: Int, end: Int, level: Int) -> Text {
+  json.object().put("start", hour(start)).put("end", hour(end)).put("level", level).finish()
+}
+
+fn post_noise(client: TestClient, readings: [Text]) -> Reply {
+  client.post("/noise", "\{\"readings\":[{readings.join(",")}]}")
+}
+
+test "a repeated reading is skipped, and a batch with an overlap is refused whole" {
+  with_server(() => {
+    pipeline = enroll("pipeline", "pipeline")
+    expect post_noise(pipeline, [noise(4, 6, 1), noise(2, 4, 5)]).int_at("added") == 2
+    expect post_noise(pipeline, [noise(4, 6, 1), noise(6, 7, 1)]).int_at("added") == 1
+
+    for clash in [noise(4, 6, 2), noise(1, 3, 5), noise(3, 4, 5), noise(0, 8, 1), noise(9, 11, 1)] {
+      refused = post_noise(pipeline, [noise(10, 12, 1), clash])
+      expect refused.status() == 409 and refused.text_at("field") == "readings[1]"
+    }
+
+    expect pipeline.get("/noise").int_at("items.size") == 3
+  })
+}
+
+test "a reading can't be empty, negative or in the future" {
+  with_server(() => {
+    pipeline = enroll("pipeline", "pipeline")
+    for bad in [noise(1, 1, 1), noise(2, 1, 1), noise(1, 2, -1), noise(1, 1_000_000, 1)] {
+      expect post_noise(pipeline, [bad]).status() == 400
+    }
+  })
+}
+
+test "readings that overlap a window are listed, and can be removed to correct them" {
+  with_server(() => {
+    pipeline = enroll("pipeline", "pipeline")
+    _ = post_noise(pipeline, [noise(0, 2, 1), noise(2, 4, 1), noise(4, 6, 1), noise(6, 8, 1)])
+    window = "from={hour(3)}&to={hour(6)}"
+    listed = pipeline.get("/noise?{window}")
+    expect listed.int_at("items.size") == 2 and listed.text_at("items.0.start") == hour(2)
+    expect pipeline.get("/noise?from={hour(3)}&to={hour(3)}").status() == 400
+
+    expect pipeline.delete("/noise").status() == 400
+    expect pipeline.delete("/noise?{window}").body == `{"removed":2,"has_more":false}`
+    expect post_noise(pipeline, [noise(2, 6, 9)]).int_at("added") == 1
+  })
+}
+
+test "of two overlapping readings that are sent at once, only one is kept" {
+  with_server(() => {
+    pipeline = enroll("pipeline", "pipeline")
+    statuses = simulate(only: [], () => {
+      tasks.map_index(2, i => post_noise(pipeline, [noise(i, i + 2, 1)]).status())
+    })
+
+    expect statuses.has(200) and statuses.has(409)
   })
 }

@@ -5,6 +5,7 @@ import server/store
 import ./access { Role }
 import ./bands { Scale }
 import ./names { Name }
+import ./spans { Reading, Span }
 
 // Only a hash of the key's token is kept.
 pub data Key { role: Role, hash: Text }
@@ -17,22 +18,42 @@ KeyIndexes is store.Indexes<Name, Key> {
 pub type State {
   pub keys: store.Table<Name, Key, store.InMemory, KeyIndexes> = store.Table(),  // by holder's name
   pub scale: Scale? = none,
+  pub readings: store.Table<Moment, Reading> = store.Table(),  // by start
 }
 
 pub State is store.Tables
 
 pub const database = saved_state.Database<State>.new()
 
+// The readings that overlap `span`, in order. They never overlap each other, so only the last one
+// to start before the span can reach into it.
+pub fn State.readings_during(self, span: Span) -> store.Iter<Moment, Reading> {
+  earlier = @readings.all().before(span.start).reversed().limit(1).values()
+  first = if earlier is [reading] and reading.end > span.start { reading.start } else { span.start }
+  @readings.all().from(first).before(span.end)
+}
+
 pub State is saved_state.Stored {
   // The routes refuse all of these first, so a broken rule means that one of them has a bug.
   fn rules(before: State, after: State, edit tx: Tx) {
     // A new table won't compile until it's listed here.
-    State { keys, scale } = after
+    State { keys, scale, readings } = after
     is_lead = tx.role == Role.lead.number
 
     keys_by_lead = keys.all_changes(before.keys, (_, _, _) => is_lead)
     tx.guard_rule("only the lead issues and revokes keys", keys_by_lead)
     tx.guard_rule("only the lead sets the bands", is_lead or scale == before.scale)
+
+    is_pipeline = tx.role == Role.pipeline.number
+    noise_by_pipeline = readings.all_changes(before.readings, (_, _, _) => is_pipeline)
+    tx.guard_rule("only the pipeline changes the noise readings", noise_by_pipeline)
+
+    are_apart = readings.all_changes(before.readings, (start, _, saved) => {
+      reading = saved else return true
+      start == reading.start and after.readings_during(reading.span()).limit(2).keys() == [start]
+    })
+
+    tx.guard_rule("readings never overlap", are_apart)
   }
 
   // A key may be revoked while a request that used it is still running.

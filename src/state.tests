@@ -1,5 +1,6 @@
 // These tests break each rule in `State.rules` on purpose. The routes never do, so nothing else
 // would notice if a rule were weakened or removed.
+import ./helpers { at, reading }
 
 // Returns the roles that the rules allow to make this edit.
 fn roles_allowed(before: State, make_edit: fn(edit State)) -> List<Role> {
@@ -20,4 +21,18 @@ test "only the lead issues and revokes keys" {
 test "only the lead sets the bands" {
   scale = Scale { signal_to_noise: 2, bands: [bands.Band { name: "all", min_strength: 1 }] }
   expect roles_allowed(State {}, state => state.scale = scale) == [:lead]
+}
+
+test "only the pipeline changes the noise readings, and they never overlap" {
+  var before = State {}
+  before.readings.insert(at(10), reading(10, 20, 1))
+  expect roles_allowed(before, state => state.readings.remove(at(10))) == [:pipeline]
+  for start in 0..30 {
+    allowed =
+      roles_allowed(before, state => state.readings.put(at(start), reading(start, start + 3, 2)))
+    is_apart = start <= 7 or start >= 20 or start == 10  // At 10, it takes the other's place.
+    expect if is_apart { allowed == [:pipeline] } else { allowed.is_empty() }
+  }
+
+  expect roles_allowed(before, state => state.readings.put(at(30), reading(15, 40, 2))).is_empty()
 }

@@ -1,0 +1,9 @@
+import ./bands { Amplitude }
+import ./spans { Reading }
+
+// A moment that's this many seconds into 1970.
+pub fn at(seconds: Int) -> Moment { Moment.from_seconds(seconds) }
+
+pub fn reading(start: Int, end: Int, level: Amplitude) -> Reading {
+  Reading { start: at(start), end: at(end), level }
+}

@@ -1,0 +1,35 @@
+// Inputs that several routes take.
+import error
+import server/http
+import ./spans { Span }
+
+// RFC 3339 has the years 0 to 9999, so every time that can be sent is inside this.
+const all_time = Span {
+  start: Moment.from_seconds(-62_167_219_200),
+  end: Moment.from_seconds(253_402_300_800),
+}
+
+// The time that a request is about. An end that's left out is open.
+pub data Window is http.Query { from: Moment = all_time.start, to: Moment = all_time.end }
+
+pub fn Window.span(self) -> Span {
+  if @from >= @to {
+    fail error.with_field(error.bad_request("must be after from"), "to")
+  }
+
+  Span { start: @from, end: @to }
+}
+
+// Other writers wait for a change, so no request adds or removes more rows than this.
+pub const max_batch = 10_000
+
+pub const batch_options = http.Options { max_body: 2_000_000 }
+
+const clock_tolerance = 5m
+
+// Nothing has been measured in the future, and one mistyped year could add centuries of listening.
+pub fn refuse_future(field: Str, moment: Moment, now: Moment) {
+  if moment > now + clock_tolerance {
+    fail error.with_field(error.bad_request("is in the future", code: "in_the_future"), field)
+  }
+}

@@ -1,0 +1,67 @@
+// The pipeline's readings of the background noise.
+import error
+import json { Json }
+import server/http { Request, Response, SignedIn }
+import server/verbs { Verbs }
+import ./access { Pipeline }
+import ./inputs { Window, max_batch }
+import ./paging { Listing, Paging }
+import ./spans { Reading }
+import ./state { database }
+
+pub fn add_routes(edit router: http.Router<Text>) {
+  // allow(mass-assignment): the pipeline is meant to set every field of a reading.
+  router.with(inputs.batch_options, group => group.write("POST /noise", add))
+  router.read("GET /noise", list)
+  router.write("DELETE /noise", remove)
+}
+
+data Batch is Json { readings: List<Reading> }
+  where readings.size <= max_batch, "must have at most 10,000 readings"
+
+data Added is Json { added: Int }
+
+fn add(pipeline: Pipeline, request: Request, batch: Batch) -> Response {
+  database.write(request, pipeline.caller, (state, tx) => {
+    var added = 0
+    for index, reading in batch.readings {
+      inputs.refuse_future("readings[{index}].end", reading.end, tx.now)
+
+      // The pipeline may send it again.
+      if state.readings.get(reading.start) == reading { continue }
+      if not state.readings_during(reading.span()).limit(1).keys().is_empty() {
+        overlap = error.conflict("overlaps a different reading", code: "overlap")
+        fail error.with_field(overlap, "readings[{index}]")
+      }
+
+      state.readings.insert(reading.start, reading)
+      added += 1
+    }
+
+    http.json_of(200, Added { added })
+  })
+}
+
+fn list(_: SignedIn<Text>, request: Request, window: Window, paging: Paging) -> Listing<Reading> {
+  span = window.span()
+  database.read(request, state => {
+    Listing(
+      state.readings_during(span).page(paging.cursor, paging.limit, (_, reading) => some(reading))
+    )
+  })
+}
+
+// Both ends are required here, so that a slip can't remove everything.
+data Removal is http.Query { from: Moment, to: Moment }
+data Removed is Json { removed: Int, has_more: Bool }
+
+// Removes each reading that overlaps the window, which makes room for corrected ones.
+fn remove(pipeline: Pipeline, request: Request, removal: Removal) -> Response {
+  span = Window { from: removal.from, to: removal.to }.span()
+  database.write(request, pipeline.caller, (state, _) => {
+    found = state.readings_during(span).limit(max_batch + 1).keys()
+    batch = found.first_items(max_batch)
+    for start in batch { state.readings.remove(start) }
+    http.json_of(200, Removed { removed: batch.size, has_more: found.size > batch.size })
+  })
+}

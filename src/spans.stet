@@ -1,0 +1,16 @@
+// Stretches of time. Each includes its start and not its end, so neighbors never share a moment.
+import json { Json }
+import ./bands { Amplitude }
+
+pub data Span { start: Moment, end: Moment } where start < end, "must end after it starts"
+pub Span is Json
+
+pub fn Span.has(self, moment: Moment) -> Bool { @start <= moment < @end }
+
+// The background noise throughout a stretch of time.
+pub data Reading { start: Moment, end: Moment, level: Amplitude }
+  where start < end, "must end after it starts"
+
+pub Reading is Json
+
+pub fn Reading.span(self) -> Span { Span { start: @start, end: @end } }
