@@ -1,8 +1,10 @@
 import ./bands { Amplitude }
-import ./spans { Reading }
+import ./spans { Reading, Span }
 
 // A moment that's this many seconds into 1970.
 pub fn at(seconds: Int) -> Moment { Moment.from_seconds(seconds) }
+
+pub fn span(start: Int, end: Int) -> Span { Span { start: at(start), end: at(end) } }
 
 pub fn reading(start: Int, end: Int, level: Amplitude) -> Reading {
   Reading { start: at(start), end: at(end), level }

@@ -9,6 +9,7 @@ import server/saved_state
 import ./access { Role }
 import ./key_routes
 import ./noise_routes
+import ./outage_routes
 import ./setting_routes
 import ./state { database }
 
@@ -16,6 +17,7 @@ fn add_routes(edit router: http.Router<Text>) {
   key_routes.add_routes(edit router)
   setting_routes.add_routes(edit router)
   noise_routes.add_routes(edit router)
+  outage_routes.add_routes(edit router)
   router.health("/healthz", () => true)
 }
 

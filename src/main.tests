@@ -146,3 +146,26 @@ test "of two overlapping readings that are sent at once, only one is kept" {
     expect statuses.has(200) and statuses.has(409)
   })
 }
+
+fn outage(start: Int, end: Int) -> Text {
+  json.object().put("start", hour(start)).put("end", hour(end)).finish()
+}
+
+fn post_outages(client: TestClient, outages: [Text]) -> Reply {
+  client.post("/outages", "\{\"outages\":[{outages.join(",")}]}")
+}
+
+test "outages may overlap or be planned, and each is removed by itself" {
+  with_server(() => {
+    pipeline = enroll("pipeline", "pipeline")
+    outages = [outage(0, 9), outage(1, 2), outage(1, 2), outage(5, 6), outage(8, 1_000_000)]
+    expect post_outages(pipeline, outages).int_at("added") == 4
+    expect post_outages(pipeline, [outage(3, 3)]).status() == 400
+
+    window = "/outages?from={hour(2)}&to={hour(8)}"
+    expect pipeline.get(window).json_at("items") == "[{outage(0, 9)},{outage(5, 6)}]"
+    expect pipeline.delete("/outages?start={hour(0)}&end={hour(8)}").status() == 404
+    expect pipeline.delete("/outages?start={hour(0)}&end={hour(9)}").status() == 204
+    expect pipeline.get(window).json_at("items") == "[{outage(5, 6)}]"
+  })
+}

@@ -7,6 +7,8 @@ pub Span is Json
 
 pub fn Span.has(self, moment: Moment) -> Bool { @start <= moment < @end }
 
+pub fn Span.overlaps(self, other: Span) -> Bool { @start < other.end and other.start < @end }
+
 // The background noise throughout a stretch of time.
 pub data Reading { start: Moment, end: Moment, level: Amplitude }
   where start < end, "must end after it starts"

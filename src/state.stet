@@ -18,7 +18,8 @@ KeyIndexes is store.Indexes<Name, Key> {
 pub type State {
   pub keys: store.Table<Name, Key, store.InMemory, KeyIndexes> = store.Table(),  // by holder's name
   pub scale: Scale? = none,
-  pub readings: store.Table<Moment, Reading> = store.Table(),  // by start
+  pub readings: store.Table<Moment, Reading> = store.Table(),        // by start
+  pub outages: store.Table<(Moment, Moment), Span> = store.Table(),  // by start and end
 }
 
 pub State is store.Tables
@@ -37,7 +38,7 @@ pub State is saved_state.Stored {
   // The routes refuse all of these first, so a broken rule means that one of them has a bug.
   fn rules(before: State, after: State, edit tx: Tx) {
     // A new table won't compile until it's listed here.
-    State { keys, scale, readings } = after
+    State { keys, scale, readings, outages } = after
     is_lead = tx.role == Role.lead.number
 
     keys_by_lead = keys.all_changes(before.keys, (_, _, _) => is_lead)
@@ -54,6 +55,9 @@ pub State is saved_state.Stored {
     })
 
     tx.guard_rule("readings never overlap", are_apart)
+
+    outages_by_pipeline = outages.all_changes(before.outages, (_, _, _) => is_pipeline)
+    tx.guard_rule("only the pipeline changes the outages", outages_by_pipeline)
   }
 
   // A key may be revoked while a request that used it is still running.

@@ -1,6 +1,6 @@
 // These tests break each rule in `State.rules` on purpose. The routes never do, so nothing else
 // would notice if a rule were weakened or removed.
-import ./helpers { at, reading }
+import ./helpers { at, reading, span }
 
 // Returns the roles that the rules allow to make this edit.
 fn roles_allowed(before: State, make_edit: fn(edit State)) -> List<Role> {
@@ -35,4 +35,9 @@ test "only the pipeline changes the noise readings, and they never overlap" {
   }
 
   expect roles_allowed(before, state => state.readings.put(at(30), reading(15, 40, 2))).is_empty()
+}
+
+test "only the pipeline changes the outages" {
+  expect roles_allowed(State {}, state => state.outages.put((at(1), at(2)), span(1, 2)))
+    == [:pipeline]
 }
