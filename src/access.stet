@@ -50,3 +50,13 @@ pub Pipeline is verbs.Caller<Text> {
     Pipeline { caller: by }
   }
 }
+
+pub check Researcher { pub caller: http.SignedIn<Text> }
+
+pub Researcher is verbs.Caller<Text> {
+  checks = ["researcher"]
+  fn admit(take by: http.SignedIn<Text>, _given: (), edit _tx: verbs.NoDatabase) -> Researcher {
+    if by.role != Role.researcher.number { fail error.forbidden("only a researcher may do that") }
+    Researcher { caller: by }
+  }
+}

@@ -1,4 +1,5 @@
 import ./bands { Amplitude }
+import ./detections { Detection }
 import ./spans { Reading, Span }
 
 // A moment that's this many seconds into 1970.
@@ -8,4 +9,8 @@ pub fn span(start: Int, end: Int) -> Span { Span { start: at(start), end: at(end
 
 pub fn reading(start: Int, end: Int, level: Amplitude) -> Reading {
   Reading { start: at(start), end: at(end), level }
+}
+
+pub fn quake(time: Int, strength: Amplitude) -> Detection {
+  Detection { time: at(time), strength, added_by: "ann", added_at: at(0) }
 }

@@ -7,6 +7,7 @@ import server/config
 import server/http
 import server/saved_state
 import ./access { Role }
+import ./detection_routes
 import ./key_routes
 import ./noise_routes
 import ./outage_routes
@@ -18,6 +19,7 @@ fn add_routes(edit router: http.Router<Text>) {
   setting_routes.add_routes(edit router)
   noise_routes.add_routes(edit router)
   outage_routes.add_routes(edit router)
+  detection_routes.add_routes(edit router)
   router.health("/healthz", () => true)
 }
 

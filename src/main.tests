@@ -169,3 +169,40 @@ test "outages may overlap or be planned, and each is removed by itself" {
     expect pipeline.get(window).json_at("items") == "[{outage(5, 6)}]"
   })
 }
+
+fn detect(client: TestClient, name: Str, at_hour: Int, strength: Int) -> Reply {
+  detection = json.object().put("name", name).put("time", hour(at_hour)).put("strength", strength)
+  client.post("/detections", detection.finish())
+}
+
+test "a quake is in the catalog once, and the catalog is in order of time" {
+  with_server(() => {
+    (ann, bo) = (enroll("ann", "researcher"), enroll("bo", "researcher"))
+    expect detect(ann, "a", 5, 10).status() == 201
+    repeat = detect(bo, "a", 5, 10)
+    expect repeat.status() == 200 and repeat.text_at("added_by") == "ann"
+    expect detect(bo, "a", 5, 11).text_at("error") == "name_taken"
+    expect detect(bo, "a", 6, 10).text_at("error") == "name_taken"
+    expect detect(bo, "b", 5, 11).text_at("error") == "duplicate"
+    expect detect(bo, "b", 1_000_000, 11).text_at("error") == "in_the_future"
+    expect detect(bo, "b", 3, 11).status() == 201
+
+    listed = ann.get("/detections")
+    expect listed.int_at("items.size") == 2 and listed.text_at("items.0.name") == "b"
+    expect ann.get("/detections?from={hour(3)}&to={hour(5)}").int_at("items.size") == 1
+  })
+}
+
+// This runs many times, each with a crash, a power loss or a disk fault at a different point.
+test "whatever fails, an accepted detection is kept and a retry doesn't add it twice" {
+  with_server(() => {
+    ann = enroll("ann", "researcher")
+    replies = simulate(() => tasks.map_index(3, i => detect(ann, "q{i}", i, 10)))
+    for i, reply in replies {
+      retry = detect(ann, "q{i}", i, 10).status()
+      expect retry == 200 or (retry == 201 and reply.end is not :status(201))
+    }
+
+    expect ann.get("/detections").int_at("items.size") == 3
+  })
+}

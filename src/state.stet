@@ -4,6 +4,7 @@ import server/saved_state { Tx }
 import server/store
 import ./access { Role }
 import ./bands { Scale }
+import ./detections { Detection }
 import ./names { Name }
 import ./spans { Reading, Span }
 
@@ -15,11 +16,18 @@ KeyIndexes is store.Indexes<Name, Key> {
   fn add_keys(edit self, _name: Name, key: Key) { @hash.add_unique(key.hash) }
 }
 
+pub data DetectionIndexes { time: store.Index<Moment> }
+
+DetectionIndexes is store.Indexes<Name, Detection> {
+  fn add_keys(edit self, _name: Name, detection: Detection) { @time.add_unique(detection.time) }
+}
+
 pub type State {
   pub keys: store.Table<Name, Key, store.InMemory, KeyIndexes> = store.Table(),  // by holder's name
   pub scale: Scale? = none,
   pub readings: store.Table<Moment, Reading> = store.Table(),        // by start
   pub outages: store.Table<(Moment, Moment), Span> = store.Table(),  // by start and end
+  pub detections: store.Table<Name, Detection, store.InMemory, DetectionIndexes> = store.Table(),
 }
 
 pub State is store.Tables
@@ -38,7 +46,7 @@ pub State is saved_state.Stored {
   // The routes refuse all of these first, so a broken rule means that one of them has a bug.
   fn rules(before: State, after: State, edit tx: Tx) {
     // A new table won't compile until it's listed here.
-    State { keys, scale, readings, outages } = after
+    State { keys, scale, readings, outages, detections } = after
     is_lead = tx.role == Role.lead.number
 
     keys_by_lead = keys.all_changes(before.keys, (_, _, _) => is_lead)
@@ -58,6 +66,16 @@ pub State is saved_state.Stored {
 
     outages_by_pipeline = outages.all_changes(before.outages, (_, _, _) => is_pipeline)
     tx.guard_rule("only the pipeline changes the outages", outages_by_pipeline)
+
+    by_researchers = detections.all_changes(before.detections, (_, was, now) => {
+      was is not none or (tx.role == Role.researcher.number and now?.added_by == tx.user_id)
+    })
+
+    tx.guard_rule("only researchers append detections, in their own name", by_researchers)
+
+    none_rewritten = detections.all_old_rows(before.detections, _ => false)
+    kept_detections = tx.keeps_rule("a detection is never removed or rewritten", none_rewritten)
+    proved require kept_detections
   }
 
   // A key may be revoked while a request that used it is still running.

@@ -1,6 +1,6 @@
 // These tests break each rule in `State.rules` on purpose. The routes never do, so nothing else
 // would notice if a rule were weakened or removed.
-import ./helpers { at, reading, span }
+import ./helpers { at, quake, reading, span }
 
 // Returns the roles that the rules allow to make this edit.
 fn roles_allowed(before: State, make_edit: fn(edit State)) -> List<Role> {
@@ -40,4 +40,18 @@ test "only the pipeline changes the noise readings, and they never overlap" {
 test "only the pipeline changes the outages" {
   expect roles_allowed(State {}, state => state.outages.put((at(1), at(2)), span(1, 2)))
     == [:pipeline]
+}
+
+test "only researchers append detections, in their own name" {
+  expect roles_allowed(State {}, state => state.detections.insert("q", quake(1, 5)))
+    == [:researcher]
+  forged = Detection { ..quake(1, 5), added_by: "bo" }
+  expect roles_allowed(State {}, state => state.detections.insert("q", forged)).is_empty()
+}
+
+test "a detection is never removed or rewritten" {
+  var before = State {}
+  before.detections.insert("q", quake(1, 5))
+  expect roles_allowed(before, state => state.detections.remove("q")).is_empty()
+  expect roles_allowed(before, state => state.detections.put("q", quake(1, 6))).is_empty()
 }

@@ -1,0 +1,64 @@
+// The researchers' catalog of quakes, which only grows.
+import error
+import format
+import json { Json }
+import server/http { Request, Response, SignedIn }
+import server/verbs { Verbs }
+import ./access { Researcher }
+import ./bands { Amplitude }
+import ./detections { Detection }
+import ./inputs { Window }
+import ./names { Name }
+import ./paging { Listing, Paging }
+import ./state { database }
+
+pub fn add_routes(edit router: http.Router<Text>) {
+  router.write("POST /detections", append)
+  router.read("GET /detections", list)
+}
+
+data Entry is Json { name: Name, detection: format.Flat<Detection> }
+
+fn Entry.new(name: Name, detection: Detection) -> Entry {
+  Entry { name, detection: format.Flat(detection) }
+}
+
+data NewDetection is Json { name: Name, time: Moment, strength: Amplitude }
+
+// A quake has one name and one time, so neither a retry nor a second researcher counts it twice.
+fn append(researcher: Researcher, request: Request, new: NewDetection) -> Response {
+  database.write(request, researcher.caller, (state, tx) => {
+    inputs.refuse_future("time", new.time, tx.now)
+    if state.detections.get(new.name) is some(known) {
+      if known.time == new.time and known.strength == new.strength {
+        return http.json_of(200, Entry(new.name, known))
+      }
+
+      fail error.conflict("a different detection has that name", code: "name_taken")
+    }
+
+    detection = Detection {
+      time: new.time,
+      strength: new.strength,
+      added_by: tx.user_id,
+      added_at: tx.now,
+    }
+
+    if state.detections.has_conflict(new.name, detection) {
+      fail error.conflict("another detection has exactly that time", code: "duplicate")
+    }
+
+    state.detections.insert(new.name, detection)
+    http.json_of(201, Entry(new.name, detection))
+  })
+}
+
+fn list(_: SignedIn<Text>, request: Request, window: Window, paging: Paging) -> Listing<Entry> {
+  span = window.span()
+  database.read(request, state => {
+    rows = state.detections.all_by(it => it.time).from(span.start).before(span.end)
+    Listing(
+      rows.page(paging.cursor, paging.limit, (name, detection) => some(Entry(name, detection)))
+    )
+  })
+}
