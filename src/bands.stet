@@ -28,9 +28,15 @@ pub Scale is Json
 // missed during its listening time, and its rate would be too low.
 pub fn Scale.hears(self, band: Size, noise: Amplitude) -> Bool {
   require band < @bands.size
-  claim result == (noise.units * @signal_to_noise.units <= @bands[band].min_strength.units * 1000)
+  claim result == @is_quiet_for(band, noise)
 
   i128(noise.units) * @signal_to_noise.units <= i128(@bands[band].min_strength.units) * 1000
+}
+
+// The ratio's units are thousandths.
+pub spec fn Scale.is_quiet_for(self, band: Int, noise: Amplitude) -> Bool {
+  0 <= band < @bands.size
+    and noise.units * @signal_to_noise.units <= @bands[band].min_strength.units * 1000
 }
 
 // Returns none for a quake that's weaker than every band.

@@ -9,6 +9,7 @@ import server/saved_state
 import ./access { Role }
 import ./detection_routes
 import ./key_routes
+import ./listening_routes
 import ./noise_routes
 import ./outage_routes
 import ./setting_routes
@@ -20,6 +21,7 @@ fn add_routes(edit router: http.Router<Text>) {
   noise_routes.add_routes(edit router)
   outage_routes.add_routes(edit router)
   detection_routes.add_routes(edit router)
+  listening_routes.add_routes(edit router)
   router.health("/healthz", () => true)
 }
 

@@ -147,7 +147,7 @@ test "of two overlapping readings that are sent at once, only one is kept" {
   })
 }
 
-fn outage(start: Int, end: Int) -> Text {
+fn period(start: Int, end: Int) -> Text {
   json.object().put("start", hour(start)).put("end", hour(end)).finish()
 }
 
@@ -158,15 +158,15 @@ fn post_outages(client: TestClient, outages: [Text]) -> Reply {
 test "outages may overlap or be planned, and each is removed by itself" {
   with_server(() => {
     pipeline = enroll("pipeline", "pipeline")
-    outages = [outage(0, 9), outage(1, 2), outage(1, 2), outage(5, 6), outage(8, 1_000_000)]
+    outages = [period(0, 9), period(1, 2), period(1, 2), period(5, 6), period(8, 1_000_000)]
     expect post_outages(pipeline, outages).int_at("added") == 4
-    expect post_outages(pipeline, [outage(3, 3)]).status() == 400
+    expect post_outages(pipeline, [period(3, 3)]).status() == 400
 
     window = "/outages?from={hour(2)}&to={hour(8)}"
-    expect pipeline.get(window).json_at("items") == "[{outage(0, 9)},{outage(5, 6)}]"
+    expect pipeline.get(window).json_at("items") == "[{period(0, 9)},{period(5, 6)}]"
     expect pipeline.delete("/outages?start={hour(0)}&end={hour(8)}").status() == 404
     expect pipeline.delete("/outages?start={hour(0)}&end={hour(9)}").status() == 204
-    expect pipeline.get(window).json_at("items") == "[{outage(5, 6)}]"
+    expect pipeline.get(window).json_at("items") == "[{period(5, 6)}]"
   })
 }
 
@@ -204,5 +204,20 @@ test "whatever fails, an accepted detection is kept and a retry doesn't add it t
     }
 
     expect ann.get("/detections").int_at("items.size") == 3
+  })
+}
+
+test "a guest pages through a band's listening intervals" {
+  with_server(() => {
+    (pipeline, guest) = (enroll("pipeline", "pipeline"), enroll("gil", "guest"))
+    _ = set_bands([small, large])
+    _ = post_noise(pipeline, [noise(0, 4, 1), noise(4, 6, 10), noise(6, 9, 11)])
+    _ = post_outages(pipeline, [period(-5, 1), period(2, 3)])
+
+    first = guest.get("/bands/large/intervals?limit=1")
+    expect first.json_at("items") == "[{period(1, 2)}]"
+    rest = guest.get("/bands/large/intervals?from={first.text_at("next_from")}")
+    expect rest.body == "\{\"items\":[{period(3, 6)}],\"next_from\":null}"
+    expect guest.get("/bands/medium/intervals").status() == 404
   })
 }

@@ -5,6 +5,7 @@ import server/store
 import ./access { Role }
 import ./bands { Scale }
 import ./detections { Detection }
+import ./listening { Logbook }
 import ./names { Name }
 import ./spans { Reading, Span }
 
@@ -40,6 +41,14 @@ pub fn State.readings_during(self, span: Span) -> store.Iter<Moment, Reading> {
   earlier = @readings.all().before(span.start).reversed().limit(1).values()
   first = if earlier is [reading] and reading.end > span.start { reading.start } else { span.start }
   @readings.all().from(first).before(span.end)
+}
+
+pub fn State.logbook(self, window: Span) -> Logbook {
+  Logbook {
+    window,
+    readings: @readings_during(window).values(),
+    outages: @outages.all().before(window.end).values(),
+  }
 }
 
 pub State is saved_state.Stored {

@@ -1,0 +1,126 @@
+// Finds the time when the lander was listening.
+import ./bands { Amplitude, Scale }
+import ./spans { Reading, Span }
+
+// What the pipeline posted for a window. Either list may reach outside it.
+pub data Logbook { window: Span, readings: List<Reading>, outages: List<Span> }
+  where every i in 1..readings.size { readings[i - 1].end <= readings[i].start },
+    every i in 1..outages.size { outages[i - 1].start <= outages[i].start }
+
+// Whether the lander was recording at this moment, through noise of this level.
+pub spec fn Logbook.was_recording(self, moment: Moment, level: Amplitude) -> Bool {
+  @window.has(moment) and has_level(@readings, moment, level) and not covers(@outages, moment)
+}
+
+pub spec fn covers(spans: [Span], moment: Moment) -> Bool {
+  any span in spans { span.start <= moment < span.end }
+}
+
+pub spec fn has_level(readings: [Reading], moment: Moment, level: Amplitude) -> Bool {
+  any reading in readings {
+    reading.start <= moment < reading.end and reading.level == level
+  }
+}
+
+pub spec fn are_in_order(readings: [Reading]) -> Bool {
+  every j in 0..readings.size {
+    every i in 0..j { readings[i].end <= readings[j].start }
+  }
+}
+
+// The readings, cut down to the parts that are inside the window and outside every outage.
+pub fn Logbook.recorded(self) -> List<Reading> {
+  claim are_in_order(result)
+  claim every moment: Moment {
+    every level: Amplitude {
+      has_level(result, moment, level) == @was_recording(moment, level)
+    }
+  }
+
+  var pieces = List<Reading>()
+  var index = 0, next_outage = 0
+  var cursor = @window.start  // All the time before this has been dealt with.
+  while index < @readings.size {
+    invariant 0 <= next_outage <= @outages.size and cursor >= @window.start
+    invariant are_in_order(pieces)
+    invariant every piece in pieces { piece.end <= cursor }
+    invariant every i in 0..next_outage { @outages[i].end <= cursor }
+    invariant every i in 0..index {
+      min(@readings[i].end, @window.end) <= max(@readings[i].start, cursor)
+    }
+
+    invariant every moment: Moment {
+      every level: Amplitude {
+        has_level(pieces, moment, level) == (moment < cursor and @was_recording(moment, level))
+      }
+    }
+
+    reading = @readings[index]
+    start = max(reading.start, cursor)
+    var end = min(reading.end, @window.end)
+    if start >= end {
+      index += 1
+      continue
+    }
+
+    if @outages.get(next_outage) is some(outage) {
+      if outage.start <= start {
+        cursor = max(cursor, outage.end)
+        next_outage += 1
+        continue
+      }
+
+      end = min(end, outage.start)
+    }
+
+    pieces.push(Reading { start, end, level: reading.level })
+    cursor = end
+  }
+
+  pieces
+}
+
+// Whether a quake at the bottom of this band would have been heard at this moment.
+pub spec fn Logbook.was_listening(self, scale: Scale, band: Int, moment: Moment) -> Bool {
+  @window.has(moment)
+    and not covers(@outages, moment)
+    and is_quiet_at(@readings, scale, band, moment)
+}
+
+pub spec fn is_quiet_at(readings: [Reading], scale: Scale, band: Int, moment: Moment) -> Bool {
+  any reading in readings {
+    reading.start <= moment < reading.end and scale.is_quiet_for(band, reading.level)
+  }
+}
+
+// The longest stretches in which a band could be heard, in order.
+pub fn Logbook.intervals(self, scale: Scale, band: Size) -> List<Span> {
+  require band < scale.bands.size
+  claim every moment: Moment {
+    covers(result, moment) == @was_listening(scale, band, moment)
+  }
+
+  claim every i in 1..result.size { result[i - 1].end < result[i].start }
+
+  pieces = @recorded()
+  var intervals = List<Span>()
+  for done, piece in pieces {
+    invariant every i in 1..intervals.size { intervals[i - 1].end < intervals[i].start }
+    invariant if intervals.size > 0 {
+      done > 0 and intervals[intervals.size - 1].end <= pieces[done - 1].end
+    }
+
+    invariant every moment: Moment {
+      covers(intervals, moment) == is_quiet_at(pieces[..done], scale, band, moment)
+    }
+
+    if not scale.hears(band, piece.level) { continue }
+    if intervals.last() is some(last) and last.end == piece.start {
+      intervals[intervals.size - 1] = Span { start: last.start, end: piece.end }
+    } else {
+      intervals.push(piece.span())
+    }
+  }
+
+  intervals
+}
