@@ -56,7 +56,7 @@ fn append(researcher: Researcher, request: Request, new: NewDetection) -> Respon
 fn list(_: SignedIn<Text>, request: Request, window: Window, paging: Paging) -> Listing<Entry> {
   span = window.span()
   database.read(request, state => {
-    rows = state.detections.all_by(it => it.time).from(span.start).before(span.end)
+    rows = state.detections_during(span)
     Listing(
       rows.page(paging.cursor, paging.limit, (name, detection) => some(Entry(name, detection)))
     )

@@ -124,3 +124,14 @@ pub fn Logbook.intervals(self, scale: Scale, band: Size) -> List<Span> {
 
   intervals
 }
+
+// Returns none if no reading covers the moment.
+pub fn level_at(readings: [Reading], moment: Moment) -> Amplitude? {
+  proved require are_in_order(readings)
+  claim every level: Amplitude {
+    (result == some(level)) == has_level(readings, moment, level)
+  }
+
+  reading = try readings.get(readings.partition_point(each => each.end <= moment))
+  if reading.start <= moment { reading.level } else { none }
+}

@@ -221,3 +221,37 @@ test "a guest pages through a band's listening intervals" {
     expect guest.get("/bands/medium/intervals").status() == 404
   })
 }
+
+// The values of one band's rate, as "listening seconds, quakes, left out, quakes per hour".
+fn rate_at(report: Reply, path: Str) -> Text {
+  fields = ["listening_seconds", "quakes", "left_out", "quakes_per_hour"]
+  fields.map(field => report.json_at("{path}.{field}")).join(", ")
+}
+
+test "a windy afternoon and an outage add neither time nor quakes" {
+  with_server(() => {
+    (pipeline, ann) = (enroll("pipeline", "pipeline"), enroll("ann", "researcher"))
+    guest = enroll("gil", "guest")
+    expect guest.get("/rates").text_at("error") == "no_bands"
+    _ = set_bands([small, large])
+    _ = post_noise(pipeline, [noise(0, 6, 1), noise(6, 12, 10)])
+    _ = detect(ann, "tiny", 0, 1)
+    _ = detect(ann, "calm", 1, 2)
+    _ = detect(ann, "glitch", 2, 50)
+    _ = detect(ann, "lucky", 6, 19)
+    _ = detect(ann, "loud", 7, 20)
+    _ = detect(ann, "unmeasured", 12, 50)
+    expect rate_at(guest.get("/rates"), "total.1") == "43200.000000, 2, 1, 0.16666666666666666"
+
+    // An outage that's posted late still takes effect.
+    _ = post_outages(pipeline, [period(2, 4)])
+    report = guest.get("/rates")
+    expect rate_at(report, "total.0") == "14400.000000, 1, 1, 0.25"
+    expect rate_at(report, "total.1") == "36000.000000, 1, 2, 0.1"
+
+    // No listening is an unknown rate, and listening without a quake is a rate of zero.
+    windy = guest.get("/rates?from={hour(8)}&to={hour(10)}")
+    expect rate_at(windy, "total.0") == "0.000000, 0, 0, null"
+    expect rate_at(windy, "total.1") == "7200.000000, 0, 0, 0"
+  })
+}

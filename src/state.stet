@@ -43,6 +43,13 @@ pub fn State.readings_during(self, span: Span) -> store.Iter<Moment, Reading> {
   @readings.all().from(first).before(span.end)
 }
 
+pub fn State.detections_during(
+  self,
+  span: Span,
+) -> store.Iter<Name, Detection, store.InMemory, store.ByIndex<Moment>> {
+  @detections.all_by(it => it.time).from(span.start).before(span.end)
+}
+
 pub fn State.logbook(self, window: Span) -> Logbook {
   Logbook {
     window,

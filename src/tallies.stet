@@ -1,0 +1,65 @@
+// Adds up quakes and listening time for every band, and divides one by the other.
+import ./bands { Amplitude, Scale }
+
+const micros_per_hour = 3_600_000_000
+
+// `left_out` counts the band's quakes that came while it wasn't listening.
+pub data Tally { quakes: Size = 0, left_out: Size = 0, listening_micros: Int = 0 }
+  where listening_micros >= 0
+
+// Returns none if the rate is unknown.
+pub fn Tally.quakes_per_hour(self) -> F64? {
+  claim (result is none) == (@listening_micros == 0)
+
+  if @listening_micros == 0 { return none }
+  F64(@quakes) * F64(micros_per_hour) / F64(@listening_micros)
+}
+
+// A tally for each band, from the weakest to the strongest.
+pub type Tallies { pub readonly bands: List<Tally> }
+  // A stronger band never has less listening time than a weaker one.
+  claim every strong in 0..@bands.size {
+    every weak in 0..strong {
+      @bands[weak].listening_micros <= @bands[strong].listening_micros
+    }
+  }
+
+pub fn Tallies.new(scale: Scale) -> Tallies {
+  Tallies { bands: List.filled(scale.bands.size, Tally {}) }
+}
+
+// Adds time that was recorded through this much noise to each band that could be heard in it.
+pub fn Tallies.add_time(edit self, scale: Scale, noise: Amplitude, micros: Int) {
+  require @bands.size == scale.bands.size, micros >= 0
+  claim @bands.size == old @bands.size
+  claim every band in 0..@bands.size {
+    was = (old @bands)[band]
+    @bands[band].listening_micros
+        == was.listening_micros + if scale.is_quiet_for(band, noise) { micros } else { 0 }
+      and @bands[band].quakes == was.quakes
+  }
+
+  for band in 0..@bands.size {
+    if scale.hears(band, noise) { @bands[band].listening_micros += micros }
+  }
+}
+
+// `noise` is the level at the time of the quake, or none if nothing was being recorded.
+pub fn Tallies.add_quake(edit self, scale: Scale, strength: Amplitude, noise: Amplitude?) {
+  require @bands.size == scale.bands.size
+  claim @bands.size == old @bands.size
+  claim every band in 0..@bands.size {
+    was = (old @bands)[band]
+    counts =
+      scale.is_in_band(band, strength) and noise is some(level) and scale.is_quiet_for(band, level)
+    @bands[band].quakes == was.quakes + if counts { 1 } else { 0 }
+      and @bands[band].listening_micros == was.listening_micros
+  }
+
+  band = scale.band_of(strength) else return
+  if noise is some(level) and scale.hears(band, level) {
+    @bands[band].quakes += 1
+  } else {
+    @bands[band].left_out += 1
+  }
+}
