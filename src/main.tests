@@ -255,3 +255,26 @@ test "a windy afternoon and an outage add neither time nor quakes" {
     expect rate_at(windy, "total.1") == "7200.000000, 0, 0, 0"
   })
 }
+
+// Each year is a dry day and then a dusty one.
+fn set_calendar(
+  day_seconds: Int,
+  seasons: Str = `[{"name":"dry","days":1},{"name":"dusty","days":1}]`,
+) -> Reply {
+  starts = "\"midnight\":\"{hour(0)}\",\"year_start\":\"{hour(0)}\""
+  lead().put("/calendar", "\{\"day_seconds\":{day_seconds},{starts},\"seasons\":{seasons}}")
+}
+
+test "the lead sets the day length and the seasons" {
+  with_server(() => {
+    guest = enroll("gil", "guest")
+    expect guest.get("/calendar").status() == 404
+    expect set_calendar(88_775).status() == 200
+
+    expect set_calendar(0).status() == 400
+    expect set_calendar(60, "[]").status() == 400
+    expect set_calendar(60, `[{"name":"a","days":0}]`).status() == 400
+    expect set_calendar(60, `[{"name":"a","days":1},{"name":"a","days":1}]`).status() == 400
+    expect guest.get("/calendar").json_at("day_seconds") == "88775.000000"
+  })
+}

@@ -3,12 +3,17 @@ import error
 import server/http { Request, Response, SignedIn, Staff }
 import server/verbs { Verbs }
 import ./bands { Scale }
+import ./calendar { Calendar }
 import ./state { database }
 
 pub fn add_routes(edit router: http.Router<Text>) {
   // allow(mass-assignment): the lead is meant to set every field.
   router.write("PUT /bands", set_bands)
   router.read("GET /bands", show_bands)
+
+  // allow(mass-assignment): the lead is meant to set every field.
+  router.write("PUT /calendar", set_calendar)
+  router.read("GET /calendar", show_calendar)
 }
 
 fn set_bands(lead: Staff<Text>, request: Request, scale: Scale) -> Response {
@@ -19,3 +24,12 @@ fn set_bands(lead: Staff<Text>, request: Request, scale: Scale) -> Response {
 }
 
 fn show_bands(_: SignedIn<Text>) -> Scale { error.found(database.state().scale) }
+
+fn set_calendar(lead: Staff<Text>, request: Request, calendar: Calendar) -> Response {
+  database.write(request, lead, (state, _) => {
+    state.calendar = calendar
+    http.json_of(200, calendar)
+  })
+}
+
+fn show_calendar(_: SignedIn<Text>) -> Calendar { error.found(database.state().calendar) }

@@ -4,6 +4,7 @@ import server/saved_state { Tx }
 import server/store
 import ./access { Role }
 import ./bands { Scale }
+import ./calendar { Calendar }
 import ./detections { Detection }
 import ./listening { Logbook }
 import ./names { Name }
@@ -26,6 +27,7 @@ DetectionIndexes is store.Indexes<Name, Detection> {
 pub type State {
   pub keys: store.Table<Name, Key, store.InMemory, KeyIndexes> = store.Table(),  // by holder's name
   pub scale: Scale? = none,
+  pub calendar: Calendar? = none,
   pub readings: store.Table<Moment, Reading> = store.Table(),        // by start
   pub outages: store.Table<(Moment, Moment), Span> = store.Table(),  // by start and end
   pub detections: store.Table<Name, Detection, store.InMemory, DetectionIndexes> = store.Table(),
@@ -62,12 +64,13 @@ pub State is saved_state.Stored {
   // The routes refuse all of these first, so a broken rule means that one of them has a bug.
   fn rules(before: State, after: State, edit tx: Tx) {
     // A new table won't compile until it's listed here.
-    State { keys, scale, readings, outages, detections } = after
+    State { keys, scale, calendar, readings, outages, detections } = after
     is_lead = tx.role == Role.lead.number
 
     keys_by_lead = keys.all_changes(before.keys, (_, _, _) => is_lead)
     tx.guard_rule("only the lead issues and revokes keys", keys_by_lead)
     tx.guard_rule("only the lead sets the bands", is_lead or scale == before.scale)
+    tx.guard_rule("only the lead sets the calendar", is_lead or calendar == before.calendar)
 
     is_pipeline = tx.role == Role.pipeline.number
     noise_by_pipeline = readings.all_changes(before.readings, (_, _, _) => is_pipeline)

@@ -55,3 +55,7 @@ test "a detection is never removed or rewritten" {
   expect roles_allowed(before, state => state.detections.remove("q")).is_empty()
   expect roles_allowed(before, state => state.detections.put("q", quake(1, 6))).is_empty()
 }
+
+test "only the lead sets the calendar" (calendar: Calendar) {
+  expect roles_allowed(State {}, state => state.calendar = calendar) == [:lead]
+}
