@@ -278,3 +278,45 @@ test "the lead sets the day length and the seasons" {
     expect guest.get("/calendar").json_at("day_seconds") == "88775.000000"
   })
 }
+
+test "a guest compares rates by season and by local hour" {
+  with_server(() => {
+    (pipeline, ann) = (enroll("pipeline", "pipeline"), enroll("ann", "researcher"))
+    guest = enroll("gil", "guest")
+    _ = set_bands([small, large])
+    _ = post_noise(pipeline, [noise(0, 24, 1), noise(24, 48, 10), noise(48, 51, 1)])
+    for at_hour in [2, 3, 30, 50] { _ = detect(ann, "q{at_hour}", at_hour, 5) }
+    expect guest.get("/rates?by=hour").text_at("error") == "no_calendar"
+    expect guest.get("/rates?by=month").status() == 400
+
+    _ = set_calendar(48 * 3600)
+    seasons = guest.get("/rates?by=season")
+    expect seasons.int_at("groups.size") == 2 and seasons.text_at("groups.1.season") == "dusty"
+    expect rate_at(seasons, "groups.0.bands.0") == "86400.000000, 2, 1, 0.08333333333333333"
+    expect rate_at(seasons, "groups.1.bands.0") == "10800.000000, 1, 0, 0.3333333333333333"
+
+    hours = guest.get("/rates?by=hour")
+    expect hours.int_at("groups.size") == 24 and hours.int_at("groups.15.hour") == 15
+    expect rate_at(hours, "groups.1.bands.0") == "10800.000000, 3, 0, 1"
+    expect rate_at(hours, "groups.15.bands.0") == "0.000000, 0, 1, null"
+    expect rate_at(hours, "groups.15.bands.1") == "7200.000000, 0, 0, 0"
+
+    both = guest.get("/rates?by=season_and_hour")
+    expect both.text_at("groups.25.season") == "dusty" and both.int_at("groups.25.hour") == 1
+    expect rate_at(both, "groups.25.bands.0") == "3600.000000, 1, 0, 1"
+
+    // A new day length applies to the data that's already there.
+    _ = set_calendar(24 * 3600)
+    expect rate_at(guest.get("/rates?by=hour"), "groups.2.bands.0") == "7200.000000, 2, 0, 1"
+  })
+}
+
+test "a split over too many local days is refused, and a shorter window isn't" {
+  with_server(() => {
+    pipeline = enroll("pipeline", "pipeline")
+    _ = (set_bands([small]), set_calendar(1), post_noise(pipeline, [noise(0, 100, 1)]))
+    expect pipeline.get("/rates?by=hour").text_at("error") == "too_many_days"
+    expect pipeline.get("/rates?by=hour&to={hour(1)}").status() == 200
+    expect pipeline.get("/rates").status() == 200
+  })
+}

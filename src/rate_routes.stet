@@ -4,7 +4,11 @@ import json { Json }
 import server/http { Request, SignedIn }
 import server/verbs { Verbs }
 import ./bands { Amplitude, Scale }
+import ./calendar { Calendar }
+import ./groups { Grouping, Split }
 import ./inputs { Window }
+import ./listening { Logbook }
+import ./names { Name }
 import ./rates
 import ./state { database }
 import ./tallies { Tallies }
@@ -24,15 +28,46 @@ data BandRate {
 
 BandRate is Json { writes_null = true }
 
-data Report is Json { total: List<BandRate> }
+data Group is Json { season: Name?, hour: Int?, bands: List<BandRate> }
+data Report is Json { total: List<BandRate>, groups: List<Group> }
 
-fn report(_: SignedIn<Text>, request: Request, window: Window) -> Report {
+data Wanted is http.Query { by: Split? }
+
+fn report(_: SignedIn<Text>, request: Request, window: Window, wanted: Wanted) -> Report {
   span = window.span()
   database.read(request, state => {
     scale = state.scale else fail error.conflict("the lead hasn't set the bands", code: "no_bands")
-    total = rates.tally(state.logbook(span), state.detections_during(span).values(), scale)
-    Report { total: band_rates(scale, total) }
+    (logbook, detections) = (state.logbook(span), state.detections_during(span).values())
+    total = band_rates(scale, rates.tally(logbook, detections, scale))
+    split = wanted.by else return Report { total, groups: [] }
+
+    calendar = state.calendar
+      else fail error.conflict("the lead hasn't set the day length", code: "no_calendar")
+    refuse_too_many_days(logbook, calendar)
+    grouping = Grouping { calendar, split }
+    tallies = rates.tally_groups(logbook, detections, scale, grouping)
+    groups = List.filled_by(tallies.size, group => {
+      (season, hour) = grouping.label(group)
+      Group { season, hour, bands: band_rates(scale, tallies[group]) }
+    })
+
+    Report { total, groups }
   })
+}
+
+const max_local_days = 200_000
+
+// Splitting takes a step for each local hour, so a day length in the wrong unit could keep it busy
+// for hours.
+fn refuse_too_many_days(logbook: Logbook, calendar: Calendar) {
+  micros = logbook.recorded().sum(piece => piece.micros())
+  if micros / calendar.day_seconds.units >= max_local_days {
+    fail error.new(
+      422,
+      "that's 200,000 local days or more, so ask for a shorter window",
+      code: "too_many_days",
+    )
+  }
 }
 
 fn band_rates(scale: Scale, tallies: Tallies) -> List<BandRate> {

@@ -16,3 +16,5 @@ pub data Reading { start: Moment, end: Moment, level: Amplitude }
 pub Reading is Json
 
 pub fn Reading.span(self) -> Span { Span { start: @start, end: @end } }
+
+pub fn Reading.micros(self) -> Int { @end.micros() - @start.micros() }

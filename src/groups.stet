@@ -1,0 +1,42 @@
+// The groups that rates are compared across: seasons, local hours or each hour of each season.
+import ./calendar { Calendar, Position, hours_per_day }
+import ./names { Name }
+
+pub type Split = season | hour | season_and_hour
+
+pub data Grouping { calendar: Calendar, split: Split }
+
+pub fn Grouping.size(self) -> Size {
+  match @split {
+    :season => @calendar.seasons.size
+    :hour => hours_per_day
+    :season_and_hour => @calendar.seasons.size * hours_per_day
+  }
+}
+
+pub fn Grouping.group_at(self, moment: Moment) -> Position {
+  claim result.index < @size()
+
+  match @split {
+    :season => @calendar.season_at(moment)
+    :hour => @calendar.hour_at(moment)
+    :season_and_hour => {
+      (season, hour) = (@calendar.season_at(moment), @calendar.hour_at(moment))
+      Position {
+        index: season.index * hours_per_day + hour.index,
+        micros_left: min(season.micros_left, hour.micros_left),
+      }
+    }
+  }
+}
+
+// A group's season and local hour, whichever of them it has.
+pub fn Grouping.label(self, group: Size) -> (Name?, Int?) {
+  require group < @size()
+
+  match @split {
+    :season => (@calendar.seasons[group].name, none)
+    :hour => (none, group)
+    :season_and_hour => (@calendar.seasons[group / hours_per_day].name, group % hours_per_day)
+  }
+}
