@@ -6,7 +6,9 @@ import keys
 import settings
 import server/auth
 import server/http
+import server/saved_state { Tx }
 import server/verbs
+import ./detections { Detection }
 import ./state { database }
 
 // The server library knows a role by its number. A higher one doesn't include the lower ones here.
@@ -59,4 +61,9 @@ pub Researcher is verbs.Caller<Text> {
     if by.role != Role.researcher.number { fail error.forbidden("only a researcher may do that") }
     Researcher { caller: by }
   }
+}
+
+pub fn may_retract(tx: Tx, detection: Detection) -> Bool {
+  tx.role == Role.lead.number
+    or (tx.role == Role.researcher.number and tx.user_id == detection.added_by)
 }

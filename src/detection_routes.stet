@@ -6,7 +6,7 @@ import server/http { Request, Response, SignedIn }
 import server/verbs { Verbs }
 import ./access { Researcher }
 import ./bands { Amplitude }
-import ./detections { Detection }
+import ./detections { Detection, Reason, Retraction }
 import ./inputs { Window }
 import ./names { Name }
 import ./paging { Listing, Paging }
@@ -15,6 +15,7 @@ import ./state { database }
 pub fn add_routes(edit router: http.Router<Text>) {
   router.write("POST /detections", append)
   router.read("GET /detections", list)
+  router.write("POST /detections/:name/retraction", retract)
 }
 
 data Entry is Json { name: Name, detection: format.Flat<Detection> }
@@ -30,6 +31,10 @@ fn append(researcher: Researcher, request: Request, new: NewDetection) -> Respon
   database.write(request, researcher.caller, (state, tx) => {
     inputs.refuse_future("time", new.time, tx.now)
     if state.detections.get(new.name) is some(known) {
+      if known.retraction is not none {
+        fail error.conflict("a retracted detection has that name", code: "name_taken")
+      }
+
       if known.time == new.time and known.strength == new.strength {
         return http.json_of(200, Entry(new.name, known))
       }
@@ -60,5 +65,23 @@ fn list(_: SignedIn<Text>, request: Request, window: Window, paging: Paging) -> 
     Listing(
       rows.page(paging.cursor, paging.limit, (name, detection) => some(Entry(name, detection)))
     )
+  })
+}
+
+data NewRetraction is Json { reason: Reason }
+
+fn retract(caller: SignedIn<Text>, request: Request, name: Name, new: NewRetraction) -> Response {
+  database.write(request, caller, (state, tx) => {
+    var detection = error.found(state.detections.get(name))
+    if not access.may_retract(tx, detection) {
+      fail error.forbidden("only its author or the lead may retract a detection")
+    }
+
+    if detection.retraction is none {
+      detection.retraction = Retraction { reason: new.reason, by: tx.user_id, at: tx.now }
+      state.detections.put(name, detection)
+    }
+
+    http.json_of(200, Entry(name, detection))
   })
 }

@@ -1,5 +1,5 @@
 import ./bands { Amplitude }
-import ./detections { Detection }
+import ./detections { Detection, Retraction }
 import ./spans { Reading, Span }
 
 // A moment that's this many seconds into 1970.
@@ -13,4 +13,8 @@ pub fn reading(start: Int, end: Int, level: Amplitude) -> Reading {
 
 pub fn quake(time: Int, strength: Amplitude) -> Detection {
   Detection { time: at(time), strength, added_by: "ann", added_at: at(0) }
+}
+
+pub fn retracted(detection: Detection) -> Detection {
+  Detection { ..detection, retraction: Retraction { reason: "wind", by: "ann", at: at(0) } }
 }

@@ -320,3 +320,26 @@ test "a split over too many local days is refused, and a shorter window isn't" {
     expect pipeline.get("/rates").status() == 200
   })
 }
+
+fn retract(client: TestClient, name: Str) -> Reply {
+  client.post("/detections/{name}/retraction", `{"reason":"mistyped"}`)
+}
+
+test "a retracted detection leaves the rates, stays in the catalog and can be replaced" {
+  with_server(() => {
+    (ann, bo) = (enroll("ann", "researcher"), enroll("bo", "researcher"))
+    _ = (set_bands([small, large]), post_noise(enroll("pipeline", "pipeline"), [noise(0, 2, 1)]))
+    _ = detect(ann, "a", 1, 50)
+    expect retract(bo, "a").status() == 403
+    expect retract(ann, "b").status() == 404
+    expect retract(ann, "a").status() == 200
+    expect retract(lead(), "a").text_at("retraction.by") == "ann"
+
+    expect detect(ann, "a", 1, 50).text_at("error") == "name_taken"
+    expect detect(ann, "a2", 1, 5).status() == 201
+    report = bo.get("/rates")
+    expect rate_at(report, "total.0") == "7200.000000, 1, 0, 0.5"
+    expect rate_at(report, "total.1") == "7200.000000, 0, 0, 0"
+    expect bo.get("/detections").text_at("items.0.retraction.reason") == "mistyped"
+  })
+}

@@ -27,6 +27,7 @@ pub fn tally(logbook: Logbook, detections: [Detection], scale: Scale) -> Tallies
         == detections[..done].count(each => qualifies(each, logbook, scale, band))
     }
 
+    if quake.retraction is not none { continue }
     noise = listening.level_at(pieces, quake.time)
     proof noise_decides_listening(logbook, scale, quake.time, noise)
     total.add_quake(scale, quake.strength, noise)
@@ -74,6 +75,7 @@ pub fn tally_groups(
         == detections[..done].count(each => qualifies(each, logbook, scale, band))
     }
 
+    if quake.retraction is not none { continue }
     noise = listening.level_at(pieces, quake.time)
     proof noise_decides_listening(logbook, scale, quake.time, noise)
     groups[grouping.group_at(quake.time).index].add_quake(scale, quake.strength, noise)
@@ -142,7 +144,9 @@ spec fn quiet_micros(pieces: [Reading], scale: Scale, band: Int) -> Int {
 }
 
 spec fn qualifies(quake: Detection, logbook: Logbook, scale: Scale, band: Int) -> Bool {
-  scale.is_in_band(band, quake.strength) and logbook.was_listening(scale, band, quake.time)
+  quake.retraction is none
+    and scale.is_in_band(band, quake.strength)
+    and logbook.was_listening(scale, band, quake.time)
 }
 
 proof fn noise_decides_listening(

@@ -18,10 +18,13 @@ KeyIndexes is store.Indexes<Name, Key> {
   fn add_keys(edit self, _name: Name, key: Key) { @hash.add_unique(key.hash) }
 }
 
-pub data DetectionIndexes { time: store.Index<Moment> }
+pub data DetectionIndexes { time: store.Index<Moment>, standing_time: store.Index<Moment> }
 
 DetectionIndexes is store.Indexes<Name, Detection> {
-  fn add_keys(edit self, _name: Name, detection: Detection) { @time.add_unique(detection.time) }
+  fn add_keys(edit self, _name: Name, detection: Detection) {
+    @time.add(detection.time)
+    if detection.retraction is none { @standing_time.add_unique(detection.time) }
+  }
 }
 
 pub type State {
@@ -92,9 +95,22 @@ pub State is saved_state.Stored {
 
     tx.guard_rule("only researchers append detections, in their own name", by_researchers)
 
-    none_rewritten = detections.all_old_rows(before.detections, _ => false)
+    none_rewritten = detections.all_changes(before.detections, (_, was, now) => {
+      original = was else return true
+      original.retraction is none
+        and now is some(edited)
+        and Detection { ..edited, retraction: none } == original
+    })
+
     kept_detections = tx.keeps_rule("a detection is never removed or rewritten", none_rewritten)
     proved require kept_detections
+
+    rightly_retracted = detections.all_changes(before.detections, (_, _, now) => {
+      detection = now else return true
+      detection.retraction is none or access.may_retract(tx, detection)
+    })
+
+    tx.guard_rule("only its author or the lead retracts a detection", rightly_retracted)
   }
 
   // A key may be revoked while a request that used it is still running.

@@ -1,6 +1,6 @@
 // These tests break each rule in `State.rules` on purpose. The routes never do, so nothing else
 // would notice if a rule were weakened or removed.
-import ./helpers { at, quake, reading, span }
+import ./helpers { at, quake, reading, retracted, span }
 
 // Returns the roles that the rules allow to make this edit.
 fn roles_allowed(before: State, make_edit: fn(edit State)) -> List<Role> {
@@ -58,4 +58,18 @@ test "a detection is never removed or rewritten" {
 
 test "only the lead sets the calendar" (calendar: Calendar) {
   expect roles_allowed(State {}, state => state.calendar = calendar) == [:lead]
+}
+
+test "only its author or the lead retracts a detection, and that can't be undone" {
+  (anns, bos) = (quake(1, 5), Detection { ..quake(2, 5), added_by: "bo" })
+  var before = State {}
+  before.detections.insert("a", anns)
+  before.detections.insert("b", bos)
+  before.detections.insert("gone", retracted(quake(3, 5)))
+  expect roles_allowed(before, state => state.detections.put("a", retracted(anns)))
+    == [:researcher, :lead]
+  expect roles_allowed(before, state => state.detections.put("b", retracted(bos))) == [:lead]
+  expect roles_allowed(before, state => state.detections.put("a", retracted(quake(1, 6))))
+    .is_empty()
+  expect roles_allowed(before, state => state.detections.put("gone", quake(3, 5))).is_empty()
 }
