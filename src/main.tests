@@ -2,6 +2,8 @@
 import json
 import tasks
 import time
+import server/access_test { Customer }
+import server/request_search
 import server/scenarios { Reply, TestClient, anonymous, as_user, kill, start }
 
 with scenarios
@@ -342,4 +344,45 @@ test "a retracted detection leaves the rates, stays in the catalog and can be re
     expect rate_at(report, "total.1") == "7200.000000, 0, 0, 0"
     expect bo.get("/detections").text_at("items.0.retraction.reason") == "mistyped"
   })
+}
+
+// One team with a key for each role, and some data for each route to work on.
+fn set_up_team(name: Str) -> Customer {
+  (pipeline, researcher) = (enroll("{name}-pipeline", "pipeline"), enroll(name, "researcher"))
+  (guest, leaver) = (enroll("{name}-guest", "guest"), enroll("{name}-leaver", "researcher"))
+  first = 10 * (access_test.names.find_where(each => each == name) else panic("an unknown team"))
+  _ = (set_bands([small, large]), set_calendar(88_775))
+  _ = post_noise(pipeline, [noise(first, first + 4, 1), noise(first + 4, first + 5, 1)])
+  _ = pipeline.delete("/noise?from={hour(first + 4)}&to={hour(first + 5)}")
+  _ = post_outages(pipeline, [period(first, first + 1)])
+  _ = pipeline.delete("/outages?start={hour(first)}&end={hour(first + 1)}")
+  _ = post_outages(pipeline, [period(first, first + 1)])  // so that the removal can be tried again
+  _ = (detect(researcher, "{name}-a", first + 2, 5), detect(researcher, "{name}-b", first + 3, 5))
+  _ = retract(researcher, "{name}-b")
+  _ = guest.get("/bands/small/intervals")
+  _ = lead().delete("/keys/{name}-leaver")
+  Customer {
+    people: [lead(), pipeline, researcher, guest],
+    refused: [
+      (guest, "POST PUT DELETE /*"),
+      (guest, "/keys/*"),
+      (researcher, "POST PUT DELETE /* except /detections/*"),
+      (researcher, "/keys/*"),
+      (pipeline, "POST PUT DELETE /* except /noise /outages"),
+      (pipeline, "/keys/*"),
+      (lead(), "POST DELETE /* except /keys/* /detections/:name/retraction"),
+      (leaver, "/* except /healthz"),
+    ],
+  }
+}
+
+// This finds every route by itself, including any that are added later.
+test "each role is refused whatever isn't its job" {
+  set_time_limit(5m)
+  access_test.run(with_server, set_up_team, [:shared("/*")])
+}
+
+test "no sequence of requests breaks a rule or gets a 500" (seed: request_search.Seed) {
+  set_time_limit(5m)
+  request_search.run(with_server, seed, set_up_team)
 }
