@@ -25,6 +25,9 @@ pub const max_batch = 10_000
 
 pub const batch_options = http.Options { max_body: 2_000_000 }
 
+// A report holds its window's readings in memory. This is enough for ten years of one a minute.
+pub const report_options = http.Options { memory: 1 << 30 }
+
 const clock_tolerance = 5m
 
 // Nothing has been measured in the future, and one mistyped year could add centuries of listening.

@@ -10,7 +10,10 @@ import ./spans { Span }
 import ./state { database }
 
 pub fn add_routes(edit router: http.Router<Text>) {
-  router.read("GET /bands/:name/intervals", list_intervals)
+  router.with(
+    inputs.report_options,
+    group => group.read("GET /bands/:name/intervals", list_intervals),
+  )
 }
 
 data Limit is http.Query { limit: PageSize = 1000 }

@@ -13,7 +13,9 @@ import ./rates
 import ./state { database }
 import ./tallies { Tallies }
 
-pub fn add_routes(edit router: http.Router<Text>) { router.read("GET /rates", report) }
+pub fn add_routes(edit router: http.Router<Text>) {
+  router.with(inputs.report_options, group => group.read("GET /rates", report))
+}
 
 type Seconds = Decimal(6)
 

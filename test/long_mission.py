@@ -1,0 +1,92 @@
+#!/usr/bin/env python3
+"""Runs the built server on a year of one reading a minute, with a crash before the reports.
+
+Each day is calm until noon and windy after it, and is down for the first half of its first hour.
+"""
+import datetime
+import json
+import os
+import subprocess
+import urllib.request
+
+LEAD = "the-lead's-test-token"
+DAYS = int(os.environ.get("DAYS", 365))
+BATCH = 10_000
+FIRST_DAY = datetime.date(2010, 1, 1)
+DATES = [(FIRST_DAY + datetime.timedelta(days=day)).isoformat() for day in range(DAYS + 1)]
+TIMES = [f"T{minute // 60:02}:{minute % 60:02}:00Z" for minute in range(1440)]
+
+
+def at(minute):
+    return DATES[minute // 1440] + TIMES[minute % 1440]
+
+
+def start():
+    environment = {**os.environ, "LEAD_TOKEN": LEAD}
+    server = subprocess.Popen([os.environ["PROGRAM"]], env=environment, stdout=subprocess.PIPE)
+    assert server.stdout.readline(), "the server didn't start"
+    return server
+
+
+def call(token, method, path, body=None):
+    headers = {"authorization": f"Bearer {token}", "content-type": "application/json"}
+    data = None if body is None else json.dumps(body).encode()
+    request = urllib.request.Request(os.environ["URL"] + path, data, headers, method=method)
+    with urllib.request.urlopen(request, timeout=60) as reply:
+        return json.load(reply)
+
+
+def enroll(role):
+    return call(LEAD, "POST", "/keys", {"name": role, "role": role})["token"]
+
+
+def load(pipeline, researcher):
+    bands = [{"name": f"band{i}", "min_strength": 2 + i} for i in range(32)]
+    call(LEAD, "PUT", "/bands", {"signal_to_noise": 2, "bands": bands})
+    seasons = [{"name": f"season{i}", "days": 15} for i in range(24)]
+    calendar = {"day_seconds": 86400, "midnight": at(0), "year_start": at(0), "seasons": seasons}
+    call(LEAD, "PUT", "/calendar", calendar)
+
+    for first in range(0, DAYS * 1440, BATCH):
+        readings = [
+            {"start": at(minute), "end": at(minute + 1), "level": 1 if minute % 1440 < 720 else 10}
+            for minute in range(first, min(first + BATCH, DAYS * 1440))
+        ]
+        assert call(pipeline, "POST", "/noise", {"readings": readings})["added"] == len(readings)
+
+    outages = [{"start": at(day * 1440), "end": at(day * 1440 + 30)} for day in range(DAYS)]
+    call(pipeline, "POST", "/outages", {"outages": outages})
+
+    # A weak quake in every hour of the first day, the first of them during the outage.
+    for hour in range(24):
+        quake = {"name": f"q{hour}", "time": at(hour * 60), "strength": 2}
+        call(researcher, "POST", "/detections", quake)
+
+
+def check_reports(guest):
+    report = call(guest, "GET", "/rates?by=season_and_hour")
+    weakest, strongest = report["total"][0], report["total"][31]
+    assert weakest["listening_seconds"] == DAYS * 11.5 * 3600, weakest
+    assert (weakest["quakes"], weakest["left_out"]) == (11, 13), weakest
+    assert strongest["listening_seconds"] == DAYS * 23.5 * 3600, strongest
+
+    assert len(report["groups"]) == 24 * 24
+    for group in report["groups"]:
+        assert (group["bands"][0]["quakes_per_hour"] is None) == (group["hour"] >= 12), group
+
+    intervals = call(guest, "GET", "/bands/band0/intervals?limit=10000")
+    assert len(intervals["items"]) == DAYS and intervals["next_from"] is None
+
+
+server = start()
+try:
+    pipeline, researcher, guest = enroll("pipeline"), enroll("researcher"), enroll("guest")
+    load(pipeline, researcher)
+    server.kill()
+    server.wait()
+    server = start()
+    check_reports(guest)
+    server.terminate()
+    assert server.wait(timeout=30) == 0, "the server didn't stop cleanly"
+finally:
+    server.kill()
