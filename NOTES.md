@@ -14,3 +14,19 @@
 5. Splitting a rate by season or local hour neither loses nor invents time or quakes.
 6. A detection that was accepted is never lost or rewritten. Its author or the lead can retract it, which takes it out of the rates and leaves it in the catalog.
 7. Only the pipeline posts noise and outages, only researchers append detections, and only the lead sets the day length and the bands. Guests change nothing.
+
+## Other rules
+- A reading that overlaps a different one gets 409, and nothing of its batch is saved. To correct readings, the pipeline removes them and posts new ones. A removal takes whole readings, even those that reach outside its window.
+- Outages may overlap each other, and may be in the future. An outage wins over any reading.
+- A detection's time, or a reading's end, can't be more than five minutes ahead of the server's clock.
+- A detection's name is never reused, and two unretracted detections can't have exactly the same time. One quake that's entered under two names at slightly different times counts twice, until one is retracted.
+- A retraction is final. A correction is a new detection, under a new name.
+- A band runs up to the next band's `min_strength`, and the last has no top. A quake that's weaker than every band, or retracted, is in no count, not even `left_out`.
+- A quake is judged by the reading that covers its time, so the pipeline has to keep a quake's own signal out of the noise level.
+- New bands, a new calendar and late or corrected data all apply to the past too. Earlier reports aren't kept.
+- Rates get 409 until the lead has set the bands, and a split does until the lead has set the calendar.
+- A split over 200,000 or more local days of recorded time gets 422. A report on much more than ten years of one reading a minute gets 507. A shorter window cures either.
+- Strengths and levels run from 0 to a billion, with up to six decimal places. The signal-to-noise ratio is above 0 and at most a million, with up to three. More places are refused, and not rounded.
+- There are 1 to 32 bands, and 1 to 24 seasons. A day lasts from one second to 50 million, with up to six places, and a season 0.1 to 100,000 local days, with up to three.
+- A name has 1 to 64 letters, digits, hyphens or underscores. A retraction's reason has up to 1,000 bytes.
+- A key's name is its holder's identity, so a new key under a revoked one's name may retract the old one's detections. No key may be named "lead", or have the lead's role.
