@@ -3,14 +3,12 @@ import error
 import server/http
 import ./spans { Span }
 
-// RFC 3339 has the years 0 to 9999, so every time that can be sent is inside this.
-const all_time = Span {
-  start: Moment.from_seconds(-62_167_219_200),
-  end: Moment.from_seconds(253_402_300_800),
-}
+// The whole range of a Moment, so that a window with no ends misses nothing that was accepted.
+const earliest = Moment.checked_from_micros(-(1 << 59)) else panic("that's in a Moment's range")
+const latest = Moment.checked_from_micros(1 << 59) else panic("that's in a Moment's range")
 
 // The time that a request is about. An end that's left out is open.
-pub data Window is http.Query { from: Moment = all_time.start, to: Moment = all_time.end }
+pub data Window is http.Query { from: Moment = earliest, to: Moment = latest }
 
 pub fn Window.span(self) -> Span {
   if @from >= @to {

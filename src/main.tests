@@ -386,3 +386,15 @@ test "no sequence of requests breaks a rule or gets a 500" (seed: request_search
   set_time_limit(5m)
   request_search.run(with_server, seed, set_up_team)
 }
+
+test "a window with no ends has everything, even a time that an offset puts before year 0" {
+  with_server(() => {
+    (pipeline, ann) = (enroll("pipeline", "pipeline"), enroll("ann", "researcher"))
+    _ = (set_bands([small]), set_calendar(88_775))
+    _ = post_noise(pipeline, [
+      `{"start":"0000-01-01T00:00:00+02:00","end":"0000-01-01T00:00:00Z","level":1}`,
+    ])
+    _ = ann.post("/detections", `{"name":"a","time":"0000-01-01T00:00:00+01:00","strength":5}`)
+    expect rate_at(ann.get("/rates?by=season_and_hour"), "total.0") == "7200.000000, 1, 0, 0.5"
+  })
+}
