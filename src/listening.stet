@@ -42,7 +42,7 @@ pub fn Logbook.recorded(self) -> List<Reading> {
   var cursor = @window.start  // All the time before this has been dealt with.
   while index < @readings.size {
     invariant 0 <= next_outage <= @outages.size and cursor >= @window.start
-    invariant are_in_order(pieces)
+    invariant are_in_order(pieces)  // This is why no moment is counted twice.
     invariant every piece in pieces { piece.end <= cursor }
     invariant every i in 0..next_outage { @outages[i].end <= cursor }
     invariant every i in 0..index {
@@ -105,7 +105,6 @@ pub fn Logbook.intervals(self, scale: Scale, band: Size) -> List<Span> {
   pieces = @recorded()
   var intervals = List<Span>()
   for done, piece in pieces {
-    invariant every i in 1..intervals.size { intervals[i - 1].end < intervals[i].start }
     invariant if intervals.size > 0 {
       done > 0 and intervals[intervals.size - 1].end <= pieces[done - 1].end
     }

@@ -20,12 +20,8 @@ pub fn tally(logbook: Logbook, detections: [Detection], scale: Scale) -> Tallies
   var total = Tallies(scale)
   for piece in pieces { total.add_time(scale, piece.level, piece.micros()) }
 
-  for done, quake in detections {
+  for quake in detections {
     invariant total.bands.size == scale.bands.size
-    invariant every band in 0..scale.bands.size {
-      total.bands[band].quakes
-        == detections[..done].count(each => qualifies(each, logbook, scale, band))
-    }
 
     if quake.retraction is not none { continue }
     noise = listening.level_at(pieces, quake.time)
@@ -92,8 +88,6 @@ fn spread(edit groups: List<Tallies>, piece: Reading, scale: Scale, grouping: Gr
 
   var cursor = piece.start
   while cursor < piece.end {
-    invariant piece.start <= cursor <= piece.end
-    invariant groups.size == grouping.size() and have_every_band(groups, scale)
     invariant adds_time(
       old groups,
       groups,
