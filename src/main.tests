@@ -398,3 +398,59 @@ test "a window with no ends has everything, even a time that an offset puts befo
     expect rate_at(ann.get("/rates?by=season_and_hour"), "total.0") == "7200.000000, 1, 0, 0.5"
   })
 }
+
+// Follows `next` to the end of a list, and returns one field of each item, a page at a time.
+fn pages_of(client: TestClient, query: Str, field: Str) -> List<Text> {
+  var pages = List<Text>(), cursor = ""
+  loop {
+    page = client.get("{query}&cursor={cursor}")
+    fields = List.filled_by(page.int_at("items.size"), i => page.text_at("items.{i}.{field}"))
+    pages.push(fields.join(" "))
+    if page.json_at("next") == "null" { return pages }
+    expect pages.size < 10  // A list that ignored its cursor would never end.
+    cursor = page.text_at("next")
+  }
+}
+
+test "paging gives each reading in the window once" {
+  with_server(() => {
+    pipeline = enroll("pipeline", "pipeline")
+    _ = post_noise(pipeline, List.filled_by(7, i => noise(2 * i, 2 * i + 2, 1)))
+    expect pages_of(pipeline, "/noise?from={hour(3)}&to={hour(12)}&limit=2", "start")
+      == ["{hour(2)} {hour(4)}", "{hour(6)} {hour(8)}", hour(10)]
+  })
+}
+
+test "paging gives each outage in the window once, even if some start together" {
+  with_server(() => {
+    pipeline = enroll("pipeline", "pipeline")
+    outside = [period(0, 3), period(1, 2), period(12, 13)]
+    inside = [period(0, 4), period(0, 20), period(5, 6), period(5, 7), period(5, 8)]
+    _ = (post_outages(pipeline, outside), post_outages(pipeline, inside))
+    expect pages_of(pipeline, "/outages?from={hour(3)}&to={hour(12)}&limit=2", "end")
+      == ["{hour(4)} {hour(20)}", "{hour(6)} {hour(7)}", hour(8)]
+  })
+}
+
+test "paging gives each detection in the window once, even if two have one time" {
+  with_server(() => {
+    ann = enroll("ann", "researcher")
+    _ = (detect(ann, "wrong", 4, 50), retract(ann, "wrong"), detect(ann, "fixed", 4, 5))
+    for at_hour in [2, 3, 10, 11, 12] { _ = detect(ann, "q{at_hour}", at_hour, 5) }
+    expect pages_of(ann, "/detections?from={hour(3)}&to={hour(12)}&limit=2", "name")
+      == ["q3 fixed", "wrong q10", "q11"]
+  })
+}
+
+test "a band's intervals are cut at both ends of the window" {
+  with_server(() => {
+    pipeline = enroll("pipeline", "pipeline")
+    _ = (
+      set_bands([small]),
+      post_noise(pipeline, [noise(0, 4, 1), noise(5, 8, 1), noise(9, 12, 1)]),
+    )
+    expect pipeline.get("/bands/small/intervals?from={hour(1)}&to={hour(7)}&limit=2").body
+      == "\{\"items\":[{period(1, 4)},{period(5, 7)}],\"next_from\":null}"
+    expect pipeline.get("/bands/small/intervals?from={hour(7)}&to={hour(1)}").status() == 400
+  })
+}
