@@ -454,3 +454,38 @@ test "a band's intervals are cut at both ends of the window" {
     expect pipeline.get("/bands/small/intervals?from={hour(7)}&to={hour(1)}").status() == 400
   })
 }
+
+test "a time may be five minutes ahead of the clock, and no more" {
+  with_server(() => {
+    (pipeline, ann) = (enroll("pipeline", "pipeline"), enroll("ann", "researcher"))
+    (lead_time, is_accepted) = each((299s, true), (301s, false))
+    moment = time.format(Clock.now() + lead_time)
+    reading = json.object().put("start", hour(0)).put("end", moment).put("level", 1)
+    detection = json.object().put("name", "a").put("time", moment).put("strength", 5)
+    for reply in [
+      post_noise(pipeline, [reading.finish()]),
+      ann.post("/detections", detection.finish()),
+    ] {
+      expect if is_accepted {
+        reply.status() < 300
+      } else {
+        reply.text_at("error") == "in_the_future"
+      }
+    }
+
+    for list in ["/noise", "/detections"] {
+      expect ann.get(list).int_at("items.size") == Int(is_accepted)
+    }
+  })
+}
+
+test "a split is refused from exactly 200,000 local days of recorded time" {
+  set_time_limit(120s)
+  with_server(() => {
+    pipeline = enroll("pipeline", "pipeline")
+    _ = (set_bands([small]), set_calendar(36, `[{"name":"all","days":100000}]`))
+    _ = (post_noise(pipeline, [noise(0, 2001, 1)]), post_outages(pipeline, [period(5, 6)]))
+    expect pipeline.get("/rates?by=season").text_at("error") == "too_many_days"
+    expect pipeline.get("/rates?by=season&from=2026-01-01T00:00:00.000001Z").status() == 200
+  })
+}

@@ -1,12 +1,15 @@
 #!/usr/bin/env python3
 """Runs the built server on a year of one reading a minute, with a crash before the reports.
 
+It then tries the limits on a batch, and corrects more readings than one request can remove.
+
 Each day is calm until noon and windy after it, and is down for the first half of its first hour.
 """
 import datetime
 import json
 import os
 import subprocess
+import urllib.error
 import urllib.request
 
 LEAD = "the-lead's-test-token"
@@ -34,6 +37,14 @@ def call(token, method, path, body=None):
     request = urllib.request.Request(os.environ["URL"] + path, data, headers, method=method)
     with urllib.request.urlopen(request, timeout=60) as reply:
         return json.load(reply)
+
+
+def status_of(*request):
+    try:
+        call(*request)
+    except urllib.error.HTTPError as refusal:
+        return refusal.code
+    return 200
 
 
 def enroll(role):
@@ -78,6 +89,35 @@ def check_reports(guest):
     assert len(intervals["items"]) == DAYS and intervals["next_from"] is None
 
 
+def check_batch_limit(pipeline):
+    """Uses the time before the mission, so that a batch's size is all that can be wrong with it."""
+    spans = [
+        {"start": f"2009-01-01T00:00:00.{i:06}Z", "end": f"2009-01-01T00:00:00.{i + 1:06}Z"}
+        for i in range(BATCH + 1)
+    ]
+    readings = [{**span, "level": 1} for span in spans]
+    for path, field, rows in [("/noise", "readings", readings), ("/outages", "outages", spans)]:
+        assert status_of(pipeline, "POST", path, {field: rows}) == 400
+        assert call(pipeline, "POST", path, {field: rows[:BATCH]})["added"] == BATCH
+
+
+def check_long_removal(pipeline):
+    def remove(first, end):
+        reply = call(pipeline, "DELETE", f"/noise?from={at(first)}&to={at(end)}")
+        return reply["removed"], reply["has_more"]
+
+    first, end = 1, 2 * BATCH + 2
+    replies = [remove(first, end) for _ in range(4)]
+    assert replies == [(BATCH, True), (BATCH, True), (1, False), (0, False)], replies
+    assert remove(end, end + BATCH) == (BATCH, False)
+
+    # Just the readings on either side are left, and the rates have forgotten the rest.
+    window = f"from={at(0)}&to={at(end + BATCH + 1)}"
+    assert len(call(pipeline, "GET", f"/noise?{window}")["items"]) == 2
+    total = call(pipeline, "GET", f"/rates?from={at(first)}&to={at(end + BATCH)}")["total"]
+    assert all(band["quakes_per_hour"] is None for band in total), total
+
+
 server = start()
 try:
     pipeline, researcher, guest = enroll("pipeline"), enroll("researcher"), enroll("guest")
@@ -86,6 +126,8 @@ try:
     server.wait()
     server = start()
     check_reports(guest)
+    check_batch_limit(pipeline)
+    check_long_removal(pipeline)
     server.terminate()
     assert server.wait(timeout=30) == 0, "the server didn't stop cleanly"
 finally:
