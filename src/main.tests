@@ -4,7 +4,8 @@ import tasks
 import time
 import server/access_test { Customer }
 import server/request_search
-import server/scenarios { Reply, TestClient, anonymous, as_user, kill, start }
+import server/scenarios { Reply, TestClient, anonymous, as_user, kill, set_disk_fault, start, wait }
+import server/two_worlds
 
 with scenarios
 
@@ -487,5 +488,67 @@ test "a split is refused from exactly 200,000 local days of recorded time" {
     _ = (post_noise(pipeline, [noise(0, 2001, 1)]), post_outages(pipeline, [period(5, 6)]))
     expect pipeline.get("/rates?by=season").text_at("error") == "too_many_days"
     expect pipeline.get("/rates?by=season&from=2026-01-01T00:00:00.000001Z").status() == 200
+  })
+}
+
+// Sign-in only sees what has reached the disk. So while the revocation is being saved, Ann's
+// request gets in, and it's `check_caller` that has to stop it.
+test "a key that's revoked while its request is running saves nothing" {
+  with_server(() => {
+    ann = enroll("ann", "researcher")
+    set_disk_fault(:slow(2s))
+    (revocation, reply) = tasks.all(
+      () => lead().delete("/keys/ann"),
+      () => {
+        wait(500ms)
+        detect(ann, "a", 1, 5)
+      },
+    )
+
+    expect revocation.status() == 204
+    expect reply.status() == 401 and reply.text_at("error") == "key_revoked"
+    expect lead().get("/detections").int_at("items.size") == 0
+  })
+}
+
+test "the server won't start without a lead's token of 16 bytes" {
+  scenarios.run(main, autostart: false, () => {
+    for setting in ["", "LEAD_TOKEN=123456789012345"] {
+      refused = scenarios.run_command(setting)
+      expect refused.exit_code == 2 and refused.stderr.contains("LEAD_TOKEN")
+    }
+
+    start(["LEAD_TOKEN=1234567890123456"])
+    expect with_token("lead", "1234567890123456").get("/keys").status() == 200
+    expect with_token("eve", "123456789012345").get("/keys").status() == 401
+  })
+}
+
+test "nobody but the lead can tell who else holds a key" {
+  set_time_limit(120s)
+  two_worlds.run(with_server, worlds => {
+    outsiders = ["guest", "researcher", "pipeline"].map(role => enroll(role, role))
+    _ = (set_bands([small]), set_calendar(88_775), detect(outsiders[1], "a", 1, 5))
+    _ = worlds.secretly(
+      owner: lead(),
+      outsiders: outsiders + [anonymous()],
+      () => lead().post("/keys", holder("reviewer", "guest")),
+    )
+
+    for outsider in outsiders + [anonymous()] { _ = post_noise(outsider, [noise(0, 2, 1)]) }
+  })
+}
+
+test "a token is shown once, and is never saved or logged" {
+  with_server(() => {
+    token = lead().post("/keys", holder("ann", "researcher")).text_at("token")
+    ann = with_token("ann", token)
+    replies = [detect(ann, "a", 1, 5), ann.get("/keys"), lead().get("/keys"), retract(lead(), "a")]
+    expect scenarios.count_writes_containing("researcher") > 0  // so that the search below can work
+    for secret in [token, lead_token] {
+      expect not replies.any(reply => reply.contains(secret))
+      expect scenarios.count_writes_containing(secret) == 0
+      expect not scenarios.server_log(0).any(line => line.contains(secret))
+    }
   })
 }
