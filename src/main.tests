@@ -1,11 +1,15 @@
 // These tests run the real server on a simulated network, disk and clock.
-import json
+import json { Json }
 import tasks
 import time
 import server/access_test { Customer }
 import server/request_search
 import server/scenarios { Reply, TestClient, anonymous, as_user, kill, set_disk_fault, start, wait }
 import server/two_worlds
+import ./groups { Split }
+import ./helpers { at }
+import ./missions { Mission, floors, mission_scale }
+import ./spans { Span }
 
 with scenarios
 
@@ -549,6 +553,106 @@ test "a token is shown once, and is never saved or logged" {
       expect not replies.any(reply => reply.contains(secret))
       expect scenarios.count_writes_containing(secret) == 0
       expect not scenarios.server_log(0).any(line => line.contains(secret))
+    }
+  })
+}
+
+// Posts a mission, and returns it without the quakes that are refused for repeating a time.
+fn post_mission(mission: Mission) -> Mission {
+  (pipeline, ann) = (enroll("pipeline", "pipeline"), enroll("ann", "researcher"))
+  setup = [
+    lead().put("/bands", json.encode(mission_scale())),
+    lead().put("/calendar", json.encode(mission.calendar())),
+    post_noise(pipeline, mission.readings().reversed().map(reading => json.encode(reading))),
+    post_outages(pipeline, mission.outages.map(outage => json.encode(outage.span()))),
+  ]
+
+  expect setup.all(reply => reply.status() == 200)
+  var posted = Mission { ..mission, quakes: [] }
+  for index, quake in mission.quakes {
+    body = json.object().put("name", "q{index}").put("time", at(quake.second))
+    reply = ann.post("/detections", body.put("strength", quake.strength).finish())
+    is_repeat = posted.quakes.any(other => other.second == quake.second and not other.is_retracted)
+    expect reply.status() == if is_repeat { 409 } else { 201 }
+    if is_repeat { continue }
+    if quake.is_retracted { expect retract(ann, "q{index}").status() == 200 }
+    posted.quakes.push(quake)
+  }
+
+  posted
+}
+
+// These are written out from README.md, so that a change to what's sent is noticed.
+data SentRate is Json {
+  band: Text,
+  min_strength: F64,
+  listening_seconds: F64,
+  quakes: Int,
+  left_out: Int,
+  quakes_per_hour: F64?,
+}
+
+data SentGroup is Json { season: Text?, hour: Int?, bands: List<SentRate> }
+data SentReport is Json { total: List<SentRate>, groups: List<SentGroup> }
+
+fn expected_rates(mission: Mission, is_in_group: fn(Int) -> Bool) -> List<SentRate> {
+  List.filled_by(floors.size, band => {
+    tally = mission.expected(band, is_in_group)
+    seconds = F64(tally.listening_micros / 1_000_000)
+    SentRate {
+      band: "from{floors[band]}",
+      min_strength: F64(floors[band]),
+      listening_seconds: seconds,
+      quakes: tally.quakes,
+      left_out: tally.left_out,
+      quakes_per_hour: if seconds == 0.0 { none } else { F64(tally.quakes * 3600) / seconds },
+    }
+  })
+}
+
+fn expected_groups(mission: Mission, split: Split) -> List<SentGroup> {
+  seasons: List<Text?> = if split is :hour { [none] } else { ["short", "long"] }
+  hours: List<Int?> = if split is :season { [none] } else { List.filled_by(24, n => some(n)) }
+  seasons.flat_map(season => hours.map(local_hour => SentGroup {
+    season,
+    hour: local_hour,
+    bands: expected_rates(
+      mission,
+      second => mission.label_at(second, split) == (season, local_hour),
+    ),
+  }))
+}
+
+fn expected_intervals(mission: Mission, band: Int) -> List<Span> {
+  var intervals = List<Span>()
+  for second in mission.window_start..mission.window_end() {
+    if not mission.is_listening(band, second) { continue }
+    if second > mission.window_start and mission.is_listening(band, second - 1) {
+      intervals[intervals.size - 1].end = at(second + 1)
+    } else {
+      intervals.push(helpers.span(second, second + 1))
+    }
+  }
+
+  intervals
+}
+
+test "every field that a guest is sent agrees with the model" (planned: Mission) {
+  set_time_limit(120s)
+  with_server(() => {
+    (mission, guest) = (post_mission(planned), enroll("gil", "guest"))
+    window = "from={mission.window().start}&to={mission.window().end}"
+    total = expected_rates(mission, _ => true)
+    expect json.decode_strict<SentReport>(guest.get("/rates?{window}").body)
+      == SentReport { total, groups: [] }
+    for split in Split.all {
+      expect json.decode_strict<SentReport>(guest.get("/rates?{window}&by={split.name}").body)
+        == SentReport { total, groups: expected_groups(mission, split) }
+    }
+
+    for band, floor in floors {
+      expect guest.get("/bands/from{floor}/intervals?{window}").json_at("items")
+        == json.encode(expected_intervals(mission, band))
     }
   })
 }

@@ -1,0 +1,119 @@
+// Small made-up missions, and a model that looks at one second of them at a time. The model is
+// written from the spec, and calls nothing of the code's.
+import ./bands { Amplitude, Band, Scale }
+import ./calendar { Calendar, Season }
+import ./detections { Detection }
+import ./groups { Split }
+import ./helpers { at, quake, reading, retracted, span }
+import ./spans { Reading, Span }
+import ./tallies { Tally }
+
+// These have few values, so that things often touch, overlap or tie.
+pub type Second = Int where -60 <= it <= 60
+pub type Length = Int where 1 <= it <= 40
+pub type Level = Int where 0 <= it <= 4
+pub type Strength = Int where 0 <= it <= 9
+pub type Few = Int where 1 <= it <= 2
+
+pub data Noise { length: Length, level: Level? }  // With no level, it's a gap in the readings.
+pub data Outage { start: Second, length: Length }
+pub data Quake { second: Second, strength: Strength, is_retracted: Bool }
+
+pub data Mission {
+  noise: List<Noise>,  // one after another, from `first_second`
+  outages: List<Outage>,
+  quakes: List<Quake>,
+  window_start: Second,
+  window_length: Length,
+  hour_seconds: Few,
+  midnight: Second,
+  year_start: Second,
+}
+
+const first_second = -50
+pub const floors = [2, 4, 7]
+const ratio = 2
+
+pub fn Mission.window_end(self) -> Int { @window_start + 3 * @window_length }
+
+pub fn Mission.is_listening(self, band: Int, second: Int) -> Bool {
+  if @outages.any(outage => outage.start <= second < outage.start + outage.length) { return false }
+  var start = first_second
+  for noise in @noise {
+    if start <= second < start + noise.length {
+      return noise.level is some(level) and level * ratio <= floors[band]
+    }
+
+    start += noise.length
+  }
+
+  false
+}
+
+// The first season is 6 local hours long, and the second is 12.
+pub fn Mission.label_at(self, second: Int, split: Split) -> (Text?, Int?) {
+  hour = (second - @midnight).floor_div(@hour_seconds).floor_mod(24)
+  hour_of_year = (second - @year_start).floor_div(@hour_seconds).floor_mod(18)
+  season: Text = if hour_of_year < 6 { "short" } else { "long" }
+  (if split is :hour { none } else { season }, if split is :season { none } else { hour })
+}
+
+pub fn Mission.expected(self, band: Int, is_in_group: fn(Int) -> Bool) -> Tally {
+  var expected = Tally {}
+  for second in @window_start..@window_end() {
+    if not is_in_group(second) { continue }
+    quakes = @quakes.count(each => {
+      each.second == second
+        and not each.is_retracted
+        and floors.count(floor => floor <= each.strength) == band + 1
+    })
+
+    if @is_listening(band, second) {
+      expected.listening_micros += 1_000_000
+      expected.quakes += quakes
+    } else {
+      expected.left_out += quakes
+    }
+  }
+
+  expected
+}
+
+// The rest of this file turns a mission into what the code takes.
+pub fn Mission.window(self) -> Span { span(@window_start, @window_end()) }
+
+pub fn Mission.readings(self) -> List<Reading> {
+  var readings = List<Reading>(), start = first_second
+  for noise in @noise {
+    if noise.level is some(level) {
+      readings.push(reading(start, start + noise.length, Amplitude(level)))
+    }
+
+    start += noise.length
+  }
+
+  readings
+}
+
+pub fn Outage.span(self) -> Span { span(@start, @start + @length) }
+
+pub fn Quake.detection(self) -> Detection {
+  detection = quake(@second, Amplitude(@strength))
+  if @is_retracted { retracted(detection) } else { detection }
+}
+
+pub fn mission_scale() -> Scale {
+  Scale {
+    signal_to_noise: 2,
+    bands: floors.map(floor => Band { name: "from{floor}", min_strength: Amplitude(floor) }),
+  }
+}
+
+pub fn Mission.calendar(self) -> Calendar {
+  Calendar {
+    day_seconds: calendar.DaySeconds(24 * @hour_seconds),
+    midnight: at(@midnight),
+    year_start: at(@year_start),
+    seasons: [Season { name: "short", days: 0.25 }, Season { name: "long", days: 0.5 }],
+  }
+}
