@@ -14,8 +14,22 @@ pub fn Grouping.size(self) -> Size {
   }
 }
 
+pub spec fn Grouping.is_in_group(self, group: Int, moment: Moment) -> Bool {
+  match @split {
+    :season => @calendar.is_in_season(group, moment)
+    :hour => @calendar.is_in_hour(group, moment)
+    :season_and_hour =>
+      @calendar.is_in_season(group / 24, moment) and @calendar.is_in_hour(group % 24, moment)
+  }
+}
+
 pub fn Grouping.group_at(self, moment: Moment) -> Position {
   claim result.index < @size()
+  claim every later: Moment {
+    if result.lasts(moment, later) {
+      every group in 0..@size() { @is_in_group(group, later) == (group == result.index) }
+    }
+  }
 
   match @split {
     :season => @calendar.season_at(moment)
@@ -33,6 +47,10 @@ pub fn Grouping.group_at(self, moment: Moment) -> Position {
 // A group's season and local hour, whichever of them it has.
 pub fn Grouping.label(self, group: Size) -> (Name?, Int?) {
   require group < @size()
+  claim (result.0 is none) == (@split is :hour) and (result.1 is none) == (@split is :season)
+  claim every moment: Moment {
+    @is_in_group(group, moment) == @calendar.fits_label(result.0, result.1, moment)
+  }
 
   match @split {
     :season => (@calendar.seasons[group].name, none)
