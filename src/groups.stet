@@ -58,3 +58,13 @@ pub fn Grouping.label(self, group: Size) -> (Name?, Int?) {
     :season_and_hour => (@calendar.seasons[group / hours_per_day].name, group % hours_per_day)
   }
 }
+
+// The time that one figure of a report is about.
+pub spec type Scope = total | group(Grouping, Int)
+
+pub spec fn Scope.has(self, moment: Moment) -> Bool {
+  match self {
+    :total => true
+    :group(grouping, group) => grouping.is_in_group(group, moment)
+  }
+}

@@ -18,3 +18,12 @@ pub Reading is Json
 pub fn Reading.span(self) -> Span { Span { start: @start, end: @end } }
 
 pub fn Reading.micros(self) -> Int { @end.micros() - @start.micros() }
+
+// Each microsecond from `start` up to `end`. A claim measures time by counting these.
+pub spec fn moments(start: Moment, end: Moment) -> List<Moment> {
+  decreases end.micros() - start.micros()
+  claim result.size == max(end.micros() - start.micros(), 0)
+  claim every i in 0..result.size { result[i].micros() == start.micros() + i }
+
+  if end <= start { [] } else { moments(start, end - 1us) + [end - 1us] }
+}

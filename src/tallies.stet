@@ -37,6 +37,7 @@ pub fn Tallies.add_time(edit self, scale: Scale, noise: Amplitude, micros: Int) 
     @bands[band].listening_micros
         == was.listening_micros + if scale.is_quiet_for(band, noise) { micros } else { 0 }
       and @bands[band].quakes == was.quakes
+      and @bands[band].left_out == was.left_out
   }
 
   for band in 0..@bands.size {
@@ -53,6 +54,8 @@ pub fn Tallies.add_quake(edit self, scale: Scale, strength: Amplitude, noise: Am
     counts =
       scale.is_in_band(band, strength) and noise is some(level) and scale.is_quiet_for(band, level)
     @bands[band].quakes == was.quakes + if counts { 1 } else { 0 }
+      and @bands[band].left_out
+        == was.left_out + if scale.is_in_band(band, strength) and not counts { 1 } else { 0 }
       and @bands[band].listening_micros == was.listening_micros
   }
 
