@@ -39,7 +39,7 @@ fn report(_: SignedIn<Text>, request: Request, window: Window, wanted: Wanted) -
   span = window.span()
   database.read(request, state => {
     scale = state.scale else fail error.conflict("the lead hasn't set the bands", code: "no_bands")
-    (logbook, detections) = (state.logbook(span), state.detections_during(span).values())
+    (logbook, detections) = (state.logbook(span), state.quakes_in(span))
     total = band_rates(scale, rates.tally(logbook, detections, scale))
     split = wanted.by else return Report { total, groups: [] }
 

@@ -16,7 +16,7 @@ fn stored(mission: Mission) -> State {
 
 test "every total and every group agrees with the model" (mission: Mission, split: Split) {
   (state, window, scale) = (stored(mission), mission.window(), mission_scale())
-  (logbook, detections) = (state.logbook(window), state.detections_during(window).values())
+  (logbook, detections) = (state.logbook(window), state.quakes_in(window))
   grouping = Grouping { calendar: mission.calendar(), split }
   total = tally(logbook, detections, scale)
   groups = tally_groups(logbook, detections, scale, grouping)

@@ -1,9 +1,11 @@
 // The stored data, and the rules that every change to it has to pass.
+part proofs/state
+
 import error
 import server/saved_state { Tx }
 import server/store
 import ./access { Role }
-import ./bands { Scale }
+import ./bands { Amplitude, Scale }
 import ./calendar { Calendar }
 import ./detections { Detection }
 import ./listening { Logbook }
@@ -40,11 +42,72 @@ pub State is store.Tables
 
 pub const database = saved_state.Database<State>.new()
 
+// What fetching a window's rows relies on: each is filed under its own time, and no two readings
+// overlap.
+pub spec fn State.is_valid(self) -> Bool { are_filed_apart(@readings) and are_filed(@outages) }
+
+spec fn are_filed_apart(readings: store.Table<Moment, Reading>) -> Bool {
+  every start: Moment {
+    if readings.row(start) is some(reading) {
+      reading.start == start and every later: Moment {
+        if start < later < reading.end { readings.row(later) is none }
+      }
+    }
+  }
+}
+
+spec fn are_filed(outages: store.Table<(Moment, Moment), Span>) -> Bool {
+  every key: (Moment, Moment) {
+    if outages.row(key) is some(outage) { key == (outage.start, outage.end) }
+  }
+}
+
+// Whether a band was listening at this moment, going by all of the stored rows.
+pub spec fn State.was_listening(self, scale: Scale, band: Int, moment: Moment) -> Bool {
+  @was_quiet(scale, band, moment) and not @was_down(moment)
+}
+
+spec fn State.was_quiet(self, scale: Scale, band: Int, moment: Moment) -> Bool {
+  any key: Moment {
+    @readings.row(key) is some(reading)
+      and reading.start <= moment < reading.end
+      and scale.is_quiet_for(band, reading.level)
+  }
+}
+
+spec fn State.was_down(self, moment: Moment) -> Bool {
+  any key: (Moment, Moment) {
+    @outages.row(key) is some(outage) and outage.start <= moment < outage.end
+  }
+}
+
 // The readings that overlap `span`, in order. They never overlap each other, so only the last one
 // to start before the span can reach into it.
 pub fn State.readings_during(self, span: Span) -> store.Iter<Moment, Reading> {
-  earlier = @readings.all().before(span.start).reversed().limit(1).values()
-  first = if earlier is [reading] and reading.end > span.start { reading.start } else { span.start }
+  claim result.plan.is_exact
+    and not result.plan.is_reversed
+    and not result.plan.is_limited
+    and not result.has_started
+  claim if are_filed_apart(@readings) {
+    every key: Moment {
+      result.plan.rows.get(key)
+        == if @readings.row(key) is some(reading)
+            and reading.start < span.end
+            and span.start < reading.end {
+              some(reading)
+            } else {
+              none
+            }
+    }
+  }
+
+  earlier = @readings.all().before(span.start).reversed().limit(1).to_list()
+  first = if earlier is [(_, reading)] and reading.end > span.start {
+    reading.start
+  } else {
+    span.start
+  }
+
   @readings.all().from(first).before(span.end)
 }
 
@@ -55,12 +118,54 @@ pub fn State.detections_during(
   @detections.all_by(it => it.time).from(span.start).before(span.end)
 }
 
+// Every detection that has been accepted, whether or not it was retracted.
+pub spec fn State.catalog(self) -> List<Detection> { @detections.entries().map(row => row.1) }
+
+// Each detection in the window, once. They go through a Map because a proof doesn't know that a
+// walk by an index never repeats a row.
+pub fn State.quakes_in(self, window: Span) -> List<Detection> {
+  claim is_permutation(result, @catalog().filter(quake => window.has(quake.time)))
+
+  by_name = @detections_during(window).to_map()
+  proof map_has_the_window(self, window, by_name)
+  by_name.values()
+}
+
 pub fn State.logbook(self, window: Span) -> Logbook {
-  Logbook {
-    window,
-    readings: @readings_during(window).values(),
-    outages: @outages.all().before(window.end).values(),
+  claim result.window == window
+  claim if @is_valid() {
+    every moment: Moment {
+      if window.has(moment) {
+        listening.covers(result.outages, moment) == @was_down(moment)
+      }
+    }
   }
+
+  claim if @is_valid() {
+    every scale: Scale {
+      every band: Int {
+        every moment: Moment {
+          if window.has(moment) {
+            listening.is_quiet_at(result.readings, scale, band, moment)
+              == @was_quiet(scale, band, moment)
+          }
+        }
+      }
+    }
+  }
+
+  readings = @readings_during(window).values()
+  prove if @is_valid() {
+    every key: Moment {
+      if @readings.row(key) is some(reading)
+          and reading.start < window.end
+          and window.start < reading.end {
+        readings.has(reading)
+      }
+    }
+  }
+
+  Logbook { window, readings, outages: @outages.all().before(window.end).values() }
 }
 
 pub State is saved_state.Stored {
