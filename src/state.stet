@@ -62,6 +62,8 @@ spec fn are_filed(outages: store.Table<(Moment, Moment), Span>) -> Bool {
   }
 }
 
+pub proof fn new_state_is_valid() { claim State {}.is_valid() }
+
 // Whether a band was listening at this moment, going by all of the stored rows.
 pub spec fn State.was_listening(self, scale: Scale, band: Int, moment: Moment) -> Bool {
   @was_quiet(scale, band, moment) and not @was_down(moment)
@@ -210,12 +212,24 @@ pub State is saved_state.Stored {
     kept_detections = tx.keeps_rule("a detection is never removed or rewritten", none_rewritten)
     proved require kept_detections
 
+    // This doesn't call `access.may_retract`, since a slip there would then be in the rule too.
     rightly_retracted = detections.all_changes(before.detections, (_, _, now) => {
       detection = now else return true
-      detection.retraction is none or access.may_retract(tx, detection)
+      retraction = detection.retraction else return true
+      is_author = tx.role == Role.researcher.number and tx.user_id == detection.added_by
+      (is_lead or is_author) and retraction.by == tx.user_id
     })
 
-    tx.guard_rule("only its author or the lead retracts a detection", rightly_retracted)
+    kept_retractions = tx.keeps_rule(
+      "only its author or the lead retracts a detection, in their own name",
+      rightly_retracted,
+    )
+    proved require kept_retractions
+
+    // Only the tests that break a rule on purpose skip this (see package.stet).
+    if not tx.skips_proof {
+      proved require if before.is_valid() { after.is_valid() }
+    }
   }
 
   // A key may be revoked while a request that used it is still running.

@@ -73,3 +73,11 @@ test "only its author or the lead retracts a detection, and that can't be undone
     .is_empty()
   expect roles_allowed(before, state => state.detections.put("gone", quake(3, 5))).is_empty()
 }
+
+test "nobody retracts a detection in someone else's name" {
+  var before = State {}
+  before.detections.insert("q", quake(1, 5))
+  retraction = detections.Retraction { reason: "wind", by: "bo", at: at(0) }
+  forged = Detection { ..quake(1, 5), retraction }
+  expect roles_allowed(before, state => state.detections.put("q", forged)).is_empty()
+}
