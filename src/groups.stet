@@ -44,13 +44,19 @@ pub fn Grouping.group_at(self, moment: Moment) -> Position {
   }
 }
 
+// Whether this season and hour name just the time that's in the group.
+pub spec fn Grouping.has_label(self, group: Int, season: Name?, hour: Int?) -> Bool {
+  (season is none) == (@split is :hour)
+    and (hour is none) == (@split is :season)
+    and every moment: Moment {
+      @is_in_group(group, moment) == @calendar.fits_label(season, hour, moment)
+    }
+}
+
 // A group's season and local hour, whichever of them it has.
 pub fn Grouping.label(self, group: Size) -> (Name?, Int?) {
   require group < @size()
-  claim (result.0 is none) == (@split is :hour) and (result.1 is none) == (@split is :season)
-  claim every moment: Moment {
-    @is_in_group(group, moment) == @calendar.fits_label(result.0, result.1, moment)
-  }
+  claim @has_label(group, result.0, result.1)
 
   match @split {
     :season => (@calendar.seasons[group].name, none)

@@ -31,6 +31,7 @@ pub spec fn are_in_order(readings: [Reading]) -> Bool {
 // The readings, cut down to the parts that are inside the window and outside every outage.
 pub fn Logbook.recorded(self) -> List<Reading> {
   claim are_in_order(result)
+  claim every piece in result { @window.start <= piece.start and piece.end <= @window.end }
   claim every moment: Moment {
     every level: Amplitude {
       has_level(result, moment, level) == @was_recording(moment, level)

@@ -65,7 +65,7 @@ pub spec fn unheard_quakes(
   detections.count(quake => scope.has(quake.time) and is_left_out(quake, logbook, scale, band))
 }
 
-spec fn is_left_out(quake: Detection, logbook: Logbook, scale: Scale, band: Int) -> Bool {
+pub spec fn is_left_out(quake: Detection, logbook: Logbook, scale: Scale, band: Int) -> Bool {
   quake.retraction is none
     and scale.is_in_band(band, quake.strength)
     and not logbook.was_listening(scale, band, quake.time)
@@ -260,7 +260,7 @@ spec fn quiet_micros(pieces: [Reading], scale: Scale, band: Int) -> Int {
   })
 }
 
-spec fn qualifies(quake: Detection, logbook: Logbook, scale: Scale, band: Int) -> Bool {
+pub spec fn qualifies(quake: Detection, logbook: Logbook, scale: Scale, band: Int) -> Bool {
   quake.retraction is none
     and scale.is_in_band(band, quake.strength)
     and logbook.was_listening(scale, band, quake.time)

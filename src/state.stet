@@ -133,27 +133,20 @@ pub fn State.quakes_in(self, window: Span) -> List<Detection> {
   by_name.values()
 }
 
+// Whether the logbook has all that's needed to say when a band was listening in its window.
+pub spec fn State.agrees_with(self, logbook: Logbook, scale: Scale) -> Bool {
+  every band: Int {
+    every moment: Moment {
+      logbook.was_listening(scale, band, moment)
+        == (logbook.window.has(moment) and @was_listening(scale, band, moment))
+    }
+  }
+}
+
 pub fn State.logbook(self, window: Span) -> Logbook {
   claim result.window == window
   claim if @is_valid() {
-    every moment: Moment {
-      if window.has(moment) {
-        listening.covers(result.outages, moment) == @was_down(moment)
-      }
-    }
-  }
-
-  claim if @is_valid() {
-    every scale: Scale {
-      every band: Int {
-        every moment: Moment {
-          if window.has(moment) {
-            listening.is_quiet_at(result.readings, scale, band, moment)
-              == @was_quiet(scale, band, moment)
-          }
-        }
-      }
-    }
+    every scale: Scale { @agrees_with(result, scale) }
   }
 
   readings = @readings_during(window).values()
@@ -167,7 +160,26 @@ pub fn State.logbook(self, window: Span) -> Logbook {
     }
   }
 
-  Logbook { window, readings, outages: @outages.all().before(window.end).values() }
+  outages = @outages.all().before(window.end).values()
+  prove if @is_valid() {
+    every moment: Moment {
+      if window.has(moment) { listening.covers(outages, moment) == @was_down(moment) }
+    }
+  }
+
+  prove if @is_valid() {
+    every scale: Scale {
+      every band: Int {
+        every moment: Moment {
+          if window.has(moment) {
+            listening.is_quiet_at(readings, scale, band, moment) == @was_quiet(scale, band, moment)
+          }
+        }
+      }
+    }
+  }
+
+  Logbook { window, readings, outages }
 }
 
 pub State is saved_state.Stored {

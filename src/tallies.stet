@@ -8,16 +8,16 @@ pub data Tally { quakes: Size = 0, left_out: Size = 0, listening_micros: Int = 0
   where listening_micros >= 0
 
 // Whether this rate, kept up for the listening time, gives back the count, apart from rounding.
-pub spec fn Tally.has_rate(self, per_hour: F64?) -> Bool {
-  rate = per_hour else return @listening_micros == 0
-  hours = F64(@listening_micros) / 3600.0 / 1e6
-  @listening_micros > 0 and (rate * hours - F64(@quakes)).abs() <= 1e-14 * F64(@quakes)
+pub spec fn is_rate(per_hour: F64?, quakes: Int, listening_micros: Int) -> Bool {
+  rate = per_hour else return listening_micros == 0
+  hours = F64(listening_micros) / 3600.0 / 1e6
+  listening_micros > 0 and (rate * hours - F64(quakes)).abs() <= 1e-14 * F64(quakes)
 }
 
 // Returns none if the rate is unknown.
 pub fn Tally.quakes_per_hour(self) -> F64? {
   claim (result is none) == (@listening_micros == 0)
-  claim @has_rate(result)
+  claim is_rate(result, @quakes, @listening_micros)
 
   if @listening_micros == 0 { return none }
   F64(@quakes) * F64(micros_per_hour) / F64(@listening_micros)

@@ -1,0 +1,105 @@
+// The terms and lemmas that only the proofs in reports.stet use.
+part of reports
+
+spec fn shows(sent: [BandRate], scale: Scale, counted: Tallies) -> Bool {
+  sent.size == scale.bands.size
+    and counted.bands.size == scale.bands.size
+    and every band, rate in sent {
+      tally = counted.bands[band]
+      rate.band == scale.bands[band].name
+        and rate.min_strength == scale.bands[band].min_strength
+        and rate.listening_seconds.units == tally.listening_micros
+        and rate.quakes == tally.quakes
+        and rate.left_out == tally.left_out
+        and tallies.is_rate(rate.quakes_per_hour, rate.quakes, rate.listening_seconds.units)
+    }
+}
+
+// Rates that are right for the rows that were fetched are right for all of the stored rows.
+proof fn fetched_rows_are_enough(
+  subject: Subject,
+  logbook: Logbook,
+  detections: [Detection],
+  counted: Tallies,
+  sent: [BandRate],
+) {
+  require logbook.window == subject.window
+  require if subject.state.is_valid() { subject.state.agrees_with(logbook, subject.scale) }
+  require is_permutation(
+    detections,
+    subject.state.catalog().filter(quake => subject.window.has(quake.time)),
+  )
+  require rates.are_right(counted, logbook, detections, subject.scale, subject.scope),
+    shows(sent, subject.scale, counted)
+  claim if subject.state.is_valid() { subject.has_rates(sent) }
+
+  if not subject.state.is_valid() { return }
+  prove every band in 0..sent.size {
+    subject.listening_micros(band)
+      == rates.listening_micros(logbook, subject.scale, band, subject.scope)
+  } by {
+    same_time(subject, logbook, band)
+  }
+
+  prove every band in 0..sent.size {
+    subject.quakes(band, true)
+        == rates.heard_quakes(detections, logbook, subject.scale, band, subject.scope)
+      and subject.quakes(band, false)
+        == rates.unheard_quakes(detections, logbook, subject.scale, band, subject.scope)
+  } by {
+    same_quakes(subject, logbook, detections, band)
+  }
+}
+
+proof fn same_time(subject: Subject, logbook: Logbook, band: Int) {
+  require logbook.window == subject.window, subject.state.agrees_with(logbook, subject.scale)
+  claim subject.listening_micros(band)
+    == rates.listening_micros(logbook, subject.scale, band, subject.scope)
+}
+
+proof fn same_quakes(subject: Subject, logbook: Logbook, detections: [Detection], band: Int) {
+  require logbook.window == subject.window, subject.state.agrees_with(logbook, subject.scale)
+  require is_permutation(
+    detections,
+    subject.state.catalog().filter(quake => subject.window.has(quake.time)),
+  )
+  claim subject.quakes(band, true)
+    == rates.heard_quakes(detections, logbook, subject.scale, band, subject.scope)
+  claim subject.quakes(band, false)
+    == rates.unheard_quakes(detections, logbook, subject.scale, band, subject.scope)
+
+  in_window = subject.state.catalog().filter(quake => subject.window.has(quake.time))
+  prove every quake in detections { subject.window.has(quake.time) }
+  prove every heard: Bool {
+    subject.quakes(band, heard) == detections.count(quake => subject.counts(quake, band, heard))
+  } by {
+    prove subject.quakes(band, heard)
+      == in_window.count(quake => subject.counts(quake, band, heard))
+    permutation_filter(detections, in_window, quake => subject.counts(quake, band, heard))
+    permutation_size(
+      detections.filter(quake => subject.counts(quake, band, heard)),
+      in_window.filter(quake => subject.counts(quake, band, heard)),
+    )
+  }
+
+  count_same(
+    detections,
+    quake => subject.counts(quake, band, true),
+    quake => subject.scope.has(quake.time) and rates.qualifies(quake, logbook, subject.scale, band),
+  )
+  count_same(
+    detections,
+    quake => subject.counts(quake, band, false),
+    quake => subject.scope.has(quake.time)
+      and rates.is_left_out(quake, logbook, subject.scale, band),
+  )
+}
+
+proof fn pieces_fit(pieces: [spans.Reading], start: Moment, end: Moment) {
+  require start <= end,
+    listening.are_in_order(pieces),
+    every piece in pieces { start <= piece.start and piece.end <= end }
+  claim pieces.sum(piece => piece.micros()) <= end.micros() - start.micros()
+
+  if pieces.last() is some(last) { pieces_fit(pieces[..pieces.size - 1], start, last.start) }
+}
