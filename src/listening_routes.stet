@@ -7,7 +7,8 @@ import ./inputs { Window }
 import ./names { Name }
 import ./paging { PageSize }
 import ./spans { Span }
-import ./state { database }
+import ./state { State, database }
+import ./listening
 
 pub fn add_routes(edit router: http.Router<Text>) {
   router.with(
@@ -29,14 +30,49 @@ fn list_intervals(
   window: Window,
   wanted: Limit,
 ) -> Intervals {
-  span = window.span()
-  database.read(request, state => {
-    scale = error.found(state.scale)
-    band = error.found(scale.bands.find_where(each => each.name == name))
-    intervals = state.logbook(span).intervals(scale, band)
-    Intervals {
-      items: intervals.first_items(wanted.limit),
-      next_from: intervals.get(wanted.limit)?.start,
+  claim if succeeds {
+    any find_intervals(_, band_name, asked, limit) returned found {
+      band_name == name
+        and asked.start == window.from
+        and asked.end == window.to
+        and limit == wanted.limit
+        and result == found
     }
-  })
+  }
+
+  span = window.span()
+  database.read(request, state => find_intervals(state, name, span, wanted.limit))
+}
+
+fn find_intervals(state: State, name: Name, window: Span, limit: PageSize) -> Intervals {
+  claim succeeds == (state.scale is some(scale) and scale.bands.any(band => band.name == name))
+  claim if succeeds and state.is_valid() and state.scale is some(scale) {
+    every band, each in scale.bands {
+      if each.name == name {
+        every moment: Moment {
+          listening.covers(result.items, moment)
+            == (window.has(moment)
+              and moment < (result.next_from else window.end)
+              and state.was_listening(scale, band, moment))
+        }
+      }
+    }
+  }
+
+  // A page only stops early when it's full, so following `next_from` always gets further.
+  claim if succeeds {
+    result.items.size <= limit
+      and if result.next_from is some(next) {
+        result.items.size == limit and result.items[limit - 1].end < next
+      }
+  }
+
+  scale = error.found(state.scale)
+  band = error.found(scale.bands.find_where(each => each.name == name))
+  intervals = state.logbook(window).intervals(scale, band)
+  prove every j in 0..intervals.size {
+    every i in 0..j { intervals[i].end < intervals[j].start }
+  }
+
+  Intervals { items: intervals.first_items(limit), next_from: intervals.get(limit)?.start }
 }
