@@ -6,8 +6,8 @@ import server/verbs { Verbs }
 import ./access { Pipeline }
 import ./inputs { Window, max_batch }
 import ./paging { Listing, Paging }
-import ./spans { Reading }
-import ./state { database }
+import ./spans { Reading, Span }
+import ./state { State, database }
 
 pub fn add_routes(edit router: http.Router<Text>) {
   // allow(mass-assignment): the pipeline is meant to set every field of a reading.
@@ -55,13 +55,51 @@ fn list(_: SignedIn<Text>, request: Request, window: Window, paging: Paging) -> 
 data Removal is http.Query { from: Moment, to: Moment }
 data Removed is Json { removed: Int, has_more: Bool }
 
-// Removes each reading that overlaps the window, which makes room for corrected ones.
 fn remove(pipeline: Pipeline, request: Request, removal: Removal) -> Response {
   span = Window { from: removal.from, to: removal.to }.span()
-  database.write(request, pipeline.caller, (state, _) => {
-    found = state.readings_during(span).limit(max_batch + 1).keys()
-    batch = found.first_items(max_batch)
-    for start in batch { state.readings.remove(start) }
-    http.json_of(200, Removed { removed: batch.size, has_more: found.size > batch.size })
-  })
+  database.write(
+    request,
+    pipeline.caller,
+    (state, _) => http.json_of(200, remove_batch(edit state, span)),
+  )
+}
+
+// Removes readings that overlap the window, which makes room for corrected ones.
+fn remove_batch(edit state: State, window: Span) -> Removed {
+  // Nothing else is touched, and `has_more` says whether any are left.
+  claim if (old state).is_valid() {
+    every key: Moment {
+      state.readings.row(key) == (old state).readings.row(key)
+        or (state.readings.row(key) is none and overlaps_at(old state, key, window))
+    }
+  }
+
+  claim if (old state).is_valid() {
+    result.has_more == any key: Moment { overlaps_at(state, key, window) }
+  }
+
+  claim if result.has_more { result.removed == 10_000 }
+
+  found = state.readings_during(window).limit(max_batch + 1).keys()
+  batch = found.first_items(max_batch)
+  for done, start in batch {
+    invariant every key: Moment {
+      state.readings.row(key)
+        == if batch[..done].has(key) { none } else { (old state).readings.row(key) }
+    }
+
+    state.readings.remove(start)
+  }
+
+  prove if (old state).is_valid() and found.size > batch.size {
+    overlaps_at(state, found[batch.size], window)
+  }
+
+  Removed { removed: batch.size, has_more: found.size > batch.size }
+}
+
+spec fn overlaps_at(state: State, key: Moment, window: Span) -> Bool {
+  state.readings.row(key) is some(reading)
+    and reading.start < window.end
+    and window.start < reading.end
 }
