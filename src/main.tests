@@ -656,3 +656,55 @@ test "every field that a guest is sent agrees with the model" (planned: Mission)
     }
   })
 }
+
+test "one quake that two researchers enter at once is in the catalog once" {
+  with_server(() => {
+    researchers = [enroll("ann", "researcher"), enroll("bo", "researcher")]
+    statuses = simulate(only: [], () => {
+      tasks.map_index(2, i => detect(researchers[i], "q{i}", 1, 5).status())
+    })
+
+    expect statuses.sorted() == [201, 409]
+    expect lead().get("/detections").int_at("items.size") == 1
+  })
+}
+
+test "a new key under an author's name may retract their detections only as a researcher" {
+  with_server(() => {
+    _ = (detect(enroll("ann", "researcher"), "a", 1, 5), lead().delete("/keys/ann"))
+    (role, status) = each(("researcher", 200), ("guest", 403), ("pipeline", 403))
+    expect retract(enroll("ann", role), "a").status() == status
+    expect lead().get("/detections").contains("mistyped") == (status == 200)
+  })
+}
+
+test "each limit in NOTES.md takes its last value and refuses the next" {
+  with_server(() => {
+    ann = enroll("ann", "researcher")
+    for extra, status in [200, 400] {
+      bands = List.filled_by(32 + extra, i => "\{\"name\":\"b{i}\",\"min_strength\":{i}}")
+      expect lead().put("/bands", "\{\"signal_to_noise\":2,\"bands\":[{bands.join(",")}]}").status()
+        == status
+      expect set_bands([small], ratio: ["0.001", "0.0011"][extra]).status() == status
+      expect set_bands([small], ratio: ["1000000", "1000000.001"][extra]).status() == status
+      for strength in [
+        ["0.000001", "0.0000011"][extra],
+        ["1000000000", "1000000000.000001"][extra],
+      ] {
+        expect set_bands(["\{\"name\":\"b\",\"min_strength\":{strength}}"]).status() == status
+      }
+
+      seasons = List.filled_by(24 + extra, i => "\{\"name\":\"s{i}\",\"days\":1}")
+      expect set_calendar(60, "[{seasons.join(",")}]").status() == status
+      expect set_calendar(50_000_000 + extra).status() == status
+      for days in [["0.1", "0.099"][extra], ["100000", "100000.001"][extra]] {
+        expect set_calendar(60, "[\{\"name\":\"s\",\"days\":{days}}]").status() == status
+      }
+
+      name = "n".repeat(64)
+      expect detect(ann, "n".repeat(64 + extra), extra, 5).status() == [201, 400][extra]
+      reason = json.object().put("reason", "r".repeat(1000 + extra)).finish()
+      expect ann.post("/detections/{name}/retraction", reason).status() == status
+    }
+  })
+}
