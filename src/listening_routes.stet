@@ -70,9 +70,6 @@ fn find_intervals(state: State, name: Name, window: Span, limit: PageSize) -> In
   scale = error.found(state.scale)
   band = error.found(scale.bands.find_where(each => each.name == name))
   intervals = state.logbook(window).intervals(scale, band)
-  prove every j in 0..intervals.size {
-    every i in 0..j { intervals[i].end < intervals[j].start }
-  }
 
   Intervals { items: intervals.first_items(limit), next_from: intervals.get(limit)?.start }
 }

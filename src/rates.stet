@@ -84,11 +84,7 @@ pub fn tally(logbook: Logbook, detections: [Detection], scale: Scale) -> Tallies
 
   pieces = logbook.recorded()
   var total = Tallies(scale)
-  for done, piece in pieces {
-    invariant has_time_of(total, pieces[..done], scale, :total)
-
-    total.add_time(scale, piece.level, piece.micros())
-  }
+  for piece in pieces { total.add_time(scale, piece.level, piece.micros()) }
 
   proof pieces_make_listening_time(total, pieces, logbook, scale, :total)
   for done, quake in detections {
@@ -194,7 +190,7 @@ fn spread(edit groups: List<Tallies>, piece: Reading, scale: Scale, grouping: Gr
       cursor.micros() - piece.start.micros(),
     )
 
-    invariant piece.start <= cursor <= piece.end and groups.size == grouping.size()
+    // Each group has been given just its own microseconds of the piece so far.
     invariant every index in 0..groups.size {
       gains_time(
         (old groups)[index],

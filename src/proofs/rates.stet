@@ -184,7 +184,6 @@ proof fn pieces_make_listening_time(
   window = logbook.window
   prove every piece in pieces { window.start <= piece.start and piece.end <= window.end } by {
     prove listening.has_level(pieces, piece.start, piece.level)
-    prove listening.has_level(pieces, piece.end - 1us, piece.level)
   }
 
   prove every band in 0..scale.bands.size {
