@@ -11,8 +11,8 @@
 2. A quake is in a band's rate only if it has that band's strength and came while that band was listening, and it counts once.
 3. A stronger band never has less listening time than a weaker one.
 4. With no listening time, the rate is unknown, and never zero.
-5. Splitting a rate by season or local hour neither loses nor invents time or quakes.
-6. A detection that was accepted is never lost or rewritten. Its author or the lead can retract it, which takes it out of the rates and leaves it in the catalog.
+5. Splitting a rate by season or local hour neither loses nor invents time or quakes, and each goes to the season and hour that it came in.
+6. A detection that was accepted is never lost or rewritten. Its author or the lead can retract it, in their own name, which takes it out of the rates and leaves it in the catalog.
 7. Only the pipeline posts noise and outages, only researchers append detections, and only the lead sets the day length and the bands. Guests change nothing.
 
 ## Other rules

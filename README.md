@@ -64,18 +64,31 @@ Times are RFC 3339, kept to the microsecond. An interval includes its start and 
 
 ## How sure it is
 
-**Proved,** for any readings, outages and detections that a report is given:
-- A band's intervals are exactly the moments of the window that have a quiet enough reading and no outage, and its listening time is the length of that time, with none counted twice.
-- A band's count is exactly the unretracted detections of its strength that came at such a moment.
-- A stronger band never has less listening time than a weaker one, in the total or in any group.
-- A rate is unknown exactly when there's no listening time.
-- The groups' listening times and counts add up to the total's.
-- No route removes a detection or changes it, except to retract it once. This takes the store's library on trust.
+**Proved,** for any window, bands and calendar, and any rows that the routes could have stored:
+- In the total and in each group, a band's listening time is exactly the microseconds of the window that have a quiet enough reading and no outage.
+- Its `quakes` are exactly the unretracted detections of its strength that came at such a moment, each once, and its `left_out` is the rest of them in the window.
+- Each group has just the time and the quakes of the season and local hour that it's labeled with. The groups' listening times and `quakes` add up to the total's.
+- `quakes_per_hour` is `quakes` divided by the listening hours, to about 14 digits, and is unknown exactly when there's no listening time.
+- Every band is in the report, with its own name and `min_strength`. A stronger one never has less listening time than a weaker one, in the total or in any group.
+- `GET /rates` answers with that report, for the `from`, `to` and `by` that it was given. Once the settings are there, making the report refuses nothing but a split whose window has 200,000 local days or more.
+- `GET /bands/:name/intervals` answers with exactly the moments when that band was listening, from `from` up to `next_from`, or else up to `to`.
+- The function behind `DELETE /noise` removes only readings that overlap its window, and its `has_more` says whether any are left.
+- No route saves a reading that overlaps another.
+- No route removes a detection or changes it, except to retract it once. Only its author or the lead can do that, in their own name.
 
-**Checked on every write:** that readings never overlap, and that each role changes only its own kind of data.
+The claims to read first are on `report` in src/reports.stet, and in `State.rules` in src/state.stet.
+
+**Where the proofs stop:**
+- They begin at a request that has been read and signed in, and end at the reply's record, before it's JSON.
+- They take the store's library on trust, and assume that only this server has written the data.
+- They're about the requests that finish. They don't say that one won't panic, or run out of time or memory.
+
+**Checked on every write:** that each role changes only its own kind of data, that a detection is appended in its researcher's own name, and that the caller's key hasn't been revoked. Overlaps, rewrites and retractions are checked then too, as well as being proved.
 
 **Only tested:**
-- Fetching a window's rows from the store, which season and hour the time and the quakes go to, and `left_out`. These are compared with a model that looks at one second at a time.
-- The division itself, the JSON that's sent, paging, sign-in and who may read what.
+- That what's posted is what's stored, reading the query, and the JSON that's sent. Generated missions are posted to the server, and every field of its reports is compared with a model that looks at one second at a time.
+- The lists of noise, outages, detections and keys, with their windows and paging, and the routes that remove noise and outages.
+- Sign-in and who may read what. Nobody but the lead can tell who else holds a key, unless that holder has signed a detection, and no token is saved or logged.
+- The limits, at their edges: five minutes ahead of the clock, 10,000 rows at a time, 200,000 local days, and most of the sizes in NOTES.md.
 - That a quake isn't in the catalog twice, and that accepted detections outlast crashes and disk faults.
 - Size. test/long_mission.py runs a year of one reading a minute, and slow/ten_years.sh runs ten.
