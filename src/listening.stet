@@ -94,24 +94,34 @@ pub spec fn is_quiet_at(readings: [Reading], scale: Scale, band: Int, moment: Mo
   }
 }
 
-// The longest stretches in which a band could be heard, in order.
-pub fn Logbook.intervals(self, scale: Scale, band: Size) -> List<Span> {
+// Whether the spans are in order, with a gap after each.
+pub spec fn are_apart(spans: [Span]) -> Bool {
+  every j in 0..spans.size {
+    every i in 0..j { spans[i].end < spans[j].start }
+  }
+}
+
+// Adds the longest stretches in which a band could be heard to those from before the window.
+pub fn Logbook.add_intervals(self, edit intervals: List<Span>, scale: Scale, band: Size) {
   require band < scale.bands.size
+  proved require are_apart(intervals), every span in intervals { span.end <= @window.start }
   claim every moment: Moment {
-    covers(result, moment) == @was_listening(scale, band, moment)
+    covers(intervals, moment)
+      == (covers(old intervals, moment) or @was_listening(scale, band, moment))
   }
 
-  claim every i in 1..result.size { result[i - 1].end < result[i].start }
+  claim are_apart(intervals) and every span in intervals { span.end <= @window.end }
 
   pieces = @recorded()
-  var intervals = List<Span>()
   for done, piece in pieces {
-    invariant if intervals.size > 0 {
-      done > 0 and intervals[intervals.size - 1].end <= pieces[done - 1].end
+    invariant are_apart(intervals)
+    invariant every span in intervals {
+      span.end <= if done == 0 { @window.start } else { pieces[done - 1].end }
     }
 
     invariant every moment: Moment {
-      covers(intervals, moment) == is_quiet_at(pieces[..done], scale, band, moment)
+      covers(intervals, moment)
+        == (covers(old intervals, moment) or is_quiet_at(pieces[..done], scale, band, moment))
     }
 
     if not scale.hears(band, piece.level) { continue }
@@ -121,8 +131,6 @@ pub fn Logbook.intervals(self, scale: Scale, band: Size) -> List<Span> {
       intervals.push(piece.span())
     }
   }
-
-  intervals
 }
 
 // Returns none if no reading covers the moment.

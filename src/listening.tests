@@ -6,6 +6,12 @@ const scale = Scale {
   bands: [Band { name: "small", min_strength: 2 }, Band { name: "large", min_strength: 20 }],
 }
 
+fn intervals_of(logbook: Logbook, band: Size) -> List<Span> {
+  var intervals = List<Span>()
+  logbook.add_intervals(edit intervals, scale, band)
+  intervals
+}
+
 test "quiet readings that touch are joined, and noise or a gap parts them" {
   readings = [
     reading(0, 2, 1),
@@ -15,8 +21,8 @@ test "quiet readings that touch are joined, and noise or a gap parts them" {
     reading(8, 9, 1),
   ]
   logbook = Logbook { window: span(0, 99), readings, outages: [] }
-  expect logbook.intervals(scale, 0) == [span(0, 4), span(6, 7), span(8, 9)]
-  expect logbook.intervals(scale, 1) == [span(0, 7), span(8, 9)]
+  expect intervals_of(logbook, 0) == [span(0, 4), span(6, 7), span(8, 9)]
+  expect intervals_of(logbook, 1) == [span(0, 7), span(8, 9)]
 }
 
 test "outages that nest, overlap or cross readings are cut out, as is time outside the window" {
@@ -26,5 +32,5 @@ test "outages that nest, overlap or cross readings are cut out, as is time outsi
     outages: [span(2, 6), span(3, 4), span(5, 7), span(9, 12), span(12, 13), span(30, 40)],
   }
 
-  expect logbook.intervals(scale, 0) == [span(1, 2), span(7, 9), span(13, 19)]
+  expect intervals_of(logbook, 0) == [span(1, 2), span(7, 9), span(13, 19)]
 }

@@ -44,6 +44,9 @@ fn list_intervals(
   database.read(request, state => find_intervals(state, name, span, wanted.limit))
 }
 
+// This many readings take about 50 MB to work on.
+const max_part_rows = 1_000_000
+
 fn find_intervals(state: State, name: Name, window: Span, limit: PageSize) -> Intervals {
   claim succeeds == (state.scale is some(scale) and scale.bands.any(band => band.name == name))
   claim if succeeds and state.is_valid() and state.scale is some(scale) {
@@ -59,6 +62,11 @@ fn find_intervals(state: State, name: Name, window: Span, limit: PageSize) -> In
     }
   }
 
+  // A stretch of listening is never sent as two intervals.
+  claim if succeeds {
+    every i in 1..result.items.size { result.items[i - 1].end < result.items[i].start }
+  }
+
   // A page only stops early when it's full, so following `next_from` always gets further.
   claim if succeeds {
     result.items.size <= limit
@@ -69,7 +77,25 @@ fn find_intervals(state: State, name: Name, window: Span, limit: PageSize) -> In
 
   scale = error.found(state.scale)
   band = error.found(scale.bands.find_where(each => each.name == name))
-  intervals = state.logbook(window).intervals(scale, band)
+
+  // The window is read a part at a time, until there's an interval that doesn't fit. The parts
+  // grow, so that a page that covers years takes only a few.
+  var intervals = List<Span>(), cursor = window.start, rows: Int = limit
+  while cursor < window.end and intervals.size <= limit {
+    invariant window.start <= cursor <= window.end
+    invariant listening.are_apart(intervals) and every span in intervals { span.end <= cursor }
+    invariant if state.is_valid() {
+      every moment: Moment {
+        listening.covers(intervals, moment)
+          == (window.start <= moment < cursor and state.was_listening(scale, band, moment))
+      }
+    }
+
+    part = state.first_part(Span { start: cursor, end: window.end }, rows)
+    state.logbook(part).add_intervals(edit intervals, scale, band)
+    cursor = part.end
+    rows = min(2 * rows, max_part_rows)
+  }
 
   Intervals { items: intervals.first_items(limit), next_from: intervals.get(limit)?.start }
 }

@@ -8,7 +8,7 @@ import server/scenarios { Reply, TestClient, anonymous, as_user, kill, set_disk_
 import server/two_worlds
 import ./groups { Split }
 import ./helpers { at }
-import ./missions { Mission, floors, mission_scale }
+import ./missions { Few, Mission, floors, mission_scale }
 import ./spans { Span }
 
 with scenarios
@@ -653,6 +653,27 @@ test "every field that a guest is sent agrees with the model" (planned: Mission)
     for band, floor in floors {
       expect guest.get("/bands/from{floor}/intervals?{window}").json_at("items")
         == json.encode(expected_intervals(mission, band))
+    }
+  })
+}
+
+data SentIntervals is Json { items: List<Span>, next_from: Moment? }
+
+test "paging gives each of the model's intervals once, and whole" (planned: Mission, limit: Few) {
+  set_time_limit(120s)
+  with_server(() => {
+    (mission, guest) = (post_mission(planned), enroll("gil", "guest"))
+    for band, floor in floors {
+      var found = List<Span>(), next_from: Moment? = mission.window().start
+      while next_from is some(from) {
+        query = "from={from}&to={mission.window().end}&limit={limit}"
+        reply = guest.get("/bands/from{floor}/intervals?{query}")
+        page = json.decode_strict<SentIntervals>(reply.body)
+        found += page.items
+        next_from = page.next_from
+      }
+
+      expect found == expected_intervals(mission, band)
     }
   })
 }

@@ -133,6 +133,19 @@ pub fn State.quakes_in(self, window: Span) -> List<Detection> {
   by_name.values()
 }
 
+// The beginning of the window, cut short so that no more than about this many readings, or this
+// many outages, start in it.
+pub fn State.first_part(self, window: Span, rows: Int) -> Span {
+  require rows > 0
+  claim result.start == window.start and result.end <= window.end
+
+  readings = @readings.all().after(window.start).before(window.end).limit(rows).keys()
+  outages = @outages.all().after(window.start).before(window.end).limit(rows).keys()
+  reading_cut = readings.get(rows - 1) else window.end
+  outage_cut = outages.get(rows - 1)?.0 else window.end
+  Span { start: window.start, end: min(reading_cut, outage_cut) }
+}
+
 // Whether the logbook has all that's needed to say when a band was listening in its window.
 pub spec fn State.agrees_with(self, logbook: Logbook, scale: Scale) -> Bool {
   every band: Int {

@@ -88,6 +88,13 @@ def check_reports(guest):
     intervals = call(guest, "GET", "/bands/band0/intervals?limit=10000")
     assert len(intervals["items"]) == DAYS and intervals["next_from"] is None
 
+    paged, next_from = [], at(0)
+    while next_from:
+        page = call(guest, "GET", f"/bands/band0/intervals?limit=1&from={next_from}")
+        paged += page["items"]
+        next_from = page["next_from"]
+    assert paged == intervals["items"]
+
 
 def check_batch_limit(pipeline):
     """Uses the time before the mission, so that a batch's size is all that can be wrong with it."""
