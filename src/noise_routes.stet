@@ -66,7 +66,9 @@ fn remove(pipeline: Pipeline, request: Request, removal: Removal) -> Response {
 
 // Removes readings that overlap the window, which makes room for corrected ones.
 fn remove_batch(edit state: State, window: Span) -> Removed {
-  // Nothing else is touched, and `has_more` says whether any are left.
+  // Nothing else is touched, and the reply says how many went and whether any are left.
+  claim identical(state, State { ..old state, readings: state.readings })
+  claim state.readings.sum_change((old state).readings, _ => 1) == -result.removed
   claim if (old state).is_valid() {
     every key: Moment {
       state.readings.row(key) == (old state).readings.row(key)
@@ -82,12 +84,25 @@ fn remove_batch(edit state: State, window: Span) -> Removed {
 
   found = state.readings_during(window).limit(max_batch + 1).keys()
   batch = found.first_items(max_batch)
+  prove every j in 0..batch.size {
+    state.readings.row(batch[j]) is not none and every i in 0..j { batch[i] < batch[j] }
+  }
+
+  prove if state.is_valid() and found.size == batch.size {
+    every key: Moment {
+      if overlaps_at(state, key, window) { batch.has(key) }
+    }
+  }
+
   for done, start in batch {
+    invariant state.readings.sum_change((old state).readings, _ => 1) == -done
     invariant every key: Moment {
       state.readings.row(key)
         == if batch[..done].has(key) { none } else { (old state).readings.row(key) }
     }
 
+    prove not batch[..done].has(start)
+    prove state.readings.row(start) is not none
     state.readings.remove(start)
   }
 
