@@ -28,6 +28,10 @@ pub spec fn are_in_order(readings: [Reading]) -> Bool {
   }
 }
 
+pub spec fn are_within(readings: [Reading], span: Span) -> Bool {
+  every reading in readings { span.start <= reading.start and reading.end <= span.end }
+}
+
 // The readings, cut down to the parts that are inside the window and outside every outage.
 pub fn Logbook.recorded(self) -> List<Reading> {
   claim are_in_order(result)

@@ -85,6 +85,10 @@ spec fn are_sensible(sent: [BandRate]) -> Bool {
   }
 }
 
+spec fn is_short(span: Span, calendar: Calendar) -> Bool {
+  span.end.micros() - span.start.micros() < 200_000 * calendar.day_seconds.units
+}
+
 pub fn report(state: State, window: Span, by: Split?) -> Report {
   claim if succeeds and state.is_valid() {
     state.scale is some(scale)
@@ -108,8 +112,13 @@ pub fn report(state: State, window: Span, by: Split?) -> Report {
   // Only a missing setting or too long a split is refused.
   claim if state.scale is not none and by is none { succeeds }
   claim if state.scale is not none and state.calendar is some(calendar) {
-    if window.end.micros() - window.start.micros() < 200_000 * calendar.day_seconds.units {
-      succeeds
+    if is_short(window, calendar) { succeeds }
+  }
+
+  // A window with no ends is never short, so this goes by the length of the mission.
+  claim if state.is_valid() and state.scale is not none and state.calendar is some(calendar) {
+    every mission: Span {
+      if is_short(mission, calendar) and state.has_readings_only_in(mission) { succeeds }
     }
   }
 
@@ -157,14 +166,25 @@ const max_local_days = 200_000
 // Splitting takes a step for each local hour, so a day length in the wrong unit could keep it busy
 // for hours.
 fn refuse_too_many_days(logbook: Logbook, calendar: Calendar) {
-  claim if logbook.window.end.micros() - logbook.window.start.micros()
-      < 200_000 * calendar.day_seconds.units {
-    succeeds
+  claim if is_short(logbook.window, calendar) { succeeds }
+  claim every mission: Span {
+    if is_short(mission, calendar) and listening.are_within(logbook.readings, mission) { succeeds }
   }
 
   pieces = logbook.recorded()
   micros = pieces.sum(piece => piece.micros())
   proof pieces_fit(pieces, logbook.window.start, logbook.window.end)
+  prove every mission: Span {
+    if listening.are_within(logbook.readings, mission) {
+      micros <= mission.end.micros() - mission.start.micros()
+    }
+  } by {
+    if listening.are_within(logbook.readings, mission) {
+      pieces_are_within(pieces, logbook, mission)
+      pieces_fit(pieces, mission.start, mission.end)
+    }
+  }
+
   if micros / calendar.day_seconds.units >= max_local_days {
     fail error.new(
       422,

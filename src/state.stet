@@ -83,6 +83,14 @@ spec fn State.was_down(self, moment: Moment) -> Bool {
   }
 }
 
+pub spec fn State.has_readings_only_in(self, span: Span) -> Bool {
+  every key: Moment {
+    if @readings.row(key) is some(reading) {
+      span.start <= reading.start and reading.end <= span.end
+    }
+  }
+}
+
 // The readings that overlap `span`, in order. They never overlap each other, so only the last one
 // to start before the span can reach into it.
 pub fn State.readings_during(self, span: Span) -> store.Iter<Moment, Reading> {
@@ -160,6 +168,12 @@ pub fn State.logbook(self, window: Span) -> Logbook {
   claim result.window == window
   claim if @is_valid() {
     every scale: Scale { @agrees_with(result, scale) }
+  }
+
+  claim if @is_valid() {
+    every span: Span {
+      if @has_readings_only_in(span) { listening.are_within(result.readings, span) }
+    }
   }
 
   readings = @readings_during(window).values()

@@ -103,3 +103,19 @@ proof fn pieces_fit(pieces: [spans.Reading], start: Moment, end: Moment) {
 
   if pieces.last() is some(last) { pieces_fit(pieces[..pieces.size - 1], start, last.start) }
 }
+
+proof fn pieces_are_within(pieces: [spans.Reading], logbook: Logbook, span: Span) {
+  require listening.are_within(logbook.readings, span)
+  require every moment: Moment {
+    every level: Amplitude {
+      listening.has_level(pieces, moment, level) == logbook.was_recording(moment, level)
+    }
+  }
+
+  claim listening.are_within(pieces, span)
+
+  prove every piece in pieces { span.start <= piece.start and piece.end <= span.end } by {
+    prove listening.has_level(pieces, piece.start, piece.level)
+    prove listening.has_level(pieces, piece.end - 1us, piece.level)
+  }
+}
