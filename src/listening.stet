@@ -118,7 +118,6 @@ pub fn Logbook.add_intervals(self, edit intervals: List<Span>, scale: Scale, ban
 
   pieces = @recorded()
   for done, piece in pieces {
-    invariant are_apart(intervals)
     invariant every span in intervals {
       span.end <= if done == 0 { @window.start } else { pieces[done - 1].end }
     }

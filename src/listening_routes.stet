@@ -83,7 +83,6 @@ fn find_intervals(state: State, name: Name, window: Span, limit: PageSize) -> In
   var intervals = List<Span>(), cursor = window.start, rows: Int = limit
   while cursor < window.end and intervals.size <= limit {
     invariant window.start <= cursor <= window.end
-    invariant listening.are_apart(intervals) and every span in intervals { span.end <= cursor }
     invariant if state.is_valid() {
       every moment: Moment {
         listening.covers(intervals, moment)

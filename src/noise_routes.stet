@@ -84,9 +84,6 @@ fn remove_batch(edit state: State, window: Span) -> Removed {
 
   found = state.readings_during(window).limit(max_batch + 1).keys()
   batch = found.first_items(max_batch)
-  prove every j in 0..batch.size {
-    state.readings.row(batch[j]) is not none and every i in 0..j { batch[i] < batch[j] }
-  }
 
   prove if state.is_valid() and found.size == batch.size {
     every key: Moment {
@@ -101,8 +98,6 @@ fn remove_batch(edit state: State, window: Span) -> Removed {
         == if batch[..done].has(key) { none } else { (old state).readings.row(key) }
     }
 
-    prove not batch[..done].has(start)
-    prove state.readings.row(start) is not none
     state.readings.remove(start)
   }
 

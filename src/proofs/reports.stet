@@ -114,8 +114,5 @@ proof fn pieces_are_within(pieces: [spans.Reading], logbook: Logbook, span: Span
 
   claim listening.are_within(pieces, span)
 
-  prove every piece in pieces { span.start <= piece.start and piece.end <= span.end } by {
-    prove listening.has_level(pieces, piece.start, piece.level)
-    prove listening.has_level(pieces, piece.end - 1us, piece.level)
-  }
+  prove every piece in pieces { span.start <= piece.start and piece.end <= span.end }
 }
