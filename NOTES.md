@@ -5,6 +5,12 @@
 - **What about time with no noise reading?** It adds no listening time, since nobody knows that it was quiet.
 - **What is a season?** The spec names only a day length. The lead also sets a local midnight, the start of a year and each season's length, and every year is the same.
 - **Has anyone searched the quiet time yet?** Time counts as soon as its noise is posted, so the latest rates are low until researchers catch up. Until the spec says how to mark time as searched, end a report's window where the search ends.
+- **When are two detections one quake?** Only when their times are exactly equal. Two researchers who pick one quake 50 ms apart count it twice, with no warning, until one retracts. A least gap set by the lead would stop that, but would also refuse a close aftershock.
+- **When did the mission begin?** A reading may start at any time in the past and be of any length. One whose start is wrongly 1970, and that overlaps no other, adds decades of listening and brings the rates near zero. A landing time or a longest reading, set by the lead, would refuse it.
+- **Should a removal trim a reading?** It takes whole readings, even those that reach outside its window, and replies with only their count. So correcting one second of a ten-hour reading drops all ten hours, unless the pipeline posts the rest again.
+- **Should an unknown query parameter be refused?** It's ignored, so `GET /rates?start=…&end=…` gives the whole mission's rates, and the reply doesn't say which window it's for.
+- **How often does the pipeline measure?** A report holds its window's readings in memory, and gets 507 past about 16 million. That's thirty years of one a minute, but six months of one a second, after which guests would have to add up shorter windows.
+- **Is a key's name a person?** It's taken to be, so whoever is given a researcher's key under a revoked one's name may retract the old one's detections.
 
 ## Rules that must always hold
 1. A band's listening time is just the time that was measured to be quiet enough for it. Outages, noisy time and unmeasured time add none, and no time counts twice.
@@ -16,17 +22,19 @@
 7. Only the pipeline posts noise and outages, only researchers append detections, and only the lead sets the day length and the bands. Guests change nothing.
 
 ## Other rules
-- A reading that overlaps a different one gets 409, and nothing of its batch is saved. To correct readings, the pipeline removes them and posts new ones. A removal takes whole readings, even those that reach outside its window.
+- A reading that overlaps a different one gets 409, and nothing of its batch is saved. To correct readings, the pipeline removes them and posts new ones.
 - Outages may overlap each other, and may be in the future. An outage wins over any reading.
 - A detection's time, or a reading's end, can't be more than five minutes ahead of the server's clock.
-- A detection's name is never reused, and two unretracted detections can't have exactly the same time. One quake that's entered under two names at slightly different times counts twice, until one is retracted.
+- A detection's name is never reused, and two unretracted detections can't have exactly the same time.
 - A retraction is final. A correction is a new detection, under a new name.
 - A band runs up to the next band's `min_strength`, and the last has no top. A quake that's weaker than every band, or retracted, is in no count, not even `left_out`.
 - A quake is judged by the reading that covers its time, so the pipeline has to keep a quake's own signal out of the noise level.
 - New bands, a new calendar and late or corrected data all apply to the past too. Earlier reports aren't kept.
 - Rates get 409 until the lead has set the bands, and a split does until the lead has set the calendar.
-- A split over 200,000 or more local days of recorded time gets 422. A report on much more than ten years of one reading a minute gets 507. A shorter window cures either.
+- A split over 200,000 or more local days of recorded time gets 422. A shorter window cures that.
+- A cursor that the list didn't give is taken to mean the first page.
+- A leap second, 23:59:60, is read as the midnight after it.
 - Strengths and levels run from 0 to a billion, with up to six decimal places. The signal-to-noise ratio is above 0 and at most a million, with up to three. More places are refused, and not rounded.
 - There are 1 to 32 bands, and 1 to 24 seasons. A day lasts from one second to 50 million, with up to six places, and a season 0.1 to 100,000 local days, with up to three.
 - A name has 1 to 64 letters, digits, hyphens or underscores. A retraction's reason has up to 1,000 bytes.
-- A key's name is its holder's identity, so a new key under a revoked one's name may retract the old one's detections. No key may be named "lead", or have the lead's role.
+- No key may be named "lead", or have the lead's role.

@@ -70,9 +70,9 @@ Times are RFC 3339, kept to the microsecond. An interval includes its start and 
 - Each group has just the time and the quakes of the season and local hour that it's labeled with. The groups' listening times and `quakes` add up to the total's.
 - `quakes_per_hour` is `quakes` divided by the listening hours, to about 14 digits, and is unknown exactly when there's no listening time.
 - Every band is in the report, with its own name and `min_strength`. A stronger one never has less listening time than a weaker one, in the total or in any group.
-- `GET /rates` answers with that report, for the `from`, `to` and `by` that it was given. Once the settings are there, making the report refuses nothing but a split whose window has 200,000 local days or more.
-- `GET /bands/:name/intervals` answers with exactly the moments when that band was listening, from `from` up to `next_from`, or else up to `to`.
-- The function behind `DELETE /noise` removes only readings that overlap its window, and its `has_more` says whether any are left.
+- `GET /rates` answers with that report, for the `from`, `to` and `by` that it was given. Once the settings are there, making the report refuses only a split, and only if both its window and the whole mission's readings span 200,000 local days or more.
+- `GET /bands/:name/intervals` answers with exactly the moments when that band was listening, from `from` up to `next_from`, or else up to `to`. No stretch of listening is cut in two.
+- The function behind `DELETE /noise` removes only readings that overlap its window, and changes nothing else. It says how many it removed, and whether any are left.
 - No route saves a reading that overlaps another.
 - No route removes a detection or changes it, except to retract it once. Only its author or the lead can do that, in their own name.
 
@@ -80,6 +80,7 @@ The claims to read first are on `report` in src/reports.stet, and in `State.rule
 
 **Where the proofs stop:**
 - They begin at a request that has been read and signed in, and end at the reply's record, before it's JSON.
+- That a route accepts a valid window, and hands the proved functions the latest saved data, is only tested.
 - They take the store's library on trust, and assume that only this server has written the data.
 - They're about the requests that finish. They don't say that one won't panic, or run out of time or memory.
 
@@ -91,4 +92,4 @@ The claims to read first are on `report` in src/reports.stet, and in `State.rule
 - Sign-in and who may read what. Nobody but the lead can tell who else holds a key, unless that holder has signed a detection, and no token is saved or logged.
 - The limits, at their edges: five minutes ahead of the clock, 10,000 rows at a time, 200,000 local days, and most of the sizes in NOTES.md.
 - That a quake isn't in the catalog twice, and that accepted detections outlast crashes and disk faults.
-- Size. test/long_mission.py runs a year of one reading a minute, and slow/ten_years.sh runs ten.
+- Size. test/long_mission.py runs a year of one reading a minute, and slow/ten_years.sh runs ten. A page of intervals costs the same however much of the mission comes after it.
