@@ -1,16 +1,9 @@
 # Notes
 
 ## Open questions about the spec
-- **How quiet is quiet enough?** The spec gives no test. A band is listened for while the noise, times a signal-to-noise ratio that the lead sets, is at most the band's weakest strength. Noise and strength are taken to be amplitudes in one unit, not decibels.
-- **What about time with no noise reading?** It adds no listening time, since nobody knows that it was quiet.
-- **What is a season?** The spec names only a day length. The lead also sets a local midnight, the start of a year and each season's length, and every year is the same.
-- **Has anyone searched the quiet time yet?** Time counts as soon as its noise is posted, so the latest rates are low until researchers catch up. Until the spec says how to mark time as searched, end a report's window where the search ends.
-- **When are two detections one quake?** Only when their times are exactly equal. Two researchers who pick one quake 50 ms apart count it twice, with no warning, until one retracts. A least gap set by the lead would stop that, but would also refuse a close aftershock.
 - **When did the mission begin?** A reading may start at any time in the past and be of any length. One whose start is wrongly 1970, and that overlaps no other, adds decades of listening and brings the rates near zero. A landing time or a longest reading, set by the lead, would refuse it.
 - **Should a removal trim a reading?** It takes whole readings, even those that reach outside its window, and replies with only their count. So correcting one second of a ten-hour reading drops all ten hours, unless the pipeline posts the rest again.
 - **Should an unknown query parameter be refused?** It's ignored, so `GET /rates?start=…&end=…` gives the whole mission's rates, and the reply doesn't say which window it's for.
-- **How often does the pipeline measure?** A report holds its window's readings in memory, and gets 507 past about 16 million. That's thirty years of one a minute, but six months of one a second, after which guests would have to add up shorter windows.
-- **Is a key's name a person?** It's taken to be, so whoever is given a researcher's key under a revoked one's name may retract the old one's detections.
 
 ## Rules that must always hold
 1. A band's listening time is just the time that was measured to be quiet enough for it. Outages, noisy time and unmeasured time add none, and no time counts twice.
@@ -22,6 +15,12 @@
 7. Only the pipeline posts noise and outages, only researchers append detections, and only the lead sets the day length and the bands. Guests change nothing.
 
 ## Other rules
+- A band listens while the noise, times the lead's signal-to-noise ratio, is at most the band's weakest strength. Noise and strength are amplitudes in one unit, not decibels.
+- Unmeasured time adds no listening time. Measured time counts as soon as it's posted, whether or not anyone has searched it for quakes.
+- The lead sets the seasons, along with a local midnight and the start of a year, and every year is the same.
+- Two detections are one quake only at exactly the same time, since a close aftershock must be accepted.
+- The pipeline measures about once a minute, so about 16 million readings in a report is enough.
+- A key's name is a person, who keeps their detections when their key is replaced.
 - A reading that overlaps a different one gets 409, and nothing of its batch is saved. To correct readings, the pipeline removes them and posts new ones.
 - Outages may overlap each other, and may be in the future. An outage wins over any reading.
 - A detection's time, or a reading's end, can't be more than five minutes ahead of the server's clock.

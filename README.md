@@ -10,7 +10,7 @@ The pipeline posts noise levels and outages, and researchers append detections. 
     export LEAD_TOKEN=$(od -An -N24 -tx1 /dev/urandom | tr -d ' \n')
     tmp/main &
 
-`LEAD_TOKEN` is the lead's bearer token, of at least 16 bytes. The server listens on `HOST` and `PORT` (127.0.0.1 and 8080), and keeps its data in the folder `DATA` (./data). If it's reached by a domain name, list that in `HOSTS`.
+`LEAD_TOKEN` is the lead's bearer token, of at least 16 bytes. It's taken exactly as given, so it mustn't end in a newline. The server listens on `HOST` and `PORT` (127.0.0.1 and 8080), and keeps its data in the folder `DATA` (./data). If it's reached by a domain name, list that in `HOSTS`.
 
 The lead issues keys, and sets the bands and the calendar:
 
@@ -61,6 +61,12 @@ Small quakes could be heard for 4 hours, and large ones for 10:
 | `GET /healthz` | anyone | Whether the server is ready |
 
 Times are RFC 3339, kept to the microsecond. An interval includes its start and not its end, and a read's `from` and `to` are optional. An error is `{"error": code, "message": …}`. [NOTES.md](NOTES.md) has the finer rules.
+
+## Limits
+
+- Two detections are one quake only at exactly the same time, so that a close aftershock is accepted. One quake that's picked twice, 50 ms apart, counts twice until one pick is retracted.
+- A report covers up to about 16 million readings, which is thirty years of one a minute. Past that it gets 507, so ask for a shorter window.
+- A key's name is a person, who keeps their detections when their key is replaced. Whoever is given a researcher's key under an old name may retract that name's detections.
 
 ## How sure it is
 
