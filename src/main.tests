@@ -96,7 +96,9 @@ test "the lead sets the bands, which have to be distinct and in order" {
 // The time that's this many hours into 2026.
 fn hour(n: Int) -> Text { time.format(Moment.from_seconds(1_767_225_600 + n * 3600)) }
 
-fn noise(start: Int, end: Int, level: Int) -> Text {
+type AnyLevel = Decimal(6)  // Unlike an Amplitude, it may be one that the server refuses.
+
+fn noise(start: Int, end: Int, level: AnyLevel) -> Text {
   json.object().put("start", hour(start)).put("end", hour(end)).put("level", level).finish()
 }
 
@@ -727,5 +729,61 @@ test "each limit in NOTES.md takes its last value and refuses the next" {
       reason = json.object().put("reason", "r".repeat(1000 + extra)).finish()
       expect ann.post("/detections/{name}/retraction", reason).status() == status
     }
+  })
+}
+
+// Ten calm hours with two small quakes. Returns the pipeline, a researcher and a guest.
+fn set_up_ten_hours() -> (TestClient, TestClient, TestClient) {
+  (pipeline, ann) = (enroll("pipeline", "pipeline"), enroll("ann", "researcher"))
+  _ = (set_bands([small, large]), post_noise(pipeline, [noise(0, 10, 0.5)]))
+  _ = (detect(ann, "a", 2, 4), detect(ann, "b", 8, 4))
+  (pipeline, ann, enroll("gil", "guest"))
+}
+
+fn remove_noise(client: TestClient, from: Int, to: Int) -> Reply {
+  client.delete("/noise?from={hour(from)}&to={hour(to)}")
+}
+
+fn has_noise(readings: [Text]) -> Bool {
+  lead().get("/noise").json_at("items") == "[{readings.join(",")}]"
+}
+
+fn small_rate() -> Text { rate_at(lead().get("/rates"), "total.0") }
+
+test "removing the middle of a reading leaves both of its ends" {
+  with_server(() => {
+    (pipeline, _, _) = set_up_ten_hours()
+    expect remove_noise(pipeline, 4, 6).body == `{"removed":1,"has_more":false}`
+    expect has_noise([noise(0, 4, 0.5), noise(6, 10, 0.5)])
+    expect small_rate() == "28800.000000, 2, 0, 0.25"
+
+    kill()
+    start([])
+    expect small_rate() == "28800.000000, 2, 0, 0.25"
+    expect remove_noise(pipeline, 4, 6).body == `{"removed":0,"has_more":false}`
+  })
+}
+
+test "what a removal leaves are ordinary readings, with room for a correction between them" {
+  with_server(() => {
+    (pipeline, _, guest) = set_up_ten_hours()
+    _ = remove_noise(pipeline, 4, 6)
+    refused = post_noise(pipeline, [noise(0, 10, 0.5)])
+    expect refused.status() == 409 and refused.text_at("error") == "overlap"
+    expect post_noise(pipeline, [noise(0, 4, 0.5)]).int_at("added") == 0
+    expect post_noise(pipeline, [noise(4, 6, 7.5)]).int_at("added") == 1
+    expect small_rate() == "28800.000000, 2, 0, 0.25"
+    expect rate_at(guest.get("/rates"), "total.1") == "36000.000000, 0, 0, 0"
+  })
+}
+
+test "a removal trims the readings at its ends, and counts each that lost time" {
+  with_server(() => {
+    (pipeline, _, _) = set_up_ten_hours()
+    _ = post_noise(pipeline, [noise(10, 12, 7.5), noise(12, 14, 1)])
+    expect remove_noise(pipeline, 8, 13).int_at("removed") == 3
+    expect has_noise([noise(0, 8, 0.5), noise(13, 14, 1)])
+    expect small_rate() == "32400.000000, 1, 1, 0.1111111111111111"
+    expect remove_noise(pipeline, 14, 15).int_at("removed") == 0
   })
 }

@@ -125,6 +125,30 @@ def check_long_removal(pipeline):
     assert all(band["quakes_per_hour"] is None for band in total), total
 
 
+def check_long_trim(pipeline):
+    """Uses the time that check_long_removal emptied."""
+    def half_past(minute):
+        return at(minute).replace(":00Z", ":30Z")
+
+    first, last = 10, 10 + BATCH + 1
+    readings = [{"start": at(i), "end": at(i + 1), "level": 1} for i in range(first, last + 1)]
+    for batch in readings[:BATCH], readings[BATCH:]:
+        assert call(pipeline, "POST", "/noise", {"readings": batch})["added"] == len(batch)
+
+    path = f"/noise?from={half_past(first)}&to={half_past(last)}"
+    assert call(pipeline, "DELETE", path) == {"removed": BATCH, "has_more": True}
+    assert call(pipeline, "GET", path)["items"] == [as_sent(each) for each in readings[BATCH:]]
+    assert call(pipeline, "DELETE", path) == {"removed": 2, "has_more": False}
+
+    left = call(pipeline, "GET", f"/noise?from={at(first)}&to={at(last + 1)}")["items"]
+    halves = [{**readings[0], "end": half_past(first)}, {**readings[-1], "start": half_past(last)}]
+    assert left == [as_sent(half) for half in halves], left
+
+
+def as_sent(reading):
+    return {**reading, **{end: reading[end].replace("Z", ".000Z") for end in ("start", "end")}}
+
+
 server = start()
 try:
     pipeline, researcher, guest = enroll("pipeline"), enroll("researcher"), enroll("guest")
@@ -135,6 +159,7 @@ try:
     check_reports(guest)
     check_batch_limit(pipeline)
     check_long_removal(pipeline)
+    check_long_trim(pipeline)
     server.terminate()
     assert server.wait(timeout=30) == 0, "the server didn't stop cleanly"
 finally:
