@@ -8,8 +8,8 @@ import server/scenarios { Reply, TestClient, anonymous, as_user, kill, set_disk_
 import server/two_worlds
 import ./groups { Split }
 import ./helpers { at }
-import ./missions { Few, Mission, floors, mission_scale }
-import ./spans { Span }
+import ./missions { Few, Length, Mission, Second, floors, mission_scale }
+import ./spans { Reading, Span }
 
 with scenarios
 
@@ -785,5 +785,61 @@ test "a removal trims the readings at its ends, and counts each that lost time" 
     expect has_noise([noise(0, 8, 0.5), noise(13, 14, 1)])
     expect small_rate() == "32400.000000, 1, 1, 0.1111111111111111"
     expect remove_noise(pipeline, 14, 15).int_at("removed") == 0
+  })
+}
+
+// The readings that a removal should leave, and how many lose time, found one second at a time.
+fn expected_removal(mission: Mission, window: Span) -> (List<Reading>, Int) {
+  var left = List<Reading>(), removed = 0
+  for reading in mission.readings() {
+    var has_lost_time = false, is_in_piece = false
+    for second in reading.start.seconds()..reading.end.seconds() {
+      is_kept = at(second) < window.start or at(second) >= window.end
+      if not is_kept {
+        has_lost_time = true
+      } else if is_in_piece {
+        left[left.size - 1].end = at(second + 1)
+      } else {
+        left.push(helpers.reading(second, second + 1, reading.level))
+      }
+
+      is_in_piece = is_kept
+    }
+
+    removed += Int(has_lost_time)
+  }
+
+  (left, removed)
+}
+
+test "a removal takes just its window's time, and changes no figure on either side of it" (
+  planned: Mission,
+  from: Second,
+  length: Length,
+) {
+  set_time_limit(120s)
+  with_server(() => {
+    (mission, pipeline) = (post_mission(planned), enroll("corrector", "pipeline"))
+    window = helpers.span(from, from + length)
+    sides = ["to={window.start}", "from={window.end}"].map(side => "/rates?by=season&{side}")
+    before = sides.map(path => json.decode_strict<SentReport>(pipeline.get(path).body))
+
+    (left, removed) = expected_removal(mission, window)
+    expect pipeline.delete("/noise?from={window.start}&to={window.end}").body
+      == "\{\"removed\":{removed},\"has_more\":false}"
+    expect pipeline.get("/noise").json_at("items") == json.encode(left)
+    expect sides.map(path => json.decode_strict<SentReport>(pipeline.get(path).body)) == before
+  })
+}
+
+test "two removals from one reading at once each take just their own time" {
+  with_server(() => {
+    (pipeline, _, _) = set_up_ten_hours()
+    counts = simulate(only: [], () => {
+      tasks.map_index(2, i => remove_noise(pipeline, 3 + 2 * i, 4 + 2 * i).int_at("removed"))
+    })
+
+    expect counts == [1, 1]
+    expect has_noise([noise(0, 3, 0.5), noise(4, 5, 0.5), noise(6, 10, 0.5)])
   })
 }

@@ -4,6 +4,7 @@ import json { Json }
 import server/http { Request, Response, SignedIn }
 import server/verbs { Verbs }
 import ./access { Pipeline }
+import ./bands { Amplitude, Scale }
 import ./inputs { Window, max_batch }
 import ./paging { Listing, Paging }
 import ./spans { Reading, Span }
@@ -66,6 +67,27 @@ fn remove(pipeline: Pipeline, request: Request, removal: Removal) -> Response {
 
 // Removes readings that overlap the window, which makes room for corrected ones.
 fn remove_batch(edit state: State, window: Span) -> Removed {
+  // Outside the window, no level changes, and so neither does when any band was listening.
+  claim if (old state).is_valid() {
+    every moment: Moment {
+      every level: Amplitude {
+        window.has(moment) or state.had_level(moment, level) == (old state).had_level(moment, level)
+      }
+    }
+  }
+
+  claim if (old state).is_valid() {
+    every scale: Scale {
+      every band: Int {
+        every moment: Moment {
+          window.has(moment)
+            or state.was_listening(scale, band, moment)
+              == (old state).was_listening(scale, band, moment)
+        }
+      }
+    }
+  }
+
   // Nothing else is touched, and the reply says how many went and whether any are left.
   claim identical(state, State { ..old state, readings: state.readings })
   claim state.readings.sum_change((old state).readings, _ => 1) == -result.removed

@@ -64,6 +64,15 @@ spec fn are_filed(outages: store.Table<(Moment, Moment), Span>) -> Bool {
 
 pub proof fn new_state_is_valid() { claim State {}.is_valid() }
 
+// Whether a stored reading gives the noise this level at this moment.
+pub spec fn State.had_level(self, moment: Moment, level: Amplitude) -> Bool {
+  any key: Moment {
+    @readings.row(key) is some(reading)
+      and reading.start <= moment < reading.end
+      and reading.level == level
+  }
+}
+
 // Whether a band was listening at this moment, going by all of the stored rows.
 pub spec fn State.was_listening(self, scale: Scale, band: Int, moment: Moment) -> Bool {
   @was_quiet(scale, band, moment) and not @was_down(moment)
