@@ -2,7 +2,6 @@
 
 ## Open questions about the spec
 - **When did the mission begin?** A reading may start at any time in the past and be of any length. One whose start is wrongly 1970, and that overlaps no other, adds decades of listening and brings the rates near zero. A landing time or a longest reading, set by the lead, would refuse it.
-- **Should a removal trim a reading?** It takes whole readings, even those that reach outside its window, and replies with only their count. So correcting one second of a ten-hour reading drops all ten hours, unless the pipeline posts the rest again.
 - **Should an unknown query parameter be refused?** It's ignored, so `GET /rates?start=…&end=…` gives the whole mission's rates, and the reply doesn't say which window it's for.
 
 ## Rules that must always hold
@@ -13,6 +12,7 @@
 5. Splitting a rate by season or local hour neither loses nor invents time or quakes, and each goes to the season and hour that it came in.
 6. A detection that was accepted is never lost or rewritten. Its author or the lead can retract it, in their own name, which takes it out of the rates and leaves it in the catalog.
 7. Only the pipeline posts noise and outages, only researchers append detections, and only the lead sets the day length and the bands. Guests change nothing.
+8. Removing noise never changes a level, a listening time or a quake's count outside the window that was asked for.
 
 ## Other rules
 - A band listens while the noise, times the lead's signal-to-noise ratio, is at most the band's weakest strength. Noise and strength are amplitudes in one unit, not decibels.
@@ -21,7 +21,8 @@
 - Two detections are one quake only at exactly the same time, since a close aftershock must be accepted.
 - The pipeline measures about once a minute, so about 16 million readings in a report is enough.
 - A key's name is a person, who keeps their detections when their key is replaced.
-- A reading that overlaps a different one gets 409, and nothing of its batch is saved. To correct readings, the pipeline removes them and posts new ones.
+- A reading that overlaps a different one gets 409, and nothing of its batch is saved. To correct readings, the pipeline removes that time and posts new ones.
+- What a removal leaves of a reading is an ordinary reading, or two if it reached past both ends, and is never joined to a neighbor. `removed` counts the readings that lost any time, once each, and `has_more` says whether any still overlaps the window.
 - Outages may overlap each other, and may be in the future. An outage wins over any reading.
 - A detection's time, or a reading's end, can't be more than five minutes ahead of the server's clock.
 - A detection's name is never reused, and two unretracted detections can't have exactly the same time.

@@ -52,7 +52,7 @@ Small quakes could be heard for 4 hours, and large ones for 10:
 | `GET /noise`, `/outages`, `/detections` `?from&to&limit&cursor` | any key | What was posted. For more, pass `next` as `cursor` |
 | `GET /bands`, `GET /calendar` | any key | The lead's settings |
 | `POST /noise`, `POST /outages` | pipeline | Adds up to 10,000, in up to 2 MB. A repeat is skipped |
-| `DELETE /noise?from&to` | pipeline | Removes the readings that overlap the window, 10,000 at a time. Repeat it while `has_more` |
+| `DELETE /noise?from&to` | pipeline | Removes the noise inside the window, and keeps the rest of each reading. It handles 10,000 readings at a time, earliest first. Repeat it while `has_more` |
 | `DELETE /outages?start&end` | pipeline | Removes one outage |
 | `POST /detections` | researcher | Appends a detection. A repeat gets 200 in place of 201 |
 | `POST /detections/:name/retraction` | its author, lead | Takes it out of the rates, given `{"reason": "…"}` |
@@ -78,7 +78,7 @@ Times are RFC 3339, kept to the microsecond. An interval includes its start and 
 - Every band is in the report, with its own name and `min_strength`. A stronger one never has less listening time than a weaker one, in the total or in any group.
 - `GET /rates` answers with that report, for the `from`, `to` and `by` that it was given. Once the settings are there, making the report refuses only a split, and only if both its window and the whole mission's readings span 200,000 local days or more.
 - `GET /bands/:name/intervals` answers with exactly the moments when that band was listening, from `from` up to `next_from`, or else up to `to`. No stretch of listening is cut in two.
-- The function behind `DELETE /noise` removes only readings that overlap its window, and changes nothing else. It says how many it removed, and whether any are left.
+- The function behind `DELETE /noise` changes no level outside its window, nor when any band was listening there, and touches no detection, outage or setting. So no figure there changes. It never stretches or joins readings. It says how many it cleared from the window, and whether any still overlap it.
 - No route saves a reading that overlaps another.
 - No route removes a detection or changes it, except to retract it once. Only its author or the lead can do that, in their own name.
 
@@ -94,7 +94,7 @@ The claims to read first are on `report` in src/reports.stet, and in `State.rule
 
 **Only tested:**
 - That what's posted is what's stored, reading the query, and the JSON that's sent. Generated missions are posted to the server, and every field of its reports is compared with a model that looks at one second at a time.
-- The lists of noise, outages, detections and keys, with their windows and paging, and the routes that remove noise and outages.
+- The lists of noise, outages, detections and keys, with their windows and paging, and the routes that remove noise and outages. That includes that a removal takes the earliest readings first, and leaves each end of a reading in one piece.
 - Sign-in and who may read what. Nobody but the lead can tell who else holds a key, unless that holder has signed a detection, and no token is saved or logged.
 - The limits, at their edges: five minutes ahead of the clock, 10,000 rows at a time, 200,000 local days, and most of the sizes in NOTES.md.
 - That a quake isn't in the catalog twice, and that accepted detections outlast crashes and disk faults.

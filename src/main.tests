@@ -141,7 +141,8 @@ test "readings that overlap a window are listed, and can be removed to correct t
 
     expect pipeline.delete("/noise").status() == 400
     expect pipeline.delete("/noise?{window}").body == `{"removed":2,"has_more":false}`
-    expect post_noise(pipeline, [noise(2, 6, 9)]).int_at("added") == 1
+    expect post_noise(pipeline, [noise(2, 6, 9)]).status() == 409
+    expect post_noise(pipeline, [noise(3, 6, 9)]).int_at("added") == 1
   })
 }
 

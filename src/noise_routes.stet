@@ -65,17 +65,10 @@ fn remove(pipeline: Pipeline, request: Request, removal: Removal) -> Response {
   )
 }
 
-// Removes readings that overlap the window, which makes room for corrected ones.
+// Cuts the window out of the earliest readings that overlap it, to make room for corrected ones.
 fn remove_batch(edit state: State, window: Span) -> Removed {
   // Outside the window, no level changes, and so neither does when any band was listening.
-  claim if (old state).is_valid() {
-    every moment: Moment {
-      every level: Amplitude {
-        window.has(moment) or state.had_level(moment, level) == (old state).had_level(moment, level)
-      }
-    }
-  }
-
+  claim if (old state).is_valid() { keeps_levels_outside(state, old state, window) }
   claim if (old state).is_valid() {
     every scale: Scale {
       every band: Int {
@@ -88,46 +81,91 @@ fn remove_batch(edit state: State, window: Span) -> Removed {
     }
   }
 
-  // Nothing else is touched, and the reply says how many went and whether any are left.
+  // Nothing else is touched, and no reading is stretched, or joined to another.
   claim identical(state, State { ..old state, readings: state.readings })
-  claim state.readings.sum_change((old state).readings, _ => 1) == -result.removed
-  claim if (old state).is_valid() {
-    every key: Moment {
-      state.readings.row(key) == (old state).readings.row(key)
-        or (state.readings.row(key) is none and overlaps_at(old state, key, window))
-    }
-  }
+  claim if (old state).is_valid() { state.is_valid() and is_cut_from(state, old state, window) }
 
+  // The reply says how many readings no longer overlap the window, and whether any still do.
+  claim if (old state).is_valid() { overlap_change(state, old state, window) == -result.removed }
   claim if (old state).is_valid() {
     result.has_more == any key: Moment { overlaps_at(state, key, window) }
   }
 
+  claim result.removed <= 10_000
   claim if result.has_more { result.removed == 10_000 }
 
-  found = state.readings_during(window).limit(max_batch + 1).keys()
+  found = state.readings_during(window).limit(max_batch + 1).to_list()
   batch = found.first_items(max_batch)
 
   prove if state.is_valid() and found.size == batch.size {
     every key: Moment {
-      if overlaps_at(state, key, window) { batch.has(key) }
+      if overlaps_at(state, key, window) {
+        any i in 0..batch.size { found[i].0 == key }
+      }
     }
   }
 
-  for done, start in batch {
-    invariant state.readings.sum_change((old state).readings, _ => 1) == -done
-    invariant every key: Moment {
-      state.readings.row(key)
-        == if batch[..done].has(key) { none } else { (old state).readings.row(key) }
+  for done, (_, reading) in batch {
+    invariant identical(state, State { ..old state, readings: state.readings })
+    invariant if (old state).is_valid() { state.is_valid() }
+    invariant if (old state).is_valid() { is_cut_from(state, old state, window) }
+    invariant if (old state).is_valid() { keeps_levels_outside(state, old state, window) }
+    invariant if (old state).is_valid() { overlap_change(state, old state, window) == -done }
+    invariant if (old state).is_valid() {
+      every i in done..found.size { state.readings.row(found[i].0) == found[i].1 }
     }
 
-    state.readings.remove(start)
+    invariant if (old state).is_valid() and found.size == batch.size {
+      every key: Moment {
+        if overlaps_at(state, key, window) {
+          any i in done..batch.size { found[i].0 == key }
+        }
+      }
+    }
+
+    state.readings.remove(reading.start)
+    if reading.start < window.start {
+      state.readings.insert(reading.start, Reading { ..reading, end: window.start })
+    }
+
+    if window.end < reading.end {
+      state.readings.insert(window.end, Reading { ..reading, start: window.end })
+    }
   }
 
   prove if (old state).is_valid() and found.size > batch.size {
-    overlaps_at(state, found[batch.size], window)
+    overlaps_at(state, found[batch.size].0, window)
   }
 
   Removed { removed: batch.size, has_more: found.size > batch.size }
+}
+
+spec fn keeps_levels_outside(after: State, before: State, window: Span) -> Bool {
+  every moment: Moment {
+    every level: Amplitude {
+      window.has(moment) or after.had_level(moment, level) == before.had_level(moment, level)
+    }
+  }
+}
+
+// Whether the readings that missed the window are as they were, and each new one is a part of an
+// old one that's outside the window, at the same level.
+spec fn is_cut_from(after: State, before: State, window: Span) -> Bool {
+  every key: Moment {
+    after.readings.row(key) == before.readings.row(key)
+      or ((before.readings.row(key) is none or overlaps_at(before, key, window))
+        and if after.readings.row(key) is some(piece) {
+          not overlaps_at(after, key, window) and before.has_reading_around(piece)
+        })
+  }
+}
+
+// How many more readings overlap the window than did before.
+spec fn overlap_change(after: State, before: State, window: Span) -> Int? {
+  after.readings.sum_change(
+    before.readings,
+    reading => Int(reading.start < window.end and window.start < reading.end),
+  )
 }
 
 spec fn overlaps_at(state: State, key: Moment, window: Span) -> Bool {

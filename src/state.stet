@@ -92,6 +92,16 @@ spec fn State.was_down(self, moment: Moment) -> Bool {
   }
 }
 
+// Whether this is all or part of one stored reading, at its level.
+pub spec fn State.has_reading_around(self, piece: Reading) -> Bool {
+  any key: Moment {
+    @readings.row(key) is some(whole)
+      and whole.start <= piece.start
+      and piece.end <= whole.end
+      and whole.level == piece.level
+  }
+}
+
 pub spec fn State.has_readings_only_in(self, span: Span) -> Bool {
   every key: Moment {
     if @readings.row(key) is some(reading) {
