@@ -751,6 +751,8 @@ fn has_noise(readings: [Text]) -> Bool {
 
 fn small_rate() -> Text { rate_at(lead().get("/rates"), "total.0") }
 
+fn small_seconds() -> Text { lead().get("/rates").json_at("total.0.listening_seconds") }
+
 test "removing the middle of a reading leaves both of its ends" {
   with_server(() => {
     (pipeline, _, _) = set_up_ten_hours()
@@ -842,5 +844,32 @@ test "two removals from one reading at once each take just their own time" {
 
     expect counts == [1, 1]
     expect has_noise([noise(0, 3, 0.5), noise(4, 5, 0.5), noise(6, 10, 0.5)])
+  })
+}
+
+// The server saved this before a reading's length had a limit. It has what `set_up_ten_hours`
+// posts, and a reading from 1970 up to those ten hours.
+const old_data = embed "../test/old_data/"
+
+fn with_old_data(scene: fn()) {
+  scenarios.run(main, autostart: false, () => {
+    for (name, contents) in old_data { scenarios.write_file("data/{name}", contents) }
+    start(["LEAD_TOKEN={lead_token}"])
+    scene()
+  })
+}
+
+test "a stored reading of decades still opens and counts, and can be trimmed to any length" {
+  with_old_data(() => {
+    pipeline = enroll("pipeline", "pipeline")
+    expect small_seconds() == "1767261600.000000"
+    expect pipeline.delete("/noise?from=2000-01-01T00:00:00Z&to=2000-01-02T00:00:00Z")
+        .int_at("removed")
+      == 1
+    kill()
+    start([])
+    expect small_seconds() == "1767175200.000000"
+    expect pipeline.delete("/noise?from=1970-01-01T00:00:00Z&to={hour(-1)}").int_at("removed") == 2
+    expect small_seconds() == "39600.000000"
   })
 }
