@@ -873,3 +873,46 @@ test "a stored reading of decades still opens and counts, and can be trimmed to 
     expect small_seconds() == "39600.000000"
   })
 }
+
+// A calm reading that ends where the ten hours begin.
+fn noise_since(start: Str) -> Text { noise(-1, 0, 0.5).replace(hour(-1), start) }
+
+// An error's status, code and field.
+fn refusal(reply: Reply) -> Text {
+  "{reply.status()} {reply.text_at("error")} {reply.text_at("field")}"
+}
+
+test "a reading that wrongly starts in 1970 is refused" {
+  with_server(() => {
+    (pipeline, _, _) = set_up_ten_hours()
+    reply = post_noise(pipeline, [noise_since("1970-01-01T00:00:00Z")])
+    expect small_rate() == "36000.000000, 2, 0, 0.2"
+    expect refusal(reply) == "400 too_long readings[0]"
+  })
+}
+
+test "a reading may last 31 days and no more, and an outage any time" {
+  with_server(() => {
+    (pipeline, _, _) = set_up_ten_hours()
+    batch = [noise(10, 11, 0.5), noise_since("2025-11-30T23:59:59.999999Z")]
+    expect refusal(post_noise(pipeline, batch)) == "400 too_long readings[1]"
+    expect small_seconds() == "36000.000000"
+
+    expect post_noise(pipeline, [noise_since("2025-12-01T00:00:00Z")]).int_at("added") == 1
+    expect small_seconds() == "2714400.000000"
+    year = `{"start":"2024-01-01T00:00:00Z","end":"2025-01-01T00:00:00Z"}`
+    expect post_outages(pipeline, [year]).int_at("added") == 1
+  })
+}
+
+test "a reading's length is judged after the future, and before a repeat or an overlap" {
+  with_old_data(() => {
+    pipeline = enroll("pipeline", "pipeline")
+    for long in [noise_since("1970-01-01T00:00:00Z"), noise(5, 1000, 1)] {
+      expect refusal(post_noise(pipeline, [long])) == "400 too_long readings[0]"
+    }
+
+    expect refusal(post_noise(pipeline, [noise(5, 1_000_000, 1)]))
+      == "400 in_the_future readings[0].end"
+  })
+}
