@@ -251,6 +251,18 @@ pub State is saved_state.Stored {
 
     tx.guard_rule("readings never overlap", are_apart)
 
+    // Longer ones were once accepted, and what a removal leaves of one may still be longer.
+    are_short = readings.all_changes(before.readings, (_, _, saved) => {
+      reading = saved else return true
+      reading.end - reading.start <= 2_678_400s
+        or before.readings_during(reading.span())
+          .limit(1)
+          .values()
+          .any(whole => whole.start <= reading.start and reading.end <= whole.end)
+    })
+
+    tx.guard_rule("a new reading lasts at most 31 days, or is part of an old one", are_short)
+
     outages_by_pipeline = outages.all_changes(before.outages, (_, _, _) => is_pipeline)
     tx.guard_rule("only the pipeline changes the outages", outages_by_pipeline)
 
@@ -287,6 +299,7 @@ pub State is saved_state.Stored {
     // Only the tests that break a rule on purpose skip this (see package.stet).
     if not tx.skips_proof {
       proved require if before.is_valid() { after.is_valid() }
+      proved require if before.is_valid() { are_short }
     }
   }
 

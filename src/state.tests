@@ -37,6 +37,27 @@ test "only the pipeline changes the noise readings, and they never overlap" {
   expect roles_allowed(before, state => state.readings.put(at(30), reading(15, 40, 2))).is_empty()
 }
 
+test "a new reading lasts at most 31 days, or is part of an old one" {
+  month = 31 * 86_400
+  var before = State {}
+  before.readings.insert(at(0), reading(0, 3 * month, 1))
+  (start, end, is_allowed) = each(
+    (-month, 0, true),
+    (-month - 1, 0, false),
+    (0, 2 * month, true),
+    (month, 3 * month, true),
+    (-1, 2 * month, false),
+    (month, 3 * month + 1, false),
+  )
+
+  allowed = roles_allowed(before, state => {
+    state.readings.remove(at(0))
+    state.readings.insert(at(start), reading(start, end, 1))
+  })
+
+  expect if is_allowed { allowed == [:pipeline] } else { allowed.is_empty() }
+}
+
 test "only the pipeline changes the outages" {
   expect roles_allowed(State {}, state => state.outages.put((at(1), at(2)), span(1, 2)))
     == [:pipeline]
