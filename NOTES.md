@@ -1,7 +1,6 @@
 # Notes
 
 ## Open questions about the spec
-- **When did the mission begin?** A reading may start at any time in the past and be of any length. One whose start is wrongly 1970, and that overlaps no other, adds decades of listening and brings the rates near zero. A landing time or a longest reading, set by the lead, would refuse it.
 - **Should an unknown query parameter be refused?** It's ignored, so `GET /rates?start=…&end=…` gives the whole mission's rates, and the reply doesn't say which window it's for.
 
 ## Rules that must always hold
@@ -13,6 +12,7 @@
 6. A detection that was accepted is never lost or rewritten. Its author or the lead can retract it, in their own name, which takes it out of the rates and leaves it in the catalog.
 7. Only the pipeline posts noise and outages, only researchers append detections, and only the lead sets the day length and the bands. Guests change nothing.
 8. Removing noise never changes a level, a listening time or a quake's count outside the window that was asked for.
+9. No newly posted reading lasts more than 31 days.
 
 ## Other rules
 - A band listens while the noise, times the lead's signal-to-noise ratio, is at most the band's weakest strength. Noise and strength are amplitudes in one unit, not decibels.
@@ -23,7 +23,8 @@
 - A key's name is a person, who keeps their detections when their key is replaced.
 - A reading that overlaps a different one gets 409, and nothing of its batch is saved. To correct readings, the pipeline removes that time and posts new ones.
 - What a removal leaves of a reading is an ordinary reading, or two if it reached past both ends, and is never joined to a neighbor. `removed` counts the readings that lost any time, once each, and `has_more` says whether any still overlaps the window.
-- Outages may overlap each other, and may be in the future. An outage wins over any reading.
+- A reading of over 31 days gets 400 `too_long`, even if it repeats or overlaps a stored one, and nothing of its batch is saved. If it also ends in the future, it gets `in_the_future`. Longer readings that are already stored still count, and can be trimmed to any length.
+- Outages may be of any length, may overlap each other, and may be in the future. An outage wins over any reading.
 - A detection's time, or a reading's end, can't be more than five minutes ahead of the server's clock.
 - A detection's name is never reused, and two unretracted detections can't have exactly the same time.
 - A retraction is final. A correction is a new detection, under a new name.

@@ -64,6 +64,7 @@ Times are RFC 3339, kept to the microsecond. An interval includes its start and 
 
 ## Limits
 
+- A posted reading lasts at most 31 days (2,678,400 seconds), or its batch gets 400 `too_long`. There's no landing time, so a short reading with a wrong date in the past isn't caught.
 - Two detections are one quake only at exactly the same time, so that a close aftershock is accepted. One quake that's picked twice, 50 ms apart, counts twice until one pick is retracted.
 - A report covers up to about 16 million readings, which is thirty years of one a minute. Past that it gets 507, so ask for a shorter window.
 - A key's name is a person, who keeps their detections when their key is replaced. Whoever is given a researcher's key under an old name may retract that name's detections.
@@ -80,6 +81,7 @@ Times are RFC 3339, kept to the microsecond. An interval includes its start and 
 - `GET /bands/:name/intervals` answers with exactly the moments when that band was listening, from `from` up to `next_from`, or else up to `to`. No stretch of listening is cut in two.
 - The function behind `DELETE /noise` changes no level outside its window, nor when any band was listening there, and touches no detection, outage or setting. So no figure there changes. It never stretches or joins readings. It says how many it cleared from the window, and whether any still overlap it.
 - No route saves a reading that overlaps another.
+- No route saves a reading of over 31 days, unless it's part of one that was already stored.
 - No route removes a detection or changes it, except to retract it once. Only its author or the lead can do that, in their own name.
 
 The claims to read first are on `report` in src/reports.stet, and in `State.rules` in src/state.stet.
@@ -90,12 +92,12 @@ The claims to read first are on `report` in src/reports.stet, and in `State.rule
 - They take the store's library on trust, and assume that only this server has written the data.
 - They're about the requests that finish. They don't say that one won't panic, or run out of time or memory.
 
-**Checked on every write:** that each role changes only its own kind of data, that a detection is appended in its researcher's own name, and that the caller's key hasn't been revoked. Overlaps, rewrites and retractions are checked then too, as well as being proved.
+**Checked on every write:** that each role changes only its own kind of data, that a detection is appended in its researcher's own name, and that the caller's key hasn't been revoked. Overlaps, lengths, rewrites and retractions are checked then too, as well as being proved.
 
 **Only tested:**
 - That what's posted is what's stored, reading the query, and the JSON that's sent. Generated missions are posted to the server, and every field of its reports is compared with a model that looks at one second at a time.
 - The lists of noise, outages, detections and keys, with their windows and paging, and the routes that remove noise and outages. That includes that a removal takes the earliest readings first, and leaves each end of a reading in one piece.
 - Sign-in and who may read what. Nobody but the lead can tell who else holds a key, unless that holder has signed a detection, and no token is saved or logged.
-- The limits, at their edges: five minutes ahead of the clock, 10,000 rows at a time, 200,000 local days, and most of the sizes in NOTES.md.
+- The limits, at their edges: five minutes ahead of the clock, 31 days for a posted reading (even a repeat), 10,000 rows at a time, 200,000 local days, and most of the sizes in NOTES.md.
 - That a quake isn't in the catalog twice, and that accepted detections outlast crashes and disk faults.
 - Size. test/long_mission.py runs a year of one reading a minute, and slow/ten_years.sh runs ten. A page of intervals costs the same however much of the mission comes after it.

@@ -468,7 +468,7 @@ test "a time may be five minutes ahead of the clock, and no more" {
     (pipeline, ann) = (enroll("pipeline", "pipeline"), enroll("ann", "researcher"))
     (lead_time, is_accepted) = each((299s, true), (301s, false))
     moment = time.format(Clock.now() + lead_time)
-    reading = json.object().put("start", hour(0)).put("end", moment).put("level", 1)
+    reading = json.object().put("start", Clock.now() - 1h).put("end", moment).put("level", 1)
     detection = json.object().put("name", "a").put("time", moment).put("strength", 5)
     for reply in [
       post_noise(pipeline, [reading.finish()]),
@@ -492,7 +492,8 @@ test "a split is refused from exactly 200,000 local days of recorded time" {
   with_server(() => {
     pipeline = enroll("pipeline", "pipeline")
     _ = (set_bands([small]), set_calendar(36, `[{"name":"all","days":100000}]`))
-    _ = (post_noise(pipeline, [noise(0, 2001, 1)]), post_outages(pipeline, [period(5, 6)]))
+    readings = [noise(0, 700, 1), noise(700, 1400, 1), noise(1400, 2001, 1)]
+    _ = (post_noise(pipeline, readings), post_outages(pipeline, [period(5, 6)]))
     expect pipeline.get("/rates?by=season").text_at("error") == "too_many_days"
     expect pipeline.get("/rates?by=season&from=2026-01-01T00:00:00.000001Z").status() == 200
   })

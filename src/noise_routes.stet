@@ -22,11 +22,24 @@ data Batch is Json { readings: List<Reading> }
 
 data Added is Json { added: Int }
 
+// Without a limit, one wrong start could add decades of listening.
+const longest_reading = 24h * 31
+
 fn add(pipeline: Pipeline, request: Request, batch: Batch) -> Response {
   database.write(request, pipeline.caller, (state, tx) => {
     var added = 0
+    spec before = state.readings
     for index, reading in batch.readings {
+      invariant every key: Moment {
+        state.readings.row(key) == before.row(key)
+          or (state.readings.row(key) is some(saved) and saved.end - saved.start <= longest_reading)
+      }
+
       inputs.refuse_future("readings[{index}].end", reading.end, tx.now)
+      if reading.end - reading.start > longest_reading {
+        too_long = error.bad_request("lasts more than 31 days", code: "too_long")
+        fail error.with_field(too_long, "readings[{index}]")
+      }
 
       // The pipeline may send it again.
       if state.readings.get(reading.start) == reading { continue }

@@ -140,6 +140,15 @@ pub fn State.readings_during(self, span: Span) -> store.Iter<Moment, Reading> {
   @readings.all().from(first).before(span.end)
 }
 
+fn State.contains(self, piece: Reading) -> Bool {
+  claim if @is_valid() { result == @has_reading_around(piece) }
+
+  @readings_during(piece.span()).limit(1).to_list() is [(_, whole)]
+    and whole.start <= piece.start
+    and piece.end <= whole.end
+    and whole.level == piece.level
+}
+
 pub fn State.detections_during(
   self,
   span: Span,
@@ -254,11 +263,7 @@ pub State is saved_state.Stored {
     // Longer ones were once accepted, and what a removal leaves of one may still be longer.
     are_short = readings.all_changes(before.readings, (_, _, saved) => {
       reading = saved else return true
-      reading.end - reading.start <= 2_678_400s
-        or before.readings_during(reading.span())
-          .limit(1)
-          .values()
-          .any(whole => whole.start <= reading.start and reading.end <= whole.end)
+      reading.end - reading.start <= 2_678_400s or before.contains(reading)
     })
 
     tx.guard_rule("a new reading lasts at most 31 days, or is part of an old one", are_short)
