@@ -917,3 +917,41 @@ test "a reading's length is judged after the future, and before a repeat or an o
       == "400 in_the_future readings[0].end"
   })
 }
+
+test "a misnamed window or option isn't answered as if it had been left out" {
+  with_server(() => {
+    (_, _, guest) = set_up_ten_hours()
+    for (path, name) in [
+      ("/rates?start={hour(0)}&end={hour(4)}", "start"),
+      ("/rates?season=spring", "season"),
+      ("/rates?By=hour", "By"),
+      ("/rates?x", "x"),
+      ("/bands?limit=1", "limit"),
+      ("/bands/small/intervals?cursor=a", "cursor"),
+    ] {
+      expect refusal(guest.get(path)) == "400 bad_request {name}"
+    }
+
+    expect guest.get("/rates?").json_at("total.0.quakes_per_hour") == "0.2"
+    for window in ["from={hour(0)}&to={hour(4)}", "&%74o={hour(4)}&"] {
+      expect guest.get("/rates?{window}").json_at("total.0.quakes_per_hour") == "0.25"
+    }
+  })
+}
+
+test "a write with an option that it doesn't have changes nothing" {
+  with_server(() => {
+    (pipeline, ann, guest) = set_up_ten_hours()
+    dry_run = pipeline.delete("/noise?from={hour(0)}&to={hour(10)}&dry_run=true")
+    expect has_noise([noise(0, 10, 0.5)])
+    expect refusal(dry_run) == "400 bad_request dry_run"
+
+    detection = json.object().put("name", "c").put("time", hour(3)).put("strength", 4).finish()
+    expect refusal(ann.post("/detections?force=1", detection)) == "400 bad_request force"
+    expect ann.get("/detections").int_at("items.size") == 2
+
+    expect anonymous().get("/healthz?x=1").status() == 200
+    expect anonymous().get("/rates?x=1").status() == 401
+    expect guest.get("/keys?x=1").status() == 403
+  })
+}
