@@ -955,3 +955,53 @@ test "a write with an option that it doesn't have changes nothing" {
     expect guest.get("/keys?x=1").status() == 403
   })
 }
+
+// The query names that a route takes, from README.md. A new route takes none until it's added here.
+table names_taken(route: Str) -> Str {
+  "GET /rates"                 => "from to by"
+  "GET /bands/:name/intervals" => "from to limit"
+  "GET /noise" or "GET /outages" or "GET /detections" => "from to limit cursor"
+  "GET /keys"                  => "limit cursor"
+  "DELETE /noise"              => "from to"
+  "DELETE /outages"            => "start end"
+  else                         => ""
+}
+
+table roles_served(route: Str) -> Str {
+  "POST /noise" or "POST /outages" or "DELETE /noise" or "DELETE /outages" => "pipeline"
+  "POST /detections"                  => "researcher"
+  "POST /detections/:name/retraction" => "researcher lead"
+  "PUT /bands" or "PUT /calendar"     => "lead"
+  "POST /keys" or "GET /keys" or "DELETE /keys/:name" => "lead"
+  else                                => "guest researcher pipeline lead"
+}
+
+// The requests have no body and no right names, so the wrong name has to be what's reported first.
+test "every route refuses each name that it doesn't take, once it has let the caller in" {
+  set_time_limit(120s)
+  with_server(() => {
+    (pipeline, ann, guest) = set_up_ten_hours()
+    clients = [("guest", guest), ("researcher", ann), ("pipeline", pipeline), ("lead", lead())]
+    before = scenarios.stored_rows()
+    name = each("from", "to", "start", "end", "by", "limit", "cursor", "name", "From", "to.x")
+    for (method, pattern) in scenarios.served_routes() {
+      route = "{method} {pattern}"
+      if pattern == "/healthz" or names_taken(route).words().has(name) { continue }
+      for path in scenarios.fill_in_path(pattern, ["a", "gil", "small", "no.name"]) {
+        for target in ["{path}?{name}", "{path}?{name}={hour(1)}"] {
+          expect anonymous().call(method, target, "").status() == 401
+          for (role, client) in clients {
+            reply = client.call(method, target, "")
+            if roles_served(route).words().has(role) {
+              expect refusal(reply) == "400 bad_request {name}"
+            } else {
+              expect reply.status() == 403
+            }
+          }
+        }
+      }
+    }
+
+    expect scenarios.stored_rows() == before
+  })
+}
