@@ -1,7 +1,7 @@
 # Notes
 
 ## Open questions about the spec
-- **Should an unknown query parameter be refused?** It's ignored, so `GET /rates?start=…&end=…` gives the whole mission's rates, and the reply doesn't say which window it's for.
+None.
 
 ## Rules that must always hold
 1. A band's listening time is just the time that was measured to be quiet enough for it. Outages, noisy time and unmeasured time add none, and no time counts twice.
@@ -13,6 +13,7 @@
 7. Only the pipeline posts noise and outages, only researchers append detections, and only the lead sets the day length and the bands. Guests change nothing.
 8. Removing noise never changes a level, a listening time or a quake's count outside the window that was asked for.
 9. No newly posted reading lasts more than 31 days.
+10. A request with a query name that its route doesn't take, other than to `/healthz`, never succeeds or changes anything.
 
 ## Other rules
 - A band listens while the noise, times the lead's signal-to-noise ratio, is at most the band's weakest strength. Noise and strength are amplitudes in one unit, not decibels.
@@ -33,6 +34,7 @@
 - New bands, a new calendar and late or corrected data all apply to the past too. Earlier reports aren't kept.
 - Rates get 409 until the lead has set the bands, and a split does until the lead has set the calendar.
 - A split over 200,000 or more local days of recorded time gets 422. A shorter window cures that.
+- Query names are case-sensitive, and count even with no value. An empty query is fine. A wrong name is reported ahead of a missing or bad value, but after 401, and after 403 for a role that may never use the route.
 - A cursor that the list didn't give is taken to mean the first page.
 - A leap second, 23:59:60, is read as the midnight after it.
 - Strengths and levels run from 0 to a billion, with up to six decimal places. The signal-to-noise ratio is above 0 and at most a million, with up to three. More places are refused, and not rounded.

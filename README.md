@@ -57,10 +57,10 @@ Small quakes could be heard for 4 hours, and large ones for 10:
 | `POST /detections` | researcher | Appends a detection. A repeat gets 200 in place of 201 |
 | `POST /detections/:name/retraction` | its author, lead | Takes it out of the rates, given `{"reason": "…"}` |
 | `PUT /bands`, `PUT /calendar` | lead | Replaces a setting |
-| `POST /keys`, `GET /keys`, `DELETE /keys/:name` | lead | Issues, lists and revokes keys. A token is shown only once |
+| `POST /keys`, `GET /keys?limit&cursor`, `DELETE /keys/:name` | lead | Issues, lists and revokes keys. A token is shown only once |
 | `GET /healthz` | anyone | Whether the server is ready |
 
-Times are RFC 3339, kept to the microsecond. An interval includes its start and not its end, and a read's `from` and `to` are optional. An error is `{"error": code, "message": …}`. [NOTES.md](NOTES.md) has the finer rules.
+Times are RFC 3339, kept to the microsecond. An interval includes its start and not its end, and a read's `from` and `to` are optional. An error is `{"error": code, "message": …}`. On every route but `/healthz`, a query name that the route doesn't take gets 400 `bad_request`, with that name as `field`. [NOTES.md](NOTES.md) has the finer rules.
 
 ## Limits
 
@@ -97,6 +97,7 @@ The claims to read first are on `report` in src/reports.stet, and in `State.rule
 **Only tested:**
 - That what's posted is what's stored, reading the query, and the JSON that's sent. Generated missions are posted to the server, and every field of its reports is compared with a model that looks at one second at a time.
 - The lists of noise, outages, detections and keys, with their windows and paging, and the routes that remove noise and outages. That includes that a removal takes the earliest readings first, and leaves each end of a reading in one piece.
+- That a query name that a route doesn't take is refused, and changes nothing. The test finds every route by itself, and tries each role.
 - Sign-in and who may read what. Nobody but the lead can tell who else holds a key, unless that holder has signed a detection, and no token is saved or logged.
 - The limits, at their edges: five minutes ahead of the clock, 31 days for a posted reading (even a repeat), 10,000 rows at a time, 200,000 local days, and most of the sizes in NOTES.md.
 - That a quake isn't in the catalog twice, and that accepted detections outlast crashes and disk faults.

@@ -63,6 +63,10 @@ pub Researcher is verbs.Caller<Text> {
   }
 }
 
+pub fn may_ever_retract(role: Int) -> Bool {
+  role == Role.lead.number or role == Role.researcher.number
+}
+
 pub fn may_retract(tx: Tx, detection: Detection) -> Bool {
   tx.role == Role.lead.number
     or (tx.role == Role.researcher.number and tx.user_id == detection.added_by)

@@ -2,7 +2,7 @@
 import error
 import format
 import json { Json }
-import server/http { Request, Response, SignedIn }
+import server/http { Later, Request, Response, SignedIn }
 import server/verbs { Verbs }
 import ./access { Researcher }
 import ./bands { Amplitude }
@@ -10,6 +10,7 @@ import ./detections { Detection, Reason, Retraction }
 import ./inputs { Window }
 import ./names { Name }
 import ./paging { Listing, Paging }
+import ./queries { NoQuery, Only }
 import ./state { database }
 
 pub fn add_routes(edit router: http.Router<Text>) {
@@ -27,7 +28,12 @@ fn Entry.new(name: Name, detection: Detection) -> Entry {
 data NewDetection is Json { name: Name, time: Moment, strength: Amplitude }
 
 // A quake has one name and one time, so neither a retry nor a second researcher counts it twice.
-fn append(researcher: Researcher, request: Request, new: NewDetection) -> Response {
+fn append(
+  researcher: Researcher,
+  _query: NoQuery,
+  request: Request,
+  new: NewDetection,
+) -> Response {
   database.write(request, researcher.caller, (state, tx) => {
     inputs.refuse_future("time", new.time, tx.now)
     if state.detections.get(new.name) is some(known) {
@@ -58,7 +64,13 @@ fn append(researcher: Researcher, request: Request, new: NewDetection) -> Respon
   })
 }
 
-fn list(_: SignedIn<Text>, request: Request, window: Window, paging: Paging) -> Listing<Entry> {
+fn list(
+  _: SignedIn<Text>,
+  _query: Only<Window, Paging>,
+  request: Request,
+  window: Window,
+  paging: Paging,
+) -> Listing<Entry> {
   span = window.span()
   database.read(request, state => {
     rows = state.detections_during(span)
@@ -70,18 +82,33 @@ fn list(_: SignedIn<Text>, request: Request, window: Window, paging: Paging) -> 
 
 data NewRetraction is Json { reason: Reason }
 
-fn retract(caller: SignedIn<Text>, request: Request, name: Name, new: NewRetraction) -> Response {
+// Any key gets this far, so the inputs are read by hand: with a wrong query, a role that may never
+// retract has to get 403 and not 400.
+fn retract(
+  caller: SignedIn<Text>,
+  query: Later<NoQuery>,
+  request: Request,
+  name: Later<Name>,
+  new: Later<NewRetraction>,
+) -> Response {
+  _ = query.read() catch e {
+    fail if access.may_ever_retract(caller.role) { e } else { not_theirs() }
+  }
+
+  (quake, reason) = (name.read(), new.read().reason)
   database.write(request, caller, (state, tx) => {
-    var detection = error.found(state.detections.get(name))
-    if not access.may_retract(tx, detection) {
-      fail error.forbidden("only its author or the lead may retract a detection")
-    }
+    var detection = error.found(state.detections.get(quake))
+    if not access.may_retract(tx, detection) { fail not_theirs() }
 
     if detection.retraction is none {
-      detection.retraction = Retraction { reason: new.reason, by: tx.user_id, at: tx.now }
-      state.detections.put(name, detection)
+      detection.retraction = Retraction { reason, by: tx.user_id, at: tx.now }
+      state.detections.put(quake, detection)
     }
 
-    http.json_of(200, Entry(name, detection))
+    http.json_of(200, Entry(quake, detection))
   })
+}
+
+fn not_theirs() -> error.Error {
+  error.forbidden("only its author or the lead may retract a detection")
 }

@@ -8,6 +8,7 @@ import server/verbs { Verbs }
 import ./access { Role }
 import ./names { Name }
 import ./paging { Listing, Paging }
+import ./queries { NoQuery, Only }
 import ./state { database, Key }
 
 pub fn add_routes(edit router: http.Router<Text>) {
@@ -18,7 +19,7 @@ pub fn add_routes(edit router: http.Router<Text>) {
 
 data Holder is Json { name: Name, role: Role }
 
-fn issue(lead: Staff<Text>, request: Request, holder: Holder) -> Response {
+fn issue(lead: Staff<Text>, _query: NoQuery, request: Request, holder: Holder) -> Response {
   if holder.role is :lead {
     fail error.with_field(error.bad_request("must be guest, researcher or pipeline"), "role")
   }
@@ -35,14 +36,14 @@ fn issue(lead: Staff<Text>, request: Request, holder: Holder) -> Response {
   })
 }
 
-fn list(_: Staff<Text>, request: Request, paging: Paging) -> Listing<Holder> {
+fn list(_: Staff<Text>, _query: Only<Paging>, request: Request, paging: Paging) -> Listing<Holder> {
   database.read(request, state => {
     Listing(state.keys.all()
       .page(paging.cursor, paging.limit, (name, key) => some(Holder { name, role: key.role })))
   })
 }
 
-fn revoke(lead: Staff<Text>, request: Request, name: Name) -> Response {
+fn revoke(lead: Staff<Text>, _query: NoQuery, request: Request, name: Name) -> Response {
   database.write(request, lead, (state, _) => {
     if not state.keys.has(name) { fail error.not_found() }
     state.keys.remove(name)

@@ -6,6 +6,7 @@ import server/verbs { Verbs }
 import ./inputs { Window }
 import ./names { Name }
 import ./paging { PageSize }
+import ./queries { Only }
 import ./spans { Span }
 import ./state { State, database }
 import ./listening
@@ -25,6 +26,7 @@ Intervals is Json { writes_null = true }
 
 fn list_intervals(
   _: SignedIn<Text>,
+  _query: Only<Window, Limit>,
   request: Request,
   name: Name,
   window: Window,

@@ -7,6 +7,7 @@ import ./access { Pipeline }
 import ./bands { Amplitude, Scale }
 import ./inputs { Window, max_batch }
 import ./paging { Listing, Paging }
+import ./queries { NoQuery, Only }
 import ./spans { Reading, Span }
 import ./state { State, database }
 
@@ -25,7 +26,7 @@ data Added is Json { added: Int }
 // Without a limit, one wrong start could add decades of listening.
 const longest_reading = 24h * 31
 
-fn add(pipeline: Pipeline, request: Request, batch: Batch) -> Response {
+fn add(pipeline: Pipeline, _query: NoQuery, request: Request, batch: Batch) -> Response {
   database.write(request, pipeline.caller, (state, tx) => {
     var added = 0
     spec before = state.readings
@@ -56,7 +57,13 @@ fn add(pipeline: Pipeline, request: Request, batch: Batch) -> Response {
   })
 }
 
-fn list(_: SignedIn<Text>, request: Request, window: Window, paging: Paging) -> Listing<Reading> {
+fn list(
+  _: SignedIn<Text>,
+  _query: Only<Window, Paging>,
+  request: Request,
+  window: Window,
+  paging: Paging,
+) -> Listing<Reading> {
   span = window.span()
   database.read(request, state => {
     Listing(
@@ -69,7 +76,12 @@ fn list(_: SignedIn<Text>, request: Request, window: Window, paging: Paging) -> 
 data Removal is http.Query { from: Moment, to: Moment }
 data Removed is Json { removed: Int, has_more: Bool }
 
-fn remove(pipeline: Pipeline, request: Request, removal: Removal) -> Response {
+fn remove(
+  pipeline: Pipeline,
+  _query: Only<Removal>,
+  request: Request,
+  removal: Removal,
+) -> Response {
   span = Window { from: removal.from, to: removal.to }.span()
   database.write(
     request,

@@ -6,6 +6,7 @@ import server/verbs { Verbs }
 import ./access { Pipeline }
 import ./inputs { Window, max_batch }
 import ./paging { Listing, Paging }
+import ./queries { NoQuery, Only }
 import ./spans { Span }
 import ./state { database }
 
@@ -22,7 +23,7 @@ data Batch is Json { outages: List<Span> }
 data Added is Json { added: Int }
 
 // Outages may overlap, since two faults can, and may be planned for the future.
-fn add(pipeline: Pipeline, request: Request, batch: Batch) -> Response {
+fn add(pipeline: Pipeline, _query: NoQuery, request: Request, batch: Batch) -> Response {
   database.write(request, pipeline.caller, (state, _) => {
     size_before = state.outages.size()
     for outage in batch.outages { state.outages.put((outage.start, outage.end), outage) }
@@ -30,7 +31,13 @@ fn add(pipeline: Pipeline, request: Request, batch: Batch) -> Response {
   })
 }
 
-fn list(_: SignedIn<Text>, request: Request, window: Window, paging: Paging) -> Listing<Span> {
+fn list(
+  _: SignedIn<Text>,
+  _query: Only<Window, Paging>,
+  request: Request,
+  window: Window,
+  paging: Paging,
+) -> Listing<Span> {
   span = window.span()
   database.read(request, state => {
     Listing(state.outages.all().before(span.end).page(paging.cursor, paging.limit, (_, outage) => {
@@ -41,7 +48,12 @@ fn list(_: SignedIn<Text>, request: Request, window: Window, paging: Paging) -> 
 
 data Removal is http.Query { start: Moment, end: Moment }
 
-fn remove(pipeline: Pipeline, request: Request, removal: Removal) -> Response {
+fn remove(
+  pipeline: Pipeline,
+  _query: Only<Removal>,
+  request: Request,
+  removal: Removal,
+) -> Response {
   database.write(request, pipeline.caller, (state, _) => {
     key = (removal.start, removal.end)
     if not state.outages.has(key) { fail error.not_found() }

@@ -3,6 +3,7 @@ import server/http { Request, SignedIn }
 import server/verbs { Verbs }
 import ./groups { Split }
 import ./inputs { Window }
+import ./queries { Only }
 import ./reports { Report }
 import ./state { database }
 
@@ -12,7 +13,13 @@ pub fn add_routes(edit router: http.Router<Text>) {
 
 data Wanted is http.Query { by: Split? }
 
-fn report(_: SignedIn<Text>, request: Request, window: Window, wanted: Wanted) -> Report {
+fn report(
+  _: SignedIn<Text>,
+  _query: Only<Window, Wanted>,
+  request: Request,
+  window: Window,
+  wanted: Wanted,
+) -> Report {
   claim if succeeds {
     any reports.report(_, asked, by) returned made {
       asked.start == window.from
