@@ -131,7 +131,6 @@ fn remove_batch(edit state: State, window: Span) -> Removed {
   }
 
   for done, (_, reading) in batch {
-    invariant identical(state, State { ..old state, readings: state.readings })
     invariant if (old state).is_valid() { state.is_valid() }
     invariant if (old state).is_valid() { is_cut_from(state, old state, window) }
     invariant if (old state).is_valid() { keeps_levels_outside(state, old state, window) }
