@@ -1,5 +1,6 @@
 import ./bands { Amplitude }
 import ./detections { Detection, Retraction }
+import ./searches { Search }
 import ./spans { Reading, Span }
 
 // A moment that's this many seconds into 1970.
@@ -17,4 +18,8 @@ pub fn quake(time: Int, strength: Amplitude) -> Detection {
 
 pub fn retracted(detection: Detection) -> Detection {
   Detection { ..detection, retraction: Retraction { reason: "wind", by: "ann", at: at(0) } }
+}
+
+pub fn search(start: Int, end: Int, min_strength: Amplitude) -> Search {
+  Search { start: at(start), end: at(end), min_strength, added_by: "ann", added_at: at(0) }
 }

@@ -34,3 +34,7 @@ pub fn refuse_future(field: Str, moment: Moment, now: Moment) {
     fail error.with_field(error.bad_request("is in the future", code: "in_the_future"), field)
   }
 }
+
+pub fn too_long(field: Str) -> error.Error {
+  error.with_field(error.bad_request("lasts more than 31 days", code: "too_long"), field)
+}

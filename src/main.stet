@@ -13,6 +13,7 @@ import ./listening_routes
 import ./noise_routes
 import ./outage_routes
 import ./rate_routes
+import ./search_routes
 import ./setting_routes
 import ./state { database }
 
@@ -22,6 +23,7 @@ fn add_routes(edit router: http.Router<Text>) {
   noise_routes.add_routes(edit router)
   outage_routes.add_routes(edit router)
   detection_routes.add_routes(edit router)
+  search_routes.add_routes(edit router)
   listening_routes.add_routes(edit router)
   rate_routes.add_routes(edit router)
   router.health("/healthz", () => true)

@@ -367,6 +367,7 @@ fn set_up_team(name: Str) -> Customer {
   _ = post_outages(pipeline, [period(first, first + 1)])  // so that the removal can be tried again
   _ = (detect(researcher, "{name}-a", first + 2, 5), detect(researcher, "{name}-b", first + 3, 5))
   _ = retract(researcher, "{name}-b")
+  _ = post_search(researcher, "{name}-a", first, first + 3, 2)
   _ = guest.get("/bands/small/intervals")
   _ = lead().delete("/keys/{name}-leaver")
   Customer {
@@ -374,7 +375,7 @@ fn set_up_team(name: Str) -> Customer {
     refused: [
       (guest, "POST PUT DELETE /*"),
       (guest, "/keys/*"),
-      (researcher, "POST PUT DELETE /* except /detections/*"),
+      (researcher, "POST PUT DELETE /* except /detections/* /searches/*"),
       (researcher, "/keys/*"),
       (pipeline, "POST PUT DELETE /* except /noise /outages"),
       (pipeline, "/keys/*"),
@@ -473,6 +474,7 @@ test "a time may be five minutes ahead of the clock, and no more" {
     for reply in [
       post_noise(pipeline, [reading.finish()]),
       ann.post("/detections", detection.finish()),
+      ann.post("/searches", search_body("a", time.format(Clock.now() - 1h), moment, 2)),
     ] {
       expect if is_accepted {
         reply.status() < 300
@@ -481,7 +483,7 @@ test "a time may be five minutes ahead of the clock, and no more" {
       }
     }
 
-    for list in ["/noise", "/detections"] {
+    for list in ["/noise", "/detections", "/searches"] {
       expect ann.get(list).int_at("items.size") == Int(is_accepted)
     }
   })
@@ -960,7 +962,7 @@ test "a write with an option that it doesn't have changes nothing" {
 table names_taken(route: Str) -> Str {
   "GET /rates"                 => "from to by"
   "GET /bands/:name/intervals" => "from to limit"
-  "GET /noise" or "GET /outages" or "GET /detections" => "from to limit cursor"
+  "GET /noise" or "GET /outages" or "GET /detections" or "GET /searches" => "from to limit cursor"
   "GET /keys"                  => "limit cursor"
   "DELETE /noise"              => "from to"
   "DELETE /outages"            => "start end"
@@ -969,11 +971,11 @@ table names_taken(route: Str) -> Str {
 
 table roles_served(route: Str) -> Str {
   "POST /noise" or "POST /outages" or "DELETE /noise" or "DELETE /outages" => "pipeline"
-  "POST /detections"                  => "researcher"
-  "POST /detections/:name/retraction" => "researcher lead"
-  "PUT /bands" or "PUT /calendar"     => "lead"
+  "POST /detections" or "POST /searches" => "researcher"
+  "POST /detections/:name/retraction"    => "researcher lead"
+  "PUT /bands" or "PUT /calendar"        => "lead"
   "POST /keys" or "GET /keys" or "DELETE /keys/:name" => "lead"
-  else                                => "guest researcher pipeline lead"
+  else                                   => "guest researcher pipeline lead"
 }
 
 // The requests have no body and no right names, so the wrong name has to be what's reported first.
@@ -1003,5 +1005,114 @@ test "every route refuses each name that it doesn't take, once it has let the ca
     }
 
     expect scenarios.stored_rows() == before
+  })
+}
+
+fn search_body(name: Str, start: Str, end: Str, min_strength: AnyLevel) -> Text {
+  span = json.object().put("name", name).put("start", start).put("end", end)
+  span.put("min_strength", min_strength).finish()
+}
+
+fn post_search(client: TestClient, name: Str, start: Int, end: Int, strength: AnyLevel) -> Reply {
+  client.post("/searches", search_body(name, hour(start), hour(end), strength))
+}
+
+test "a search is stored once, whoever repeats it, and its name is its own" {
+  with_server(() => {
+    (ann, bo) = (enroll("ann", "researcher"), enroll("bo", "researcher"))
+    _ = detect(ann, "a", 1, 5)
+    posted = post_search(ann, "a", 0, 4, 2)
+    expect posted.status() == 201
+    added = "\"added_by\":\"ann\",\"added_at\":{posted.json_at("added_at")}"
+    expect posted.body == search_body("a", hour(0), hour(4), 2).replace("}", ",{added}}")
+    expect time.parse(posted.text_at("added_at")) is some(when)
+      and Clock.now() - 1m < when <= Clock.now()
+
+    repeat = post_search(bo, "a", 0, 4, 2)
+    expect repeat.status() == 200 and repeat.body == posted.body
+    for (start, end, strength) in [(1, 4, 2), (0, 5, 2), (0, 4, 3)] {
+      clash = post_search(ann, "a", start, end, AnyLevel(strength))
+      expect clash.status() == 409 and clash.text_at("error") == "name_taken"
+    }
+
+    expect post_search(bo, "twin", 0, 4, 2).status() == 201
+    expect bo.get("/searches").json_at("items.0") == posted.body
+  })
+}
+
+test "a search from another role, or with a bad field, saves nothing" {
+  with_server(() => {
+    (pipeline, ann, guest) = set_up_ten_hours()
+    for other in [lead(), pipeline, guest] {
+      expect post_search(other, "s", 0, 4, 2).status() == 403
+    }
+
+    for bad in [
+      post_search(ann, "s", 4, 4, 2),
+      post_search(ann, "s", 4, 0, 2),
+      post_search(ann, "s", 0, 4, -0.000001),
+      post_search(ann, "s", 0, 4, 1_000_000_000.000001),
+      post_search(ann, "s".repeat(65), 0, 4, 2),
+    ] {
+      expect bad.status() == 400
+    }
+
+    forced = ann.post("/searches?force=1", search_body("s", hour(0), hour(4), 2))
+    expect refusal(forced) == "400 bad_request force"
+    expect ann.get("/searches").int_at("items.size") == 0
+  })
+}
+
+test "a search may last 31 days, which is judged after the future and before its name" {
+  with_server(() => {
+    ann = enroll("ann", "researcher")
+    long = search_body("s", "2025-11-30T23:59:59.999999Z", hour(0), 2)
+    endless = search_body("s", hour(0), "9999-01-01T00:00:00Z", 2)
+    for (strength, status) in [(2, 201), (3, 409)] {
+      expect refusal(ann.post("/searches", long)) == "400 too_long end"
+      expect refusal(ann.post("/searches", endless)) == "400 in_the_future end"
+      month = search_body("s", "2025-12-01T00:00:00Z", hour(0), AnyLevel(strength))
+      expect ann.post("/searches", month).status() == status
+    }
+
+    expect ann.get("/searches?from=2025-12-31T23:59:59.999999Z").int_at("items.size") == 1
+    expect ann.get("/searches?from={hour(0)}").int_at("items.size") == 0
+  })
+}
+
+test "paging gives each search in the window once, by start and then name" {
+  with_server(() => {
+    ann = enroll("ann", "researcher")
+    outside = [("ended", 0, 3), ("short", 1, 2), ("later", 12, 13)]
+    inside = [("z", 5, 6), ("x", 5, 8), ("y", 5, 7), ("long", -700, 20), ("a", 11, 14)]
+    for (name, start, end) in outside { _ = post_search(ann, name, start, end, 2) }
+    for (name, start, end) in inside { _ = post_search(ann, name, start, end, 2) }
+    expect pages_of(ann, "/searches?from={hour(3)}&to={hour(12)}&limit=2", "name")
+      == ["long x", "y z", "a"]
+  })
+}
+
+test "a search that two researchers post at once is stored once, as the first one's" {
+  with_server(() => {
+    researchers = [enroll("ann", "researcher"), enroll("bo", "researcher")]
+    replies = simulate(only: [], () => {
+      tasks.map_index(2, i => post_search(researchers[i], "s", 0, 4, 2))
+    })
+
+    expect replies.map(reply => reply.status()).sorted() == [200, 201]
+    expect replies.all(reply => lead().get("/searches").json_at("items") == "[{reply.body}]")
+  })
+}
+
+test "whatever fails, an accepted search is kept and a retry doesn't add it twice" {
+  with_server(() => {
+    ann = enroll("ann", "researcher")
+    replies = simulate(() => tasks.map_index(3, i => post_search(ann, "s{i}", 0, 4, 2)))
+    for i, reply in replies {
+      retry = post_search(ann, "s{i}", 0, 4, 2).status()
+      expect retry == 200 or (retry == 201 and reply.end is not :status(201))
+    }
+
+    expect ann.get("/searches").int_at("items.size") == 3
   })
 }

@@ -37,10 +37,7 @@ fn add(pipeline: Pipeline, _query: NoQuery, request: Request, batch: Batch) -> R
       }
 
       inputs.refuse_future("readings[{index}].end", reading.end, tx.now)
-      if reading.end - reading.start > longest_reading {
-        too_long = error.bad_request("lasts more than 31 days", code: "too_long")
-        fail error.with_field(too_long, "readings[{index}]")
-      }
+      if reading.end - reading.start > longest_reading { fail inputs.too_long("readings[{index}]") }
 
       // The pipeline may send it again.
       if state.readings.get(reading.start) == reading { continue }

@@ -10,6 +10,7 @@ import ./calendar { Calendar }
 import ./detections { Detection }
 import ./listening { Logbook }
 import ./names { Name }
+import ./searches { Search, longest_search }
 import ./spans { Reading, Span }
 
 // Only a hash of the key's token is kept.
@@ -29,6 +30,12 @@ DetectionIndexes is store.Indexes<Name, Detection> {
   }
 }
 
+pub data SearchIndexes { start: store.Index<Moment> }
+
+SearchIndexes is store.Indexes<Name, Search> {
+  fn add_keys(edit self, _name: Name, search: Search) { @start.add(search.start) }
+}
+
 pub type State {
   pub keys: store.Table<Name, Key, store.InMemory, KeyIndexes> = store.Table(),  // by holder's name
   pub scale: Scale? = none,
@@ -36,6 +43,7 @@ pub type State {
   pub readings: store.Table<Moment, Reading> = store.Table(),        // by start
   pub outages: store.Table<(Moment, Moment), Span> = store.Table(),  // by start and end
   pub detections: store.Table<Name, Detection, store.InMemory, DetectionIndexes> = store.Table(),
+  pub searches: store.Table<Name, Search, store.InMemory, SearchIndexes> = store.Table(),
 }
 
 pub State is store.Tables
@@ -156,6 +164,14 @@ pub fn State.detections_during(
   @detections.all_by(it => it.time).from(span.start).before(span.end)
 }
 
+// The searches that overlap `span`, and some that end before it, by start and then name.
+pub fn State.searches_near(
+  self,
+  span: Span,
+) -> store.Iter<Name, Search, store.InMemory, store.ByIndex<Moment>> {
+  @searches.all_by(it => it.start).from(span.start - longest_search).before(span.end)
+}
+
 // Every detection that has been accepted, whether or not it was retracted.
 pub spec fn State.catalog(self) -> List<Detection> { @detections.entries().map(row => row.1) }
 
@@ -241,7 +257,7 @@ pub State is saved_state.Stored {
   // The routes refuse all of these first, so a broken rule means that one of them has a bug.
   fn rules(before: State, after: State, edit tx: Tx) {
     // A new table won't compile until it's listed here.
-    State { keys, scale, calendar, readings, outages, detections } = after
+    State { keys, scale, calendar, readings, outages, detections, searches } = after
     is_lead = tx.role == Role.lead.number
 
     keys_by_lead = keys.all_changes(before.keys, (_, _, _) => is_lead)
@@ -300,6 +316,16 @@ pub State is saved_state.Stored {
       rightly_retracted,
     )
     proved require kept_retractions
+
+    searches_by_researchers = searches.all_changes(before.searches, (_, was, now) => {
+      was is not none or (tx.role == Role.researcher.number and now?.added_by == tx.user_id)
+    })
+
+    tx.guard_rule("only researchers append searches, in their own name", searches_by_researchers)
+
+    no_search_rewritten = searches.all_old_rows(before.searches, _ => false)
+    kept_searches = tx.keeps_rule("a search is never removed or rewritten", no_search_rewritten)
+    proved require kept_searches
 
     // Only the tests that break a rule on purpose skip this (see package.stet).
     if not tx.skips_proof {

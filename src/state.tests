@@ -1,6 +1,6 @@
 // These tests break each rule in `State.rules` on purpose. The routes never do, so nothing else
 // would notice if a rule were weakened or removed.
-import ./helpers { at, quake, reading, retracted, span }
+import ./helpers { at, quake, reading, retracted, search, span }
 
 // Returns the roles that the rules allow to make this edit.
 fn roles_allowed(before: State, make_edit: fn(edit State)) -> List<Role> {
@@ -101,4 +101,20 @@ test "nobody retracts a detection in someone else's name" {
   retraction = detections.Retraction { reason: "wind", by: "bo", at: at(0) }
   forged = Detection { ..quake(1, 5), retraction }
   expect roles_allowed(before, state => state.detections.put("q", forged)).is_empty()
+}
+
+test "only researchers append searches, in their own name" {
+  expect roles_allowed(State {}, state => state.searches.insert("s", search(1, 2, 5)))
+    == [:researcher]
+  forged = Search { ..search(1, 2, 5), added_by: "bo" }
+  expect roles_allowed(State {}, state => state.searches.insert("s", forged)).is_empty()
+}
+
+test "a search is never removed or rewritten" {
+  var before = State {}
+  before.searches.insert("s", search(1, 2, 5))
+  expect roles_allowed(before, state => state.searches.remove("s")).is_empty()
+  for other in [search(0, 2, 5), search(1, 3, 5), search(1, 2, 4)] {
+    expect roles_allowed(before, state => state.searches.put("s", other)).is_empty()
+  }
 }
