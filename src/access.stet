@@ -8,7 +8,6 @@ import server/auth
 import server/http
 import server/saved_state { Tx }
 import server/verbs
-import ./detections { Detection }
 import ./state { database }
 
 // The server library knows a role by its number. A higher one doesn't include the lower ones here.
@@ -67,7 +66,6 @@ pub fn may_ever_retract(role: Int) -> Bool {
   role == Role.lead.number or role == Role.researcher.number
 }
 
-pub fn may_retract(tx: Tx, detection: Detection) -> Bool {
-  tx.role == Role.lead.number
-    or (tx.role == Role.researcher.number and tx.user_id == detection.added_by)
+pub fn may_retract(tx: Tx, author: Str) -> Bool {
+  tx.role == Role.lead.number or (tx.role == Role.researcher.number and tx.user_id == author)
 }

@@ -6,11 +6,12 @@ import server/http { Later, Request, Response, SignedIn }
 import server/verbs { Verbs }
 import ./access { Researcher }
 import ./bands { Amplitude }
-import ./detections { Detection, Reason, Retraction }
+import ./detections { Detection, Retraction }
 import ./inputs { Window }
 import ./names { Name }
 import ./paging { Listing, Paging }
 import ./queries { NoQuery, Only }
+import ./retraction_requests { NewRetraction, check_query, not_theirs }
 import ./state { database }
 
 pub fn add_routes(edit router: http.Router<Text>) {
@@ -80,10 +81,6 @@ fn list(
   })
 }
 
-data NewRetraction is Json { reason: Reason }
-
-// Any key gets this far, so the inputs are read by hand: with a wrong query, a role that may never
-// retract has to get 403 and not 400.
 fn retract(
   caller: SignedIn<Text>,
   query: Later<NoQuery>,
@@ -91,14 +88,11 @@ fn retract(
   name: Later<Name>,
   new: Later<NewRetraction>,
 ) -> Response {
-  _ = query.read() catch e {
-    fail if access.may_ever_retract(caller.role) { e } else { not_theirs() }
-  }
-
+  check_query(caller, query, "a detection")
   (quake, reason) = (name.read(), new.read().reason)
   database.write(request, caller, (state, tx) => {
     var detection = error.found(state.detections.get(quake))
-    if not access.may_retract(tx, detection) { fail not_theirs() }
+    if not access.may_retract(tx, detection.added_by) { fail not_theirs("a detection") }
 
     if detection.retraction is none {
       detection.retraction = Retraction { reason, by: tx.user_id, at: tx.now }
@@ -107,8 +101,4 @@ fn retract(
 
     http.json_of(200, Entry(quake, detection))
   })
-}
-
-fn not_theirs() -> error.Error {
-  error.forbidden("only its author or the lead may retract a detection")
 }

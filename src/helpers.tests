@@ -23,3 +23,7 @@ pub fn retracted(detection: Detection) -> Detection {
 pub fn search(start: Int, end: Int, min_strength: Amplitude) -> Search {
   Search { start: at(start), end: at(end), min_strength, added_by: "ann", added_at: at(0) }
 }
+
+pub fn retracted_search(search: Search, by: Str = "ann") -> Search {
+  Search { ..search, retraction: Retraction { reason: "hasty", by, at: at(0) } }
+}

@@ -368,6 +368,8 @@ fn set_up_team(name: Str) -> Customer {
   _ = (detect(researcher, "{name}-a", first + 2, 5), detect(researcher, "{name}-b", first + 3, 5))
   _ = retract(researcher, "{name}-b")
   _ = post_search(researcher, "{name}-a", first, first + 3, 2)
+  _ = post_search(researcher, "{name}-b", first, first + 4, 20)
+  _ = retract_search(researcher, "{name}-b")
   _ = guest.get("/bands/small/intervals")
   _ = lead().delete("/keys/{name}-leaver")
   Customer {
@@ -379,7 +381,10 @@ fn set_up_team(name: Str) -> Customer {
       (researcher, "/keys/*"),
       (pipeline, "POST PUT DELETE /* except /noise /outages"),
       (pipeline, "/keys/*"),
-      (lead(), "POST DELETE /* except /keys/* /detections/:name/retraction"),
+      (
+        lead(),
+        "POST DELETE /* except /keys/* /detections/:name/retraction /searches/:name/retraction",
+      ),
       (leaver, "/* except /healthz"),
     ],
   }
@@ -972,7 +977,7 @@ table names_taken(route: Str) -> Str {
 table roles_served(route: Str) -> Str {
   "POST /noise" or "POST /outages" or "DELETE /noise" or "DELETE /outages" => "pipeline"
   "POST /detections" or "POST /searches" => "researcher"
-  "POST /detections/:name/retraction"    => "researcher lead"
+  "POST /detections/:name/retraction" or "POST /searches/:name/retraction" => "researcher lead"
   "PUT /bands" or "PUT /calendar"        => "lead"
   "POST /keys" or "GET /keys" or "DELETE /keys/:name" => "lead"
   else                                   => "guest researcher pipeline lead"
@@ -1114,5 +1119,43 @@ test "whatever fails, an accepted search is kept and a retry doesn't add it twic
     }
 
     expect ann.get("/searches").int_at("items.size") == 3
+  })
+}
+
+fn retract_search(client: TestClient, name: Str) -> Reply {
+  client.post("/searches/{name}/retraction", `{"reason":"hasty"}`)
+}
+
+test "a search is retracted once, by its author or the lead, and stays in the list" {
+  with_server(() => {
+    (pipeline, ann, guest) = set_up_ten_hours()
+    bo = enroll("bo", "researcher")
+    _ = (post_search(ann, "a", 0, 4, 2), post_search(bo, "b", 3, 9, 20))
+    for other in [bo, guest, pipeline] { expect retract_search(other, "a").status() == 403 }
+    expect ann.post("/searches/a/retraction", "\{}").status() == 400
+    retracted = retract_search(ann, "a")
+    expect retracted.status() == 200 and retracted.text_at("retraction.reason") == "hasty"
+    expect retracted.text_at("retraction.by") == "ann"
+    expect retract_search(lead(), "a").body == retracted.body
+
+    expect pages_of(guest, "/searches?", "name") == ["a b"]
+    expect guest.get("/searches").json_at("items.0") == retracted.body
+    expect pages_of(guest, "/searches?from={hour(4)}", "name") == ["b"]
+    again = post_search(ann, "a", 0, 4, 2)
+    expect again.status() == 409 and again.text_at("error") == "name_taken"
+
+    by_lead = retract_search(lead(), "b")
+    expect by_lead.status() == 200 and by_lead.text_at("retraction.by") == "lead"
+    expect retract_search(ann, "c").status() == 404
+    expect not guest.get("/detections").contains("retraction")  // They have the same names.
+  })
+}
+
+test "a new key under an author's name may retract their searches only as a researcher" {
+  with_server(() => {
+    _ = (post_search(enroll("ann", "researcher"), "a", 0, 4, 2), lead().delete("/keys/ann"))
+    (role, status) = each(("researcher", 200), ("guest", 403), ("pipeline", 403))
+    expect retract_search(enroll("ann", role), "a").status() == status
+    expect lead().get("/searches").contains("hasty") == (status == 200)
   })
 }

@@ -2,20 +2,23 @@
 import error
 import format
 import json { Json }
-import server/http { Request, Response, SignedIn }
+import server/http { Later, Request, Response, SignedIn }
 import server/verbs { Verbs }
 import ./access { Researcher }
 import ./bands { Amplitude }
+import ./detections { Retraction }
 import ./inputs { Window }
 import ./names { Name }
 import ./paging { Listing, Paging }
 import ./queries { NoQuery, Only }
+import ./retraction_requests { NewRetraction, check_query, not_theirs }
 import ./searches { Search, longest_search }
 import ./state { database }
 
 pub fn add_routes(edit router: http.Router<Text>) {
   router.write("POST /searches", append)
   router.read("GET /searches", list)
+  router.write("POST /searches/:name/retraction", retract)
 }
 
 data Entry is Json { name: Name, search: format.Flat<Search> }
@@ -66,5 +69,27 @@ fn list(
     Listing(state.searches_near(span).page(paging.cursor, paging.limit, (name, search) => {
       if search.end > span.start { some(Entry(name, search)) } else { none }
     }))
+  })
+}
+
+fn retract(
+  caller: SignedIn<Text>,
+  query: Later<NoQuery>,
+  request: Request,
+  name: Later<Name>,
+  new: Later<NewRetraction>,
+) -> Response {
+  check_query(caller, query, "a search")
+  (key, reason) = (name.read(), new.read().reason)
+  database.write(request, caller, (state, tx) => {
+    var search = error.found(state.searches.get(key))
+    if not access.may_retract(tx, search.added_by) { fail not_theirs("a search") }
+
+    if search.retraction is none {
+      search.retraction = Retraction { reason, by: tx.user_id, at: tx.now }
+      state.searches.put(key, search)
+    }
+
+    http.json_of(200, Entry(key, search))
   })
 }

@@ -323,9 +323,28 @@ pub State is saved_state.Stored {
 
     tx.guard_rule("only researchers append searches, in their own name", searches_by_researchers)
 
-    no_search_rewritten = searches.all_old_rows(before.searches, _ => false)
+    no_search_rewritten = searches.all_changes(before.searches, (_, was, now) => {
+      original = was else return true
+      original.retraction is none
+        and now is some(edited)
+        and Search { ..edited, retraction: none } == original
+    })
+
     kept_searches = tx.keeps_rule("a search is never removed or rewritten", no_search_rewritten)
     proved require kept_searches
+
+    searches_rightly_retracted = searches.all_changes(before.searches, (_, _, now) => {
+      search = now else return true
+      retraction = search.retraction else return true
+      is_author = tx.role == Role.researcher.number and tx.user_id == search.added_by
+      (is_lead or is_author) and retraction.by == tx.user_id
+    })
+
+    kept_search_retractions = tx.keeps_rule(
+      "only its author or the lead retracts a search, in their own name",
+      searches_rightly_retracted,
+    )
+    proved require kept_search_retractions
 
     // Only the tests that break a rule on purpose skip this (see package.stet).
     if not tx.skips_proof {

@@ -1,6 +1,6 @@
 // These tests break each rule in `State.rules` on purpose. The routes never do, so nothing else
 // would notice if a rule were weakened or removed.
-import ./helpers { at, quake, reading, retracted, search, span }
+import ./helpers { at, quake, reading, retracted, retracted_search, search, span }
 
 // Returns the roles that the rules allow to make this edit.
 fn roles_allowed(before: State, make_edit: fn(edit State)) -> List<Role> {
@@ -116,5 +116,21 @@ test "a search is never removed or rewritten" {
   expect roles_allowed(before, state => state.searches.remove("s")).is_empty()
   for other in [search(0, 2, 5), search(1, 3, 5), search(1, 2, 4)] {
     expect roles_allowed(before, state => state.searches.put("s", other)).is_empty()
+    expect roles_allowed(before, state => state.searches.put("s", retracted_search(other)))
+      .is_empty()
   }
+}
+
+test "only its author or the lead retracts a search, in their own name and for good" {
+  (anns, bos) = (search(1, 2, 5), Search { ..search(1, 2, 5), added_by: "bo" })
+  var before = State {}
+  before.searches.insert("a", anns)
+  before.searches.insert("b", bos)
+  before.searches.insert("gone", retracted_search(anns))
+  expect roles_allowed(before, state => state.searches.put("a", retracted_search(anns)))
+    == [:researcher, :lead]
+  expect roles_allowed(before, state => state.searches.put("b", retracted_search(bos))) == [:lead]
+  expect roles_allowed(before, state => state.searches.put("a", retracted_search(anns, by: "bo")))
+    .is_empty()
+  expect roles_allowed(before, state => state.searches.put("gone", anns)).is_empty()
 }
