@@ -4,7 +4,8 @@ import ./bands { Amplitude, Band, Scale }
 import ./calendar { Calendar, Season }
 import ./detections { Detection }
 import ./groups { Split }
-import ./helpers { at, quake, reading, retracted, span }
+import ./helpers { at, quake, reading, retracted, retracted_search, search, span }
+import ./searches { Search }
 import ./spans { Reading, Span }
 import ./tallies { Tally }
 
@@ -18,11 +19,13 @@ pub type Few = Int where 1 <= it <= 2
 pub data Noise { length: Length, level: Level? }  // With no level, it's a gap in the readings.
 pub data Outage { start: Second, length: Length }
 pub data Quake { second: Second, strength: Strength, is_retracted: Bool }
+pub data Look { start: Second, length: Length, min_strength: Strength, is_retracted: Bool }
 
 pub data Mission {
   noise: List<Noise>,  // one after another, from `first_second`
   outages: List<Outage>,
   quakes: List<Quake>,
+  searches: List<Look>,
   window_start: Second,
   window_length: Length,
   hour_seconds: Few,
@@ -48,6 +51,14 @@ pub fn Mission.is_listening(self, band: Int, second: Int) -> Bool {
   }
 
   false
+}
+
+pub fn Mission.is_searched(self, band: Int, second: Int) -> Bool {
+  @searches.any(look => {
+    not look.is_retracted
+      and look.start <= second < look.start + look.length
+      and look.min_strength <= floors[band]
+  })
 }
 
 // The first season is 6 local hours long, and the second is 12.
@@ -100,6 +111,11 @@ pub fn Outage.span(self) -> Span { span(@start, @start + @length) }
 pub fn Quake.detection(self) -> Detection {
   detection = quake(@second, Amplitude(@strength))
   if @is_retracted { retracted(detection) } else { detection }
+}
+
+pub fn Look.search(self) -> Search {
+  standing = search(@start, @start + @length, Amplitude(@min_strength))
+  if @is_retracted { retracted_search(standing) } else { standing }
 }
 
 pub fn mission_scale() -> Scale {

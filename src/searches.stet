@@ -1,6 +1,6 @@
 // The time that researchers have been through for quakes.
 import json { Json }
-import ./bands { Amplitude }
+import ./bands { Amplitude, Scale }
 import ./detections { Retraction }
 
 pub const longest_search = 24h * 31
@@ -17,3 +17,11 @@ pub data Search {
 } where start < end, end - start <= longest_search
 
 pub Search is Json
+
+// A search that would have missed a band's weakest quakes does nothing for that band.
+pub spec fn Search.vouches_for(self, scale: Scale, band: Int, moment: Moment) -> Bool {
+  @retraction is none
+    and @start <= moment < @end
+    and 0 <= band < scale.bands.size
+    and @min_strength <= scale.bands[band].min_strength
+}

@@ -1,0 +1,92 @@
+// Works out which bands have been searched for, and when, from searches that may overlap.
+import ./bands { Scale }
+import ./searches { Search }
+import ./spans { Span }
+
+// A time throughout which the same bands are searched for: `weakest_band` and all above it.
+pub data Stretch { start: Moment, end: Moment, weakest_band: Size? } where start < end
+
+pub fn Stretch.is_searched(self, band: Int) -> Bool {
+  @weakest_band is some(weakest) and weakest <= band
+}
+
+// Time that's in no stretch isn't searched for any band.
+pub data Coverage { stretches: List<Stretch> }
+  where every i in 1..stretches.size { stretches[i - 1].end <= stretches[i].start }
+
+pub spec fn Coverage.has(self, band: Int, moment: Moment) -> Bool {
+  have_searched(@stretches, band, moment)
+}
+
+spec fn have_searched(stretches: [Stretch], band: Int, moment: Moment) -> Bool {
+  any stretch in stretches {
+    stretch.start <= moment < stretch.end and stretch.is_searched(band)
+  }
+}
+
+pub spec fn any_vouches(searches: [Search], scale: Scale, band: Int, moment: Moment) -> Bool {
+  any search in searches { search.vouches_for(scale, band, moment) }
+}
+
+// The cost grows with the number of searches and of bands, however much the searches overlap.
+pub fn Coverage.new(searches: [Search], scale: Scale, window: Span) -> Coverage {
+  require every i in 1..searches.size { searches[i - 1].start <= searches[i].start }
+  claim every band in 0..scale.bands.size {
+    every moment: Moment {
+      result.has(band, moment)
+        == (window.has(moment) and any_vouches(searches, scale, band, moment))
+    }
+  }
+
+  var stretches = List<Stretch>(), cursor = window.start, begun = 0
+
+  // For each band, how far the searches that have begun reach past the cursor.
+  var searched_until = List.filled(scale.bands.size, window.start)
+  while cursor < window.end {
+    var end = window.end
+    if searches.get(begun) is some(search) {
+      if search.start <= cursor {
+        extend(edit searched_until, search, scale)
+        begun += 1
+        continue
+      }
+
+      end = min(end, search.start)
+    }
+
+    weakest_band = searched_until.find_where(until => until > cursor)
+    if weakest_band is some(band) { end = min(end, searched_until[band]) }
+    stretches.push(Stretch { start: cursor, end, weakest_band })
+    cursor = end
+  }
+
+  Coverage { stretches }
+}
+
+fn extend(edit searched_until: List<Moment>, search: Search, scale: Scale) {
+  if search.retraction is not none { return }
+  for band in 0..searched_until.size {
+    if search.min_strength <= scale.bands[band].min_strength {
+      searched_until[band] = max(searched_until[band], search.end)
+    }
+  }
+}
+
+// The beginning of the span, for as long as the same bands are searched for.
+pub fn Coverage.first_stretch(self, span: Span) -> Stretch {
+  claim result.start == span.start and result.end <= span.end
+  claim every band: Int {
+    every moment: Moment {
+      if result.start <= moment < result.end { @has(band, moment) == result.is_searched(band) }
+    }
+  }
+
+  unsearched = Stretch { start: span.start, end: span.end, weakest_band: none }
+  next = @stretches.get(@stretches.partition_point(each => each.end <= span.start))
+    else return unsearched
+  if span.start < next.start {
+    return Stretch { ..unsearched, end: min(span.end, next.start) }
+  }
+
+  Stretch { ..next, start: span.start, end: min(span.end, next.end) }
+}
