@@ -1,7 +1,7 @@
 // Works out which bands have been searched for, and when, from searches that may overlap.
 import ./bands { Scale }
 import ./searches { Search }
-import ./spans { Span }
+import ./spans { Span, moments }
 
 // A time throughout which the same bands are searched for: `weakest_band` and all above it.
 pub data Stretch { start: Moment, end: Moment, weakest_band: Size? } where start < end
@@ -16,6 +16,21 @@ pub data Coverage { stretches: List<Stretch> }
 
 pub spec fn Coverage.has(self, band: Int, moment: Moment) -> Bool {
   have_searched(@stretches, band, moment)
+}
+
+// A band has two kinds of time. Each is a part of the time when it could be heard.
+pub type TimeKind = listening | unsearched
+
+// Whether a moment at which the band could be heard is of this kind.
+pub spec fn Coverage.admits(self, kind: TimeKind, band: Int, moment: Moment) -> Bool {
+  match kind {
+    :listening => true
+    :unsearched => not @has(band, moment)
+  }
+}
+
+pub spec fn Coverage.micros(self, kind: TimeKind, band: Int, start: Moment, end: Moment) -> Int {
+  moments(start, end).count(moment => @admits(kind, band, moment))
 }
 
 spec fn have_searched(stretches: [Stretch], band: Int, moment: Moment) -> Bool {

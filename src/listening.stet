@@ -86,7 +86,7 @@ pub fn Logbook.recorded(self) -> List<Reading> {
 }
 
 // Whether a quake at the bottom of this band would have been heard at this moment.
-pub spec fn Logbook.was_listening(self, scale: Scale, band: Int, moment: Moment) -> Bool {
+pub spec fn Logbook.could_hear(self, scale: Scale, band: Int, moment: Moment) -> Bool {
   @window.has(moment)
     and not covers(@outages, moment)
     and is_quiet_at(@readings, scale, band, moment)
@@ -110,8 +110,7 @@ pub fn Logbook.add_intervals(self, edit intervals: List<Span>, scale: Scale, ban
   require band < scale.bands.size
   proved require are_apart(intervals), every span in intervals { span.end <= @window.start }
   claim every moment: Moment {
-    covers(intervals, moment)
-      == (covers(old intervals, moment) or @was_listening(scale, band, moment))
+    covers(intervals, moment) == (covers(old intervals, moment) or @could_hear(scale, band, moment))
   }
 
   claim are_apart(intervals) and every span in intervals { span.end <= @window.end }

@@ -579,6 +579,13 @@ fn post_mission(mission: Mission) -> Mission {
   ]
 
   expect setup.all(reply => reply.status() == 200)
+  for index, look in mission.searches {
+    (start, end) = (time.format(at(look.start)), time.format(at(look.start + look.length)))
+    body = search_body("s{index}", start, end, AnyLevel(look.min_strength))
+    expect ann.post("/searches", body).status() == 201
+    if look.is_retracted { expect retract_search(ann, "s{index}").status() == 200 }
+  }
+
   var posted = Mission { ..mission, quakes: [] }
   for index, quake in mission.quakes {
     body = json.object().put("name", "q{index}").put("time", at(quake.second))
@@ -598,6 +605,7 @@ data SentRate is Json {
   band: Text,
   min_strength: F64,
   listening_seconds: F64,
+  unsearched_seconds: F64,
   quakes: Int,
   left_out: Int,
   quakes_per_hour: F64?,
@@ -614,6 +622,7 @@ fn expected_rates(mission: Mission, is_in_group: fn(Int) -> Bool) -> List<SentRa
       band: "from{floors[band]}",
       min_strength: F64(floors[band]),
       listening_seconds: seconds,
+      unsearched_seconds: F64(tally.unsearched_micros / 1_000_000),
       quakes: tally.quakes,
       left_out: tally.left_out,
       quakes_per_hour: if seconds == 0.0 { none } else { F64(tally.quakes * 3600) / seconds },
@@ -1157,5 +1166,53 @@ test "a new key under an author's name may retract their searches only as a rese
     (role, status) = each(("researcher", 200), ("guest", 403), ("pipeline", 403))
     expect retract_search(enroll("ann", role), "a").status() == status
     expect lead().get("/searches").contains("hasty") == (status == 200)
+  })
+}
+
+// A calm morning with an outage, then a windier one, and five quakes. Returns the pipeline, two
+// researchers and a guest.
+fn set_up_morning() -> (TestClient, TestClient, TestClient, TestClient) {
+  (pipeline, ann) = (enroll("pipeline", "pipeline"), enroll("ann", "researcher"))
+  _ = set_bands([small, large])
+  _ = set_calendar(86_400, `[{"name":"early","days":0.125},{"name":"late","days":0.875}]`)
+  _ = post_noise(pipeline, [noise(0, 6, 0.5), noise(6, 10, 7.5)])
+  _ = post_outages(pipeline, [period(1, 2)])
+  _ = ann.post("/detections", `{"name":"q0","time":"2026-01-01T00:30:00Z","strength":4}`)
+  for (at_hour, strength) in [(3, 4), (5, 4), (4, 30), (8, 30)] {
+    _ = detect(ann, "q{at_hour}", at_hour, strength)
+  }
+
+  (pipeline, ann, enroll("bo", "researcher"), enroll("gil", "guest"))
+}
+
+// A band's `listening_seconds`, `quakes`, `left_out` and `unsearched_seconds`.
+type Figures = (F64, Int, Int, F64)
+
+fn figures(rates: [SentRate]) -> List<Figures> {
+  rates.map(rate => (rate.listening_seconds, rate.quakes, rate.left_out, rate.unsearched_seconds))
+}
+
+fn sent_report(query: Str = "") -> SentReport {
+  json.decode_strict<SentReport>(lead().get("/rates?{query}").body)
+}
+
+fn totals() -> List<Figures> { figures(sent_report().total) }
+
+test "a search takes its time out of what's unsearched, for the bands that it reaches down to" {
+  with_server(() => {
+    (_, ann, bo, guest) = set_up_morning()
+    expect totals() == [(18_000, 3, 0, 18_000), (32_400, 2, 0, 32_400)]
+    expect guest.get("/rates").json_at("total.0.unsearched_seconds") == "18000.000000"
+    _ = (post_search(ann, "a", 0, 4, 2), post_search(bo, "b", 3, 9, 20))
+    expect totals() == [(18_000, 3, 0, 7200), (32_400, 2, 0, 3600)]
+  })
+}
+
+test "a window has the searches that began up to 31 days before it" {
+  with_server(() => {
+    (_, ann, _, _) = set_up_morning()
+    _ = post_search(ann, "month", 10 - 31 * 24, 10, 2)
+    last = sent_report("from=2026-01-01T09:59:59.999999Z")
+    expect figures(last.total) == [(0, 0, 0, 0), (0.000001, 0, 0, 0)]
   })
 }

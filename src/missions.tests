@@ -39,7 +39,13 @@ const ratio = 2
 
 pub fn Mission.window_end(self) -> Int { @window_start + 3 * @window_length }
 
-pub fn Mission.is_listening(self, band: Int, second: Int) -> Bool {
+pub fn Mission.is_listening(self, band: Int, second: Int) -> Bool { @could_hear(band, second) }
+
+pub fn Mission.is_unsearched(self, band: Int, second: Int) -> Bool {
+  @could_hear(band, second) and not @is_searched(band, second)
+}
+
+fn Mission.could_hear(self, band: Int, second: Int) -> Bool {
   if @outages.any(outage => outage.start <= second < outage.start + outage.length) { return false }
   var start = first_second
   for noise in @noise {
@@ -79,6 +85,7 @@ pub fn Mission.expected(self, band: Int, is_in_group: fn(Int) -> Bool) -> Tally 
         and floors.count(floor => floor <= each.strength) == band + 1
     })
 
+    if @is_unsearched(band, second) { expected.unsearched_micros += 1_000_000 }
     if @is_listening(band, second) {
       expected.listening_micros += 1_000_000
       expected.quakes += quakes

@@ -10,6 +10,7 @@ fn stored(mission: Mission) -> State {
   }
 
   for index, quake in mission.quakes { state.detections.insert("q{index}", quake.detection()) }
+  for index, look in mission.searches { state.searches.insert("s{index}", look.search()) }
 
   state
 }
@@ -17,9 +18,10 @@ fn stored(mission: Mission) -> State {
 test "every total and every group agrees with the model" (mission: Mission, split: Split) {
   (state, window, scale) = (stored(mission), mission.window(), mission_scale())
   (logbook, detections) = (state.logbook(window), state.quakes_in(window))
+  searched = state.coverage(scale, window)
   grouping = Grouping { calendar: mission.calendar(), split }
-  total = tally(logbook, detections, scale)
-  groups = tally_groups(logbook, detections, scale, grouping)
+  total = tally(logbook, searched, detections, scale)
+  groups = tally_groups(logbook, searched, detections, scale, grouping)
   for band in 0..floors.size {
     expect total.bands[band] == mission.expected(band, _ => true)
     for index, group in groups {

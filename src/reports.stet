@@ -5,6 +5,7 @@ import error
 import json { Json }
 import ./bands { Amplitude, Scale }
 import ./calendar { Calendar }
+import ./coverage { Coverage, TimeKind }
 import ./detections { Detection }
 import ./groups { Grouping, Scope, Split }
 import ./listening { Logbook }
@@ -20,6 +21,7 @@ pub data BandRate {
   band: Text,
   min_strength: Amplitude,
   listening_seconds: Seconds,
+  unsearched_seconds: Seconds,
   quakes: Int,
   left_out: Int,
   quakes_per_hour: F64?,
@@ -34,9 +36,9 @@ pub data Report is Json { total: List<BandRate>, groups: List<Group> }
 // detection at a time, and call none of the code that works out the rates.
 spec data Subject { state: State, scale: Scale, window: Span, scope: Scope }
 
-spec fn Subject.listening_micros(self, band: Int) -> Int {
+spec fn Subject.micros(self, kind: TimeKind, band: Int) -> Int {
   moments(@window.start, @window.end)
-    .count(moment => @scope.has(moment) and @state.was_listening(@scale, band, moment))
+    .count(moment => @scope.has(moment) and @state.has_time(kind, @scale, band, moment))
 }
 
 // How many of the band's quakes came while it was listening, or else while it wasn't.
@@ -56,7 +58,8 @@ spec fn Subject.has_rates(self, sent: [BandRate]) -> Bool {
   sent.size == @scale.bands.size and every band, rate in sent {
     rate.band == @scale.bands[band].name
       and rate.min_strength == @scale.bands[band].min_strength
-      and rate.listening_seconds.units == @listening_micros(band)
+      and rate.listening_seconds.units == @micros(:listening, band)
+      and rate.unsearched_seconds.units == @micros(:unsearched, band)
       and rate.quakes == @quakes(band, while_listening: true)
       and rate.left_out == @quakes(band, while_listening: false)
       and tallies.is_rate(rate.quakes_per_hour, rate.quakes, rate.listening_seconds.units)
@@ -124,23 +127,24 @@ pub fn report(state: State, window: Span, by: Split?) -> Report {
 
   scale = state.scale else fail error.conflict("the lead hasn't set the bands", code: "no_bands")
   (logbook, detections) = (state.logbook(window), state.quakes_in(window))
-  whole = rates.tally(logbook, detections, scale)
+  searched = state.coverage(scale, window)
+  whole = rates.tally(logbook, searched, detections, scale)
   total = band_rates(scale, whole)
   spec subject = Subject { state, scale, window, scope: :total }
-  proof fetched_rows_are_enough(subject, logbook, detections, whole, total)
+  proof fetched_rows_are_enough(subject, logbook, searched, detections, whole, total)
   split = by else return Report { total, groups: [] }
 
   calendar = state.calendar
     else fail error.conflict("the lead hasn't set the day length", code: "no_calendar")
   refuse_too_many_days(logbook, calendar)
   grouping = Grouping { calendar, split }
-  tallies = rates.tally_groups(logbook, detections, scale, grouping)
+  tallies = rates.tally_groups(logbook, searched, detections, scale, grouping)
   groups = labeled(scale, grouping, tallies)
   prove every index, group in groups {
     if state.is_valid() { group.is_right(state, scale, window, grouping, index) }
   } by {
     narrowed = Subject { ..subject, scope: :group(grouping, index) }
-    fetched_rows_are_enough(narrowed, logbook, detections, tallies[index], group.bands)
+    fetched_rows_are_enough(narrowed, logbook, searched, detections, tallies[index], group.bands)
   }
 
   Report { total, groups }
@@ -204,6 +208,7 @@ fn band_rates(scale: Scale, tallies: Tallies) -> List<BandRate> {
       band: scale.bands[band].name,
       min_strength: scale.bands[band].min_strength,
       listening_seconds: Seconds.units(tally.listening_micros),
+      unsearched_seconds: Seconds.units(tally.unsearched_micros),
       quakes: tally.quakes,
       left_out: tally.left_out,
       quakes_per_hour: tally.quakes_per_hour(),

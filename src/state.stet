@@ -7,6 +7,7 @@ import server/store
 import ./access { Role }
 import ./bands { Amplitude, Scale }
 import ./calendar { Calendar }
+import ./coverage { Coverage, TimeKind }
 import ./detections { Detection }
 import ./listening { Logbook }
 import ./names { Name }
@@ -83,7 +84,28 @@ pub spec fn State.had_level(self, moment: Moment, level: Amplitude) -> Bool {
 
 // Whether a band was listening at this moment, going by all of the stored rows.
 pub spec fn State.was_listening(self, scale: Scale, band: Int, moment: Moment) -> Bool {
+  @could_hear(scale, band, moment)
+}
+
+pub spec fn State.is_unsearched(self, scale: Scale, band: Int, moment: Moment) -> Bool {
+  @could_hear(scale, band, moment) and not @is_searched(scale, band, moment)
+}
+
+pub spec fn State.has_time(self, kind: TimeKind, scale: Scale, band: Int, moment: Moment) -> Bool {
+  match kind {
+    :listening => @was_listening(scale, band, moment)
+    :unsearched => @is_unsearched(scale, band, moment)
+  }
+}
+
+pub spec fn State.could_hear(self, scale: Scale, band: Int, moment: Moment) -> Bool {
   @was_quiet(scale, band, moment) and not @was_down(moment)
+}
+
+pub spec fn State.is_searched(self, scale: Scale, band: Int, moment: Moment) -> Bool {
+  any name: Name {
+    @searches.row(name) is some(search) and search.vouches_for(scale, band, moment)
+  }
 }
 
 spec fn State.was_quiet(self, scale: Scale, band: Int, moment: Moment) -> Bool {
@@ -198,12 +220,12 @@ pub fn State.first_part(self, window: Span, rows: Int) -> Span {
   Span { start: window.start, end: min(reading_cut, outage_cut) }
 }
 
-// Whether the logbook has all that's needed to say when a band was listening in its window.
+// Whether the logbook has all that's needed to say when a band could be heard in its window.
 pub spec fn State.agrees_with(self, logbook: Logbook, scale: Scale) -> Bool {
   every band: Int {
     every moment: Moment {
-      logbook.was_listening(scale, band, moment)
-        == (logbook.window.has(moment) and @was_listening(scale, band, moment))
+      logbook.could_hear(scale, band, moment)
+        == (logbook.window.has(moment) and @could_hear(scale, band, moment))
     }
   }
 }
@@ -251,6 +273,23 @@ pub fn State.logbook(self, window: Span) -> Logbook {
   }
 
   Logbook { window, readings, outages }
+}
+
+// Whether the coverage says just what the stored searches do about the window.
+pub spec fn State.is_covered_by(self, searched: Coverage, scale: Scale, window: Span) -> Bool {
+  every band in 0..scale.bands.size {
+    every moment: Moment {
+      if window.has(moment) {
+        searched.has(band, moment) == @is_searched(scale, band, moment)
+      }
+    }
+  }
+}
+
+pub fn State.coverage(self, scale: Scale, window: Span) -> Coverage {
+  claim @is_covered_by(result, scale, window)
+
+  Coverage(@searches_near(window).values(), scale, window)
 }
 
 pub State is saved_state.Stored {

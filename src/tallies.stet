@@ -1,11 +1,24 @@
 // Adds up quakes and listening time for every band, and divides one by the other.
 import ./bands { Amplitude, Scale }
+import ./coverage { Coverage, Stretch, TimeKind }
+import ./spans { Reading, Span }
 
 const micros_per_hour = 3_600_000_000
 
 // `left_out` counts the band's quakes that came while it wasn't listening.
-pub data Tally { quakes: Size = 0, left_out: Size = 0, listening_micros: Int = 0 }
-  where listening_micros >= 0
+pub data Tally {
+  quakes: Size = 0,
+  left_out: Size = 0,
+  listening_micros: Int = 0,
+  unsearched_micros: Int = 0,
+} where listening_micros >= 0
+
+pub spec fn Tally.micros(self, kind: TimeKind) -> Int {
+  match kind {
+    :listening => @listening_micros
+    :unsearched => @unsearched_micros
+  }
+}
 
 // Whether this rate, kept up for the listening time, gives back the count, apart from rounding.
 pub spec fn is_rate(per_hour: F64?, quakes: Int, listening_micros: Int) -> Bool {
@@ -36,20 +49,48 @@ pub fn Tallies.new(scale: Scale) -> Tallies {
   Tallies { bands: List.filled(scale.bands.size, Tally {}) }
 }
 
-// Adds time that was recorded through this much noise to each band that could be heard in it.
-pub fn Tallies.add_time(edit self, scale: Scale, noise: Amplitude, micros: Int) {
-  require @bands.size == scale.bands.size, micros >= 0
-  claim @bands.size == old @bands.size
-  claim every band in 0..@bands.size {
-    was = (old @bands)[band]
-    @bands[band].listening_micros
-        == was.listening_micros + if scale.is_quiet_for(band, noise) { micros } else { 0 }
-      and @bands[band].quakes == was.quakes
-      and @bands[band].left_out == was.left_out
-  }
+// Adds the time of a recorded piece to each band that could be heard in it.
+pub fn Tallies.add_time(edit self, scale: Scale, searched: Coverage, piece: Reading) {
+  require @bands.size == scale.bands.size
+  claim gains_piece(old @bands, @bands, scale, searched, piece, piece.end)
 
-  for band in 0..@bands.size {
-    if scale.hears(band, noise) { @bands[band].listening_micros += micros }
+  var cursor = piece.start
+  while cursor < piece.end {
+    invariant gains_piece(old @bands, @bands, scale, searched, piece, cursor)
+
+    stretch = searched.first_stretch(Span { start: cursor, end: piece.end })
+    micros = stretch.end.micros() - cursor.micros()
+    for band in 0..@bands.size {
+      if not scale.hears(band, piece.level) { continue }
+      @bands[band].listening_micros += micros
+      if not stretch.is_searched(band) { @bands[band].unsearched_micros += micros }
+    }
+
+    cursor = stretch.end
+  }
+}
+
+// Whether each band has gained its own time from the piece, up to `end`, and nothing else.
+pub spec fn gains_piece(
+  before: [Tally],
+  after: [Tally],
+  scale: Scale,
+  searched: Coverage,
+  piece: Reading,
+  end: Moment,
+) -> Bool {
+  after.size == before.size and every band in 0..after.size {
+    after[band].quakes == before[band].quakes
+      and after[band].left_out == before[band].left_out
+      and every kind: TimeKind {
+        after[band].micros(kind)
+          == before[band].micros(kind)
+            + if scale.is_quiet_for(band, piece.level) {
+              searched.micros(kind, band, piece.start, end)
+            } else {
+              0
+            }
+      }
   }
 }
 
@@ -65,6 +106,7 @@ pub fn Tallies.add_quake(edit self, scale: Scale, strength: Amplitude, noise: Am
       and @bands[band].left_out
         == was.left_out + if scale.is_in_band(band, strength) and not counts { 1 } else { 0 }
       and @bands[band].listening_micros == was.listening_micros
+      and @bands[band].unsearched_micros == was.unsearched_micros
   }
 
   band = scale.band_of(strength) else return

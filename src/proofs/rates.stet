@@ -1,59 +1,63 @@
 // The terms and lemmas that only the proofs in rates.stet use.
 part of rates
 
-proof fn noise_decides_listening(
-  logbook: Logbook,
-  scale: Scale,
-  moment: Moment,
-  noise: Amplitude?,
-) {
+proof fn noise_decides_hearing(logbook: Logbook, scale: Scale, moment: Moment, noise: Amplitude?) {
   require every level: Amplitude {
     (noise == some(level)) == logbook.was_recording(moment, level)
   }
 
   claim every band in 0..scale.bands.size {
-    logbook.was_listening(scale, band, moment)
+    logbook.could_hear(scale, band, moment)
       == (noise is some(level) and scale.is_quiet_for(band, level))
   }
 }
 
-spec fn micros_in(start: Moment, end: Moment, scope: Scope) -> Int {
-  moments(start, end).count(moment => scope.has(moment))
+spec fn micros_in(start: Moment, end: Moment, figure: Figure) -> Int {
+  moments(start, end).count(moment => figure.has(moment))
 }
 
-spec fn quiet_micros_in(pieces: [Reading], scale: Scale, band: Int, scope: Scope) -> Int {
-  pieces.sum(piece => if scale.is_quiet_for(band, piece.level) {
-    micros_in(piece.start, piece.end, scope)
+spec fn quiet_micros_in(pieces: [Reading], scale: Scale, figure: Figure) -> Int {
+  pieces.sum(piece => if scale.is_quiet_for(figure.band, piece.level) {
+    micros_in(piece.start, piece.end, figure)
   } else {
     0
   })
 }
 
 // Whether the tallies have the quiet time of these pieces, and no quakes yet.
-spec fn has_time_of(tallies: Tallies, pieces: [Reading], scale: Scale, scope: Scope) -> Bool {
+spec fn has_time_of(
+  tallies: Tallies,
+  pieces: [Reading],
+  searched: Coverage,
+  scale: Scale,
+  scope: Scope,
+) -> Bool {
   tallies.bands.size == scale.bands.size and every band in 0..scale.bands.size {
     tally = tallies.bands[band]
-    tally.listening_micros == quiet_micros_in(pieces, scale, band, scope)
-      and tally.quakes == 0
-      and tally.left_out == 0
+    tally.quakes == 0 and tally.left_out == 0 and every kind: TimeKind {
+      tally.micros(kind) == quiet_micros_in(pieces, scale, Figure { searched, kind, band, scope })
+    }
   }
 }
 
 spec fn gains_time(
   before: Tallies,
   after: Tallies,
+  searched: Coverage,
   scale: Scale,
-  noise: Amplitude,
-  micros: Int,
+  piece: Reading,
+  end: Moment,
+  scope: Scope,
 ) -> Bool {
   before.bands.size == scale.bands.size
     and after.bands.size == scale.bands.size
     and every band in 0..scale.bands.size {
       (was, now) = (before.bands[band], after.bands[band])
-      now.listening_micros
-          == was.listening_micros + if scale.is_quiet_for(band, noise) { micros } else { 0 }
-        and now.quakes == was.quakes
-        and now.left_out == was.left_out
+      now.quakes == was.quakes and now.left_out == was.left_out and every kind: TimeKind {
+        added = micros_in(piece.start, end, Figure { searched, kind, band, scope })
+        now.micros(kind)
+          == was.micros(kind) + if scale.is_quiet_for(band, piece.level) { added } else { 0 }
+      }
     }
 }
 
@@ -62,16 +66,21 @@ proof fn moments_join(start: Moment, middle: Moment, end: Moment) {
   claim moments(start, end) == moments(start, middle) + moments(middle, end)
 }
 
-// A stretch that's wholly inside a scope adds its length, and one that's wholly outside adds
-// nothing.
-proof fn even_stretch(start: Moment, middle: Moment, end: Moment, scope: Scope, is_inside: Bool) {
+// A stretch that's wholly inside a scope adds all that the searches admit of it, and one that's
+// wholly outside adds nothing.
+proof fn even_stretch(start: Moment, middle: Moment, end: Moment, figure: Figure, is_inside: Bool) {
   require start <= middle <= end
   require every moment: Moment {
-    if middle <= moment < end { scope.has(moment) == is_inside }
+    if middle <= moment < end { figure.scope.has(moment) == is_inside }
   }
 
-  claim micros_in(start, end, scope)
-    == micros_in(start, middle, scope) + if is_inside { end.micros() - middle.micros() } else { 0 }
+  claim micros_in(start, end, figure)
+    == micros_in(start, middle, figure)
+      + if is_inside {
+        figure.searched.micros(figure.kind, figure.band, middle, end)
+      } else {
+        0
+      }
 
   moments_join(start, middle, end)
 }
@@ -82,39 +91,36 @@ proof fn pieces_count_each_moment(
   start: Moment,
   end: Moment,
   scale: Scale,
-  band: Int,
-  scope: Scope,
+  figure: Figure,
 ) {
   require listening.are_in_order(pieces),
     every piece in pieces { start <= piece.start and piece.end <= end }
-  claim quiet_micros_in(pieces, scale, band, scope)
-    == quiet_moments(pieces, start, end, scale, band, scope)
+  claim quiet_micros_in(pieces, scale, figure) == quiet_moments(pieces, start, end, scale, figure)
 
   last = pieces.last() else return
   earlier = pieces[..pieces.size - 1]
-  pieces_count_each_moment(earlier, start, last.start, scale, band, scope)
+  pieces_count_each_moment(earlier, start, last.start, scale, figure)
   moments_join(start, last.start, last.end)
   moments_join(start, last.end, end)
-  prove quiet_moments(pieces, start, end, scale, band, scope)
-    == quiet_moments(pieces, start, last.start, scale, band, scope)
-      + quiet_moments(pieces, last.start, last.end, scale, band, scope)
-      + quiet_moments(pieces, last.end, end, scale, band, scope)
-  last_piece_decides(pieces, scale, band)
+  prove quiet_moments(pieces, start, end, scale, figure)
+    == quiet_moments(pieces, start, last.start, scale, figure)
+      + quiet_moments(pieces, last.start, last.end, scale, figure)
+      + quiet_moments(pieces, last.end, end, scale, figure)
+  last_piece_decides(pieces, scale, figure.band)
   count_same(
     moments(start, last.start),
-    moment => scope.has(moment) and listening.is_quiet_at(pieces, scale, band, moment),
-    moment => scope.has(moment) and listening.is_quiet_at(earlier, scale, band, moment),
+    moment => figure.has(moment) and listening.is_quiet_at(pieces, scale, figure.band, moment),
+    moment => figure.has(moment) and listening.is_quiet_at(earlier, scale, figure.band, moment),
   )
   evenly_quiet(
     pieces,
     last.start,
     last.end,
     scale,
-    band,
-    scope,
-    scale.is_quiet_for(band, last.level),
+    figure,
+    scale.is_quiet_for(figure.band, last.level),
   )
-  evenly_quiet(pieces, last.end, end, scale, band, scope, false)
+  evenly_quiet(pieces, last.end, end, scale, figure, false)
 }
 
 proof fn last_piece_decides(pieces: [Reading], scale: Scale, band: Int) {
@@ -135,21 +141,20 @@ proof fn evenly_quiet(
   start: Moment,
   end: Moment,
   scale: Scale,
-  band: Int,
-  scope: Scope,
+  figure: Figure,
   is_quiet: Bool,
 ) {
   require every moment: Moment {
     if start <= moment < end {
-      listening.is_quiet_at(pieces, scale, band, moment) == is_quiet
+      listening.is_quiet_at(pieces, scale, figure.band, moment) == is_quiet
     }
   }
 
-  claim quiet_moments(pieces, start, end, scale, band, scope)
-    == if is_quiet { micros_in(start, end, scope) } else { 0 }
+  claim quiet_moments(pieces, start, end, scale, figure)
+    == if is_quiet { micros_in(start, end, figure) } else { 0 }
 
   prove every moment in moments(start, end) {
-    listening.is_quiet_at(pieces, scale, band, moment) == is_quiet
+    listening.is_quiet_at(pieces, scale, figure.band, moment) == is_quiet
   }
 }
 
@@ -158,41 +163,42 @@ spec fn quiet_moments(
   start: Moment,
   end: Moment,
   scale: Scale,
-  band: Int,
-  scope: Scope,
+  figure: Figure,
 ) -> Int {
-  moments(start, end)
-    .count(moment => scope.has(moment) and listening.is_quiet_at(pieces, scale, band, moment))
+  moments(start, end).count(
+    moment => figure.has(moment) and listening.is_quiet_at(pieces, scale, figure.band, moment)
+  )
 }
 
 proof fn pieces_make_listening_time(
   tallies: Tallies,
   pieces: [Reading],
   logbook: Logbook,
+  searched: Coverage,
   scale: Scale,
   scope: Scope,
 ) {
-  require has_time_of(tallies, pieces, scale, scope), listening.are_in_order(pieces)
+  require has_time_of(tallies, pieces, searched, scale, scope), listening.are_in_order(pieces)
   require every moment: Moment {
     every level: Amplitude {
       listening.has_level(pieces, moment, level) == logbook.was_recording(moment, level)
     }
   }
 
-  claim are_right(tallies, logbook, [], scale, scope)
+  claim are_right(tallies, logbook, searched, [], scale, scope)
 
   window = logbook.window
   prove every piece in pieces { window.start <= piece.start and piece.end <= window.end } by {
     prove listening.has_level(pieces, piece.start, piece.level)
   }
 
-  prove every band in 0..scale.bands.size {
-    quiet_micros_in(pieces, scale, band, scope) == listening_micros(logbook, scale, band, scope)
+  prove every figure: Figure {
+    quiet_micros_in(pieces, scale, figure) == micros_of(logbook, scale, figure)
   } by {
-    pieces_count_each_moment(pieces, window.start, window.end, scale, band, scope)
+    pieces_count_each_moment(pieces, window.start, window.end, scale, figure)
     prove every moment: Moment {
-      listening.is_quiet_at(pieces, scale, band, moment)
-        == logbook.was_listening(scale, band, moment)
+      listening.is_quiet_at(pieces, scale, figure.band, moment)
+        == logbook.could_hear(scale, figure.band, moment)
     }
   }
 }

@@ -9,6 +9,7 @@ spec fn shows(sent: [BandRate], scale: Scale, counted: Tallies) -> Bool {
       rate.band == scale.bands[band].name
         and rate.min_strength == scale.bands[band].min_strength
         and rate.listening_seconds.units == tally.listening_micros
+        and rate.unsearched_seconds.units == tally.unsearched_micros
         and rate.quakes == tally.quakes
         and rate.left_out == tally.left_out
         and tallies.is_rate(rate.quakes_per_hour, rate.quakes, rate.listening_seconds.units)
@@ -19,54 +20,78 @@ spec fn shows(sent: [BandRate], scale: Scale, counted: Tallies) -> Bool {
 proof fn fetched_rows_are_enough(
   subject: Subject,
   logbook: Logbook,
+  searched: Coverage,
   detections: [Detection],
   counted: Tallies,
   sent: [BandRate],
 ) {
-  require logbook.window == subject.window
+  require logbook.window == subject.window,
+    subject.state.is_covered_by(searched, subject.scale, subject.window)
   require if subject.state.is_valid() { subject.state.agrees_with(logbook, subject.scale) }
   require is_permutation(
     detections,
     subject.state.catalog().filter(quake => subject.window.has(quake.time)),
   )
-  require rates.are_right(counted, logbook, detections, subject.scale, subject.scope),
+  require rates.are_right(counted, logbook, searched, detections, subject.scale, subject.scope),
     shows(sent, subject.scale, counted)
   claim if subject.state.is_valid() { subject.has_rates(sent) }
 
   if not subject.state.is_valid() { return }
   prove every band in 0..sent.size {
-    subject.listening_micros(band)
-      == rates.listening_micros(logbook, subject.scale, band, subject.scope)
+    every kind: TimeKind {
+      subject.micros(kind, band) == rates.micros_of(logbook, subject.scale, rates.Figure {
+        searched,
+        kind,
+        band,
+        scope: subject.scope,
+      })
+    }
   } by {
-    same_time(subject, logbook, band)
+    same_time(subject, logbook, searched, band)
   }
 
   prove every band in 0..sent.size {
     subject.quakes(band, true)
-        == rates.heard_quakes(detections, logbook, subject.scale, band, subject.scope)
+        == rates.heard_quakes(detections, logbook, searched, subject.scale, band, subject.scope)
       and subject.quakes(band, false)
-        == rates.unheard_quakes(detections, logbook, subject.scale, band, subject.scope)
+        == rates.unheard_quakes(detections, logbook, searched, subject.scale, band, subject.scope)
   } by {
-    same_quakes(subject, logbook, detections, band)
+    same_quakes(subject, logbook, searched, detections, band)
   }
 }
 
-proof fn same_time(subject: Subject, logbook: Logbook, band: Int) {
+proof fn same_time(subject: Subject, logbook: Logbook, searched: Coverage, band: Int) {
   require logbook.window == subject.window, subject.state.agrees_with(logbook, subject.scale)
-  claim subject.listening_micros(band)
-    == rates.listening_micros(logbook, subject.scale, band, subject.scope)
+  require subject.state.is_covered_by(searched, subject.scale, subject.window),
+    0 <= band < subject.scale.bands.size
+  claim every kind: TimeKind {
+    subject.micros(kind, band) == rates.micros_of(logbook, subject.scale, rates.Figure {
+      searched,
+      kind,
+      band,
+      scope: subject.scope,
+    })
+  }
 }
 
-proof fn same_quakes(subject: Subject, logbook: Logbook, detections: [Detection], band: Int) {
+proof fn same_quakes(
+  subject: Subject,
+  logbook: Logbook,
+  searched: Coverage,
+  detections: [Detection],
+  band: Int,
+) {
   require logbook.window == subject.window, subject.state.agrees_with(logbook, subject.scale)
+  require subject.state.is_covered_by(searched, subject.scale, subject.window),
+    0 <= band < subject.scale.bands.size
   require is_permutation(
     detections,
     subject.state.catalog().filter(quake => subject.window.has(quake.time)),
   )
   claim subject.quakes(band, true)
-    == rates.heard_quakes(detections, logbook, subject.scale, band, subject.scope)
+    == rates.heard_quakes(detections, logbook, searched, subject.scale, band, subject.scope)
   claim subject.quakes(band, false)
-    == rates.unheard_quakes(detections, logbook, subject.scale, band, subject.scope)
+    == rates.unheard_quakes(detections, logbook, searched, subject.scale, band, subject.scope)
 
   in_window = subject.state.catalog().filter(quake => subject.window.has(quake.time))
   prove every quake in detections { subject.window.has(quake.time) }
@@ -85,13 +110,14 @@ proof fn same_quakes(subject: Subject, logbook: Logbook, detections: [Detection]
   count_same(
     detections,
     quake => subject.counts(quake, band, true),
-    quake => subject.scope.has(quake.time) and rates.qualifies(quake, logbook, subject.scale, band),
+    quake => subject.scope.has(quake.time)
+      and rates.qualifies(quake, logbook, searched, subject.scale, band),
   )
   count_same(
     detections,
     quake => subject.counts(quake, band, false),
     quake => subject.scope.has(quake.time)
-      and rates.is_left_out(quake, logbook, subject.scale, band),
+      and rates.is_left_out(quake, logbook, searched, subject.scale, band),
   )
 }
 
