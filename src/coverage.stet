@@ -1,5 +1,6 @@
 // Works out which bands have been searched for, and when, from searches that may overlap.
 import ./bands { Scale }
+import ./listening { covers }
 import ./searches { Search }
 import ./spans { Span, moments }
 
@@ -104,4 +105,33 @@ pub fn Coverage.first_stretch(self, span: Span) -> Stretch {
   }
 
   Stretch { ..next, start: span.start, end: min(span.end, next.end) }
+}
+
+// Whether the time in which a band could be heard is of this kind, during one stretch.
+pub fn Coverage.allows(self, kind: TimeKind, band: Int, stretch: Stretch) -> Bool {
+  match kind {
+    :listening => true
+    :unsearched => not stretch.is_searched(band)
+  }
+}
+
+// The parts of the span where the searches, or the lack of them, rule out this kind of time.
+pub fn Coverage.excluded(self, kind: TimeKind, band: Int, span: Span) -> List<Span> {
+  claim every moment: Moment {
+    covers(result, moment) == (span.has(moment) and not @admits(kind, band, moment))
+  }
+
+  var spans = List<Span>(), cursor = span.start
+  while cursor < span.end {
+    invariant span.start <= cursor <= span.end
+    invariant every moment: Moment {
+      covers(spans, moment) == (span.start <= moment < cursor and not @admits(kind, band, moment))
+    }
+
+    stretch = @first_stretch(Span { start: cursor, end: span.end })
+    if not @allows(kind, band, stretch) { spans.push(Span { start: cursor, end: stretch.end }) }
+    cursor = stretch.end
+  }
+
+  spans
 }

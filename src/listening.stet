@@ -98,6 +98,17 @@ pub spec fn is_quiet_at(readings: [Reading], scale: Scale, band: Int, moment: Mo
   }
 }
 
+// The same logbook, as if these spans had been outages too.
+pub fn Logbook.without(take self, spans: [Span]) -> Logbook {
+  claim result.window == old @window and result.readings == old @readings
+  claim every moment: Moment {
+    covers(result.outages, moment) == (covers(old @outages, moment) or covers(spans, moment))
+  }
+
+  outages = (@outages + spans).sorted_by(span => span.start)
+  Logbook { window: @window, readings: take @readings, outages }
+}
+
 // Whether the spans are in order, with a gap after each.
 pub spec fn are_apart(spans: [Span]) -> Bool {
   every j in 0..spans.size {

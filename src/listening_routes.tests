@@ -1,6 +1,6 @@
 import tasks
 import ./bands { Band, Scale }
-import ./helpers { at, reading, span }
+import ./helpers { at, reading, search, span }
 
 const scale = Scale { signal_to_noise: 2, bands: [Band { name: "small", min_strength: 2 }] }
 
@@ -13,7 +13,7 @@ test "the first interval of a long mission is found without loading the rest" {
 
   page = tasks.isolated(
     limits: tasks.Limits { memory: 1 << 20 },
-    () => find_intervals(state, "small", span(0, 100_000), 1),
+    () => find_intervals(state, :listening, "small", span(0, 100_000), 1),
   )
 
   expect page == Intervals { items: [span(0, 1)], next_from: at(2) }
@@ -81,8 +81,27 @@ test "a page's cost depends on the time that it covers, and not on what comes af
   seconds_covered = (expected.next_from else at(mission_seconds)).seconds() - from
   page = tasks.isolated(
     limits: tasks.Limits { cpu: :total(5us * (seconds_covered + 20)) },
-    () => find_intervals(state, "small", span(from, mission_seconds), limit),
+    () => find_intervals(state, :listening, "small", span(from, mission_seconds), limit),
   )
 
   expect page == expected
+}
+
+test "unsearched time is found without reading the noise that's searched, or the later searches" {
+  set_time_limit(120s)
+  var state = repeating([:calm], joins_readings: false)
+  for start in 0..15_000 by 1000 {
+    state.searches.insert("s{start}", search(start, start + 1000, 2))
+  }
+
+  for start in 15_001..mission_seconds by 2 {
+    state.searches.insert("s{start}", search(start, start + 1, 2))
+  }
+
+  page = tasks.isolated(
+    limits: tasks.Limits { cpu: :total(500us) },
+    () => find_intervals(state, :unsearched, "small", span(0, mission_seconds), 1),
+  )
+
+  expect page == Intervals { items: [span(15_000, 15_001)], next_from: at(15_002) }
 }

@@ -370,7 +370,7 @@ fn set_up_team(name: Str) -> Customer {
   _ = post_search(researcher, "{name}-a", first, first + 3, 2)
   _ = post_search(researcher, "{name}-b", first, first + 4, 20)
   _ = retract_search(researcher, "{name}-b")
-  _ = guest.get("/bands/small/intervals")
+  _ = (guest.get("/bands/small/intervals"), guest.get("/bands/small/unsearched"))
   _ = lead().delete("/keys/{name}-leaver")
   Customer {
     people: [lead(), pipeline, researcher, guest],
@@ -643,11 +643,21 @@ fn expected_groups(mission: Mission, split: Split) -> List<SentGroup> {
   }))
 }
 
-fn expected_intervals(mission: Mission, band: Int) -> List<Span> {
+const band_lists = ["intervals", "unsearched"]
+
+fn is_in_list(mission: Mission, list: Str, band: Int, second: Int) -> Bool {
+  if list == "intervals" {
+    mission.is_listening(band, second)
+  } else {
+    mission.is_unsearched(band, second)
+  }
+}
+
+fn expected_intervals(mission: Mission, list: Str, band: Int) -> List<Span> {
   var intervals = List<Span>()
   for second in mission.window_start..mission.window_end() {
-    if not mission.is_listening(band, second) { continue }
-    if second > mission.window_start and mission.is_listening(band, second - 1) {
+    if not is_in_list(mission, list, band, second) { continue }
+    if second > mission.window_start and is_in_list(mission, list, band, second - 1) {
       intervals[intervals.size - 1].end = at(second + 1)
     } else {
       intervals.push(helpers.span(second, second + 1))
@@ -671,8 +681,10 @@ test "every field that a guest is sent agrees with the model" (planned: Mission)
     }
 
     for band, floor in floors {
-      expect guest.get("/bands/from{floor}/intervals?{window}").json_at("items")
-        == json.encode(expected_intervals(mission, band))
+      for list in band_lists {
+        expect guest.get("/bands/from{floor}/{list}?{window}").json_at("items")
+          == json.encode(expected_intervals(mission, list, band))
+      }
     }
   })
 }
@@ -684,16 +696,18 @@ test "paging gives each of the model's intervals once, and whole" (planned: Miss
   with_server(() => {
     (mission, guest) = (post_mission(planned), enroll("gil", "guest"))
     for band, floor in floors {
-      var found = List<Span>(), next_from: Moment? = mission.window().start
-      while next_from is some(from) {
-        query = "from={from}&to={mission.window().end}&limit={limit}"
-        reply = guest.get("/bands/from{floor}/intervals?{query}")
-        page = json.decode_strict<SentIntervals>(reply.body)
-        found += page.items
-        next_from = page.next_from
-      }
+      for list in band_lists {
+        var found = List<Span>(), next_from: Moment? = mission.window().start
+        while next_from is some(from) {
+          query = "from={from}&to={mission.window().end}&limit={limit}"
+          reply = guest.get("/bands/from{floor}/{list}?{query}")
+          page = json.decode_strict<SentIntervals>(reply.body)
+          found += page.items
+          next_from = page.next_from
+        }
 
-      expect found == expected_intervals(mission, band)
+        expect found == expected_intervals(mission, list, band)
+      }
     }
   })
 }
@@ -974,13 +988,13 @@ test "a write with an option that it doesn't have changes nothing" {
 
 // The query names that a route takes, from README.md. A new route takes none until it's added here.
 table names_taken(route: Str) -> Str {
-  "GET /rates"                 => "from to by"
-  "GET /bands/:name/intervals" => "from to limit"
+  "GET /rates"      => "from to by"
+  "GET /bands/:name/intervals" or "GET /bands/:name/unsearched" => "from to limit"
   "GET /noise" or "GET /outages" or "GET /detections" or "GET /searches" => "from to limit cursor"
-  "GET /keys"                  => "limit cursor"
-  "DELETE /noise"              => "from to"
-  "DELETE /outages"            => "start end"
-  else                         => ""
+  "GET /keys"       => "limit cursor"
+  "DELETE /noise"   => "from to"
+  "DELETE /outages" => "start end"
+  else              => ""
 }
 
 table roles_served(route: Str) -> Str {
@@ -1214,5 +1228,28 @@ test "a window has the searches that began up to 31 days before it" {
     _ = post_search(ann, "month", 10 - 31 * 24, 10, 2)
     last = sent_report("from=2026-01-01T09:59:59.999999Z")
     expect figures(last.total) == [(0, 0, 0, 0), (0.000001, 0, 0, 0)]
+  })
+}
+
+// The whole of a list of intervals, as pairs of hours.
+fn has_hours(path: Str, hours: [(Int, Int)]) -> Bool {
+  items = hours.map(((start, end)) => period(start, end)).join(",")
+  lead().get(path).body == "\{\"items\":[{items}],\"next_from\":null}"
+}
+
+test "a guest pages through what's still to be searched" {
+  with_server(() => {
+    (_, ann, bo, guest) = set_up_morning()
+    first = guest.get("/bands/small/unsearched?limit=1")
+    expect first.json_at("items") == "[{period(0, 1)}]" and first.text_at("next_from") == hour(2)
+    expect has_hours("/bands/small/unsearched?limit=1&from={hour(2)}", [(2, 6)])
+    expect has_hours("/bands/large/unsearched?from={hour(5)}&to={hour(7)}", [(5, 7)])
+    expect guest.get("/bands/huge/unsearched").status() == 404
+    expect guest.get("/bands/small/unsearched?from={hour(7)}&to={hour(1)}").status() == 400
+
+    _ = (post_search(ann, "a", 0, 4, 2), post_search(bo, "b", 3, 9, 20))
+    expect has_hours("/bands/small/unsearched", [(4, 6)])
+    expect has_hours("/bands/large/unsearched", [(9, 10)])
+    expect has_hours("/bands/large/intervals", [(0, 1), (2, 10)])
   })
 }

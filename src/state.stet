@@ -292,6 +292,33 @@ pub fn State.coverage(self, scale: Scale, window: Span) -> Coverage {
   Coverage(@searches_near(window).values(), scale, window)
 }
 
+// The beginning of the window, cut short so that no more than about this many searches start in
+// it, and as much of its coverage as this kind of time depends on.
+pub fn State.first_coverage(
+  self,
+  kind: TimeKind,
+  scale: Scale,
+  window: Span,
+  rows: Int,
+) -> (Span, Coverage) {
+  require rows > 0
+  claim result.0.start == window.start and result.0.end <= window.end
+  claim every band in 0..scale.bands.size {
+    every moment: Moment {
+      if result.0.has(moment) {
+        @has_time(kind, scale, band, moment)
+          == (@could_hear(scale, band, moment) and result.1.admits(kind, band, moment))
+      }
+    }
+  }
+
+  if kind is :listening { return (window, Coverage { stretches: [] }) }
+  later = @searches.all_by(it => it.start).after(window.start).before(window.end)
+  end = later.limit(rows).values().get(rows - 1)?.start else window.end
+  span = Span { start: window.start, end }
+  (span, @coverage(scale, span))
+}
+
 pub State is saved_state.Stored {
   // The routes refuse all of these first, so a broken rule means that one of them has a bug.
   fn rules(before: State, after: State, edit tx: Tx) {
