@@ -11,8 +11,8 @@ pub fn Stretch.is_searched(self, band: Int) -> Bool {
   @weakest_band is some(weakest) and weakest <= band
 }
 
-// Time that's in no stretch isn't searched for any band.
-pub data Coverage { stretches: List<Stretch> }
+// Time that's in no stretch isn't searched for any band. `searched_only` is the lead's switch.
+pub data Coverage { stretches: List<Stretch>, searched_only: Bool }
   where every i in 1..stretches.size { stretches[i - 1].end <= stretches[i].start }
 
 pub spec fn Coverage.has(self, band: Int, moment: Moment) -> Bool {
@@ -25,7 +25,7 @@ pub type TimeKind = listening | unsearched
 // Whether a moment at which the band could be heard is of this kind.
 pub spec fn Coverage.admits(self, kind: TimeKind, band: Int, moment: Moment) -> Bool {
   match kind {
-    :listening => true
+    :listening => not @searched_only or @has(band, moment)
     :unsearched => not @has(band, moment)
   }
 }
@@ -45,8 +45,14 @@ pub spec fn any_vouches(searches: [Search], scale: Scale, band: Int, moment: Mom
 }
 
 // The cost grows with the number of searches and of bands, however much the searches overlap.
-pub fn Coverage.new(searches: [Search], scale: Scale, window: Span) -> Coverage {
+pub fn Coverage.new(
+  searches: [Search],
+  scale: Scale,
+  window: Span,
+  searched_only: Bool,
+) -> Coverage {
   require every i in 1..searches.size { searches[i - 1].start <= searches[i].start }
+  claim result.searched_only == searched_only
   claim every band in 0..scale.bands.size {
     every moment: Moment {
       result.has(band, moment)
@@ -76,7 +82,7 @@ pub fn Coverage.new(searches: [Search], scale: Scale, window: Span) -> Coverage 
     cursor = end
   }
 
-  Coverage { stretches }
+  Coverage { stretches, searched_only }
 }
 
 fn extend(edit searched_until: List<Moment>, search: Search, scale: Scale) {
@@ -110,7 +116,7 @@ pub fn Coverage.first_stretch(self, span: Span) -> Stretch {
 // Whether the time in which a band could be heard is of this kind, during one stretch.
 pub fn Coverage.allows(self, kind: TimeKind, band: Int, stretch: Stretch) -> Bool {
   match kind {
-    :listening => true
+    :listening => not @searched_only or stretch.is_searched(band)
     :unsearched => not stretch.is_searched(band)
   }
 }

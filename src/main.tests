@@ -359,7 +359,7 @@ fn set_up_team(name: Str) -> Customer {
   (pipeline, researcher) = (enroll("{name}-pipeline", "pipeline"), enroll(name, "researcher"))
   (guest, leaver) = (enroll("{name}-guest", "guest"), enroll("{name}-leaver", "researcher"))
   first = 10 * (access_test.names.find_where(each => each == name) else panic("an unknown team"))
-  _ = (set_bands([small, large]), set_calendar(88_775))
+  _ = (set_bands([small, large]), set_calendar(88_775), set_counting(true))
   _ = post_noise(pipeline, [noise(first, first + 4, 1), noise(first + 4, first + 5, 1)])
   _ = pipeline.delete("/noise?from={hour(first + 4)}&to={hour(first + 5)}")
   _ = post_outages(pipeline, [period(first, first + 1)])
@@ -574,6 +574,7 @@ fn post_mission(mission: Mission) -> Mission {
   setup = [
     lead().put("/bands", json.encode(mission_scale())),
     lead().put("/calendar", json.encode(mission.calendar())),
+    set_counting(mission.searched_only),
     post_noise(pipeline, mission.readings().reversed().map(reading => json.encode(reading))),
     post_outages(pipeline, mission.outages.map(outage => json.encode(outage.span()))),
   ]
@@ -612,7 +613,7 @@ data SentRate is Json {
 }
 
 data SentGroup is Json { season: Text?, hour: Int?, bands: List<SentRate> }
-data SentReport is Json { total: List<SentRate>, groups: List<SentGroup> }
+data SentReport is Json { searched_only: Bool, total: List<SentRate>, groups: List<SentGroup> }
 
 fn expected_rates(mission: Mission, is_in_group: fn(Int) -> Bool) -> List<SentRate> {
   List.filled_by(floors.size, band => {
@@ -674,10 +675,14 @@ test "every field that a guest is sent agrees with the model" (planned: Mission)
     window = "from={mission.window().start}&to={mission.window().end}"
     total = expected_rates(mission, _ => true)
     expect json.decode_strict<SentReport>(guest.get("/rates?{window}").body)
-      == SentReport { total, groups: [] }
+      == SentReport { searched_only: mission.searched_only, total, groups: [] }
     for split in Split.all {
       expect json.decode_strict<SentReport>(guest.get("/rates?{window}&by={split.name}").body)
-        == SentReport { total, groups: expected_groups(mission, split) }
+        == SentReport {
+          searched_only: mission.searched_only,
+          total,
+          groups: expected_groups(mission, split),
+        }
     }
 
     for band, floor in floors {
@@ -882,9 +887,9 @@ test "two removals from one reading at once each take just their own time" {
 // posts, and a reading from 1970 up to those ten hours.
 const old_data = embed "../test/old_data/"
 
-fn with_old_data(scene: fn()) {
+fn with_old_data(scene: fn(), files: [(Str, [u8])] = old_data) {
   scenarios.run(main, autostart: false, () => {
-    for (name, contents) in old_data { scenarios.write_file("data/{name}", contents) }
+    for (name, contents) in files { scenarios.write_file("data/{name}", contents) }
     start(["LEAD_TOKEN={lead_token}"])
     scene()
   })
@@ -1001,7 +1006,7 @@ table roles_served(route: Str) -> Str {
   "POST /noise" or "POST /outages" or "DELETE /noise" or "DELETE /outages" => "pipeline"
   "POST /detections" or "POST /searches" => "researcher"
   "POST /detections/:name/retraction" or "POST /searches/:name/retraction" => "researcher lead"
-  "PUT /bands" or "PUT /calendar"        => "lead"
+  "PUT /bands" or "PUT /calendar" or "PUT /counting" => "lead"
   "POST /keys" or "GET /keys" or "DELETE /keys/:name" => "lead"
   else                                   => "guest researcher pipeline lead"
 }
@@ -1251,5 +1256,123 @@ test "a guest pages through what's still to be searched" {
     expect has_hours("/bands/small/unsearched", [(4, 6)])
     expect has_hours("/bands/large/unsearched", [(9, 10)])
     expect has_hours("/bands/large/intervals", [(0, 1), (2, 10)])
+  })
+}
+
+fn set_counting(searched_only: Bool) -> Reply {
+  lead().put("/counting", json.object().put("searched_only", searched_only).finish())
+}
+
+fn total_rates() -> List<F64?> { sent_report().total.map(rate => rate.quakes_per_hour) }
+
+fn expect_switch_to_leave_out_everything() {
+  expect lead().get("/counting").body == `{"searched_only":false}`
+  expect not sent_report().searched_only
+  expect totals() == [(18_000, 3, 0, 18_000), (32_400, 2, 0, 32_400)] and total_rates()[0] == 0.6
+
+  switched = set_counting(true)
+  expect switched.status() == 200 and switched.body == `{"searched_only":true}`
+  expect enroll("visitor", "guest").get("/counting").body == switched.body
+  expect sent_report().searched_only
+  expect totals() == [(0, 0, 3, 18_000), (0, 0, 2, 32_400)] and total_rates() == [none, none]
+}
+
+test "with the switch on and no searches, nothing counts" {
+  with_server(() => {
+    _ = set_up_morning()
+    expect_switch_to_leave_out_everything()
+  })
+}
+
+// The server saved this before it had searches or the switch. It has what `set_up_morning` posts.
+const old_morning = embed "../test/old_morning/"
+
+test "the switch starts off in data that was saved before there was one" {
+  with_old_data(expect_switch_to_leave_out_everything, old_morning)
+}
+
+test "only the lead sets the switch, and has to say which way" {
+  with_server(() => {
+    (pipeline, ann, _, guest) = set_up_morning()
+    for other in [pipeline, ann, guest] {
+      expect other.put("/counting", `{"searched_only":true}`).status() == 403
+    }
+
+    expect not sent_report().searched_only
+    _ = set_counting(true)
+    for body in ["\{}", `{"searched_only":null}`, `{"searched_only":"false"}`] {
+      expect lead().put("/counting", body).status() == 400
+    }
+
+    expect sent_report().searched_only
+  })
+}
+
+test "with the switch on, a search makes its time and quakes count, and a restart keeps both" {
+  with_server(() => {
+    (_, ann, _, _) = set_up_morning()
+    _ = (set_counting(true), post_search(ann, "a", 0, 4, 2))
+    for _ in 0..2 {
+      expect totals() == [(10_800, 2, 1, 7200), (10_800, 0, 2, 21_600)] and total_rates()[1] == 0.0
+      kill()
+      start([])
+    }
+  })
+}
+
+// The morning with the switch on, Ann's search for every band and Bo's for large quakes.
+fn set_up_two_searches() -> TestClient {
+  (_, ann, bo, _) = set_up_morning()
+  _ = (set_counting(true), post_search(ann, "a", 0, 4, 2), post_search(bo, "b", 3, 9, 20))
+  ann
+}
+
+test "a look for large quakes does nothing for small ones, and the switch changes no unsearched time" {
+  with_server(() => {
+    _ = set_up_two_searches()
+    expect totals() == [(10_800, 2, 1, 7200), (28_800, 2, 0, 3600)] and total_rates()[1] == 0.25
+    for (searched_only, last_hour) in [(true, 9), (false, 10)] {
+      _ = set_counting(searched_only)
+      expect has_hours("/bands/large/intervals", [(0, 1), (2, last_hour)])
+      expect has_hours("/bands/large/unsearched", [(9, 10)])
+      expect has_hours("/bands/small/unsearched", [(4, 6)])
+    }
+
+    expect totals() == [(18_000, 3, 0, 7200), (32_400, 2, 0, 3600)]
+  })
+}
+
+test "groups follow the searches, and so do new bands" {
+  with_server(() => {
+    _ = set_up_two_searches()
+    seasons = sent_report("by=season").groups
+    expect figures(seasons[0].bands) == [(7200, 1, 0, 0), (7200, 0, 0, 0)]
+    expect figures(seasons[1].bands) == [(3600, 1, 1, 7200), (21_600, 2, 0, 3600)]
+    fifth = sent_report("by=hour").groups[5].bands
+    expect figures(fifth) == [(0, 0, 1, 3600), (3600, 0, 0, 0)] and fifth[0].quakes_per_hour is none
+
+    _ = set_bands([small, `{"name":"large","min_strength":19.999999}`])
+    expect totals()[1] == (10_800, 0, 2, 21_600)
+  })
+}
+
+test "a retracted search's time stops counting, unless another search has it" {
+  with_server(() => {
+    expect retract_search(set_up_two_searches(), "a").status() == 200
+    expect totals() == [(0, 0, 3, 18_000), (21_600, 2, 0, 10_800)]
+  })
+}
+
+test "a search vouches for noise that's posted later, and for an outage that's removed" {
+  with_server(() => {
+    (pipeline, ann, _, _) = set_up_morning()
+    _ = (set_counting(true), post_search(ann, "a", 0, 4, 2))
+    before = sent_report("by=season_and_hour")
+    expect post_search(ann, "c", 10, 12, 0).status() == 201
+    expect sent_report("by=season_and_hour") == before
+    _ = post_noise(pipeline, [noise(10, 11, 0.5)])
+    expect totals()[0] == (14_400, 2, 1, 7200)
+    _ = pipeline.delete("/outages?start={hour(1)}&end={hour(2)}")
+    expect totals()[0] == (18_000, 2, 1, 7200)
   })
 }

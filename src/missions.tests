@@ -26,6 +26,7 @@ pub data Mission {
   outages: List<Outage>,
   quakes: List<Quake>,
   searches: List<Look>,
+  searched_only: Bool,
   window_start: Second,
   window_length: Length,
   hour_seconds: Few,
@@ -39,7 +40,9 @@ const ratio = 2
 
 pub fn Mission.window_end(self) -> Int { @window_start + 3 * @window_length }
 
-pub fn Mission.is_listening(self, band: Int, second: Int) -> Bool { @could_hear(band, second) }
+pub fn Mission.is_listening(self, band: Int, second: Int) -> Bool {
+  @could_hear(band, second) and (@is_searched(band, second) or not @searched_only)
+}
 
 pub fn Mission.is_unsearched(self, band: Int, second: Int) -> Bool {
   @could_hear(band, second) and not @is_searched(band, second)

@@ -131,7 +131,7 @@ pub fn tally(
     if quake.retraction is not none { continue }
     noise = listening.level_at(pieces, quake.time)
     proof noise_decides_hearing(logbook, scale, quake.time, noise)
-    total.add_quake(scale, quake.strength, noise)
+    total.add_quake(scale, searched, quake, noise)
   }
 
   total
@@ -213,7 +213,7 @@ pub fn tally_groups(
     if quake.retraction is not none { continue }
     noise = listening.level_at(pieces, quake.time)
     proof noise_decides_hearing(logbook, scale, quake.time, noise)
-    groups[grouping.group_at(quake.time).index].add_quake(scale, quake.strength, noise)
+    groups[grouping.group_at(quake.time).index].add_quake(scale, searched, quake, noise)
   }
 
   groups

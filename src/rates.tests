@@ -3,7 +3,7 @@ import ./missions { Mission, floors, mission_scale }
 import ./state { State }
 
 fn stored(mission: Mission) -> State {
-  var state = State {}
+  var state = State { searched_only: mission.searched_only }
   for reading in mission.readings() { state.readings.insert(reading.start, reading) }
   for outage in mission.outages.map(each => each.span()) {
     state.outages.put((outage.start, outage.end), outage)

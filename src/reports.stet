@@ -30,7 +30,7 @@ pub data BandRate {
 pub BandRate is Json { writes_null = true }
 
 pub data Group is Json { season: Name?, hour: Int?, bands: List<BandRate> }
-pub data Report is Json { total: List<BandRate>, groups: List<Group> }
+pub data Report is Json { searched_only: Bool, total: List<BandRate>, groups: List<Group> }
 
 // What one list of rates is about. The spec functions on it look at one microsecond and one stored
 // detection at a time, and call none of the code that works out the rates.
@@ -98,6 +98,7 @@ pub fn report(state: State, window: Span, by: Split?) -> Report {
       and Subject { state, scale, window, scope: :total }.has_rates(result.total)
   }
 
+  claim if succeeds { result.searched_only == state.searched_only }
   claim if succeeds and by is none { result.groups.is_empty() }
   claim if succeeds and state.is_valid() and by is some(split) {
     state.scale is some(scale)
@@ -132,7 +133,7 @@ pub fn report(state: State, window: Span, by: Split?) -> Report {
   total = band_rates(scale, whole)
   spec subject = Subject { state, scale, window, scope: :total }
   proof fetched_rows_are_enough(subject, logbook, searched, detections, whole, total)
-  split = by else return Report { total, groups: [] }
+  split = by else return Report { searched_only: state.searched_only, total, groups: [] }
 
   calendar = state.calendar
     else fail error.conflict("the lead hasn't set the day length", code: "no_calendar")
@@ -147,7 +148,7 @@ pub fn report(state: State, window: Span, by: Split?) -> Report {
     fetched_rows_are_enough(narrowed, logbook, searched, detections, tallies[index], group.bands)
   }
 
-  Report { total, groups }
+  Report { searched_only: state.searched_only, total, groups }
 }
 
 fn labeled(scale: Scale, grouping: Grouping, tallies: [Tallies]) -> List<Group> {

@@ -1,5 +1,6 @@
 // What the lead sets. Rates are worked out when they're asked for, so a change applies to all data.
 import error
+import json { Json }
 import server/http { Request, Response, SignedIn, Staff }
 import server/verbs { Verbs }
 import ./bands { Scale }
@@ -15,6 +16,9 @@ pub fn add_routes(edit router: http.Router<Text>) {
   // allow(mass-assignment): the lead is meant to set every field.
   router.write("PUT /calendar", set_calendar)
   router.read("GET /calendar", show_calendar)
+
+  router.write("PUT /counting", set_counting)
+  router.read("GET /counting", show_counting)
 }
 
 fn set_bands(lead: Staff<Text>, _query: NoQuery, request: Request, scale: Scale) -> Response {
@@ -40,4 +44,22 @@ fn set_calendar(
 
 fn show_calendar(_: SignedIn<Text>, _query: NoQuery) -> Calendar {
   error.found(database.state().calendar)
+}
+
+data Counting is Json { searched_only: Bool }
+
+fn set_counting(
+  lead: Staff<Text>,
+  _query: NoQuery,
+  request: Request,
+  counting: Counting,
+) -> Response {
+  database.write(request, lead, (state, _) => {
+    state.searched_only = counting.searched_only
+    http.json_of(200, counting)
+  })
+}
+
+fn show_counting(_: SignedIn<Text>, _query: NoQuery) -> Counting {
+  Counting { searched_only: database.state().searched_only }
 }

@@ -45,6 +45,7 @@ pub type State {
   pub outages: store.Table<(Moment, Moment), Span> = store.Table(),  // by start and end
   pub detections: store.Table<Name, Detection, store.InMemory, DetectionIndexes> = store.Table(),
   pub searches: store.Table<Name, Search, store.InMemory, SearchIndexes> = store.Table(),
+  pub searched_only: Bool = false,  // whether a band listens only in time that's searched for it
 }
 
 pub State is store.Tables
@@ -84,7 +85,7 @@ pub spec fn State.had_level(self, moment: Moment, level: Amplitude) -> Bool {
 
 // Whether a band was listening at this moment, going by all of the stored rows.
 pub spec fn State.was_listening(self, scale: Scale, band: Int, moment: Moment) -> Bool {
-  @could_hear(scale, band, moment)
+  @could_hear(scale, band, moment) and (not @searched_only or @is_searched(scale, band, moment))
 }
 
 pub spec fn State.is_unsearched(self, scale: Scale, band: Int, moment: Moment) -> Bool {
@@ -275,9 +276,9 @@ pub fn State.logbook(self, window: Span) -> Logbook {
   Logbook { window, readings, outages }
 }
 
-// Whether the coverage says just what the stored searches do about the window.
+// Whether the coverage says just what the stored searches and the switch do about the window.
 pub spec fn State.is_covered_by(self, searched: Coverage, scale: Scale, window: Span) -> Bool {
-  every band in 0..scale.bands.size {
+  searched.searched_only == @searched_only and every band in 0..scale.bands.size {
     every moment: Moment {
       if window.has(moment) {
         searched.has(band, moment) == @is_searched(scale, band, moment)
@@ -289,7 +290,7 @@ pub spec fn State.is_covered_by(self, searched: Coverage, scale: Scale, window: 
 pub fn State.coverage(self, scale: Scale, window: Span) -> Coverage {
   claim @is_covered_by(result, scale, window)
 
-  Coverage(@searches_near(window).values(), scale, window)
+  Coverage(@searches_near(window).values(), scale, window, @searched_only)
 }
 
 // The beginning of the window, cut short so that no more than about this many searches start in
@@ -312,7 +313,10 @@ pub fn State.first_coverage(
     }
   }
 
-  if kind is :listening { return (window, Coverage { stretches: [] }) }
+  if kind is :listening and not @searched_only {
+    return (window, Coverage { stretches: [], searched_only: false })
+  }
+
   later = @searches.all_by(it => it.start).after(window.start).before(window.end)
   end = later.limit(rows).values().get(rows - 1)?.start else window.end
   span = Span { start: window.start, end }
@@ -323,13 +327,17 @@ pub State is saved_state.Stored {
   // The routes refuse all of these first, so a broken rule means that one of them has a bug.
   fn rules(before: State, after: State, edit tx: Tx) {
     // A new table won't compile until it's listed here.
-    State { keys, scale, calendar, readings, outages, detections, searches } = after
+    State { keys, scale, calendar, readings, outages, detections, searches, searched_only } = after
     is_lead = tx.role == Role.lead.number
 
     keys_by_lead = keys.all_changes(before.keys, (_, _, _) => is_lead)
     tx.guard_rule("only the lead issues and revokes keys", keys_by_lead)
     tx.guard_rule("only the lead sets the bands", is_lead or scale == before.scale)
     tx.guard_rule("only the lead sets the calendar", is_lead or calendar == before.calendar)
+    tx.guard_rule(
+      "only the lead sets what counts",
+      is_lead or searched_only == before.searched_only,
+    )
 
     is_pipeline = tx.role == Role.pipeline.number
     noise_by_pipeline = readings.all_changes(before.readings, (_, _, _) => is_pipeline)

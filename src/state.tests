@@ -134,3 +134,8 @@ test "only its author or the lead retracts a search, in their own name and for g
     .is_empty()
   expect roles_allowed(before, state => state.searches.put("gone", anns)).is_empty()
 }
+
+test "only the lead sets what counts" (searched_only: Bool) {
+  expect roles_allowed(State { searched_only }, state => state.searched_only = not searched_only)
+    == [:lead]
+}

@@ -1,6 +1,7 @@
 // Adds up quakes and listening time for every band, and divides one by the other.
 import ./bands { Amplitude, Scale }
 import ./coverage { Coverage, Stretch, TimeKind }
+import ./detections { Detection }
 import ./spans { Reading, Span }
 
 const micros_per_hour = 3_600_000_000
@@ -62,8 +63,8 @@ pub fn Tallies.add_time(edit self, scale: Scale, searched: Coverage, piece: Read
     micros = stretch.end.micros() - cursor.micros()
     for band in 0..@bands.size {
       if not scale.hears(band, piece.level) { continue }
-      @bands[band].listening_micros += micros
-      if not stretch.is_searched(band) { @bands[band].unsearched_micros += micros }
+      if searched.allows(:listening, band, stretch) { @bands[band].listening_micros += micros }
+      if searched.allows(:unsearched, band, stretch) { @bands[band].unsearched_micros += micros }
     }
 
     cursor = stretch.end
@@ -95,22 +96,33 @@ pub spec fn gains_piece(
 }
 
 // `noise` is the level at the time of the quake, or none if nothing was being recorded.
-pub fn Tallies.add_quake(edit self, scale: Scale, strength: Amplitude, noise: Amplitude?) {
+pub fn Tallies.add_quake(
+  edit self,
+  scale: Scale,
+  searched: Coverage,
+  quake: Detection,
+  noise: Amplitude?,
+) {
   require @bands.size == scale.bands.size
   claim @bands.size == old @bands.size
   claim every band in 0..@bands.size {
     was = (old @bands)[band]
-    counts =
-      scale.is_in_band(band, strength) and noise is some(level) and scale.is_quiet_for(band, level)
+    counts = scale.is_in_band(band, quake.strength)
+      and noise is some(level)
+      and scale.is_quiet_for(band, level)
+      and searched.admits(:listening, band, quake.time)
     @bands[band].quakes == was.quakes + if counts { 1 } else { 0 }
       and @bands[band].left_out
-        == was.left_out + if scale.is_in_band(band, strength) and not counts { 1 } else { 0 }
+        == was.left_out + if scale.is_in_band(band, quake.strength) and not counts { 1 } else { 0 }
       and @bands[band].listening_micros == was.listening_micros
       and @bands[band].unsearched_micros == was.unsearched_micros
   }
 
-  band = scale.band_of(strength) else return
-  if noise is some(level) and scale.hears(band, level) {
+  band = scale.band_of(quake.strength) else return
+  stretch = searched.first_stretch(Span { start: quake.time, end: quake.time + 1us })
+  if noise is some(level)
+      and scale.hears(band, level)
+      and searched.allows(:listening, band, stretch) {
     @bands[band].quakes += 1
   } else {
     @bands[band].left_out += 1
