@@ -96,6 +96,13 @@ fn extend(edit searched_until: List<Moment>, search: Search, scale: Scale) {
 
 // The beginning of the span, for as long as the same bands are searched for.
 pub fn Coverage.first_stretch(self, span: Span) -> Stretch {
+  var place: Size = 0
+  @next_stretch(span, edit place)
+}
+
+// The same, for spans that come in order. `place` remembers where the last one was, which saves a
+// binary search for most of a report's millions of readings.
+pub fn Coverage.next_stretch(self, span: Span, edit place: Size) -> Stretch {
   claim result.start == span.start and result.end <= span.end
   claim every band: Int {
     every moment: Moment {
@@ -103,14 +110,25 @@ pub fn Coverage.first_stretch(self, span: Span) -> Stretch {
     }
   }
 
+  place = @count_ended(span.start, guess: place)
   unsearched = Stretch { start: span.start, end: span.end, weakest_band: none }
-  next = @stretches.get(@stretches.partition_point(each => each.end <= span.start))
-    else return unsearched
+  next = @stretches.get(place) else return unsearched
   if span.start < next.start {
     return Stretch { ..unsearched, end: min(span.end, next.start) }
   }
 
   Stretch { ..next, start: span.start, end: min(span.end, next.end) }
+}
+
+// How many stretches have ended by this moment. A wrong guess only costs time.
+fn Coverage.count_ended(self, moment: Moment, guess: Size) -> Size {
+  claim result <= @stretches.size
+  claim every i, stretch in @stretches { (i < result) == (stretch.end <= moment) }
+
+  is_right = guess <= @stretches.size
+    and (guess == 0 or @stretches[guess - 1].end <= moment)
+    and (guess == @stretches.size or moment < @stretches[guess].end)
+  if is_right { guess } else { @stretches.partition_point(stretch => stretch.end <= moment) }
 }
 
 // Whether the time in which a band could be heard is of this kind, during one stretch.

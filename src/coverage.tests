@@ -16,11 +16,14 @@ test "a search that's a millionth too strong for a band does nothing for it" {
 
 test "every stretch agrees with the model, and none outside the window is searched" (
   mission: Mission,
+  guess: Size,
 ) {
   searches = mission.searches.map(each => each.search()).sorted_by(each => each.start)
   coverage = Coverage(searches, mission_scale(), mission.window(), mission.searched_only)
   for first in -70..190 {
     stretch = coverage.first_stretch(span(first, 190))
+    var place = guess
+    expect coverage.next_stretch(span(first, 190), edit place) == stretch
     expect stretch.start == at(first)
     for second in [first, (first + stretch.end.seconds()).floor_div(2), stretch.end.seconds() - 1] {
       is_in_window = mission.window_start <= second < mission.window_end()

@@ -106,6 +106,8 @@ pub fn Logbook.without(take self, spans: [Span]) -> Logbook {
   }
 
   outages = (@outages + spans).sorted_by(span => span.start)
+
+  // allow(slow-guard): checking the order costs less than the sort did.
   Logbook { window: @window, readings: take @readings, outages }
 }
 

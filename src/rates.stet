@@ -121,8 +121,8 @@ pub fn tally(
   }
 
   pieces = logbook.recorded()
-  var total = Tallies(scale)
-  for piece in pieces { total.add_time(scale, searched, piece) }
+  var total = Tallies(scale), place: Size = 0
+  for piece in pieces { total.add_time(scale, searched, piece, edit place) }
 
   proof pieces_make_listening_time(total, pieces, logbook, searched, scale, :total)
   for done, quake in detections {
@@ -160,7 +160,7 @@ pub fn tally_groups(
   }
 
   pieces = logbook.recorded()
-  var groups = List.filled(grouping.size(), Tallies(scale))
+  var groups = List.filled(grouping.size(), Tallies(scale)), place: Size = 0
   for done, piece in pieces {
     invariant groups.size == grouping.size() and have_every_band(groups, scale)
     invariant every band in 0..scale.bands.size {
@@ -172,7 +172,7 @@ pub fn tally_groups(
       has_time_of(groups[group], pieces[..done], searched, scale, :group(grouping, group))
     }
 
-    spread(edit groups, piece, searched, scale, grouping)
+    spread(edit groups, piece, searched, scale, grouping, edit place)
   }
 
   prove every group in 0..groups.size {
@@ -226,6 +226,7 @@ fn spread(
   searched: Coverage,
   scale: Scale,
   grouping: Grouping,
+  edit place: Size,
 ) {
   proved require groups.size == grouping.size() and have_every_band(groups, scale)
   claim groups.size == grouping.size() and have_every_band(groups, scale)
@@ -275,12 +276,8 @@ fn spread(
       even_stretch(piece.start, cursor, end, figure, index == group.index)
     }
 
-    groups[group.index].add_time(scale, searched, Reading {
-      start: cursor,
-      end,
-      level: piece.level,
-    })
-
+    part = Reading { start: cursor, end, level: piece.level }
+    groups[group.index].add_time(scale, searched, part, edit place)
     cursor = end
   }
 }

@@ -51,7 +51,13 @@ pub fn Tallies.new(scale: Scale) -> Tallies {
 }
 
 // Adds the time of a recorded piece to each band that could be heard in it.
-pub fn Tallies.add_time(edit self, scale: Scale, searched: Coverage, piece: Reading) {
+pub fn Tallies.add_time(
+  edit self,
+  scale: Scale,
+  searched: Coverage,
+  piece: Reading,
+  edit place: Size,
+) {
   require @bands.size == scale.bands.size
   claim gains_piece(old @bands, @bands, scale, searched, piece, piece.end)
 
@@ -59,7 +65,7 @@ pub fn Tallies.add_time(edit self, scale: Scale, searched: Coverage, piece: Read
   while cursor < piece.end {
     invariant gains_piece(old @bands, @bands, scale, searched, piece, cursor)
 
-    stretch = searched.first_stretch(Span { start: cursor, end: piece.end })
+    stretch = searched.next_stretch(Span { start: cursor, end: piece.end }, edit place)
     micros = stretch.end.micros() - cursor.micros()
     for band in 0..@bands.size {
       if not scale.hears(band, piece.level) { continue }
