@@ -1,7 +1,8 @@
 #!/usr/bin/env python3
 """Runs the built server on a year of one reading a minute, with a crash before the reports.
 
-It then tries the limits on a batch, and corrects more readings than one request can remove.
+It then searches the first four fifths of that time, tries the limits on a batch, and corrects more
+readings than one request can remove.
 
 Each day is calm until noon and windy after it, and is down for the first half of its first hour.
 """
@@ -9,6 +10,7 @@ import datetime
 import json
 import os
 import subprocess
+import timeit
 import urllib.error
 import urllib.request
 
@@ -87,13 +89,52 @@ def check_reports(guest):
 
     intervals = call(guest, "GET", "/bands/band0/intervals?limit=10000")
     assert len(intervals["items"]) == DAYS and intervals["next_from"] is None
+    assert one_at_a_time(guest, "intervals") == intervals["items"]
 
+
+def one_at_a_time(guest, kind):
     paged, next_from = [], at(0)
     while next_from:
-        page = call(guest, "GET", f"/bands/band0/intervals?limit=1&from={next_from}")
+        page = call(guest, "GET", f"/bands/band0/{kind}?limit=1&from={next_from}")
         paged += page["items"]
         next_from = page["next_from"]
-    assert paged == intervals["items"]
+    return paged
+
+
+def report_seconds(guest):
+    return min(timeit.repeat(lambda: call(guest, "GET", "/rates?by=hour"), number=1, repeat=3))
+
+
+def check_searches(researcher, guest):
+    """Posts 2,000 overlapping searches a year. Every second one reaches down to the weakest band."""
+    mornings, seconds_before = one_at_a_time(guest, "intervals"), report_seconds(guest)
+    count, days = DAYS * 2000 // 365, DAYS * 4 // 5
+    for i in range(count):
+        first = i * days * 1440 // count
+        search = {"start": at(first), "end": at(min(first + 31 * 1440, days * 1440))}
+        strength = 2 + i % 32 if i % 2 else 2
+        call(researcher, "POST", "/searches", {"name": f"s{i}", "min_strength": strength, **search})
+
+    off = call(guest, "GET", "/rates?by=season_and_hour")
+    call(LEAD, "PUT", "/counting", {"searched_only": True})
+    on = call(guest, "GET", "/rates?by=season_and_hour")
+    assert on["total"][0]["listening_seconds"] == days * 11.5 * 3600, on["total"][0]
+    assert on["total"][31]["unsearched_seconds"] == (DAYS - days) * 23.5 * 3600, on["total"][31]
+    for searched, whole in zip(every_rate(on), every_rate(off), strict=True):
+        both = searched["listening_seconds"] + searched["unsearched_seconds"]
+        assert both == whole["listening_seconds"], (searched, whole)
+
+    assert one_at_a_time(guest, "intervals") == mornings[:days]
+    assert one_at_a_time(guest, "unsearched") == mornings[days:]
+
+    # A shorter mission's report is too quick to time on a busy machine.
+    if DAYS >= 3650:
+        assert report_seconds(guest) < 2 * seconds_before
+    call(LEAD, "PUT", "/counting", {"searched_only": False})
+
+
+def every_rate(report):
+    return report["total"] + [rate for group in report["groups"] for rate in group["bands"]]
 
 
 def check_batch_limit(pipeline):
@@ -157,6 +198,7 @@ try:
     server.wait()
     server = start()
     check_reports(guest)
+    check_searches(researcher, guest)
     check_batch_limit(pipeline)
     check_long_removal(pipeline)
     check_long_trim(pipeline)
