@@ -2,12 +2,18 @@
 import ./bands { Scale }
 import ./listening { covers }
 import ./searches { Search }
-import ./spans { Span, moments }
+import ./spans { Span, moments, moments_join }
 
 // A time throughout which the same bands are searched for: `weakest_band` and all above it.
 pub data Stretch { start: Moment, end: Moment, weakest_band: Size? } where start < end
 
 pub fn Stretch.is_searched(self, band: Int) -> Bool {
+  claim result == @has_band(band)
+
+  @weakest_band is some(weakest) and weakest <= band
+}
+
+pub spec fn Stretch.has_band(self, band: Int) -> Bool {
   @weakest_band is some(weakest) and weakest <= band
 }
 
@@ -36,7 +42,7 @@ pub spec fn Coverage.micros(self, kind: TimeKind, band: Int, start: Moment, end:
 
 spec fn have_searched(stretches: [Stretch], band: Int, moment: Moment) -> Bool {
   any stretch in stretches {
-    stretch.start <= moment < stretch.end and stretch.is_searched(band)
+    stretch.start <= moment < stretch.end and stretch.has_band(band)
   }
 }
 
@@ -65,6 +71,24 @@ pub fn Coverage.new(
   // For each band, how far the searches that have begun reach past the cursor.
   var searched_until = List.filled(scale.bands.size, window.start)
   while cursor < window.end {
+    invariant window.start <= cursor <= window.end and 0 <= begun <= searches.size
+    invariant searched_until.size == scale.bands.size
+    invariant every i in 0..begun { searches[i].start <= cursor }
+    invariant every band in 0..scale.bands.size {
+      every moment: Moment {
+        if moment >= cursor {
+          (moment < searched_until[band]) == any_vouches(searches[..begun], scale, band, moment)
+        }
+      }
+    }
+
+    invariant every band in 0..scale.bands.size {
+      every moment: Moment {
+        have_searched(stretches, band, moment)
+          == (window.start <= moment < cursor and any_vouches(searches, scale, band, moment))
+      }
+    }
+
     var end = window.end
     if searches.get(begun) is some(search) {
       if search.start <= cursor {
@@ -86,6 +110,17 @@ pub fn Coverage.new(
 }
 
 fn extend(edit searched_until: List<Moment>, search: Search, scale: Scale) {
+  require searched_until.size == scale.bands.size
+  claim searched_until.size == scale.bands.size
+  claim every band in 0..scale.bands.size {
+    every moment: Moment {
+      if moment >= search.start {
+        (moment < searched_until[band])
+          == (moment < (old searched_until)[band] or search.vouches_for(scale, band, moment))
+      }
+    }
+  }
+
   if search.retraction is not none { return }
   for band in 0..searched_until.size {
     if search.min_strength <= scale.bands[band].min_strength {
@@ -94,8 +129,20 @@ fn extend(edit searched_until: List<Moment>, search: Search, scale: Scale) {
   }
 }
 
+// Whether just the stretch's bands are searched for, at every moment of it.
+pub spec fn Coverage.is_even_in(self, stretch: Stretch) -> Bool {
+  every band: Int {
+    every moment: Moment {
+      if stretch.start <= moment < stretch.end { @has(band, moment) == stretch.has_band(band) }
+    }
+  }
+}
+
 // The beginning of the span, for as long as the same bands are searched for.
 pub fn Coverage.first_stretch(self, span: Span) -> Stretch {
+  claim result.start == span.start and result.end <= span.end
+  claim @is_even_in(result)
+
   var place: Size = 0
   @next_stretch(span, edit place)
 }
@@ -104,11 +151,7 @@ pub fn Coverage.first_stretch(self, span: Span) -> Stretch {
 // binary search for most of a report's millions of readings.
 pub fn Coverage.next_stretch(self, span: Span, edit place: Size) -> Stretch {
   claim result.start == span.start and result.end <= span.end
-  claim every band: Int {
-    every moment: Moment {
-      if result.start <= moment < result.end { @has(band, moment) == result.is_searched(band) }
-    }
-  }
+  claim @is_even_in(result)
 
   place = @count_ended(span.start, guess: place)
   unsearched = Stretch { start: span.start, end: span.end, weakest_band: none }
@@ -145,17 +188,40 @@ pub fn Coverage.excluded(self, kind: TimeKind, band: Int, span: Span) -> List<Sp
     covers(result, moment) == (span.has(moment) and not @admits(kind, band, moment))
   }
 
-  var spans = List<Span>(), cursor = span.start
+  var parts = List<Span>(), cursor = span.start
   while cursor < span.end {
     invariant span.start <= cursor <= span.end
     invariant every moment: Moment {
-      covers(spans, moment) == (span.start <= moment < cursor and not @admits(kind, band, moment))
+      covers(parts, moment) == (span.start <= moment < cursor and not @admits(kind, band, moment))
     }
 
     stretch = @first_stretch(Span { start: cursor, end: span.end })
-    if not @allows(kind, band, stretch) { spans.push(Span { start: cursor, end: stretch.end }) }
+    if not @allows(kind, band, stretch) { parts.push(Span { start: cursor, end: stretch.end }) }
     cursor = stretch.end
   }
 
-  spans
+  parts
+}
+
+// A stretch adds either all of its length to a band's time of one kind, or none of it.
+pub proof fn adds_all_or_none(
+  searched: Coverage,
+  kind: TimeKind,
+  band: Int,
+  start: Moment,
+  stretch: Stretch,
+) {
+  require start <= stretch.start, searched.is_even_in(stretch)
+  claim searched.micros(kind, band, start, stretch.end)
+    == searched.micros(kind, band, start, stretch.start)
+      + if searched.admits(kind, band, stretch.start) {
+        stretch.end.micros() - stretch.start.micros()
+      } else {
+        0
+      }
+
+  moments_join(start, stretch.start, stretch.end)
+  prove every moment in moments(stretch.start, stretch.end) {
+    searched.admits(kind, band, moment) == searched.admits(kind, band, stretch.start)
+  }
 }

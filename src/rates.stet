@@ -6,7 +6,7 @@ import ./coverage { Coverage, TimeKind }
 import ./detections { Detection }
 import ./groups { Grouping, Scope }
 import ./listening { Logbook }
-import ./spans { Reading, moments }
+import ./spans { Reading, moments, moments_join }
 import ./tallies { Tallies }
 
 // What each band's tally has to be, said one microsecond and one detection at a time.
@@ -213,7 +213,21 @@ pub fn tally_groups(
     if quake.retraction is not none { continue }
     noise = listening.level_at(pieces, quake.time)
     proof noise_decides_hearing(logbook, scale, quake.time, noise)
-    groups[grouping.group_at(quake.time).index].add_quake(scale, searched, quake, noise)
+    own = grouping.group_at(quake.time).index
+    spec before = groups
+    groups[own].add_quake(scale, searched, quake, noise)
+    prove every group in 0..groups.size {
+      are_right(
+        groups[group],
+        logbook,
+        searched,
+        detections[..done + 1],
+        scale,
+        :group(grouping, group),
+      )
+    } by {
+      cases group == own
+    }
   }
 
   groups
@@ -277,7 +291,10 @@ fn spread(
     }
 
     part = Reading { start: cursor, end, level: piece.level }
+    spec before = groups
     groups[group.index].add_time(scale, searched, part, edit place)
+    prove adds_time(before, groups, searched, scale, part, end)
+    proof admitted_time_joins(searched, piece.start, cursor, end)
     cursor = end
   }
 }

@@ -27,3 +27,8 @@ pub spec fn moments(start: Moment, end: Moment) -> List<Moment> {
 
   if end <= start { [] } else { moments(start, end - 1us) + [end - 1us] }
 }
+
+pub proof fn moments_join(start: Moment, middle: Moment, end: Moment) {
+  require start <= middle <= end
+  claim moments(start, end) == moments(start, middle) + moments(middle, end)
+}

@@ -7,7 +7,7 @@ import server/store
 import ./access { Role }
 import ./bands { Amplitude, Scale }
 import ./calendar { Calendar }
-import ./coverage { Coverage, TimeKind }
+import ./coverage { Coverage, TimeKind, any_vouches }
 import ./detections { Detection }
 import ./listening { Logbook }
 import ./names { Name }
@@ -290,7 +290,29 @@ pub spec fn State.is_covered_by(self, searched: Coverage, scale: Scale, window: 
 pub fn State.coverage(self, scale: Scale, window: Span) -> Coverage {
   claim @is_covered_by(result, scale, window)
 
-  Coverage(@searches_near(window).values(), scale, window, @searched_only)
+  near = @searches_near(window).values()
+  prove every search in near {
+    any name: Name { @searches.row(name) == search }
+  }
+
+  // No search is long enough to reach the window from further back.
+  prove every name: Name {
+    if @searches.row(name) is some(search)
+        and search.start < window.end
+        and window.start < search.end {
+      near.has(search)
+    }
+  }
+
+  prove every band in 0..scale.bands.size {
+    every moment: Moment {
+      if window.has(moment) {
+        any_vouches(near, scale, band, moment) == @is_searched(scale, band, moment)
+      }
+    }
+  }
+
+  Coverage(near, scale, window, @searched_only)
 }
 
 // The beginning of the window, cut short so that no more than about this many searches start in

@@ -1,6 +1,6 @@
 // Adds up quakes and listening time for every band, and divides one by the other.
 import ./bands { Amplitude, Scale }
-import ./coverage { Coverage, Stretch, TimeKind }
+import ./coverage { Coverage, TimeKind, adds_all_or_none }
 import ./detections { Detection }
 import ./spans { Reading, Span }
 
@@ -67,6 +67,16 @@ pub fn Tallies.add_time(
 
     stretch = searched.next_stretch(Span { start: cursor, end: piece.end }, edit place)
     micros = stretch.end.micros() - cursor.micros()
+    prove every band in 0..@bands.size {
+      every kind: TimeKind {
+        searched.micros(kind, band, piece.start, stretch.end)
+          == searched.micros(kind, band, piece.start, cursor)
+            + if searched.admits(kind, band, cursor) { micros } else { 0 }
+      }
+    } by {
+      adds_all_or_none(searched, kind, band, piece.start, stretch)
+    }
+
     for band in 0..@bands.size {
       if not scale.hears(band, piece.level) { continue }
       if searched.allows(:listening, band, stretch) { @bands[band].listening_micros += micros }

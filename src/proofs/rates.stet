@@ -61,11 +61,6 @@ spec fn gains_time(
     }
 }
 
-proof fn moments_join(start: Moment, middle: Moment, end: Moment) {
-  require start <= middle <= end
-  claim moments(start, end) == moments(start, middle) + moments(middle, end)
-}
-
 // A stretch that's wholly inside a scope adds all that the searches admit of it, and one that's
 // wholly outside adds nothing.
 proof fn even_stretch(start: Moment, middle: Moment, end: Moment, figure: Figure, is_inside: Bool) {
@@ -81,6 +76,27 @@ proof fn even_stretch(start: Moment, middle: Moment, end: Moment, figure: Figure
       } else {
         0
       }
+
+  moments_join(start, middle, end)
+  prove micros_in(start, end, figure)
+    == micros_in(start, middle, figure) + micros_in(middle, end, figure)
+  prove every moment in moments(middle, end) { figure.scope.has(moment) == is_inside }
+  if is_inside {
+    count_same(
+      moments(middle, end),
+      moment => figure.has(moment),
+      moment => figure.searched.admits(figure.kind, figure.band, moment),
+    )
+  }
+}
+
+proof fn admitted_time_joins(searched: Coverage, start: Moment, middle: Moment, end: Moment) {
+  require start <= middle <= end
+  claim every band: Int {
+    searched.micros(:listening, band, start, end)
+      == searched.micros(:listening, band, start, middle)
+        + searched.micros(:listening, band, middle, end)
+  }
 
   moments_join(start, middle, end)
 }
