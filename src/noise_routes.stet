@@ -89,15 +89,17 @@ fn remove(
 
 // Cuts the window out of the earliest readings that overlap it, to make room for corrected ones.
 fn remove_batch(edit state: State, window: Span) -> Removed {
-  // Outside the window, no level changes, and so neither does when any band was listening.
+  // Outside the window, no level changes, and so neither does any band's time of either kind.
   claim if (old state).is_valid() { keeps_levels_outside(state, old state, window) }
   claim if (old state).is_valid() {
     every scale: Scale {
       every band: Int {
         every moment: Moment {
           window.has(moment)
-            or state.was_listening(scale, band, moment)
-              == (old state).was_listening(scale, band, moment)
+            or (state.was_listening(scale, band, moment)
+                == (old state).was_listening(scale, band, moment)
+              and state.is_unsearched(scale, band, moment)
+                == (old state).is_unsearched(scale, band, moment))
         }
       }
     }

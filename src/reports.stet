@@ -151,6 +151,76 @@ pub fn report(state: State, window: Span, by: Split?) -> Report {
   Report { searched_only: state.searched_only, total, groups }
 }
 
+// The switch takes just the unsearched time out of a band's listening, and doesn't change how much
+// of that there is.
+pub proof fn switch_takes_just_the_unsearched_time(
+  on: State,
+  off: State,
+  window: Span,
+  by: Split?,
+) {
+  require on.is_valid(), on.searched_only, identical(off, State { ..on, searched_only: false })
+  claim if report(on, window, by) succeeds and report(off, window, by) succeeds {
+    (less, more) = (report(on, window, by), report(off, window, by))
+    add_up(less.total, more.total)
+      and less.groups.size == more.groups.size
+      and every index, group in less.groups { add_up(group.bands, more.groups[index].bands) }
+  }
+
+  scale = on.scale else return
+  prove every scope: Scope {
+    every band: Int {
+      splits_up(
+        Subject { state: on, scale, window, scope },
+        Subject { state: off, scale, window, scope },
+        band,
+      )
+    }
+  } by {
+    switch_splits_time(
+      Subject { state: on, scale, window, scope },
+      Subject { state: off, scale, window, scope },
+      band,
+    )
+  }
+}
+
+spec fn add_up(on: [BandRate], off: [BandRate]) -> Bool {
+  on.size == off.size and every band, rate in on {
+    rate.listening_seconds.units + rate.unsearched_seconds.units
+        == off[band].listening_seconds.units
+      and rate.unsearched_seconds == off[band].unsearched_seconds
+  }
+}
+
+// With the switch on, time that nobody has been through never passes for a time with no quakes.
+pub proof fn unsearched_band_has_no_rate(state: State, window: Span, by: Split?, band: Size) {
+  require state.is_valid(), state.searched_only
+  require state.scale is some(scale) and band < scale.bands.size and every name: Name {
+    if state.searches.row(name) is some(search) {
+      search.retraction is not none
+        or search.end <= window.start
+        or window.end <= search.start
+        or search.min_strength > scale.bands[band].min_strength
+    }
+  }
+
+  claim if report(state, window, by) succeeds {
+    sent = report(state, window, by)
+    is_blank(sent.total[band]) and every group in sent.groups { is_blank(group.bands[band]) }
+  }
+
+  scale = state.scale else return
+  prove every scope: Scope {
+    subject = Subject { state, scale, window, scope }
+    subject.micros(:listening, band) == 0 and subject.quakes(band, while_listening: true) == 0
+  }
+}
+
+spec fn is_blank(rate: BandRate) -> Bool {
+  rate.listening_seconds.units == 0 and rate.quakes == 0 and rate.quakes_per_hour is none
+}
+
 fn labeled(scale: Scale, grouping: Grouping, tallies: [Tallies]) -> List<Group> {
   proved require tallies.size == grouping.size(),
     every each in tallies { each.bands.size == scale.bands.size }

@@ -142,3 +142,20 @@ proof fn pieces_are_within(pieces: [spans.Reading], logbook: Logbook, span: Span
 
   prove every piece in pieces { span.start <= piece.start and piece.end <= span.end }
 }
+
+spec fn splits_up(on: Subject, off: Subject, band: Int) -> Bool {
+  on.micros(:listening, band) + on.micros(:unsearched, band) == off.micros(:listening, band)
+    and on.micros(:unsearched, band) == off.micros(:unsearched, band)
+}
+
+proof fn switch_splits_time(on: Subject, off: Subject, band: Int) {
+  require on.state.searched_only,
+    identical(off, Subject { ..on, state: State { ..on.state, searched_only: false } })
+  claim splits_up(on, off, band)
+
+  prove every moment: Moment {
+    on.state.could_hear(on.scale, band, moment) == off.state.could_hear(on.scale, band, moment)
+      and on.state.is_searched(on.scale, band, moment)
+        == off.state.is_searched(on.scale, band, moment)
+  }
+}
