@@ -1179,6 +1179,15 @@ test "a search is retracted once, by its author or the lead, and stays in the li
   })
 }
 
+test "if its author and the lead retract a search at once, both are shown the one that's kept" {
+  with_server(() => {
+    callers = [enroll("ann", "researcher"), lead()]
+    _ = post_search(callers[0], "a", 0, 4, 2)
+    replies = simulate(only: [], () => tasks.map_index(2, i => retract_search(callers[i], "a")))
+    expect replies.all(reply => lead().get("/searches").json_at("items") == "[{reply.body}]")
+  })
+}
+
 test "a new key under an author's name may retract their searches only as a researcher" {
   with_server(() => {
     _ = (post_search(enroll("ann", "researcher"), "a", 0, 4, 2), lead().delete("/keys/ann"))
