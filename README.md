@@ -4,6 +4,8 @@ An HTTP service that works out a planetary lander's quake rates from only the ho
 
 The pipeline posts noise levels and outages, and researchers append detections. A strength band is *listening* whenever there's a noise reading, there's no outage, and the noise times the lead's signal-to-noise ratio is at most the band's weakest strength. The band's rate is its quakes in that time, divided by that time.
 
+Noise arrives long before anyone has looked through it for quakes, so researchers also post *searches*. Each says that every quake of at least its `min_strength` that could be heard in its time has been appended. A moment is *searched* for a band if an unretracted search includes it, and that search's `min_strength` is at most the band's. Once the lead sets `searched_only`, a band is listening only at such moments.
+
 ## Running it
 
     stet build
@@ -12,7 +14,7 @@ The pipeline posts noise levels and outages, and researchers append detections. 
 
 `LEAD_TOKEN` is the lead's bearer token, of at least 16 bytes. It's taken exactly as given, so it mustn't end in a newline. The server listens on `HOST` and `PORT` (127.0.0.1 and 8080), and keeps its data in the folder `DATA` (./data). If it's reached by a domain name, list that in `HOSTS`.
 
-The lead issues keys, and sets the bands and the calendar:
+The lead issues keys, and sets the bands, the calendar and what counts:
 
     api() { token=$1 path=$2; shift 2; curl -s -H "Authorization: Bearer $token" "127.0.0.1:8080$path" "$@"; }
     key() { api $LEAD_TOKEN /keys --json "{\"name\": \"$1\", \"role\": \"$2\"}" | sed 's/.*"token":"\([^"]*\)".*/\1/'; }
@@ -24,24 +26,26 @@ The lead issues keys, and sets the bands and the calendar:
       "midnight": "2026-01-01T00:00:00Z", "year_start": "2026-01-01T00:00:00Z", "seasons": [
       {"name": "spring", "days": 193.3}, {"name": "summer", "days": 178.6},
       {"name": "autumn", "days": 142.7}, {"name": "winter", "days": 154}]}'
+    api $LEAD_TOKEN /counting -X PUT --json '{"searched_only": true}'
 
-Then come a calm morning with an outage, a windy afternoon and a quake:
+Then come a calm morning with an outage, a windy afternoon, a quake, and a search that gets as far as 15:00:
 
     api $PIPELINE /noise --json '{"readings": [
       {"start": "2026-01-01T06:00:00Z", "end": "2026-01-01T12:00:00Z", "level": 0.8},
       {"start": "2026-01-01T12:00:00Z", "end": "2026-01-01T18:00:00Z", "level": 7.5}]}'
     api $PIPELINE /outages --json '{"outages": [{"start": "2026-01-01T07:00:00Z", "end": "2026-01-01T09:00:00Z"}]}'
     api $ANN /detections --json '{"name": "S0001a", "time": "2026-01-01T10:15:00Z", "strength": 4.2}'
+    api $ANN /searches --json '{"name": "sol1", "start": "2026-01-01T06:00:00Z", "end": "2026-01-01T15:00:00Z", "min_strength": 2}'
     api $GIL /rates
 
-Small quakes could be heard for 4 hours, and large ones for 10:
+Small quakes could be heard for 4 hours, and large ones for 10, of which 3 are still to be searched:
 
-    {"total":[
-      {"band":"small","min_strength":2.000000,"listening_seconds":14400.000000,"quakes":1,"left_out":0,"quakes_per_hour":0.25},
-      {"band":"large","min_strength":20.000000,"listening_seconds":36000.000000,"quakes":0,"left_out":0,"quakes_per_hour":0}],
+    {"searched_only":true,"total":[
+      {"band":"small","min_strength":2.000000,"listening_seconds":14400.000000,"unsearched_seconds":0.000000,"quakes":1,"left_out":0,"quakes_per_hour":0.25},
+      {"band":"large","min_strength":20.000000,"listening_seconds":25200.000000,"unsearched_seconds":10800.000000,"quakes":0,"left_out":0,"quakes_per_hour":0}],
      "groups":[]}
 
-`quakes_per_hour` is per 3,600 seconds of listening, and is `null` if there was none. `left_out` counts the band's quakes that came while it wasn't listening. With `?by=season`, `?by=hour` or `?by=season_and_hour`, `groups` has the same figures for each, as in `{"season":"spring","hour":9,"bands":[…]}`. Local hours are 24ths of the lead's day, from 0 to 23.
+`quakes_per_hour` is per 3,600 seconds of listening, and is `null` if there was none. `left_out` counts the band's quakes that came while it wasn't listening. `unsearched_seconds` is the time that's quiet enough for the band, outside every outage and not searched for it. While `searched_only` is false, as it is at first, that time is part of `listening_seconds`. With `?by=season`, `?by=hour` or `?by=season_and_hour`, `groups` has the same figures for each, as in `{"season":"spring","hour":9,"bands":[…]}`. Local hours are 24ths of the lead's day, from 0 to 23.
 
 ## Routes
 
@@ -49,14 +53,16 @@ Small quakes could be heard for 4 hours, and large ones for 10:
 |-|-|-|
 | `GET /rates?from&to&by` | any key | Each band's rate |
 | `GET /bands/:name/intervals?from&to&limit` | any key | When a band was listening. For more, pass `next_from` as `from` |
-| `GET /noise`, `/outages`, `/detections` `?from&to&limit&cursor` | any key | What was posted. For more, pass `next` as `cursor` |
-| `GET /bands`, `GET /calendar` | any key | The lead's settings |
+| `GET /bands/:name/unsearched?from&to&limit` | any key | What's still to be searched for a band, in the same form |
+| `GET /noise`, `/outages`, `/detections`, `/searches` `?from&to&limit&cursor` | any key | What was posted. For more, pass `next` as `cursor` |
+| `GET /bands`, `GET /calendar`, `GET /counting` | any key | The lead's settings |
 | `POST /noise`, `POST /outages` | pipeline | Adds up to 10,000, in up to 2 MB. A repeat is skipped |
 | `DELETE /noise?from&to` | pipeline | Removes the noise inside the window, and keeps the rest of each reading. It handles 10,000 readings at a time, earliest first. Repeat it while `has_more` |
 | `DELETE /outages?start&end` | pipeline | Removes one outage |
 | `POST /detections` | researcher | Appends a detection. A repeat gets 200 in place of 201 |
-| `POST /detections/:name/retraction` | its author, lead | Takes it out of the rates, given `{"reason": "…"}` |
-| `PUT /bands`, `PUT /calendar` | lead | Replaces a setting |
+| `POST /searches` | researcher | Appends a search. A repeat gets 200 in place of 201 |
+| `POST /detections/:name/retraction`, `POST /searches/:name/retraction` | its author, lead | Takes it out of the rates, given `{"reason": "…"}` |
+| `PUT /bands`, `PUT /calendar`, `PUT /counting` | lead | Replaces a setting |
 | `POST /keys`, `GET /keys?limit&cursor`, `DELETE /keys/:name` | lead | Issues, lists and revokes keys. A token is shown only once |
 | `GET /healthz` | anyone | Whether the server is ready |
 
@@ -65,24 +71,27 @@ Times are RFC 3339, kept to the microsecond. An interval includes its start and 
 ## Limits
 
 - A posted reading lasts at most 31 days (2,678,400 seconds), or its batch gets 400 `too_long`. There's no landing time, so a short reading with a wrong date in the past isn't caught.
+- A search vouches for its whole span, even for noise that's posted or corrected afterwards, or for an outage that's removed. If that time needs another look, retract the search. A search lasts at most 31 days too.
 - Two detections are one quake only at exactly the same time, so that a close aftershock is accepted. One quake that's picked twice, 50 ms apart, counts twice until one pick is retracted.
 - A report covers up to about 16 million readings, which is thirty years of one a minute. Past that it gets 507, so ask for a shorter window.
-- A key's name is a person, who keeps their detections when their key is replaced. Whoever is given a researcher's key under an old name may retract that name's detections.
+- A key's name is a person, who keeps their detections and searches when their key is replaced. Whoever is given a researcher's key under an old name may retract that name's detections and searches.
 
 ## How sure it is
 
-**Proved,** for any window, bands and calendar, and any rows that the routes could have stored:
-- In the total and in each group, a band's listening time is exactly the microseconds of the window that have a quiet enough reading and no outage.
+**Proved,** for any window, bands and calendar, with `searched_only` true or false, and any rows that the routes could have stored:
+- In the total and in each group, a band's listening time is exactly the microseconds of the window that have a quiet enough reading and no outage, and that are searched for it if `searched_only` is true.
 - Its `quakes` are exactly the unretracted detections of its strength that came at such a moment, each once, and its `left_out` is the rest of them in the window.
+- Its `unsearched_seconds` is exactly the microseconds of the window that have a quiet enough reading and no outage, and aren't searched for it. The switch doesn't change that, and the listening time with it on, plus that, is the listening time with it off.
+- With the switch on, a band that nobody has searched for in the window has no listening time, no `quakes` and an unknown rate.
 - Each group has just the time and the quakes of the season and local hour that it's labeled with. The groups' listening times and `quakes` add up to the total's.
 - `quakes_per_hour` is `quakes` divided by the listening hours, to about 14 digits, and is unknown exactly when there's no listening time.
 - Every band is in the report, with its own name and `min_strength`. A stronger one never has less listening time than a weaker one, in the total or in any group.
 - `GET /rates` answers with that report, for the `from`, `to` and `by` that it was given. Once the settings are there, making the report refuses only a split, and only if both its window and the whole mission's readings span 200,000 local days or more.
-- `GET /bands/:name/intervals` answers with exactly the moments when that band was listening, from `from` up to `next_from`, or else up to `to`. No stretch of listening is cut in two.
-- The function behind `DELETE /noise` changes no level outside its window, nor when any band was listening there, and touches no detection, outage or setting. So no figure there changes. It never stretches or joins readings. It says how many it cleared from the window, and whether any still overlap it.
+- `GET /bands/:name/intervals` answers with exactly the moments when that band was listening, from `from` up to `next_from`, or else up to `to`. `/unsearched` does the same for its unsearched time. No stretch of either is cut in two.
+- The function behind `DELETE /noise` changes no level outside its window, nor any band's listening or unsearched time there, and touches no detection, search, outage or setting. So no figure there changes. It never stretches or joins readings. It says how many it cleared from the window, and whether any still overlap it.
 - No route saves a reading that overlaps another.
 - No route saves a reading of over 31 days, unless it's part of one that was already stored.
-- No route removes a detection or changes it, except to retract it once. Only its author or the lead can do that, in their own name.
+- No route removes a detection or a search, or changes it, except to retract it once. Only its author or the lead can do that, in their own name.
 
 The claims to read first are on `report` in src/reports.stet, and in `State.rules` in src/state.stet.
 
@@ -92,13 +101,14 @@ The claims to read first are on `report` in src/reports.stet, and in `State.rule
 - They take the store's library on trust, and assume that only this server has written the data.
 - They're about the requests that finish. They don't say that one won't panic, or run out of time or memory.
 
-**Checked on every write:** that each role changes only its own kind of data, that a detection is appended in its researcher's own name, and that the caller's key hasn't been revoked. Overlaps, lengths, rewrites and retractions are checked then too, as well as being proved.
+**Checked on every write:** that each role changes only its own kind of data, that a detection or a search is appended in its researcher's own name, that a search lasts at most 31 days, and that the caller's key hasn't been revoked. Overlaps, lengths, rewrites and retractions are checked then too, as well as being proved.
 
 **Only tested:**
 - That what's posted is what's stored, reading the query, and the JSON that's sent. Generated missions are posted to the server, and every field of its reports is compared with a model that looks at one second at a time.
-- The lists of noise, outages, detections and keys, with their windows and paging, and the routes that remove noise and outages. That includes that a removal takes the earliest readings first, and leaves each end of a reading in one piece.
+- The lists of noise, outages, detections, searches and keys, with their windows and paging, and the routes that remove noise and outages. That includes that a removal takes the earliest readings first, and leaves each end of a reading in one piece.
 - That a query name that a route doesn't take is refused, and changes nothing. The test finds every route by itself, and tries each role.
-- Sign-in and who may read what. Nobody but the lead can tell who else holds a key, unless that holder has signed a detection, and no token is saved or logged.
-- The limits, at their edges: five minutes ahead of the clock, 31 days for a posted reading (even a repeat), 10,000 rows at a time, 200,000 local days, and most of the sizes in NOTES.md.
-- That a quake isn't in the catalog twice, and that accepted detections outlast crashes and disk faults.
-- Size. test/long_mission.py runs a year of one reading a minute, and slow/ten_years.sh runs ten. A page of intervals costs the same however much of the mission comes after it.
+- Sign-in and who may read what. Nobody but the lead can tell who else holds a key, unless that holder has signed a detection or a search, and no token is saved or logged.
+- The limits, at their edges: five minutes ahead of the clock, 31 days for a posted reading (even a repeat) or search, 10,000 rows at a time, 200,000 local days, and most of the sizes in NOTES.md.
+- That a quake isn't in the catalog twice, which searches are repeats, and that accepted detections and searches outlast crashes and disk faults.
+- That `PUT /counting` sets the switch, and that it's off in data that was saved before there was one.
+- Size. test/long_mission.py runs a year of one reading a minute, and slow/ten_years.sh runs ten, with 20,000 searches, which mustn't double a report's time. A page of either list of intervals costs the same however much of the mission comes after it, and skips the noise in a long stretch that the searches rule out.
