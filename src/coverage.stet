@@ -72,7 +72,8 @@ pub fn Coverage.new(
   var searched_until = List.filled(scale.bands.size, window.start)
   while cursor < window.end {
     invariant window.start <= cursor <= window.end and 0 <= begun <= searches.size
-    invariant searched_until.size == scale.bands.size
+
+    // From the cursor on, only the ends of these searches matter, so a band needs just the latest.
     invariant every i in 0..begun { searches[i].start <= cursor }
     invariant every band in 0..scale.bands.size {
       every moment: Moment {
@@ -190,11 +191,6 @@ pub fn Coverage.excluded(self, kind: TimeKind, band: Int, span: Span) -> List<Sp
 
   var parts = List<Span>(), cursor = span.start
   while cursor < span.end {
-    invariant span.start <= cursor <= span.end
-    invariant every moment: Moment {
-      covers(parts, moment) == (span.start <= moment < cursor and not @admits(kind, band, moment))
-    }
-
     stretch = @first_stretch(Span { start: cursor, end: span.end })
     if not @allows(kind, band, stretch) { parts.push(Span { start: cursor, end: stretch.end }) }
     cursor = stretch.end
@@ -221,7 +217,4 @@ pub proof fn adds_all_or_none(
       }
 
   moments_join(start, stretch.start, stretch.end)
-  prove every moment in moments(stretch.start, stretch.end) {
-    searched.admits(kind, band, moment) == searched.admits(kind, band, stretch.start)
-  }
 }

@@ -132,7 +132,6 @@ fn remove_batch(edit state: State, window: Span) -> Removed {
   for done, (_, reading) in batch {
     invariant if (old state).is_valid() { state.is_valid() }
     invariant if (old state).is_valid() { is_cut_from(state, old state, window) }
-    invariant if (old state).is_valid() { keeps_levels_outside(state, old state, window) }
     invariant if (old state).is_valid() { overlap_change(state, old state, window) == -done }
     invariant if (old state).is_valid() {
       every i in done..found.size { state.readings.row(found[i].0) == found[i].1 }

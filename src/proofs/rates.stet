@@ -122,7 +122,6 @@ proof fn pieces_count_each_moment(
     == quiet_moments(pieces, start, last.start, scale, figure)
       + quiet_moments(pieces, last.start, last.end, scale, figure)
       + quiet_moments(pieces, last.end, end, scale, figure)
-  last_piece_decides(pieces, scale, figure.band)
   count_same(
     moments(start, last.start),
     moment => figure.has(moment) and listening.is_quiet_at(pieces, scale, figure.band, moment),
@@ -137,19 +136,6 @@ proof fn pieces_count_each_moment(
     scale.is_quiet_for(figure.band, last.level),
   )
   evenly_quiet(pieces, last.end, end, scale, figure, false)
-}
-
-proof fn last_piece_decides(pieces: [Reading], scale: Scale, band: Int) {
-  require listening.are_in_order(pieces), pieces.size > 0
-  claim every moment: Moment {
-    last = pieces[pieces.size - 1]
-    listening.is_quiet_at(pieces, scale, band, moment)
-      == if moment < last.start {
-        listening.is_quiet_at(pieces[..pieces.size - 1], scale, band, moment)
-      } else {
-        moment < last.end and scale.is_quiet_for(band, last.level)
-      }
-  }
 }
 
 proof fn evenly_quiet(
@@ -168,10 +154,6 @@ proof fn evenly_quiet(
 
   claim quiet_moments(pieces, start, end, scale, figure)
     == if is_quiet { micros_in(start, end, figure) } else { 0 }
-
-  prove every moment in moments(start, end) {
-    listening.is_quiet_at(pieces, scale, figure.band, moment) == is_quiet
-  }
 }
 
 spec fn quiet_moments(

@@ -94,17 +94,11 @@ proof fn same_quakes(
     == rates.unheard_quakes(detections, logbook, searched, subject.scale, band, subject.scope)
 
   in_window = subject.state.catalog().filter(quake => subject.window.has(quake.time))
-  prove every quake in detections { subject.window.has(quake.time) }
   prove every heard: Bool {
     subject.quakes(band, heard) == detections.count(quake => subject.counts(quake, band, heard))
   } by {
     prove subject.quakes(band, heard)
       == in_window.count(quake => subject.counts(quake, band, heard))
-    permutation_filter(detections, in_window, quake => subject.counts(quake, band, heard))
-    permutation_size(
-      detections.filter(quake => subject.counts(quake, band, heard)),
-      in_window.filter(quake => subject.counts(quake, band, heard)),
-    )
   }
 
   count_same(
