@@ -217,4 +217,9 @@ pub proof fn adds_all_or_none(
       }
 
   moments_join(start, stretch.start, stretch.end)
+
+  // Every moment of the stretch is judged as its first one is.
+  prove every moment in moments(stretch.start, stretch.end) {
+    searched.admits(kind, band, moment) == searched.admits(kind, band, stretch.start)
+  }
 }
