@@ -1,7 +1,7 @@
 # Notes
 
 ## Open questions about the spec
-None.
+- Should a band's own ratio be able to leave it less listening time than a weaker band? The ticket for those ratios allows any within the limits, but SPEC.md says that this never happens (rule 3). With small from 2 at a ratio of 1.25, and large from 20 at 15, noise of 1.5 would be quiet enough for small and not for large. Rule 3 is kept, so `PUT /bands` refuses such a setting. Allowing it would mean dropping that rule from SPEC.md.
 
 ## Rules that must always hold
 1. A band's listening time is just the time that was measured to be quiet enough for it, and while `searched_only` is true, just the part of that which is searched for it. Outages, noisy time and unmeasured time add none, and no time counts twice.
@@ -17,9 +17,12 @@ None.
 11. While `searched_only` is true, no time and no quake counts in a band's rate unless that moment is searched for that band.
 12. For every band, in the total and in each group, the listening time with `searched_only` true, plus `unsearched_seconds`, is exactly the listening time with it false.
 13. A search that was accepted is never lost or rewritten. Only its author or the lead can retract it, in their own name.
+14. A band's quakes and its listening time are judged by the same ratio.
 
 ## Other rules
-- A band listens while the noise, times the lead's signal-to-noise ratio, is at most the band's weakest strength. Noise and strength are amplitudes in one unit, not decibels.
+- A band listens while the noise, times its signal-to-noise ratio, is at most the band's weakest strength. Noise and strength are amplitudes in one unit, not decibels.
+- A band's ratio is its own `signal_to_noise` if it has one, and otherwise the shared one, which is always required. `null` is the same as leaving its own out, and a band that's sent again without it loses it. No ratio affects which band a quake is in, or which bands a search covers.
+- `PUT /bands` gets 400, and saves nothing, if any level that a reading could have would be quiet enough for a weaker band and not for a stronger one, whether or not such a reading has been posted. Two bands may bear exactly the same noise.
 - Unmeasured time adds no listening time. While `searched_only` is false, as it is until the lead sets it, measured time counts as soon as it's posted, whether or not anyone has searched it for quakes.
 - A moment is searched for a band if an unretracted search includes it, and that search's `min_strength` is at most the band's. A search that only reaches part of the way down a band does nothing for it.
 - A band's unsearched time is quiet enough for it, outside every outage, and not searched for it, whatever `searched_only` is.
@@ -46,7 +49,7 @@ None.
 - Query names are case-sensitive, and count even with no value. An empty query is fine. A wrong name is reported ahead of a missing or bad value, but after 401, and after 403 for a role that may never use the route.
 - A cursor that the list didn't give is taken to mean the first page.
 - A leap second, 23:59:60, is read as the midnight after it.
-- Strengths and levels run from 0 to a billion, with up to six decimal places. The signal-to-noise ratio is above 0 and at most a million, with up to three. More places are refused, and not rounded.
+- Strengths and levels run from 0 to a billion, with up to six decimal places. A signal-to-noise ratio, shared or a band's own, is above 0 and at most a million, with up to three. More places are refused, and not rounded.
 - There are 1 to 32 bands, and 1 to 24 seasons. A day lasts from one second to 50 million, with up to six places, and a season 0.1 to 100,000 local days, with up to three.
 - A name has 1 to 64 letters, digits, hyphens or underscores. A retraction's reason has up to 1,000 bytes.
 - No key may be named "lead", or have the lead's role.
