@@ -6,9 +6,20 @@ import ./names { Name }
 // that a level that's right on a band's limit isn't left to rounding.
 pub type Amplitude = Decimal(6) where 0 <= it <= 1_000_000_000
 
+const max_amplitude: Amplitude = 1_000_000_000
+
 pub type Ratio = Decimal(3) where 0 < it <= 1_000_000
 
-pub data Band is Json { name: Name, min_strength: Amplitude }
+// A band with no `signal_to_noise` of its own follows the scale's.
+pub data Band is Json { name: Name, min_strength: Amplitude, signal_to_noise: Ratio? = none }
+
+fn Band.ratio(self, shared_ratio: Ratio) -> Ratio { @signal_to_noise else shared_ratio }
+
+// The highest level that a reading can have and still be quiet enough for this band.
+fn Band.noise_limit(self, shared_ratio: Ratio) -> Amplitude {
+  limit = @min_strength.units * 1000 / @ratio(shared_ratio).units
+  Amplitude.units(min(limit, max_amplitude.units))
+}
 
 const max_bands = 32
 
@@ -20,7 +31,13 @@ pub data Scale { signal_to_noise: Ratio, bands: List<Band> }
     }, "bands must go from weakest to strongest",
     every j in 0..bands.size {
       every i in 0..j { bands[i].name != bands[j].name }
-    }, "bands must have different names"
+    }, "bands must have different names",
+    // Otherwise a stronger band could have less listening time than a weaker one.
+    every j in 0..bands.size {
+      every i in 0..j {
+        bands[i].noise_limit(signal_to_noise) <= bands[j].noise_limit(signal_to_noise)
+      }
+    }, "a band's ratio must not make it need quieter noise than a weaker band"
 
 pub Scale is Json
 
@@ -30,13 +47,15 @@ pub fn Scale.hears(self, band: Size, noise: Amplitude) -> Bool {
   require band < @bands.size
   claim result == @is_quiet_for(band, noise)
 
-  i128(noise.units) * @signal_to_noise.units <= i128(@bands[band].min_strength.units) * 1000
+  ratio = @bands[band].ratio(@signal_to_noise)
+  i128(noise.units) * ratio.units <= i128(@bands[band].min_strength.units) * 1000
 }
 
 // The ratio's units are thousandths.
 pub spec fn Scale.is_quiet_for(self, band: Int, noise: Amplitude) -> Bool {
   0 <= band < @bands.size
-    and noise.units * @signal_to_noise.units <= @bands[band].min_strength.units * 1000
+    and noise.units * (@bands[band].signal_to_noise else @signal_to_noise).units
+      <= @bands[band].min_strength.units * 1000
 }
 
 // Returns none for a quake that's weaker than every band.

@@ -22,3 +22,24 @@ test "the largest noise and ratio don't overflow" {
 
   expect strict.hears(0, 1000) and not strict.hears(0, 1_000_000_000)
 }
+
+// Whether the lead may set bands with these strengths and ratios of their own.
+fn are_accepted(wanted: [(Amplitude, Ratio)]) -> Bool {
+  bands = wanted.map(((min_strength, ratio)) => {
+    Band { name: "from{min_strength.units}", min_strength, signal_to_noise: ratio }
+  })
+
+  json.try_decode<Scale>("\{\"signal_to_noise\":2,\"bands\":{json.encode(bands)}}") is not none
+}
+
+test "ratios are refused only if some level would be heard by a weaker band and not a stronger" {
+  expect are_accepted([(2, 1), (20, 10)]) and not are_accepted([(2, 1), (19.999999, 10)])
+  expect not are_accepted([(2, 2), (20, 2), (200, 21)])
+
+  // A level has six places, so none is between 0.333333 and a third.
+  expect are_accepted([(1, 3), (3.33333, 10)]) and not are_accepted([(1, 3), (3.333329, 10)])
+
+  // No level is over a billion.
+  expect are_accepted([(2_000_000, 0.001), (1_000_000_000, 1)])
+  expect not are_accepted([(2_000_000, 0.001), (999_999_999.999999, 1)])
+}

@@ -1385,3 +1385,136 @@ test "a search vouches for noise that's posted later, and for an outage that's r
     expect totals()[0] == (18_000, 2, 1, 7200)
   })
 }
+
+// A morning that gets steadily noisier, with an outage and five quakes. Returns a researcher.
+fn set_up_rising_noise() -> TestClient {
+  (pipeline, ann) = (enroll("pipeline", "pipeline"), enroll("ann", "researcher"))
+  _ = set_bands([small, large])
+  _ = set_calendar(86_400, `[{"name":"early","days":0.125},{"name":"late","days":0.875}]`)
+  _ = post_noise(pipeline, [noise(0, 2, 0.5), noise(2, 4, 1.6), noise(4, 6, 4), noise(6, 10, 7.5)])
+  _ = post_outages(pipeline, [period(1, 2)])
+  for at_hour in [0, 2, 3] {
+    quake = json.object().put("name", "q{at_hour}").put("time", "2026-01-01T0{at_hour}:30:00Z")
+    _ = ann.post("/detections", quake.put("strength", 4).finish())
+  }
+
+  _ = (detect(ann, "q5", 5, 30), detect(ann, "q8", 8, 30))
+  ann
+}
+
+fn with_ratio(band: Str, ratio: Str) -> Text { band.replace("}", ",\"signal_to_noise\":{ratio}}") }
+
+const sent_small = `{"name":"small","min_strength":2.000000}`
+const sent_large = `{"name":"large","min_strength":20.000000}`
+
+fn expect_just_the_shared_ratio() {
+  expect lead().get("/bands").body
+    == "\{\"signal_to_noise\":2.000,\"bands\":[{sent_small},{sent_large}]}"
+  expect totals() == [(3600, 1, 2, 3600), (32_400, 2, 0, 32_400)]
+}
+
+test "a band whose ratio is left out or null follows the shared one" {
+  with_server(() => {
+    _ = set_up_rising_noise()
+    expect_just_the_shared_ratio()
+    expect set_bands([with_ratio(small, "null"), large]).body == lead().get("/bands").body
+    expect_just_the_shared_ratio()
+  })
+}
+
+test "a band's own lower ratio gains it time and quakes, and outlasts a restart" {
+  with_server(() => {
+    _ = set_up_rising_noise()
+    reply = set_bands([with_ratio(small, "1.25"), large])
+    expect reply.status() == 200
+    expect reply.json_at("bands") == "[{with_ratio(sent_small, "1.250")},{sent_large}]"
+    for _ in 0..2 {
+      expect lead().get("/bands").body == reply.body
+      expect totals() == [(10_800, 3, 0, 10_800), (32_400, 2, 0, 32_400)]
+      expect total_rates()[0] == 1.0 and has_hours("/bands/small/intervals", [(0, 1), (2, 4)])
+      kill()
+      start([])
+    }
+
+    _ = set_bands([with_ratio(small, "1.251"), large])
+    expect totals()[0] == (3600, 1, 2, 3600)
+  })
+}
+
+test "a band's own higher ratio costs it time and quakes" {
+  with_server(() => {
+    _ = (set_up_rising_noise(), set_bands([small, with_ratio(large, "5")]))
+    expect totals() == [(3600, 1, 2, 3600), (18_000, 1, 1, 18_000)] and total_rates()[1] == 0.2
+    _ = set_bands([small, with_ratio(large, "5.001")])
+    expect totals()[1] == (10_800, 0, 2, 10_800) and total_rates()[1] == 0.0
+  })
+}
+
+test "groups go by each band's own ratio" {
+  with_server(() => {
+    _ = (set_up_rising_noise(), set_bands([with_ratio(small, "1.25"), with_ratio(large, "5")]))
+    seasons = sent_report("by=season").groups
+    expect figures(seasons[0].bands) == [(7200, 2, 0, 7200), (7200, 0, 0, 7200)]
+    expect figures(seasons[1].bands) == [(3600, 1, 0, 3600), (10_800, 1, 1, 10_800)]
+  })
+}
+
+test "a band that's sent again without its ratio goes back to the shared one" {
+  with_server(() => {
+    _ = (set_up_rising_noise(), set_bands([with_ratio(small, "1.25"), large], ratio: "4"))
+    expect totals() == [(10_800, 3, 0, 10_800), (18_000, 1, 1, 18_000)]
+    _ = set_bands([small, large], ratio: "4")
+    expect totals()[0] == (3600, 1, 2, 3600)
+    expect lead().get("/bands").json_at("bands") == "[{sent_small},{sent_large}]"
+  })
+}
+
+test "searched and unsearched time go by each band's own ratio" {
+  with_server(() => {
+    ann = set_up_rising_noise()
+    _ = set_bands([with_ratio(small, "1.25"), with_ratio(large, "5")])
+    _ = (post_search(ann, "a", 0, 3, 2), set_counting(true))
+    expect totals() == [(7200, 2, 1, 3600), (7200, 0, 2, 10_800)]
+    expect has_hours("/bands/small/unsearched", [(3, 4)])
+    expect has_hours("/bands/large/unsearched", [(3, 6)])
+  })
+}
+
+test "a band's ratio has the shared one's limits, doesn't excuse it, and is the lead's to set" {
+  with_server(() => {
+    ann = set_up_rising_noise()
+    for ratio in ["0", "-1", "1000000.001", "1.2345"] {
+      refused = set_bands([with_ratio(small, ratio), large])
+      expect refusal(refused) == "400 bad_request bands[0].signal_to_noise"
+      expect_just_the_shared_ratio()
+    }
+
+    unshared = "\{\"bands\":[{with_ratio(small, "1.25")},{with_ratio(large, "5")}]}"
+    expect refusal(lead().put("/bands", unshared)) == "400 bad_request signal_to_noise"
+    expect_just_the_shared_ratio()
+
+    setting = "\{\"signal_to_noise\":2,\"bands\":[{with_ratio(small, "1.25")},{large}]}"
+    expect ann.put("/bands", setting).status() == 403
+    expect_just_the_shared_ratio()
+
+    expect set_bands([with_ratio(small, "1000000"), with_ratio(large, "0.001")]).status() == 200
+  })
+}
+
+test "ratios that could leave a stronger band less time than a weaker one are refused" {
+  with_server(() => {
+    _ = set_up_rising_noise()
+    for refused in [
+      set_bands([with_ratio(small, "1.25"), with_ratio(large, "15")]),
+      set_bands([with_ratio(small, "1.25"), large], ratio: "12.501"),
+      set_bands([with_ratio(small, "0.199"), large]),
+      set_bands([small, with_ratio(large, "20.001")]),  // No stored reading would show this one.
+    ] {
+      expect refused.status() == 400 and refused.contains("quieter noise than a weaker band")
+    }
+
+    expect_just_the_shared_ratio()
+    expect set_bands([with_ratio(small, "1.25"), with_ratio(large, "12.5")]).status() == 200
+    expect totals() == [(10_800, 3, 0, 10_800), (10_800, 0, 2, 10_800)]
+  })
+}
