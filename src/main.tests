@@ -1422,6 +1422,19 @@ test "a band whose ratio is left out or null follows the shared one" {
   })
 }
 
+// The server saved this before a band could have a ratio. It has what `set_up_rising_noise` posts.
+const old_bands = embed "../test/old_bands/"
+
+test "bands that were saved before they could have ratios follow the shared one, until given one" {
+  with_old_data(files: old_bands, scene: () => {
+    expect_just_the_shared_ratio()
+    expect set_bands([with_ratio(small, "1.25"), large]).status() == 200
+    kill()
+    start(["LEAD_TOKEN={lead_token}"])
+    expect totals() == [(10_800, 3, 0, 10_800), (32_400, 2, 0, 32_400)]
+  })
+}
+
 test "a band's own lower ratio gains it time and quakes, and outlasts a restart" {
   with_server(() => {
     _ = set_up_rising_noise()

@@ -1,0 +1,2 @@
+
+2885313451 3400 15 2 2370
