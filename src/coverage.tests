@@ -19,7 +19,7 @@ test "every stretch agrees with the model, and none outside the window is search
   guess: Size,
 ) {
   searches = mission.searches.map(each => each.search()).sorted_by(each => each.start)
-  coverage = Coverage(searches, mission_scale(), mission.window(), mission.searched_only)
+  coverage = Coverage(searches, mission.scale(), mission.window(), mission.searched_only)
   for first in -70..190 {
     stretch = coverage.first_stretch(span(first, 190))
     var place = guess

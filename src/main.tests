@@ -580,6 +580,10 @@ fn post_mission(mission: Mission) -> Mission {
   ]
 
   expect setup.all(reply => reply.status() == 200)
+  wanted = mission.wanted_bands().map(band => json.encode(band))
+  expect set_bands([wanted.join(",")]).status()
+    == if mission.has_refused_ratios() { 400 } else { 200 }
+
   for index, look in mission.searches {
     (start, end) = (time.format(at(look.start)), time.format(at(look.start + look.length)))
     body = search_body("s{index}", start, end, AnyLevel(look.min_strength))

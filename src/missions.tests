@@ -1,6 +1,6 @@
 // Small made-up missions, and a model that looks at one second of them at a time. The model is
 // written from the spec, and calls nothing of the code's.
-import ./bands { Amplitude, Band, Scale }
+import ./bands { Amplitude, Band, Ratio, Scale }
 import ./calendar { Calendar, Season }
 import ./detections { Detection }
 import ./groups { Split }
@@ -15,6 +15,7 @@ pub type Length = Int where 1 <= it <= 40
 pub type Level = Int where 0 <= it <= 4
 pub type Strength = Int where 0 <= it <= 9
 pub type Few = Int where 1 <= it <= 2
+pub type OwnRatio = Int where 1 <= it <= 4
 
 pub data Noise { length: Length, level: Level? }  // With no level, it's a gap in the readings.
 pub data Outage { start: Second, length: Length }
@@ -27,6 +28,7 @@ pub data Mission {
   quakes: List<Quake>,
   searches: List<Look>,
   searched_only: Bool,
+  wanted_ratios: [OwnRatio?; 3],  // what the lead asks for, for each band
   window_start: Second,
   window_length: Length,
   hour_seconds: Few,
@@ -36,9 +38,21 @@ pub data Mission {
 
 const first_second = -50
 pub const floors = [2, 4, 7]
-const ratio = 2
+const shared_ratio = 2
 
 pub fn Mission.window_end(self) -> Int { @window_start + 3 * @window_length }
+
+// Whether the ratios that the lead asks for would let a band bear less noise than a weaker one.
+pub fn Mission.has_refused_ratios(self) -> Bool {
+  wanted = @wanted_ratios.map(own => own else shared_ratio)
+  [(0, 1), (0, 2), (1, 2)].any(
+    ((weak, strong)) => floors[strong] * wanted[weak] < floors[weak] * wanted[strong]
+  )
+}
+
+fn Mission.ratio(self, band: Int) -> Int {
+  if @has_refused_ratios() { shared_ratio } else { @wanted_ratios[band] else shared_ratio }
+}
 
 pub fn Mission.is_listening(self, band: Int, second: Int) -> Bool {
   @could_hear(band, second) and (@is_searched(band, second) or not @searched_only)
@@ -53,7 +67,7 @@ fn Mission.could_hear(self, band: Int, second: Int) -> Bool {
   var start = first_second
   for noise in @noise {
     if start <= second < start + noise.length {
-      return noise.level is some(level) and level * ratio <= floors[band]
+      return noise.level is some(level) and level * @ratio(band) <= floors[band]
     }
 
     start += noise.length
@@ -133,6 +147,18 @@ pub fn mission_scale() -> Scale {
     signal_to_noise: 2,
     bands: floors.map(floor => Band { name: "from{floor}", min_strength: Amplitude(floor) }),
   }
+}
+
+pub fn Mission.wanted_bands(self) -> List<Band> {
+  plain = mission_scale().bands
+  List.filled_by(plain.size, band => {
+    Band { ..plain[band], signal_to_noise: @wanted_ratios[band].map(own => Ratio(own)) }
+  })
+}
+
+pub fn Mission.scale(self) -> Scale {
+  if @has_refused_ratios() { return mission_scale() }
+  Scale { ..mission_scale(), bands: @wanted_bands() }
 }
 
 pub fn Mission.calendar(self) -> Calendar {

@@ -1,5 +1,5 @@
 import ./groups { Split }
-import ./missions { Mission, floors, mission_scale }
+import ./missions { Mission, floors }
 import ./state { State }
 
 fn stored(mission: Mission) -> State {
@@ -16,7 +16,7 @@ fn stored(mission: Mission) -> State {
 }
 
 test "every total and every group agrees with the model" (mission: Mission, split: Split) {
-  (state, window, scale) = (stored(mission), mission.window(), mission_scale())
+  (state, window, scale) = (stored(mission), mission.window(), mission.scale())
   (logbook, detections) = (state.logbook(window), state.quakes_in(window))
   searched = state.coverage(scale, window)
   grouping = Grouping { calendar: mission.calendar(), split }
