@@ -1,8 +1,8 @@
 #!/usr/bin/env python3
 """Runs the built server on a year of one reading a minute, with a crash before the reports.
 
-It then searches the first four fifths of that time, tries the limits on a batch, and corrects more
-readings than one request can remove.
+It then gives every band its own ratio, searches the first four fifths of that time, tries the
+limits on a batch, and corrects more readings than one request can remove.
 
 Each day is calm until noon and windy after it, and is down for the first half of its first hour.
 """
@@ -16,6 +16,7 @@ import urllib.request
 
 LEAD = "the-lead's-test-token"
 DAYS = int(os.environ.get("DAYS", 365))
+IS_TIMED = DAYS >= 3650  # A shorter mission's report is too quick to time on a busy machine.
 BATCH = 10_000
 FIRST_DAY = datetime.date(2010, 1, 1)
 DATES = [(FIRST_DAY + datetime.timedelta(days=day)).isoformat() for day in range(DAYS + 1)]
@@ -105,6 +106,33 @@ def report_seconds(guest):
     return min(timeit.repeat(lambda: call(guest, "GET", "/rates?by=hour"), number=1, repeat=3))
 
 
+def check_own_ratios(guest):
+    """Gives the 16 weaker bands just the mornings, and lets the rest bear the wind exactly."""
+    shared, seconds_before = call(guest, "GET", "/bands"), report_seconds(guest)
+    bands = [
+        {**band, "signal_to_noise": band["min_strength"] / (1 if i < 16 else 10)}
+        for i, band in enumerate(shared["bands"])
+    ]
+    own = {"signal_to_noise": 1_000_000, "bands": bands}
+    assert call(LEAD, "PUT", "/bands", own) == own
+
+    report = call(guest, "GET", "/rates?by=season_and_hour")
+    hours = [rate["listening_seconds"] / 3600 for rate in report["total"]]
+    assert hours == [DAYS * 11.5] * 16 + [DAYS * 23.5] * 16, hours
+    for group in report["groups"]:
+        deaf = sum(rate["quakes_per_hour"] is None for rate in group["bands"])
+        assert deaf == (16 if group["hour"] >= 12 else 0), group
+
+    days = [{"start": at(day * 1440 + 30), "end": at((day + 1) * 1440)} for day in range(DAYS)]
+    for kind in "intervals", "unsearched":
+        page = call(guest, "GET", f"/bands/band16/{kind}?limit=10000")
+        assert page["items"] == [as_sent(day) for day in days], kind
+
+    if IS_TIMED:
+        assert report_seconds(guest) < 1.5 * seconds_before
+    call(LEAD, "PUT", "/bands", shared)
+
+
 def check_searches(researcher, guest):
     """Posts 2,000 overlapping searches a year. Every second one reaches down to the weakest band."""
     mornings, seconds_before = one_at_a_time(guest, "intervals"), report_seconds(guest)
@@ -127,8 +155,7 @@ def check_searches(researcher, guest):
     assert one_at_a_time(guest, "intervals") == mornings[:days]
     assert one_at_a_time(guest, "unsearched") == mornings[days:]
 
-    # A shorter mission's report is too quick to time on a busy machine.
-    if DAYS >= 3650:
+    if IS_TIMED:
         assert report_seconds(guest) < 2 * seconds_before
     call(LEAD, "PUT", "/counting", {"searched_only": False})
 
@@ -198,6 +225,7 @@ try:
     server.wait()
     server = start()
     check_reports(guest)
+    check_own_ratios(guest)
     check_searches(researcher, guest)
     check_batch_limit(pipeline)
     check_long_removal(pipeline)
