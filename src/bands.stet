@@ -15,6 +15,10 @@ pub data Band is Json { name: Name, min_strength: Amplitude, signal_to_noise: Ra
 
 fn Band.ratio(self, shared_ratio: Ratio) -> Ratio { @signal_to_noise else shared_ratio }
 
+fn Band.is_heard(self, shared_ratio: Ratio, noise: Amplitude) -> Bool {
+  i128(noise.units) * @ratio(shared_ratio).units <= i128(@min_strength.units) * 1000
+}
+
 // The highest level that a reading can have and still be quiet enough for this band.
 fn Band.noise_limit(self, shared_ratio: Ratio) -> Amplitude {
   limit = @min_strength.units * 1000 / @ratio(shared_ratio).units
@@ -47,8 +51,7 @@ pub fn Scale.hears(self, band: Size, noise: Amplitude) -> Bool {
   require band < @bands.size
   claim result == @is_quiet_for(band, noise)
 
-  ratio = @bands[band].ratio(@signal_to_noise)
-  i128(noise.units) * ratio.units <= i128(@bands[band].min_strength.units) * 1000
+  @bands[band].is_heard(@signal_to_noise, noise)
 }
 
 // The ratio's units are thousandths.
@@ -56,6 +59,14 @@ pub spec fn Scale.is_quiet_for(self, band: Int, noise: Amplitude) -> Bool {
   0 <= band < @bands.size
     and noise.units * (@bands[band].signal_to_noise else @signal_to_noise).units
       <= @bands[band].min_strength.units * 1000
+}
+
+// How many bands this noise drowns out. They're always the weakest ones.
+pub fn Scale.count_drowned(self, noise: Amplitude) -> Size {
+  claim result <= @bands.size
+  claim every band in 0..@bands.size { (band >= result) == @is_quiet_for(band, noise) }
+
+  @bands.find_where(band => band.is_heard(@signal_to_noise, noise)) else @bands.size
 }
 
 // Returns none for a quake that's weaker than every band.

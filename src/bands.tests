@@ -43,3 +43,17 @@ test "ratios are refused only if some level would be heard by a weaker band and 
   expect are_accepted([(2_000_000, 0.001), (1_000_000_000, 1)])
   expect not are_accepted([(2_000_000, 0.001), (999_999_999.999999, 1)])
 }
+
+test "noise drowns out a band from just past its own limit" {
+  mixed = Scale {
+    signal_to_noise: 2,
+    bands: [
+      Band { name: "small", min_strength: 2, signal_to_noise: 1.25 },
+      Band { name: "medium", min_strength: 8 },
+      Band { name: "large", min_strength: 20, signal_to_noise: 5 },
+    ],
+  }
+
+  expect mixed.count_drowned(1.6) == 0 and mixed.count_drowned(1.600001) == 1
+  expect mixed.count_drowned(4) == 1 and mixed.count_drowned(4.000001) == 3
+}

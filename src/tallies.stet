@@ -61,6 +61,7 @@ pub fn Tallies.add_time(
   require @bands.size == scale.bands.size
   claim gains_piece(old @bands, @bands, scale, searched, piece, piece.end)
 
+  drowned = scale.count_drowned(piece.level)
   var cursor = piece.start
   while cursor < piece.end {
     invariant gains_piece(old @bands, @bands, scale, searched, piece, cursor)
@@ -77,8 +78,7 @@ pub fn Tallies.add_time(
       adds_all_or_none(searched, kind, band, piece.start, stretch)
     }
 
-    for band in 0..@bands.size {
-      if not scale.hears(band, piece.level) { continue }
+    for band in drowned..@bands.size {
       if searched.allows(:listening, band, stretch) { @bands[band].listening_micros += micros }
       if searched.allows(:unsearched, band, stretch) { @bands[band].unsearched_micros += micros }
     }
