@@ -21,6 +21,8 @@ fn Band.is_heard(self, shared_ratio: Ratio, noise: Amplitude) -> Bool {
 
 // The highest level that a reading can have and still be quiet enough for this band.
 fn Band.noise_limit(self, shared_ratio: Ratio) -> Amplitude {
+  claim every noise: Amplitude { (noise <= result) == @is_heard(shared_ratio, noise) }
+
   limit = @min_strength.units * 1000 / @ratio(shared_ratio).units
   Amplitude.units(min(limit, max_amplitude.units))
 }
@@ -91,4 +93,19 @@ pub proof fn stronger_bands_are_heard_too(
 ) {
   require weak <= strong < scale.bands.size
   claim if scale.hears(weak, noise) { scale.hears(strong, noise) }
+}
+
+// Bands are never refused for their ratios unless there's a level that would put them out of order.
+pub proof fn only_a_clash_is_refused(weak: Band, strong: Band, shared_ratio: Ratio) {
+  require every noise: Amplitude {
+    if weak.is_heard(shared_ratio, noise) { strong.is_heard(shared_ratio, noise) }
+  }
+
+  claim weak.noise_limit(shared_ratio) <= strong.noise_limit(shared_ratio)
+}
+
+// So no setting from before bands had their own ratios is refused now.
+pub proof fn one_ratio_never_clashes(weak: Band, strong: Band, shared_ratio: Ratio) {
+  require weak.signal_to_noise == strong.signal_to_noise, weak.min_strength < strong.min_strength
+  claim weak.noise_limit(shared_ratio) <= strong.noise_limit(shared_ratio)
 }
