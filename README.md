@@ -2,7 +2,7 @@
 
 An HTTP service that works out a planetary lander's quake rates from only the hours when a quake of each size could have been heard.
 
-The pipeline posts noise levels and outages, and researchers append detections. A strength band is *listening* whenever there's a noise reading, there's no outage, and the noise times the lead's signal-to-noise ratio is at most the band's weakest strength. The band's rate is its quakes in that time, divided by that time.
+The pipeline posts noise levels and outages, and researchers append detections. A strength band is *listening* whenever there's a noise reading, there's no outage, and the noise times its signal-to-noise ratio is at most the band's weakest strength. The lead sets a shared ratio, and may give any band its own. The band's rate is its quakes in that time, divided by that time.
 
 Noise arrives long before anyone has looked through it for quakes, so researchers also post *searches*. Each says that every quake of at least its `min_strength` that could be heard in its time has been appended. A moment is *searched* for a band if an unretracted search includes it, and that search's `min_strength` is at most the band's. Once the lead sets `searched_only`, a band is listening only at such moments.
 
@@ -47,6 +47,17 @@ Small quakes could be heard for 4 hours, and large ones for 10, of which 3 are s
 
 `quakes_per_hour` is per 3,600 seconds of listening, and is `null` if there was none. `left_out` counts the band's quakes that came while it wasn't listening. `unsearched_seconds` is the time that's quiet enough for the band, outside every outage and not searched for it. While `searched_only` is false, as it is at first, that time is part of `listening_seconds`. With `?by=season`, `?by=hour` or `?by=season_and_hour`, `groups` has the same figures for each, as in `{"season":"spring","hour":9,"bands":[…]}`. Local hours are 24ths of the lead's day, from 0 to 23.
 
+### Giving a band its own ratio
+
+A band's `signal_to_noise` takes the place of the shared one, for both its listening time and its quakes. Here small quakes are picked out closer to the noise, and large ones still follow the shared ratio:
+
+    api $LEAD_TOKEN /bands -X PUT --json '{"signal_to_noise": 4, "bands": [
+      {"name": "small", "min_strength": 2, "signal_to_noise": 1.25}, {"name": "large", "min_strength": 20}]}'
+
+The reply and `GET /bands` show a ratio on just the bands that have their own. Each `PUT` replaces the whole setting, so a band that's sent without its ratio, or with `null`, goes back to the shared one.
+
+A stronger band never has less listening time than a weaker one, so a setting gets 400 if some noise level would be quiet enough for a weaker band and not for a stronger one. Above, small bears noise up to 2 / 1.25 = 1.6, so large's ratio can be at most 20 / 1.6 = 12.5.
+
 ## Routes
 
 | Route | Who | What |
@@ -80,12 +91,14 @@ Times are RFC 3339, kept to the microsecond. An interval includes its start and 
 
 **Proved,** for any window, bands and calendar, with `searched_only` true or false, and any rows that the routes could have stored:
 - In the total and in each group, a band's listening time is exactly the microseconds of the window that have a quiet enough reading and no outage, and that are searched for it if `searched_only` is true.
-- Its `quakes` are exactly the unretracted detections of its strength that came at such a moment, each once, and its `left_out` is the rest of them in the window.
+- "Quiet enough" goes by the band's own ratio if it has one, and otherwise by the shared one, in every figure and list below too.
+- A band's `quakes` are exactly the unretracted detections of its strength that came at such a moment, each once, and its `left_out` is the rest of them in the window.
 - Its `unsearched_seconds` is exactly the microseconds of the window that have a quiet enough reading and no outage, and aren't searched for it. The switch doesn't change that, and the listening time with it on, plus that, is the listening time with it off.
 - With the switch on, a band that nobody has searched for in the window has no listening time, no `quakes` and an unknown rate.
 - Each group has just the time and the quakes of the season and local hour that it's labeled with. The groups' listening times and `quakes` add up to the total's.
 - `quakes_per_hour` is `quakes` divided by the listening hours, to about 14 digits, and is unknown exactly when there's no listening time.
 - Every band is in the report, with its own name and `min_strength`. A stronger one never has less listening time than a weaker one, in the total or in any group.
+- The check that keeps ratios from breaking that order objects to two bands only if some level would be quiet enough for the weaker and not for the stronger. It never objects to two that follow the shared ratio.
 - `GET /rates` answers with that report, for the `from`, `to` and `by` that it was given. Once the settings are there, making the report refuses only a split, and only if both its window and the whole mission's readings span 200,000 local days or more.
 - `GET /bands/:name/intervals` answers with exactly the moments when that band was listening, from `from` up to `next_from`, or else up to `to`. `/unsearched` does the same for its unsearched time. No stretch of either is cut in two.
 - The function behind `DELETE /noise` changes no level outside its window, nor any band's listening or unsearched time there, and touches no detection, search, outage or setting. So no figure there changes. It never stretches or joins readings. It says how many it cleared from the window, and whether any still overlap it.
@@ -111,4 +124,5 @@ The claims to read first are on `report` in src/reports.stet, and in `State.rule
 - The limits, at their edges: five minutes ahead of the clock, 31 days for a posted reading (even a repeat) or search, 10,000 rows at a time, 200,000 local days, and most of the sizes in NOTES.md.
 - That a quake isn't in the catalog twice, which searches are repeats, and that accepted detections and searches outlast crashes and disk faults.
 - That `PUT /counting` sets the switch, and that it's off in data that was saved before there was one.
-- Size. test/long_mission.py runs a year of one reading a minute, and slow/ten_years.sh runs ten, with 20,000 searches, which mustn't double a report's time. A page of either list of intervals costs the same however much of the mission comes after it, and skips the noise in a long stretch that the searches rule out.
+- That `PUT /bands` saves and shows each band's ratio, that it answers a bad ratio or a clash with 400 and saves nothing, and that bands which were saved before they could have ratios follow the shared one.
+- Size. test/long_mission.py runs a year of one reading a minute, and slow/ten_years.sh runs ten, with 20,000 searches, which mustn't double a report's time, and with a ratio on each of 32 bands, which mustn't add half to it. A page of either list of intervals costs the same however much of the mission comes after it, and skips the noise in a long stretch that the searches rule out.
