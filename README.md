@@ -89,28 +89,39 @@ Times are RFC 3339, kept to the microsecond. An interval includes its start and 
 
 ## How sure it is
 
-**Proved,** for any window, bands and calendar, with `searched_only` true or false, and any rows that the routes could have stored:
-- In the total and in each group, a band's listening time is exactly the microseconds of the window that have a quiet enough reading and no outage, and that are searched for it if `searched_only` is true.
-- "Quiet enough" goes by the band's own ratio if it has one, and otherwise by the shared one, in every figure and list below too.
-- A band's `quakes` are exactly the unretracted detections of its strength that came at such a moment, each once, and its `left_out` is the rest of them in the window.
-- Its `unsearched_seconds` is exactly the microseconds of the window that have a quiet enough reading and no outage, and aren't searched for it. The switch doesn't change that, and the listening time with it on, plus that, is the listening time with it off.
-- With the switch on, a band that nobody has searched for in the window has no listening time, no `quakes` and an unknown rate.
-- Each group has just the time and the quakes of the season and local hour that it's labeled with. The groups' listening times and `quakes` add up to the total's.
-- `quakes_per_hour` is `quakes` divided by the listening hours, to about 14 digits, and is unknown exactly when there's no listening time.
-- Every band is in the report, with its own name and `min_strength`. A stronger one never has less listening time than a weaker one, in the total or in any group.
-- The check that keeps ratios from breaking that order objects to two bands only if some level would be quiet enough for the weaker and not for the stronger. It never objects to two that follow the shared ratio.
-- `GET /rates` answers with that report, for the `from`, `to` and `by` that it was given. Once the settings are there, making the report refuses only a split, and only if both its window and the whole mission's readings span 200,000 local days or more.
-- `GET /bands/:name/intervals` answers with exactly the moments when that band was listening, from `from` up to `next_from`, or else up to `to`. `/unsearched` does the same for its unsearched time. No stretch of either is cut in two.
-- The function behind `DELETE /noise` changes no level outside its window, nor any band's listening or unsearched time there, and touches no detection, search, outage or setting. So no figure there changes. It never stretches or joins readings. It says how many it cleared from the window, and whether any still overlap it.
+**Proved,** for any window, bands and calendar, and any data that the routes could have stored.
+
+Here, a band *could be heard* at a moment that has a quiet enough reading and no outage. "Quiet enough" goes by the band's own ratio if it has one, and otherwise by the shared one. The band is *listening* at those moments, or just at the searched ones if `searched_only` is true.
+
+Reports, in the total and in each group:
+- Every band is there, with its own name and `min_strength`.
+- `listening_seconds` is exactly the time in the window when the band was listening, to the microsecond.
+- `unsearched_seconds` is exactly the time in the window when it could be heard but isn't searched for. Turning `searched_only` on takes just that much off its listening time, and doesn't change `unsearched_seconds`.
+- `quakes` counts each unretracted detection in the band and the window once, if it came while the band was listening. `left_out` counts the ones that came while it wasn't.
+- `quakes_per_hour` is `quakes` divided by the listening hours, to about 14 digits. It's unknown exactly when there's no listening time.
+- A stronger band never has less listening time than a weaker one.
+- With `searched_only` true, a band that nobody has searched for in the window has no listening time, no `quakes` and an unknown rate.
+- Each group has just the time and the quakes of its own season and local hour. The groups' listening times and `quakes` add up to the total's.
+- `GET /rates` answers with that report, for the `from`, `to` and `by` that it was given. Once the bands are set, making a report without `by` is never refused. Once the calendar is set too, a split is never refused if the window, or the mission's readings from first to last, span less than 200,000 local days.
+
+Lists of intervals:
+- `GET /bands/:name/intervals` gives exactly the time when that band was listening, from `from` up to `next_from`, or up to `to` on the last page. `/unsearched` does the same for its unsearched time.
+- An unbroken stretch inside the window is always one interval.
+
+Changes to the data:
+- Removing noise changes no level or figure outside its window, and no detection, search, outage or setting. It never stretches or joins readings, and its `removed` and `has_more` are right. That `DELETE /noise` passes on the window that was asked for is only tested.
 - No route saves a reading that overlaps another.
 - No route saves a reading of over 31 days, unless it's part of one that was already stored.
 - No route removes a detection or a search, or changes it, except to retract it once. Only its author or the lead can do that, in their own name.
+
+Ratios:
+- `PUT /bands` should refuse ratios only if they clash, which means that some level would be quiet enough for a weaker band and not for a stronger one. What's proved is the comparison that it uses: two bands' noise limits are out of order only if they clash, and never if both follow the shared ratio. That it accepts every setting with no clash, ties included, is only tested.
 
 The claims to read first are on `report` in src/reports.stet, and in `State.rules` in src/state.stet.
 
 **Where the proofs stop:**
 - They begin at a request that has been read and signed in, and end at the reply's record, before it's JSON.
-- That a route accepts a valid window, and hands the proved functions the latest saved data, is only tested.
+- It's only tested that a route accepts a valid request, saves what was posted or retracted, and hands the proved functions the latest saved data.
 - They take the store's library on trust, and assume that only this server has written the data.
 - They're about the requests that finish. They don't say that one won't panic, or run out of time or memory.
 
