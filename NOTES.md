@@ -1,8 +1,5 @@
 # Notes
 
-## Open questions about the spec
-- Should a band's own ratio be able to leave it less listening time than a weaker band? The ticket for those ratios allows any within the limits, but SPEC.md says that this never happens (rule 3). With small from 2 at a ratio of 1.25, and large from 20 at 15, noise of 1.5 would be quiet enough for small and not for large. Rule 3 is kept, so `PUT /bands` refuses such a setting. Allowing it would mean dropping that rule from SPEC.md.
-
 ## Rules that must always hold
 1. A band's listening time is just the time that was measured to be quiet enough for it, and while `searched_only` is true, just the part of that which is searched for it. Outages, noisy time and unmeasured time add none, and no time counts twice.
 2. A quake is in a band's rate only if it has that band's strength and came while that band was listening, and it counts once.

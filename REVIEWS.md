@@ -1,5 +1,7 @@
 # Reviews
 
+The owner has settled questions 1 to 11 below. A removal's window gets a limit (10), and a report gets a count of the quakes below every band (11). The rest stay as the program behaved, and NOTES.md and README.md give the rules.
+
 ## 2027-01-07, at 4ffa4c9
 **No bug found.**
 
