@@ -84,6 +84,7 @@ Times are RFC 3339, kept to the microsecond. An interval includes its start and 
 - A posted reading lasts at most 31 days (2,678,400 seconds), or its batch gets 400 `too_long`. There's no landing time, so a short reading with a wrong date in the past isn't caught.
 - Removed noise comes back if its batch is posted again, so the pipeline mustn't replay a batch that it has since corrected.
 - A search vouches for its whole span, even for noise that's posted or corrected afterwards, or for an outage that's removed. If that time needs another look, retract the search. A search lasts at most 31 days too.
+- A search also vouches for its whole span under any ratio that's set later, since the service can't know how deep into the noise a researcher looked. So lowering a ratio can add listening time that nobody searched, and lower a rate with no `unsearched_seconds` to show it. **Before lowering a ratio,** shared or a band's own, the lead should ask whether each search went that deep, and retract those that didn't. Their authors can then post new ones for just the time that they did search, which `GET /bands/:name/intervals` helps to find while the old ratio is still set. The noisier time then shows as unsearched.
 - Two detections are one quake only at exactly the same time, so that a close aftershock is accepted. One quake that's picked twice, 50 ms apart, counts twice until one pick is retracted.
 - A report covers up to about 16 million readings, which is thirty years of one a minute. Past that it gets 507, so ask for a shorter window.
 - A key's name is a person, who keeps their detections and searches when their key is replaced. Whoever is given a researcher's key under an old name may retract that name's detections and searches.

@@ -1535,3 +1535,26 @@ test "ratios that could leave a stronger band less time than a weaker one are re
     expect totals() == [(10_800, 3, 0, 10_800), (10_800, 0, 2, 10_800)]
   })
 }
+
+// Five calm hours with one small quake. Returns the pipeline and a researcher.
+fn set_up_five_hours() -> (TestClient, TestClient) {
+  (pipeline, ann) = (enroll("pipeline", "pipeline"), enroll("ann", "researcher"))
+  _ = (set_bands([small, large]), set_calendar(86_400, `[{"name":"all","days":1}]`))
+  _ = (post_noise(pipeline, [noise(0, 5, 0.5)]), detect(ann, "a", 2, 4))
+  (pipeline, ann)
+}
+
+test "a search vouches for its whole span under a lower ratio, until it's retracted" {
+  with_server(() => {
+    (pipeline, ann) = set_up_five_hours()
+    _ = post_noise(pipeline, [noise(5, 20, 1.5)])
+    _ = (post_search(ann, "day", 0, 20, 2), set_counting(true))
+    expect totals()[0] == (18_000, 1, 0, 0)
+
+    _ = set_bands([with_ratio(small, "1.25"), large])
+    expect totals()[0] == (72_000, 1, 0, 0) and total_rates()[0] == 0.05
+
+    _ = (retract_search(ann, "day"), post_search(ann, "calm", 0, 5, 2))
+    expect totals()[0] == (18_000, 1, 0, 54_000) and total_rates()[0] == 0.2
+  })
+}
