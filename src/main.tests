@@ -1558,3 +1558,38 @@ test "a search vouches for its whole span under a lower ratio, until it's retrac
     expect totals()[0] == (18_000, 1, 0, 54_000) and total_rates()[0] == 0.2
   })
 }
+
+fn remove_between(client: TestClient, from: Str, to: Str) -> Reply {
+  client.delete("/noise?from={from}&to={to}")
+}
+
+test "a removal's window may last 31 days and no more, whether or not a reading is in it" {
+  with_server(() => {
+    (pipeline, ann) = set_up_five_hours()
+    for (from, to) in [
+      ("2016-01-01T04:00:00Z", hour(5)),
+      ("2025-12-01T00:59:59.999999Z", hour(1)),
+      ("2024-01-01T00:00:00Z", "2025-01-01T00:00:00Z"),
+    ] {
+      reply = remove_between(pipeline, from, to)
+      expect small_rate() == "18000.000000, 1, 0, 0.2"
+      expect refusal(reply) == "400 too_long to"
+      expect remove_between(ann, from, to).status() == 403
+      expect refusal(remove_between(pipeline, to, from)) == "400 bad_request to"
+    }
+
+    expect remove_between(pipeline, "2025-12-01T01:00:00Z", hour(1)).body
+      == `{"removed":1,"has_more":false}`
+    expect small_rate() == "14400.000000, 1, 0, 0.25"
+  })
+}
+
+test "a stored reading of decades doesn't excuse a longer window" {
+  with_old_data(() => {
+    pipeline = enroll("pipeline", "pipeline")
+    expect refusal(remove_between(pipeline, "1970-01-01T00:00:00Z", hour(-1))) == "400 too_long to"
+    expect small_seconds() == "1767261600.000000"
+    expect remove_between(pipeline, "2025-12-01T00:00:00Z", hour(0)).int_at("removed") == 1
+    expect small_seconds() == "1764583200.000000"
+  })
+}
