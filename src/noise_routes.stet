@@ -79,6 +79,13 @@ fn remove(
   request: Request,
   removal: Removal,
 ) -> Response {
+  // A mistyped window erases nothing, and any other is passed on just as it was asked for.
+  claim before remove_batch(_, window) {
+    window.start == removal.from
+      and window.end == removal.to
+      and removal.to.micros() - removal.from.micros() <= 2_678_400_000_000
+  }
+
   span = Window { from: removal.from, to: removal.to }.span()
   database.write(
     request,

@@ -380,6 +380,9 @@ pub State is saved_state.Stored {
 
     tx.guard_rule("a new reading lasts at most 31 days, or is part of an old one", are_short)
 
+    micros_lost = -readings.total_change(before.readings, reading => reading.micros())
+    tx.guard_rule("no change erases more than 31 days of noise", micros_lost <= 2_678_400_000_000)
+
     outages_by_pipeline = outages.all_changes(before.outages, (_, _, _) => is_pipeline)
     tx.guard_rule("only the pipeline changes the outages", outages_by_pipeline)
 

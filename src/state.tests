@@ -40,14 +40,14 @@ test "only the pipeline changes the noise readings, and they never overlap" {
 test "a new reading lasts at most 31 days, or is part of an old one" {
   month = 31 * 86_400
   var before = State {}
-  before.readings.insert(at(0), reading(0, 3 * month, 1))
+  before.readings.insert(at(0), reading(0, 2 * month, 1))
   (start, end, is_allowed) = each(
     (-month, 0, true),
     (-month - 1, 0, false),
-    (0, 2 * month, true),
-    (month, 3 * month, true),
-    (-1, 2 * month, false),
-    (month, 3 * month + 1, false),
+    (0, month + 1, true),
+    (month - 1, 2 * month, true),
+    (-1, month + 1, false),
+    (month - 1, 2 * month + 1, false),
   )
 
   allowed = roles_allowed(before, state => {
@@ -56,6 +56,18 @@ test "a new reading lasts at most 31 days, or is part of an old one" {
   })
 
   expect if is_allowed { allowed == [:pipeline] } else { allowed.is_empty() }
+}
+
+test "no change erases more than 31 days of noise" {
+  month = 31 * 86_400
+  var before = State {}
+  before.readings.insert(at(0), reading(0, month, 1))
+  before.readings.insert(at(month), reading(month, month + 1, 1))
+  expect roles_allowed(before, state => state.readings.remove(at(0))) == [:pipeline]
+  expect roles_allowed(before, state => {
+    state.readings.remove(at(0))
+    state.readings.remove(at(month))
+  }).is_empty()
 }
 
 test "only the pipeline changes the outages" {
