@@ -15,6 +15,7 @@
 12. For every band, in the total and in each group, the listening time with `searched_only` true, plus `unsearched_seconds`, is exactly the listening time with it false.
 13. A search that was accepted is never lost or rewritten. Only its author or the lead can retract it, in their own name.
 14. A band's quakes and its listening time are judged by the same ratio.
+15. A removal of noise whose window is longer than 31 days never changes anything.
 
 ## Other rules
 - A band listens while the noise, times its signal-to-noise ratio, is at most the band's weakest strength. Noise and strength are amplitudes in one unit, not decibels.
@@ -33,7 +34,8 @@
 - A key's name is a person, who keeps their detections and searches when their key is replaced.
 - A reading that overlaps a different one gets 409, and nothing of its batch is saved. To correct readings, the pipeline removes that time and posts new ones.
 - What a removal leaves of a reading is an ordinary reading, or two if it reached past both ends, and is never joined to a neighbor. `removed` counts the readings that lost any time, once each, and `has_more` says whether any still overlaps the window.
-- A reading of over 31 days gets 400 `too_long`, even if it repeats or overlaps a stored one, and nothing of its batch is saved. If it also ends in the future, it gets `in_the_future`. Longer readings that are already stored still count, and can be trimmed to any length.
+- A removal's `too_long` has `field` `to`, comes after its other refusals, and doesn't depend on whether any reading is in the window.
+- A reading of over 31 days gets 400 `too_long`, even if it repeats or overlaps a stored one, and nothing of its batch is saved. If it also ends in the future, it gets `in_the_future`. Longer readings that are already stored still count, and can be trimmed to any length, 31 days at a time.
 - Outages may be of any length, may overlap each other, and may be in the future. An outage wins over any reading.
 - A detection's time, or the end of a reading or a search, can't be more than five minutes ahead of the server's clock.
 - A detection's name is never reused, and two unretracted detections can't have exactly the same time.

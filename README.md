@@ -68,7 +68,7 @@ A stronger band never has less listening time than a weaker one, so a setting ge
 | `GET /noise`, `/outages`, `/detections`, `/searches` `?from&to&limit&cursor` | any key | What was posted. For more, pass `next` as `cursor` |
 | `GET /bands`, `GET /calendar`, `GET /counting` | any key | The lead's settings |
 | `POST /noise`, `POST /outages` | pipeline | Adds up to 10,000, in up to 2 MB. A repeat is skipped |
-| `DELETE /noise?from&to` | pipeline | Removes the noise inside the window, and keeps the rest of each reading. It handles 10,000 readings at a time, earliest first. Repeat it while `has_more` |
+| `DELETE /noise?from&to` | pipeline | Removes the noise inside a window of up to 31 days, and keeps the rest of each reading. It handles 10,000 readings at a time, earliest first. Repeat it while `has_more` |
 | `DELETE /outages?start&end` | pipeline | Removes one outage |
 | `POST /detections` | researcher | Appends a detection. A repeat gets 200 in place of 201 |
 | `POST /searches` | researcher | Appends a search. A repeat gets 200 in place of 201 |
@@ -82,6 +82,7 @@ Times are RFC 3339, kept to the microsecond. An interval includes its start and 
 ## Limits
 
 - A posted reading lasts at most 31 days (2,678,400 seconds), or its batch gets 400 `too_long`. There's no landing time, so a short reading with a wrong date in the past isn't caught.
+- The window of `DELETE /noise` lasts at most 31 days too, or it gets 400 `too_long`. A longer correction takes several windows, even for a longer reading that's already stored. A short window with a wrong date isn't caught, and its removal can't be undone.
 - Removed noise comes back if its batch is posted again, so the pipeline mustn't replay a batch that it has since corrected.
 - A search vouches for its whole span, even for noise that's posted or corrected afterwards, or for an outage that's removed. If that time needs another look, retract the search. A search lasts at most 31 days too.
 - A search also vouches for its whole span under any ratio that's set later, since the service can't know how deep into the noise a researcher looked. So lowering a ratio can add listening time that nobody searched, and lower a rate with no `unsearched_seconds` to show it. **Before lowering a ratio,** shared or a band's own, the lead should ask whether each search went that deep, and retract those that didn't. Their authors can then post new ones for just the time that they did search, which `GET /bands/:name/intervals` helps to find while the old ratio is still set. The noisier time then shows as unsearched.
@@ -111,7 +112,8 @@ Lists of intervals:
 - An unbroken stretch inside the window is always one interval.
 
 Changes to the data:
-- Removing noise changes no level or figure outside its window, and no detection, search, outage or setting. It never stretches or joins readings, and its `removed` and `has_more` are right. That `DELETE /noise` passes on the window that was asked for is only tested.
+- Removing noise changes no level or figure outside its window, and no detection, search, outage or setting. It never stretches or joins readings, and its `removed` and `has_more` are right.
+- `DELETE /noise` removes only the window that was asked for, and nothing if that's longer than 31 days. That it accepts a shorter one is only tested.
 - No route saves a reading that overlaps another.
 - No route saves a reading of over 31 days, unless it's part of one that was already stored.
 - No route removes a detection or a search, or changes it, except to retract it once. Only its author or the lead can do that, in their own name.
@@ -127,14 +129,14 @@ The claims to read first are on `report` in src/reports.stet, and in `State.rule
 - They take the store's library on trust, and assume that only this server has written the data.
 - They're about the requests that finish. They don't say that one won't panic, or run out of time or memory.
 
-**Checked on every write:** that each role changes only its own kind of data, that a detection or a search is appended in its researcher's own name, that a search lasts at most 31 days, and that the caller's key hasn't been revoked. Overlaps, lengths, rewrites and retractions are checked then too, as well as being proved.
+**Checked on every write:** that each role changes only its own kind of data, that a detection or a search is appended in its researcher's own name, that a search lasts at most 31 days, that the recorded noise doesn't shrink by more than 31 days, and that the caller's key hasn't been revoked. Overlaps, lengths, rewrites and retractions are checked then too, as well as being proved.
 
 **Only tested:**
 - That what's posted is what's stored, reading the query, and the JSON that's sent. Generated missions are posted to the server, and every field of its reports is compared with a model that looks at one second at a time.
 - The lists of noise, outages, detections, searches and keys, with their windows and paging, and the routes that remove noise and outages. That includes that a removal takes the earliest readings first, and leaves each end of a reading in one piece.
 - That a query name that a route doesn't take is refused, and changes nothing. The test finds every route by itself, and tries each role.
 - Sign-in and who may read what. Nobody but the lead can tell who else holds a key, unless that holder has signed a detection or a search, and no token is saved or logged.
-- The limits, at their edges: five minutes ahead of the clock, 31 days for a posted reading (even a repeat) or search, 10,000 rows at a time, 200,000 local days, and most of the sizes in NOTES.md.
+- The limits, at their edges: five minutes ahead of the clock, 31 days for a posted reading (even a repeat), a search or a removal, 10,000 rows at a time, 200,000 local days, and most of the sizes in NOTES.md.
 - That a quake isn't in the catalog twice, which searches are repeats, and that accepted detections and searches outlast crashes and disk faults.
 - That `PUT /counting` sets the switch, and that it's off in data that was saved before there was one.
 - That `PUT /bands` saves and shows each band's ratio, that it answers a bad ratio or a clash with 400 and saves nothing, and that bands which were saved before they could have ratios follow the shared one.

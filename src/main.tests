@@ -900,6 +900,7 @@ fn with_old_data(scene: fn(), files: [(Str, [u8])] = old_data) {
 }
 
 test "a stored reading of decades still opens and counts, and can be trimmed to any length" {
+  set_time_limit(120s)
   with_old_data(() => {
     pipeline = enroll("pipeline", "pipeline")
     expect small_seconds() == "1767261600.000000"
@@ -909,7 +910,15 @@ test "a stored reading of decades still opens and counts, and can be trimmed to 
     kill()
     start([])
     expect small_seconds() == "1767175200.000000"
-    expect pipeline.delete("/noise?from=1970-01-01T00:00:00Z&to={hour(-1)}").int_at("removed") == 2
+
+    // Each window has one piece, except the one with a piece on either side of that day.
+    (month, hours_since_1970) = (31 * 24, 490_896)
+    for from in -hours_since_1970..-1 by month {
+      to = min(from + month, -1)
+      pieces = if hour(from) < "2000" < hour(to) { 2 } else { 1 }
+      expect remove_noise(pipeline, from, to).int_at("removed") == pieces
+    }
+
     expect small_seconds() == "39600.000000"
   })
 }

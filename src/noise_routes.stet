@@ -73,6 +73,9 @@ fn list(
 data Removal is http.Query { from: Moment, to: Moment }
 data Removed is Json { removed: Int, has_more: Bool }
 
+// Without a limit, one wrong year could erase years of readings for good.
+const longest_removal = 24h * 31
+
 fn remove(
   pipeline: Pipeline,
   _query: Only<Removal>,
@@ -87,11 +90,10 @@ fn remove(
   }
 
   span = Window { from: removal.from, to: removal.to }.span()
-  database.write(
-    request,
-    pipeline.caller,
-    (state, _) => http.json_of(200, remove_batch(edit state, span)),
-  )
+  database.write(request, pipeline.caller, (state, _) => {
+    if span.end - span.start > longest_removal { fail inputs.too_long("to") }
+    http.json_of(200, remove_batch(edit state, span))
+  })
 }
 
 // Cuts the window out of the earliest readings that overlap it, to make room for corrected ones.

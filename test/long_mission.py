@@ -213,6 +213,16 @@ def check_long_trim(pipeline):
     assert left == [as_sent(half) for half in halves], left
 
 
+def check_longest_removal(pipeline):
+    """Removes 31 days from the third month on, where nothing has been removed yet."""
+    first, end = 60 * 1440, 91 * 1440
+    assert status_of(pipeline, "DELETE", f"/noise?from={at(first)}&to={at(end + 1)}") == 400
+
+    replies = [call(pipeline, "DELETE", f"/noise?from={at(first)}&to={at(end)}") for _ in range(5)]
+    assert [reply["removed"] for reply in replies] == [BATCH] * 4 + [4640], replies
+    assert len(call(pipeline, "GET", f"/noise?from={at(first - 1)}&to={at(end + 1)}")["items"]) == 2
+
+
 def as_sent(reading):
     return {**reading, **{end: reading[end].replace("Z", ".000Z") for end in ("start", "end")}}
 
@@ -230,6 +240,7 @@ try:
     check_batch_limit(pipeline)
     check_long_removal(pipeline)
     check_long_trim(pipeline)
+    check_longest_removal(pipeline)
     server.terminate()
     assert server.wait(timeout=30) == 0, "the server didn't stop cleanly"
 finally:
