@@ -180,7 +180,7 @@ test "outages may overlap or be planned, and each is removed by itself" {
   })
 }
 
-fn detect(client: TestClient, name: Str, at_hour: Int, strength: Int) -> Reply {
+fn detect(client: TestClient, name: Str, at_hour: Int, strength: AnyLevel) -> Reply {
   detection = json.object().put("name", name).put("time", hour(at_hour)).put("strength", strength)
   client.post("/detections", detection.finish())
 }
@@ -1220,7 +1220,7 @@ fn set_up_morning() -> (TestClient, TestClient, TestClient, TestClient) {
   _ = post_outages(pipeline, [period(1, 2)])
   _ = ann.post("/detections", `{"name":"q0","time":"2026-01-01T00:30:00Z","strength":4}`)
   for (at_hour, strength) in [(3, 4), (5, 4), (4, 30), (8, 30)] {
-    _ = detect(ann, "q{at_hour}", at_hour, strength)
+    _ = detect(ann, "q{at_hour}", at_hour, AnyLevel(strength))
   }
 
   (pipeline, ann, enroll("bo", "researcher"), enroll("gil", "guest"))
@@ -1600,5 +1600,40 @@ test "a stored reading of decades doesn't excuse a longer window" {
     expect small_seconds() == "1767261600.000000"
     expect remove_between(pipeline, "2025-12-01T00:00:00Z", hour(0)).int_at("removed") == 1
     expect small_seconds() == "1764583200.000000"
+  })
+}
+
+fn detect_faint_quakes(ann: TestClient) {
+  _ = (detect(ann, "b", 3, 0.004), detect(ann, "c", 7, 1.999999), detect(ann, "d", 8, 2))
+}
+
+fn below_bands(query: Str = "") -> Int { lead().get("/rates?{query}").int_at("below_bands") }
+
+test "a report counts the window's quakes that are weaker than every band, heard or not" {
+  with_server(() => {
+    (pipeline, ann) = set_up_five_hours()
+    expect below_bands() == 0
+    detect_faint_quakes(ann)
+    expect below_bands() == 2 and small_rate() == "18000.000000, 1, 1, 0.2"
+    expect below_bands("by=hour") == 2
+    expect not lead().get("/rates?by=hour").json_at("groups").contains("below_bands")
+
+    expect set_counting(true).status() == 200 and below_bands() == 2
+    expect post_outages(pipeline, [period(0, 24)]).status() == 200 and below_bands() == 2
+    expect below_bands("to={hour(7)}") == 1 and below_bands("from={hour(7)}") == 1
+    expect below_bands("from={hour(8)}") == 0
+  })
+}
+
+test "the count of quakes below every band follows retractions and new bands" {
+  with_server(() => {
+    (_, ann) = set_up_five_hours()
+    detect_faint_quakes(ann)
+    _ = retract(ann, "b")
+    expect below_bands() == 1
+    _ = set_bands([`{"name":"small","min_strength":1}`, large])
+    expect below_bands() == 0 and small_rate() == "18000.000000, 1, 2, 0.2"
+    _ = set_bands([`{"name":"small","min_strength":5}`, large])
+    expect below_bands() == 3 and small_rate() == "18000.000000, 0, 0, 0"
   })
 }
