@@ -88,6 +88,10 @@ spec fn are_sensible(sent: [BandRate]) -> Bool {
   }
 }
 
+spec fn stands_in(window: Span, quake: Detection) -> Bool {
+  window.has(quake.time) and quake.retraction is none
+}
+
 spec fn is_short(span: Span, calendar: Calendar) -> Bool {
   span.end.micros() - span.start.micros() < 200_000 * calendar.day_seconds.units
 }
@@ -96,6 +100,12 @@ pub fn report(state: State, window: Span, by: Split?) -> Report {
   claim if succeeds and state.is_valid() {
     state.scale is some(scale)
       and Subject { state, scale, window, scope: :total }.has_rates(result.total)
+  }
+
+  // No quake vanishes: each one in the window is in some figure, whatever its strength.
+  claim if succeeds and state.is_valid() {
+    result.total.sum(rate => rate.quakes + rate.left_out)
+      == state.catalog().count(quake => stands_in(window, quake))
   }
 
   claim if succeeds { result.searched_only == state.searched_only }
