@@ -16,6 +16,7 @@
 13. A search that was accepted is never lost or rewritten. Only its author or the lead can retract it, in their own name.
 14. A band's quakes and its listening time are judged by the same ratio.
 15. A removal of noise whose window is longer than 31 days never changes anything.
+16. In every report, `below_bands` and the total's `quakes` and `left_out` add up to the number of unretracted detections in the window.
 
 ## Other rules
 - A band listens while the noise, times its signal-to-noise ratio, is at most the band's weakest strength. Noise and strength are amplitudes in one unit, not decibels.
@@ -40,7 +41,7 @@
 - A detection's time, or the end of a reading or a search, can't be more than five minutes ahead of the server's clock.
 - A detection's name is never reused, and two unretracted detections can't have exactly the same time.
 - A retraction is final. A correction is a new detection or search, under a new name.
-- A band runs up to the next band's `min_strength`, and the last has no top. A quake that's weaker than every band, or retracted, is in no count, not even `left_out`.
+- A band runs up to the next band's `min_strength`, and the last has no top. A quake that's weaker than every band is only in `below_bands`, and a retracted one is in no count.
 - A quake is judged by the reading that covers its time, so the pipeline has to keep a quake's own signal out of the noise level.
 - New bands, a new calendar, late or corrected data, late searches and retractions all apply to the past too. Earlier reports aren't kept.
 - Rates get 409 until the lead has set the bands, and a split does until the lead has set the calendar.

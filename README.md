@@ -43,9 +43,11 @@ Small quakes could be heard for 4 hours, and large ones for 10, of which 3 are s
     {"searched_only":true,"total":[
       {"band":"small","min_strength":2.000000,"listening_seconds":14400.000000,"unsearched_seconds":0.000000,"quakes":1,"left_out":0,"quakes_per_hour":0.25},
       {"band":"large","min_strength":20.000000,"listening_seconds":25200.000000,"unsearched_seconds":10800.000000,"quakes":0,"left_out":0,"quakes_per_hour":0}],
-     "groups":[]}
+     "below_bands":0,"groups":[]}
 
 `quakes_per_hour` is per 3,600 seconds of listening, and is `null` if there was none. `left_out` counts the band's quakes that came while it wasn't listening. `unsearched_seconds` is the time that's quiet enough for the band, outside every outage and not searched for it. While `searched_only` is false, as it is at first, that time is part of `listening_seconds`. With `?by=season`, `?by=hour` or `?by=season_and_hour`, `groups` has the same figures for each, as in `{"season":"spring","hour":9,"bands":[…]}`. Local hours are 24ths of the lead's day, from 0 to 23.
+
+`below_bands` counts the unretracted detections in the window that are weaker than every band, as one is after a slip in units. They're in no other figure. Noise, outages, searches, `searched_only` and `by` make no difference to it, and groups don't have it.
 
 ### Giving a band its own ratio
 
@@ -105,6 +107,7 @@ Reports, in the total and in each group:
 - A stronger band never has less listening time than a weaker one.
 - With `searched_only` true, a band that nobody has searched for in the window has no listening time, no `quakes` and an unknown rate.
 - Each group has just the time and the quakes of its own season and local hour. The groups' listening times and `quakes` add up to the total's.
+- For the report as a whole, `below_bands` is exactly the number of unretracted detections in the window that are weaker than the weakest band. With the total's `quakes` and `left_out`, it adds up to all of the window's unretracted detections.
 - `GET /rates` answers with that report, for the `from`, `to` and `by` that it was given. Once the bands are set, making a report without `by` is never refused. Once the calendar is set too, a split is never refused if the window, or the mission's readings from first to last, span less than 200,000 local days.
 
 Lists of intervals:

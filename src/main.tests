@@ -617,7 +617,13 @@ data SentRate is Json {
 }
 
 data SentGroup is Json { season: Text?, hour: Int?, bands: List<SentRate> }
-data SentReport is Json { searched_only: Bool, total: List<SentRate>, groups: List<SentGroup> }
+
+data SentReport is Json {
+  searched_only: Bool,
+  total: List<SentRate>,
+  below_bands: Int,
+  groups: List<SentGroup>,
+}
 
 fn expected_rates(mission: Mission, is_in_group: fn(Int) -> Bool) -> List<SentRate> {
   List.filled_by(floors.size, band => {
@@ -677,14 +683,15 @@ test "every field that a guest is sent agrees with the model" (planned: Mission)
   with_server(() => {
     (mission, guest) = (post_mission(planned), enroll("gil", "guest"))
     window = "from={mission.window().start}&to={mission.window().end}"
-    total = expected_rates(mission, _ => true)
+    (total, below_bands) = (expected_rates(mission, _ => true), mission.below_bands())
     expect json.decode_strict<SentReport>(guest.get("/rates?{window}").body)
-      == SentReport { searched_only: mission.searched_only, total, groups: [] }
+      == SentReport { searched_only: mission.searched_only, total, below_bands, groups: [] }
     for split in Split.all {
       expect json.decode_strict<SentReport>(guest.get("/rates?{window}&by={split.name}").body)
         == SentReport {
           searched_only: mission.searched_only,
           total,
+          below_bands,
           groups: expected_groups(mission, split),
         }
     }
@@ -1607,21 +1614,21 @@ fn detect_faint_quakes(ann: TestClient) {
   _ = (detect(ann, "b", 3, 0.004), detect(ann, "c", 7, 1.999999), detect(ann, "d", 8, 2))
 }
 
-fn below_bands(query: Str = "") -> Int { lead().get("/rates?{query}").int_at("below_bands") }
+fn quakes_below(query: Str = "") -> Int { lead().get("/rates?{query}").int_at("below_bands") }
 
 test "a report counts the window's quakes that are weaker than every band, heard or not" {
   with_server(() => {
     (pipeline, ann) = set_up_five_hours()
-    expect below_bands() == 0
+    expect quakes_below() == 0
     detect_faint_quakes(ann)
-    expect below_bands() == 2 and small_rate() == "18000.000000, 1, 1, 0.2"
-    expect below_bands("by=hour") == 2
+    expect quakes_below() == 2 and small_rate() == "18000.000000, 1, 1, 0.2"
+    expect quakes_below("by=hour") == 2
     expect not lead().get("/rates?by=hour").json_at("groups").contains("below_bands")
 
-    expect set_counting(true).status() == 200 and below_bands() == 2
-    expect post_outages(pipeline, [period(0, 24)]).status() == 200 and below_bands() == 2
-    expect below_bands("to={hour(7)}") == 1 and below_bands("from={hour(7)}") == 1
-    expect below_bands("from={hour(8)}") == 0
+    expect set_counting(true).status() == 200 and quakes_below() == 2
+    expect post_outages(pipeline, [period(0, 24)]).status() == 200 and quakes_below() == 2
+    expect quakes_below("to={hour(7)}") == 1 and quakes_below("from={hour(7)}") == 1
+    expect quakes_below("from={hour(8)}") == 0
   })
 }
 
@@ -1630,10 +1637,10 @@ test "the count of quakes below every band follows retractions and new bands" {
     (_, ann) = set_up_five_hours()
     detect_faint_quakes(ann)
     _ = retract(ann, "b")
-    expect below_bands() == 1
+    expect quakes_below() == 1
     _ = set_bands([`{"name":"small","min_strength":1}`, large])
-    expect below_bands() == 0 and small_rate() == "18000.000000, 1, 2, 0.2"
+    expect quakes_below() == 0 and small_rate() == "18000.000000, 1, 2, 0.2"
     _ = set_bands([`{"name":"small","min_strength":5}`, large])
-    expect below_bands() == 3 and small_rate() == "18000.000000, 0, 0, 0"
+    expect quakes_below() == 3 and small_rate() == "18000.000000, 0, 0, 0"
   })
 }

@@ -114,6 +114,14 @@ pub fn Mission.expected(self, band: Int, is_in_group: fn(Int) -> Bool) -> Tally 
   expected
 }
 
+pub fn Mission.below_bands(self) -> Int {
+  @quakes.count(each => {
+    @window_start <= each.second < @window_end()
+      and not each.is_retracted
+      and floors.all(floor => each.strength < floor)
+  })
+}
+
 // The rest of this file turns a mission into what the code takes.
 pub fn Mission.window(self) -> Span { span(@window_start, @window_end()) }
 

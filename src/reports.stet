@@ -30,7 +30,13 @@ pub data BandRate {
 pub BandRate is Json { writes_null = true }
 
 pub data Group is Json { season: Name?, hour: Int?, bands: List<BandRate> }
-pub data Report is Json { searched_only: Bool, total: List<BandRate>, groups: List<Group> }
+
+pub data Report is Json {
+  searched_only: Bool,
+  total: List<BandRate>,
+  below_bands: Int,  // the window's quakes that are too weak to be in any of those
+  groups: List<Group>,
+}
 
 // What one list of rates is about. The spec functions on it look at one microsecond and one stored
 // detection at a time, and call none of the code that works out the rates.
@@ -92,6 +98,10 @@ spec fn stands_in(window: Span, quake: Detection) -> Bool {
   window.has(quake.time) and quake.retraction is none
 }
 
+spec fn weaker_quakes(state: State, window: Span, than: Amplitude) -> Int {
+  state.catalog().count(quake => stands_in(window, quake) and quake.strength < than)
+}
+
 spec fn is_short(span: Span, calendar: Calendar) -> Bool {
   span.end.micros() - span.start.micros() < 200_000 * calendar.day_seconds.units
 }
@@ -102,9 +112,14 @@ pub fn report(state: State, window: Span, by: Split?) -> Report {
       and Subject { state, scale, window, scope: :total }.has_rates(result.total)
   }
 
+  claim if succeeds {
+    state.scale is some(scale)
+      and result.below_bands == weaker_quakes(state, window, scale.bands[0].min_strength)
+  }
+
   // No quake vanishes: each one in the window is in some figure, whatever its strength.
   claim if succeeds and state.is_valid() {
-    result.total.sum(rate => rate.quakes + rate.left_out)
+    result.below_bands + result.total.sum(rate => rate.quakes + rate.left_out)
       == state.catalog().count(quake => stands_in(window, quake))
   }
 
@@ -143,7 +158,10 @@ pub fn report(state: State, window: Span, by: Split?) -> Report {
   total = band_rates(scale, whole)
   spec subject = Subject { state, scale, window, scope: :total }
   proof fetched_rows_are_enough(subject, logbook, searched, detections, whole, total)
-  split = by else return Report { searched_only: state.searched_only, total, groups: [] }
+  below_bands = count_below_bands(detections, scale)
+  proof every_quake_is_counted(subject, total)
+  split = by
+    else return Report { searched_only: state.searched_only, total, below_bands, groups: [] }
 
   calendar = state.calendar
     else fail error.conflict("the lead hasn't set the day length", code: "no_calendar")
@@ -158,7 +176,12 @@ pub fn report(state: State, window: Span, by: Split?) -> Report {
     fetched_rows_are_enough(narrowed, logbook, searched, detections, tallies[index], group.bands)
   }
 
-  Report { searched_only: state.searched_only, total, groups }
+  Report { searched_only: state.searched_only, total, below_bands, groups }
+}
+
+fn count_below_bands(detections: [Detection], scale: Scale) -> Int {
+  weakest = scale.bands[0].min_strength
+  detections.count(quake => quake.retraction is none and quake.strength < weakest)
 }
 
 // The switch takes just the unsearched time out of a band's listening, and doesn't change how much

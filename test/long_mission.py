@@ -76,6 +76,11 @@ def load(pipeline, researcher):
         quake = {"name": f"q{hour}", "time": at(hour * 60), "strength": 2}
         call(researcher, "POST", "/detections", quake)
 
+    # One a day that's weaker than every band.
+    for day in range(DAYS):
+        quake = {"name": f"faint{day}", "time": at(day * 1440 + 45), "strength": 1.999999}
+        call(researcher, "POST", "/detections", quake)
+
 
 def check_reports(guest):
     report = call(guest, "GET", "/rates?by=season_and_hour")
@@ -83,6 +88,7 @@ def check_reports(guest):
     assert weakest["listening_seconds"] == DAYS * 11.5 * 3600, weakest
     assert (weakest["quakes"], weakest["left_out"]) == (11, 13), weakest
     assert strongest["listening_seconds"] == DAYS * 23.5 * 3600, strongest
+    assert report["below_bands"] == DAYS, report["below_bands"]
 
     assert len(report["groups"]) == 24 * 24
     for group in report["groups"]:

@@ -115,6 +115,39 @@ proof fn same_quakes(
   )
 }
 
+proof fn every_quake_is_counted(subject: Subject, sent: [BandRate]) {
+  require subject.scope is :total
+  claim if subject.has_rates(sent) {
+    weaker_quakes(subject.state, subject.window, subject.scale.bands[0].min_strength)
+        + sent.sum(rate => rate.quakes + rate.left_out)
+      == subject.state.catalog().count(quake => stands_in(subject.window, quake))
+  }
+
+  if subject.has_rates(sent) { weakest_bands_add_up(subject, sent, sent.size) }
+}
+
+// Each band takes up just the quakes between the one below it and the one above.
+proof fn weakest_bands_add_up(subject: Subject, sent: [BandRate], count: Int) {
+  require subject.scope is :total, subject.has_rates(sent), 0 <= count <= sent.size
+  decreases count
+  claim quakes_below(subject, 0) + sent[..count].sum(rate => rate.quakes + rate.left_out)
+    == quakes_below(subject, count)
+
+  if count == 0 { return }
+  band = count - 1
+  weakest_bands_add_up(subject, sent, band)
+  prove quakes_below(subject, band) + subject.quakes(band, true) + subject.quakes(band, false)
+    == quakes_below(subject, count)
+}
+
+// Past the last band, that's all of the window's quakes.
+spec fn quakes_below(subject: Subject, band: Int) -> Int {
+  subject.state.catalog().count(quake => {
+    stands_in(subject.window, quake)
+      and if subject.scale.bands.get(band) is some(above) { quake.strength < above.min_strength }
+  })
+}
+
 proof fn pieces_fit(pieces: [spans.Reading], start: Moment, end: Moment) {
   require start <= end,
     listening.are_in_order(pieces),
