@@ -414,8 +414,8 @@ test "a window with no ends has everything, even a time that an offset puts befo
 }
 
 // Follows `next` to the end of a list, and returns one field of each item, a page at a time.
-fn pages_of(client: TestClient, query: Str, field: Str) -> List<Text> {
-  var pages = List<Text>(), cursor = ""
+fn pages_of(client: TestClient, query: Str, field: Str, after: Str = "") -> List<Text> {
+  var pages = List<Text>(), cursor = Text(after)
   loop {
     page = client.get("{query}&cursor={cursor}")
     fields = List.filled_by(page.int_at("items.size"), i => page.text_at("items.{i}.{field}"))
@@ -1642,5 +1642,68 @@ test "the count of quakes below every band follows retractions and new bands" {
     expect quakes_below() == 0 and small_rate() == "18000.000000, 1, 2, 0.2"
     _ = set_bands([`{"name":"small","min_strength":5}`, large])
     expect quakes_below() == 3 and small_rate() == "18000.000000, 0, 0, 0"
+  })
+}
+
+const bad_cursor = "400 bad_request cursor"
+
+test "a cursor outlasts a restart and a new window or limit, and a damaged one is refused" {
+  with_server(() => {
+    (_, ann) = set_up_five_hours()
+    detect_faint_quakes(ann)
+    first = ann.get("/detections?limit=1")
+    expect first.int_at("items.size") == 1 and first.text_at("items.0.name") == "a"
+    next = first.text_at("next")
+
+    kill()
+    start([])
+    expect pages_of(ann, "/detections?limit=2", "name", next) == ["b c", "d"]
+    expect pages_of(ann, "/detections?from={hour(7)}", "name", next) == ["c d"]
+    for damaged in ["zzz", "null", next[..next.size - 1], "{next}x"] {
+      expect refusal(ann.get("/detections?cursor={damaged}")) == bad_cursor
+    }
+
+    expect ann.get("/detections?limit=1&cursor=").body == first.body
+    expect refusal(ann.get("/detections?cursor=zzz&from={hour(2)}&to={hour(1)}"))
+      == "400 bad_request to"
+  })
+}
+
+const paged_lists = ["/noise", "/outages", "/detections", "/searches", "/keys"]
+
+// Gives each list three items or more. Detections and searches have the same names and times, so
+// that their cursors are as alike as they can be. Returns the pipeline.
+fn set_up_lists() -> TestClient {
+  (pipeline, ann) = set_up_five_hours()
+  _ = (enroll("gil", "guest"), post_noise(pipeline, [noise(5, 6, 0.5), noise(6, 7, 0.5)]))
+  _ = post_outages(pipeline, [period(0, 5), period(5, 6), period(6, 7)])
+  detect_faint_quakes(ann)
+  for (name, start) in [("a", 2), ("b", 3), ("c", 7)] { _ = post_search(ann, name, start, 8, 2) }
+
+  pipeline
+}
+
+fn next_of(path: Str, cursor: Str = "") -> Text {
+  lead().get("{path}?limit=1&cursor={cursor}").text_at("next")
+}
+
+test "a cursor works on its own list alone, even after its row is removed" {
+  with_server(() => {
+    pipeline = set_up_lists()
+    for own in paged_lists {
+      next = next_of(own)
+      for path in paged_lists {
+        reply = lead().get("{path}?limit=1&cursor={next}")
+        if path == own {
+          expect reply.json_at("items.0") == lead().get(path).json_at("items.1")
+        } else {
+          expect refusal(reply) == bad_cursor
+        }
+      }
+    }
+
+    third = next_of("/noise", next_of("/noise"))
+    expect remove_noise(pipeline, 5, 6).int_at("removed") == 1
+    expect lead().get("/noise?cursor={third}").json_at("items") == "[{noise(6, 7, 0.5)}]"
   })
 }
