@@ -1,5 +1,6 @@
 // These tests run the real server on a simulated network, disk and clock.
 import json { Json }
+import sim
 import tasks
 import time
 import server/access_test { Customer }
@@ -1705,5 +1706,66 @@ test "a cursor works on its own list alone, even after its row is removed" {
     third = next_of("/noise", next_of("/noise"))
     expect remove_noise(pipeline, 5, 6).int_at("removed") == 1
     expect lead().get("/noise?cursor={third}").json_at("items") == "[{noise(6, 7, 0.5)}]"
+  })
+}
+
+// What a slip at one place could make of a cursor, if a character is typed by mistake.
+fn slips(cursor: Str, place: Int, typed: Char) -> List<Text> {
+  (head, tail) = (cursor[..place], cursor[place..])
+  rest = tail.last_bytes(max(tail.size - 1, 0))
+  ["{head}", "{tail}", "{head}{rest}", "{head}{typed}{rest}", "{head}{typed}{tail}"]
+}
+
+// This finds every route that takes a cursor, including any that are added later.
+fn served_lists() -> List<Text> {
+  routes = scenarios.served_routes()
+  routes
+    .filter(((method, path)) => names_taken("{method} {path}").words().has("cursor"))
+    .map(((_, path)) => path)
+}
+
+test "no list gives a page for a cursor that it didn't give" (typed: Char, junk: Text) {
+  set_time_limit(120s)
+  with_server(() => {
+    _ = set_up_lists()
+    lists = served_lists()
+    expect lists.sorted() == paged_lists.map(path => Text(path)).sorted()
+    path = lists[Sim.below(lists.size)]
+    next = next_of(path)
+    others = lists.map(other => next_of(other))
+    for sent in slips(next, Sim.below(next.size + 1), typed) + others + [junk, next + junk] {
+      if sent == next or sent.is_empty() { continue }
+      expect refusal(lead().get("{path}?cursor={sent.percent_encode()}")) == bad_cursor
+    }
+  })
+}
+
+data SentPage is Json { items: List<json.RawJson>, next: Text? }
+
+fn items_of(query: Str) -> List<Text> {
+  json.decode_strict<SentPage>(lead().get(query).body).items.map(item => Text(item.text()))
+}
+
+test "under any other window, a cursor gives just that window's items that come after it" {
+  with_server(() => {
+    _ = set_up_lists()
+    path = each("/noise", "/outages", "/detections", "/searches")
+    windows = [
+      "",
+      "from={hour(3)}",
+      "from={hour(6)}",
+      "to={hour(5)}",
+      "from={hour(1)}&to={hour(8)}",
+    ]
+    whole = items_of(path)
+    for first_window in windows {
+      first = lead().get("{path}?limit=1&{first_window}")
+      if first.json_at("next") == "null" { continue }
+      place = whole.find(first.json_at("items.0")) else panic("it's in the whole list")
+      for window in windows {
+        expect items_of("{path}?cursor={first.text_at("next")}&{window}")
+          == items_of("{path}?{window}").filter(item => whole[place + 1..].has(item))
+      }
+    }
   })
 }
