@@ -17,6 +17,7 @@
 14. A band's quakes and its listening time are judged by the same ratio.
 15. A removal of noise whose window is longer than 31 days never changes anything.
 16. In every report, `below_bands` and the total's `quakes` and `left_out` add up to the number of unretracted detections in the window.
+17. A damaged cursor, or another list's, never gets a page.
 
 ## Other rules
 - A band listens while the noise, times its signal-to-noise ratio, is at most the band's weakest strength. Noise and strength are amplitudes in one unit, not decibels.
@@ -47,7 +48,7 @@
 - Rates get 409 until the lead has set the bands, and a split does until the lead has set the calendar.
 - A split over 200,000 or more local days of recorded time, searched or not, gets 422. A shorter window cures that.
 - Query names are case-sensitive, and count even with no value. An empty query is fine. A wrong name is reported ahead of a missing or bad value, but after 401, and after 403 for a role that may never use the route.
-- A cursor that the list didn't give is taken to mean the first page.
+- A cursor that the list didn't give is reported after a bad window or limit. The check is for slips, and needn't stop a forgery.
 - A leap second, 23:59:60, is read as the midnight after it.
 - Strengths and levels run from 0 to a billion, with up to six decimal places. A signal-to-noise ratio, shared or a band's own, is above 0 and at most a million, with up to three. More places are refused, and not rounded.
 - There are 1 to 32 bands, and 1 to 24 seasons. A day lasts from one second to 50 million, with up to six places, and a season 0.1 to 100,000 local days, with up to three.

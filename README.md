@@ -79,7 +79,11 @@ A stronger band never has less listening time than a weaker one, so a setting ge
 | `POST /keys`, `GET /keys?limit&cursor`, `DELETE /keys/:name` | lead | Issues, lists and revokes keys. A token is shown only once |
 | `GET /healthz` | anyone | Whether the server is ready |
 
-Times are RFC 3339, kept to the microsecond. An interval includes its start and not its end, and a read's `from` and `to` are optional. An error is `{"error": code, "message": …}`. On every route but `/healthz`, a query name that the route doesn't take gets 400 `bad_request`, with that name as `field`. [NOTES.md](NOTES.md) has the finer rules.
+Times are RFC 3339, kept to the microsecond. An interval includes its start and not its end, and a read's `from` and `to` are optional. An error is `{"error": code, "message": …}`. On every route but `/healthz`, a query name that the route doesn't take gets 400 `bad_request`, with that name as `field`.
+
+A list's `cursor` is empty or left out for the first page, and `next` is `null` on the last. A cursor still works after a restart, with another window or limit, and after its row is removed. One that's damaged, or is another list's, gets 400 `bad_request`, with `field` `cursor`.
+
+[NOTES.md](NOTES.md) has the finer rules.
 
 ## Limits
 
@@ -137,6 +141,7 @@ The claims to read first are on `report` in src/reports.stet, and in `State.rule
 **Only tested:**
 - That what's posted is what's stored, reading the query, and the JSON that's sent. Generated missions are posted to the server, and every field of its reports is compared with a model that looks at one second at a time.
 - The lists of noise, outages, detections, searches and keys, with their windows and paging, and the routes that remove noise and outages. That includes that a removal takes the earliest readings first, and leaves each end of a reading in one piece.
+- That a damaged cursor, or another list's, is refused. A cursor ends in a 32-bit checksum, so random damage could get past about once in four billion times.
 - That a query name that a route doesn't take is refused, and changes nothing. The test finds every route by itself, and tries each role.
 - Sign-in and who may read what. Nobody but the lead can tell who else holds a key, unless that holder has signed a detection or a search, and no token is saved or logged.
 - The limits, at their edges: five minutes ahead of the clock, 31 days for a posted reading (even a repeat), a search or a removal, 10,000 rows at a time, 200,000 local days, and most of the sizes in NOTES.md.

@@ -8,3 +8,5 @@ limits src/main.stet
   may edit ($DATA or data) including $MORE_DATA
   // A change that skipped the proofs could leave rows that a report's proof doesn't allow for.
   nobody may use saved_state.Tx.skip_proof
+  // The store's pager takes a damaged cursor for the first page, and src/paging refuses it.
+  only src/paging may use store.Iter.page

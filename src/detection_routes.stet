@@ -75,9 +75,7 @@ fn list(
   span = window.span()
   database.read(request, state => {
     rows = state.detections_during(span)
-    Listing(
-      rows.page(paging.cursor, paging.limit, (name, detection) => some(Entry(name, detection)))
-    )
+    paging.page(:detections, rows, (name, detection) => some(Entry(name, detection)))
   })
 }
 

@@ -38,8 +38,7 @@ fn issue(lead: Staff<Text>, _query: NoQuery, request: Request, holder: Holder) -
 
 fn list(_: Staff<Text>, _query: Only<Paging>, request: Request, paging: Paging) -> Listing<Holder> {
   database.read(request, state => {
-    Listing(state.keys.all()
-      .page(paging.cursor, paging.limit, (name, key) => some(Holder { name, role: key.role })))
+    paging.page(:keys, state.keys.all(), (name, key) => some(Holder { name, role: key.role }))
   })
 }
 

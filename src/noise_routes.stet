@@ -63,9 +63,7 @@ fn list(
 ) -> Listing<Reading> {
   span = window.span()
   database.read(request, state => {
-    Listing(
-      state.readings_during(span).page(paging.cursor, paging.limit, (_, reading) => some(reading))
-    )
+    paging.page(:noise, state.readings_during(span), (_, reading) => some(reading))
   })
 }
 

@@ -40,9 +40,9 @@ fn list(
 ) -> Listing<Span> {
   span = window.span()
   database.read(request, state => {
-    Listing(state.outages.all().before(span.end).page(paging.cursor, paging.limit, (_, outage) => {
+    paging.page(:outages, state.outages.all().before(span.end), (_, outage) => {
       if outage.overlaps(span) { some(outage) } else { none }
-    }))
+    })
   })
 }
 

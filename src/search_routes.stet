@@ -66,9 +66,9 @@ fn list(
 ) -> Listing<Entry> {
   span = window.span()
   database.read(request, state => {
-    Listing(state.searches_near(span).page(paging.cursor, paging.limit, (name, search) => {
+    paging.page(:searches, state.searches_near(span), (name, search) => {
       if search.end > span.start { some(Entry(name, search)) } else { none }
-    }))
+    })
   })
 }
 

@@ -108,6 +108,17 @@ def one_at_a_time(guest, kind):
     return paged
 
 
+def check_paging(guest):
+    """Follows the cursors through the first 60 days of readings."""
+    starts, cursor = [], ""
+    while cursor is not None:
+        page = call(guest, "GET", f"/noise?to={at(60 * 1440)}&limit={BATCH}&cursor={cursor}")
+        starts += [reading["start"].replace(".000Z", "Z") for reading in page["items"]]
+        cursor = page["next"]
+    assert starts == [at(minute) for minute in range(60 * 1440)]
+    assert status_of(guest, "GET", "/noise?cursor=null") == 400
+
+
 def report_seconds(guest):
     return min(timeit.repeat(lambda: call(guest, "GET", "/rates?by=hour"), number=1, repeat=3))
 
@@ -241,6 +252,7 @@ try:
     server.wait()
     server = start()
     check_reports(guest)
+    check_paging(guest)
     check_own_ratios(guest)
     check_searches(researcher, guest)
     check_batch_limit(pipeline)
