@@ -1769,3 +1769,48 @@ test "under any other window, a cursor gives just that window's items that come 
     }
   })
 }
+
+fn set_four_bands(shared_ratio: Str, ratio_of_huge: Str) -> Reply {
+  (tiny, huge) = (`{"name":"tiny","min_strength":1}`, `{"name":"huge","min_strength":200}`)
+  set_bands([tiny, with_ratio(small, "1.25"), large, with_ratio(huge, ratio_of_huge)], shared_ratio)
+}
+
+// Which of these bands an error's message names.
+fn bands_named(reply: Reply, names: [Str]) -> Text {
+  names.filter(name => reply.text_at("message").contains(name)).join(" ")
+}
+
+test "a clash of ratios is reported at the weakest band that has one, and names both bands" {
+  with_server(() => {
+    _ = set_up_five_hours()
+    before = lead().get("/bands").body
+    for (ratio, field, names) in [
+      ("15", "bands[2]", "small large"),
+      ("12.5", "bands[3]", "large huge"),
+    ] {
+      refused = set_four_bands(ratio, "500")
+      expect refusal(refused) == "400 bad_request {field}"
+      expect bands_named(refused, ["tiny", "small", "large", "huge"]) == names
+      expect lead().get("/bands").body == before
+    }
+
+    expect set_four_bands("12.5", "125").status() == 200
+  })
+}
+
+test "a setting's other faults are reported ahead of a clash of ratios" {
+  with_server(() => {
+    clashing = [with_ratio(small, "1.25"), with_ratio(large, "15")].join(",")
+    extra = List.filled_by(31, i => "\{\"name\":\"b{i}\",\"min_strength\":{100 + i}}")
+    for (more, message) in [
+      (extra.join(","), "must have 1 to 32 bands"),
+      (`{"name":"x","min_strength":3}`, "bands must go from weakest to strongest"),
+      (`{"name":"small","min_strength":300}`, "bands must have different names"),
+      (`{"name":"x","min_strength":-3}`, "bands[2].min_strength: must be 0 to 1000000000"),
+      (`{"name":"x","min_strength":300,"z":1}`, "bands[2].z: isn't a known field"),
+    ] {
+      refused = set_bands([clashing, more])
+      expect refused.status() == 400 and refused.text_at("message") == message
+    }
+  })
+}
