@@ -9,7 +9,7 @@ import server/scenarios { Reply, TestClient, anonymous, as_user, kill, set_disk_
 import server/two_worlds
 import ./groups { Split }
 import ./helpers { at }
-import ./missions { Few, Length, Mission, Second, floors, mission_scale }
+import ./missions { Few, Length, Mission, OwnRatio, Second, floors, mission_scale }
 import ./spans { Reading, Span }
 
 with scenarios
@@ -1812,5 +1812,31 @@ test "a setting's other faults are reported ahead of a clash of ratios" {
       refused = set_bands([clashing, more])
       expect refused.status() == 400 and refused.text_at("message") == message
     }
+  })
+}
+
+// The bands start from 1, 2, 3 and so on, and follow a shared ratio of 2.
+test "any ratios are either saved, or refused at their first clash" (wanted: [OwnRatio?; 6]) {
+  set_time_limit(120s)
+  with_server(() => {
+    names = List.filled_by(wanted.size, band => "band{band}")
+    reply = set_bands([
+      List
+        .filled_by(wanted.size, band => {
+          plain = json.object().put("name", names[band]).put("min_strength", band + 1).finish()
+          with_ratio(plain, json.encode(wanted[band]))
+        })
+        .join(","),
+    ])
+
+    for band in 1..wanted.size {
+      if (band + 1) * (wanted[band - 1] else 2) >= band * (wanted[band] else 2) { continue }
+      expect refusal(reply) == "400 bad_request bands[{band}]"
+      expect bands_named(reply, names.map(name => name[..])) == "band{band - 1} band{band}"
+      expect lead().get("/bands").status() == 404
+      return
+    }
+
+    expect reply.status() == 200 and lead().get("/bands").body == reply.body
   })
 }
