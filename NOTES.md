@@ -22,7 +22,7 @@
 ## Other rules
 - A band listens while the noise, times its signal-to-noise ratio, is at most the band's weakest strength. Noise and strength are amplitudes in one unit, not decibels.
 - A band's ratio is its own `signal_to_noise` if it has one, and otherwise the shared one, which is always required. `null` is the same as leaving its own out, and a band that's sent again without it loses it. No ratio affects which band a quake is in, or which bands a search covers.
-- `PUT /bands` gets 400, and saves nothing, if any level that a reading could have would be quiet enough for a weaker band and not for a stronger one, whether or not such a reading has been posted. Two bands may bear exactly the same noise.
+- `PUT /bands` gets 400, and saves nothing, if any level that a reading could have would be quiet enough for a weaker band and not for a stronger one, whether or not such a reading has been posted. Two bands may bear exactly the same noise. A setting's other faults are reported first.
 - Unmeasured time adds no listening time. While `searched_only` is false, as it is until the lead sets it, measured time counts as soon as it's posted, whether or not anyone has searched it for quakes.
 - A moment is searched for a band if an unretracted search includes it, and that search's `min_strength` is at most the band's. A search that only reaches part of the way down a band does nothing for it.
 - A band's unsearched time is quiet enough for it, outside every outage, and not searched for it, whatever `searched_only` is.

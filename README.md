@@ -58,7 +58,7 @@ A band's `signal_to_noise` takes the place of the shared one, for both its liste
 
 The reply and `GET /bands` show a ratio on just the bands that have their own. Each `PUT` replaces the whole setting, so a band that's sent without its ratio, or with `null`, goes back to the shared one.
 
-A stronger band never has less listening time than a weaker one, so a setting gets 400 if some noise level would be quiet enough for a weaker band and not for a stronger one. Above, small bears noise up to 2 / 1.25 = 1.6, so large's ratio can be at most 20 / 1.6 = 12.5.
+A stronger band never has less listening time than a weaker one, so a setting gets 400 if some noise level would be quiet enough for a weaker band and not for a stronger one. Above, small bears noise up to 2 / 1.25 = 1.6, so large's ratio can be at most 20 / 1.6 = 12.5. The error's `field`, such as `bands[1]`, is the weakest band that needs quieter noise than the band just below it, counting from 0, and its message names both.
 
 ## Routes
 
@@ -126,7 +126,7 @@ Changes to the data:
 - No route removes a detection or a search, or changes it, except to retract it once. Only its author or the lead can do that, in their own name.
 
 Ratios:
-- `PUT /bands` should refuse ratios only if they clash, which means that some level would be quiet enough for a weaker band and not for a stronger one. What's proved is the comparison that it uses: two bands' noise limits are out of order only if they clash, and never if both follow the shared ratio. That it accepts every setting with no clash, ties included, is only tested.
+- The check that `PUT /bands` uses refuses ratios exactly when they clash, which means that some level would be quiet enough for a band and not for the one just above it. It finds the weakest such pair, and otherwise passes the setting on unchanged. Two bands that both follow the shared ratio never clash. Turning that answer into the reply is only tested.
 
 The claims to read first are on `report` in src/reports.stet, and in `State.rules` in src/state.stet.
 
@@ -147,5 +147,5 @@ The claims to read first are on `report` in src/reports.stet, and in `State.rule
 - The limits, at their edges: five minutes ahead of the clock, 31 days for a posted reading (even a repeat), a search or a removal, 10,000 rows at a time, 200,000 local days, and most of the sizes in NOTES.md.
 - That a quake isn't in the catalog twice, which searches are repeats, and that accepted detections and searches outlast crashes and disk faults.
 - That `PUT /counting` sets the switch, and that it's off in data that was saved before there was one.
-- That `PUT /bands` saves and shows each band's ratio, that it answers a bad ratio or a clash with 400 and saves nothing, and that bands which were saved before they could have ratios follow the shared one.
+- That `PUT /bands` saves and shows each band's ratio, that it answers a bad ratio or a clash with 400 and saves nothing, that a clash's `field` and message name the right bands, and that bands which were saved before they could have ratios follow the shared one.
 - Size. test/long_mission.py runs a year of one reading a minute, and slow/ten_years.sh runs ten, with 20,000 searches, which mustn't double a report's time, and with a ratio on each of 32 bands, which mustn't add half to it. A page of either list of intervals costs the same however much of the mission comes after it, and skips the noise in a long stretch that the searches rule out.

@@ -31,21 +31,68 @@ const max_bands = 32
 
 // Each band runs from its `min_strength` up to, but not including, the next band's.
 pub data Scale { signal_to_noise: Ratio, bands: List<Band> }
+  where 1 <= bands.size <= max_bands,
+    every j in 0..bands.size {
+      every i in 0..j { bands[i].min_strength < bands[j].min_strength }
+    },
+    every j in 0..bands.size {
+      every i in 0..j { bands[i].name != bands[j].name }
+    },
+    // Otherwise a stronger band could have less listening time than a weaker one.
+    every j in 0..bands.size {
+      every i in 0..j {
+        bands[i].noise_limit(signal_to_noise) <= bands[j].noise_limit(signal_to_noise)
+      }
+    }
+
+pub Scale is Json
+
+// A scale as the lead sends it. Its ratios may still clash, since a `where` couldn't say which do.
+pub data NewScale { signal_to_noise: Ratio, bands: List<Band> }
   where 1 <= bands.size <= max_bands, "must have 1 to 32 bands",
     every j in 0..bands.size {
       every i in 0..j { bands[i].min_strength < bands[j].min_strength }
     }, "bands must go from weakest to strongest",
     every j in 0..bands.size {
       every i in 0..j { bands[i].name != bands[j].name }
-    }, "bands must have different names",
-    // Otherwise a stronger band could have less listening time than a weaker one.
-    every j in 0..bands.size {
-      every i in 0..j {
-        bands[i].noise_limit(signal_to_noise) <= bands[j].noise_limit(signal_to_noise)
-      }
-    }, "a band's ratio must not make it need quieter noise than a weaker band"
+    }, "bands must have different names"
 
-pub Scale is Json
+pub NewScale is Json
+
+// `band` needs quieter noise than the band just below it.
+pub data Clash { band: Size }
+
+pub fn NewScale.scale(self) -> Scale {
+  claim succeeds == every band in 1..@bands.size { not @clashes_at(band) }
+  claim if succeeds {
+    result.signal_to_noise == @signal_to_noise and result.bands == @bands
+  }
+
+  claim if fails Clash { band } {
+    1 <= band < @bands.size
+      and @clashes_at(band)
+      and every weaker in 1..band { not @clashes_at(weaker) }
+  }
+
+  limits = @bands.map(band => band.noise_limit(@signal_to_noise))
+  for band in 1..limits.size {
+    invariant every j in 0..band {
+      every i in 0..j { limits[i] <= limits[j] }
+    }
+
+    if limits[band] < limits[band - 1] { fail Clash { band } }
+  }
+
+  Scale { signal_to_noise: @signal_to_noise, bands: @bands }
+}
+
+// Whether some level would be quiet enough for the band just below this one, and not for this one.
+spec fn NewScale.clashes_at(self, band: Int) -> Bool {
+  1 <= band < @bands.size and any noise: Amplitude {
+    @bands[band - 1].is_heard(@signal_to_noise, noise)
+      and not @bands[band].is_heard(@signal_to_noise, noise)
+  }
+}
 
 // A band is heard only when its weakest quake would be. Otherwise some of its quakes would be
 // missed during its listening time, and its rate would be too low.

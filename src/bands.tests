@@ -29,7 +29,8 @@ fn are_accepted(wanted: [(Amplitude, Ratio)]) -> Bool {
     Band { name: "from{min_strength.units}", min_strength, signal_to_noise: ratio }
   })
 
-  json.try_decode<Scale>("\{\"signal_to_noise\":2,\"bands\":{json.encode(bands)}}") is not none
+  _ = NewScale { signal_to_noise: 2, bands }.scale() catch _ { return false }
+  true
 }
 
 test "ratios are refused only if some level would be heard by a weaker band and not a stronger" {

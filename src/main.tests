@@ -1798,6 +1798,18 @@ test "a clash of ratios is reported at the weakest band that has one, and names 
   })
 }
 
+test "a clash's message has the whole of the longest names" {
+  with_server(() => {
+    (weak, strong) = ("w".repeat(64), "s".repeat(64))
+    refused = set_bands([
+      with_ratio(small, "1.25").replace("small", weak),
+      with_ratio(large, "15").replace("large", strong),
+    ])
+
+    expect bands_named(refused, [weak, strong]) == "{weak} {strong}"
+  })
+}
+
 test "a setting's other faults are reported ahead of a clash of ratios" {
   with_server(() => {
     clashing = [with_ratio(small, "1.25"), with_ratio(large, "15")].join(",")

@@ -3,7 +3,7 @@ import error
 import json { Json }
 import server/http { Request, Response, SignedIn, Staff }
 import server/verbs { Verbs }
-import ./bands { Scale }
+import ./bands { NewScale, Scale }
 import ./calendar { Calendar }
 import ./queries { NoQuery }
 import ./state { database }
@@ -21,7 +21,16 @@ pub fn add_routes(edit router: http.Router<Text>) {
   router.read("GET /counting", show_counting)
 }
 
-fn set_bands(lead: Staff<Text>, _query: NoQuery, request: Request, scale: Scale) -> Response {
+fn set_bands(lead: Staff<Text>, _query: NoQuery, request: Request, new: NewScale) -> Response {
+  scale = new.scale() catch clash {
+    (weaker, stronger) = (new.bands[clash.band - 1].name, new.bands[clash.band].name)
+
+    // A Name is short and plain, so it's safe in a reply or a log.
+    reason =
+      error.any_text("band {stronger} must not need quieter noise than a weaker band, {weaker}")
+    fail error.with_field(error.bad_request(reason), "bands[{clash.band}]")
+  }
+
   database.write(request, lead, (state, _) => {
     state.scale = scale
     http.json_of(200, scale)
