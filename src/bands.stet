@@ -76,6 +76,7 @@ pub fn NewScale.scale(self) -> Scale {
 
   limits = @bands.map(band => band.noise_limit(@signal_to_noise))
   for band in 1..limits.size {
+    // Comparing neighbors is enough to put every pair in order.
     invariant every j in 0..band {
       every i in 0..j { limits[i] <= limits[j] }
     }

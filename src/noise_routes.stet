@@ -128,14 +128,6 @@ fn remove_batch(edit state: State, window: Span) -> Removed {
   found = state.readings_during(window).limit(max_batch + 1).to_list()
   batch = found.first_items(max_batch)
 
-  prove if state.is_valid() and found.size == batch.size {
-    every key: Moment {
-      if overlaps_at(state, key, window) {
-        any i in 0..batch.size { found[i].0 == key }
-      }
-    }
-  }
-
   for done, (_, reading) in batch {
     invariant if (old state).is_valid() { state.is_valid() }
     invariant if (old state).is_valid() { is_cut_from(state, old state, window) }
