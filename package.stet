@@ -10,3 +10,5 @@ limits src/main.stet
   nobody may use saved_state.Tx.skip_proof
   // The store's pager takes a damaged cursor for the first page, and src/paging refuses it.
   only src/paging may use store.Iter.page
+  // Only a band's name, which is short and plain, may go in an error's message.
+  only src/setting_routes may use error.any_text
