@@ -111,7 +111,7 @@ Reports, in the total and in each group:
 - A stronger band never has less listening time than a weaker one.
 - With `searched_only` true, a band that nobody has searched for in the window has no listening time, no `quakes` and an unknown rate.
 - Each group has just the time and the quakes of its own season and local hour. The groups' listening times and `quakes` add up to the total's.
-- For the report as a whole, `below_bands` is exactly the number of unretracted detections in the window that are weaker than the weakest band. With the total's `quakes` and `left_out`, it adds up to all of the window's unretracted detections.
+- Once for the whole report, `below_bands` is exactly the number of unretracted detections in the window that are weaker than the weakest band. With the total's `quakes` and `left_out`, it adds up to all of the window's unretracted detections.
 - `GET /rates` answers with that report, for the `from`, `to` and `by` that it was given. Once the bands are set, making a report without `by` is never refused. Once the calendar is set too, a split is never refused if the window, or the mission's readings from first to last, span less than 200,000 local days.
 
 Lists of intervals:
@@ -120,7 +120,7 @@ Lists of intervals:
 
 Changes to the data:
 - Removing noise changes no level or figure outside its window, and no detection, search, outage or setting. It never stretches or joins readings, and its `removed` and `has_more` are right.
-- `DELETE /noise` removes only the window that was asked for, and nothing if that's longer than 31 days. That it accepts a shorter one is only tested.
+- `DELETE /noise` starts such a removal only for the window that was asked for, and never if that's longer than 31 days. That it accepts a shorter one is only tested.
 - No route saves a reading that overlaps another.
 - No route saves a reading of over 31 days, unless it's part of one that was already stored.
 - No route removes a detection or a search, or changes it, except to retract it once. Only its author or the lead can do that, in their own name.
