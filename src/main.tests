@@ -135,13 +135,12 @@ test "readings that overlap a window are listed, and can be removed to correct t
   with_server(() => {
     pipeline = enroll("pipeline", "pipeline")
     _ = post_noise(pipeline, [noise(0, 2, 1), noise(2, 4, 1), noise(4, 6, 1), noise(6, 8, 1)])
-    window = "from={hour(3)}&to={hour(6)}"
-    listed = pipeline.get("/noise?{window}")
+    listed = pipeline.get("/noise?from={hour(3)}&to={hour(6)}")
     expect listed.int_at("items.size") == 2 and listed.text_at("items.0.start") == hour(2)
     expect pipeline.get("/noise?from={hour(3)}&to={hour(3)}").status() == 400
 
     expect pipeline.delete("/noise").status() == 400
-    expect pipeline.delete("/noise?{window}").body == `{"removed":2,"has_more":false}`
+    expect remove_noise(pipeline, hour(3), hour(6)).body == `{"removed":2,"has_more":false}`
     expect post_noise(pipeline, [noise(2, 6, 9)]).status() == 409
     expect post_noise(pipeline, [noise(3, 6, 9)]).int_at("added") == 1
   })
@@ -332,8 +331,10 @@ test "a split over too many local days is refused, and a shorter window isn't" {
   })
 }
 
-fn retract(client: TestClient, name: Str) -> Reply {
-  client.post("/detections/{name}/retraction", `{"reason":"mistyped"}`)
+type EntryList = detections | searches
+
+fn retract(client: TestClient, list: EntryList, name: Str, reason: Str = "mistyped") -> Reply {
+  client.post("/{list.name}/{name}/retraction", json.object().put("reason", reason).finish())
 }
 
 test "a retracted detection leaves the rates, stays in the catalog and can be replaced" {
@@ -341,10 +342,10 @@ test "a retracted detection leaves the rates, stays in the catalog and can be re
     (ann, bo) = (enroll("ann", "researcher"), enroll("bo", "researcher"))
     _ = (set_bands([small, large]), post_noise(enroll("pipeline", "pipeline"), [noise(0, 2, 1)]))
     _ = detect(ann, "a", 1, 50)
-    expect retract(bo, "a").status() == 403
-    expect retract(ann, "b").status() == 404
-    expect retract(ann, "a").status() == 200
-    expect retract(lead(), "a").text_at("retraction.by") == "ann"
+    expect retract(bo, :detections, "a").status() == 403
+    expect retract(ann, :detections, "b").status() == 404
+    expect retract(ann, :detections, "a").status() == 200
+    expect retract(lead(), :detections, "a").text_at("retraction.by") == "ann"
 
     expect detect(ann, "a", 1, 50).text_at("error") == "name_taken"
     expect detect(ann, "a2", 1, 5).status() == 201
@@ -362,15 +363,15 @@ fn set_up_team(name: Str) -> Customer {
   first = 10 * (access_test.names.find_where(each => each == name) else panic("an unknown team"))
   _ = (set_bands([small, large]), set_calendar(88_775), set_counting(true))
   _ = post_noise(pipeline, [noise(first, first + 4, 1), noise(first + 4, first + 5, 1)])
-  _ = pipeline.delete("/noise?from={hour(first + 4)}&to={hour(first + 5)}")
+  _ = remove_noise(pipeline, hour(first + 4), hour(first + 5))
   _ = post_outages(pipeline, [period(first, first + 1)])
   _ = pipeline.delete("/outages?start={hour(first)}&end={hour(first + 1)}")
   _ = post_outages(pipeline, [period(first, first + 1)])  // so that the removal can be tried again
   _ = (detect(researcher, "{name}-a", first + 2, 5), detect(researcher, "{name}-b", first + 3, 5))
-  _ = retract(researcher, "{name}-b")
+  _ = retract(researcher, :detections, "{name}-b")
   _ = post_search(researcher, "{name}-a", first, first + 3, 2)
   _ = post_search(researcher, "{name}-b", first, first + 4, 20)
-  _ = retract_search(researcher, "{name}-b")
+  _ = retract(researcher, :searches, "{name}-b")
   _ = (guest.get("/bands/small/intervals"), guest.get("/bands/small/unsearched"))
   _ = lead().delete("/keys/{name}-leaver")
   Customer {
@@ -450,7 +451,11 @@ test "paging gives each outage in the window once, even if some start together" 
 test "paging gives each detection in the window once, even if two have one time" {
   with_server(() => {
     ann = enroll("ann", "researcher")
-    _ = (detect(ann, "wrong", 4, 50), retract(ann, "wrong"), detect(ann, "fixed", 4, 5))
+    _ = (
+      detect(ann, "wrong", 4, 50),
+      retract(ann, :detections, "wrong"),
+      detect(ann, "fixed", 4, 5),
+    )
     for at_hour in [2, 3, 10, 11, 12] { _ = detect(ann, "q{at_hour}", at_hour, 5) }
     expect pages_of(ann, "/detections?from={hour(3)}&to={hour(12)}&limit=2", "name")
       == ["q3 fixed", "wrong q10", "q11"]
@@ -559,7 +564,12 @@ test "a token is shown once, and is never saved or logged" {
   with_server(() => {
     token = lead().post("/keys", holder("ann", "researcher")).text_at("token")
     ann = with_token("ann", token)
-    replies = [detect(ann, "a", 1, 5), ann.get("/keys"), lead().get("/keys"), retract(lead(), "a")]
+    replies = [
+      detect(ann, "a", 1, 5),
+      ann.get("/keys"),
+      lead().get("/keys"),
+      retract(lead(), :detections, "a"),
+    ]
     expect scenarios.count_writes_containing("researcher") > 0  // so that the search below can work
     for secret in [token, lead_token] {
       expect not replies.any(reply => reply.contains(secret))
@@ -589,7 +599,7 @@ fn post_mission(mission: Mission) -> Mission {
     (start, end) = (time.format(at(look.start)), time.format(at(look.start + look.length)))
     body = search_body("s{index}", start, end, AnyLevel(look.min_strength))
     expect ann.post("/searches", body).status() == 201
-    if look.is_retracted { expect retract_search(ann, "s{index}").status() == 200 }
+    if look.is_retracted { expect retract(ann, :searches, "s{index}").status() == 200 }
   }
 
   var posted = Mission { ..mission, quakes: [] }
@@ -599,7 +609,7 @@ fn post_mission(mission: Mission) -> Mission {
     is_repeat = posted.quakes.any(other => other.second == quake.second and not other.is_retracted)
     expect reply.status() == if is_repeat { 409 } else { 201 }
     if is_repeat { continue }
-    if quake.is_retracted { expect retract(ann, "q{index}").status() == 200 }
+    if quake.is_retracted { expect retract(ann, :detections, "q{index}").status() == 200 }
     posted.quakes.push(quake)
   }
 
@@ -745,7 +755,7 @@ test "a new key under an author's name may retract their detections only as a re
   with_server(() => {
     _ = (detect(enroll("ann", "researcher"), "a", 1, 5), lead().delete("/keys/ann"))
     (role, status) = each(("researcher", 200), ("guest", 403), ("pipeline", 403))
-    expect retract(enroll("ann", role), "a").status() == status
+    expect retract(enroll("ann", role), :detections, "a").status() == status
     expect lead().get("/detections").contains("mistyped") == (status == 200)
   })
 }
@@ -775,8 +785,7 @@ test "each limit in NOTES.md takes its last value and refuses the next" {
 
       name = "n".repeat(64)
       expect detect(ann, "n".repeat(64 + extra), extra, 5).status() == [201, 400][extra]
-      reason = json.object().put("reason", "r".repeat(1000 + extra)).finish()
-      expect ann.post("/detections/{name}/retraction", reason).status() == status
+      expect retract(ann, :detections, name, "r".repeat(1000 + extra)).status() == status
     }
   })
 }
@@ -789,8 +798,8 @@ fn set_up_ten_hours() -> (TestClient, TestClient, TestClient) {
   (pipeline, ann, enroll("gil", "guest"))
 }
 
-fn remove_noise(client: TestClient, from: Int, to: Int) -> Reply {
-  client.delete("/noise?from={hour(from)}&to={hour(to)}")
+fn remove_noise(client: TestClient, from: Str, to: Str) -> Reply {
+  client.delete("/noise?from={from}&to={to}")
 }
 
 fn has_noise(readings: [Text]) -> Bool {
@@ -804,21 +813,21 @@ fn small_seconds() -> Text { lead().get("/rates").json_at("total.0.listening_sec
 test "removing the middle of a reading leaves both of its ends" {
   with_server(() => {
     (pipeline, _, _) = set_up_ten_hours()
-    expect remove_noise(pipeline, 4, 6).body == `{"removed":1,"has_more":false}`
+    expect remove_noise(pipeline, hour(4), hour(6)).body == `{"removed":1,"has_more":false}`
     expect has_noise([noise(0, 4, 0.5), noise(6, 10, 0.5)])
     expect small_rate() == "28800.000000, 2, 0, 0.25"
 
     kill()
     start([])
     expect small_rate() == "28800.000000, 2, 0, 0.25"
-    expect remove_noise(pipeline, 4, 6).body == `{"removed":0,"has_more":false}`
+    expect remove_noise(pipeline, hour(4), hour(6)).body == `{"removed":0,"has_more":false}`
   })
 }
 
 test "what a removal leaves are ordinary readings, with room for a correction between them" {
   with_server(() => {
     (pipeline, _, guest) = set_up_ten_hours()
-    _ = remove_noise(pipeline, 4, 6)
+    _ = remove_noise(pipeline, hour(4), hour(6))
     refused = post_noise(pipeline, [noise(0, 10, 0.5)])
     expect refused.status() == 409 and refused.text_at("error") == "overlap"
     expect post_noise(pipeline, [noise(0, 4, 0.5)]).int_at("added") == 0
@@ -832,10 +841,10 @@ test "a removal trims the readings at its ends, and counts each that lost time" 
   with_server(() => {
     (pipeline, _, _) = set_up_ten_hours()
     _ = post_noise(pipeline, [noise(10, 12, 7.5), noise(12, 14, 1)])
-    expect remove_noise(pipeline, 8, 13).int_at("removed") == 3
+    expect remove_noise(pipeline, hour(8), hour(13)).int_at("removed") == 3
     expect has_noise([noise(0, 8, 0.5), noise(13, 14, 1)])
     expect small_rate() == "32400.000000, 1, 1, 0.1111111111111111"
-    expect remove_noise(pipeline, 14, 15).int_at("removed") == 0
+    expect remove_noise(pipeline, hour(14), hour(15)).int_at("removed") == 0
   })
 }
 
@@ -876,7 +885,7 @@ test "a removal takes just its window's time, and changes no figure on either si
     before = sides.map(path => json.decode_strict<SentReport>(pipeline.get(path).body))
 
     (left, removed) = expected_removal(mission, window)
-    expect pipeline.delete("/noise?from={window.start}&to={window.end}").body
+    expect remove_noise(pipeline, "{window.start}", "{window.end}").body
       == "\{\"removed\":{removed},\"has_more\":false}"
     expect pipeline.get("/noise").json_at("items") == json.encode(left)
     expect sides.map(path => json.decode_strict<SentReport>(pipeline.get(path).body)) == before
@@ -887,7 +896,10 @@ test "two removals from one reading at once each take just their own time" {
   with_server(() => {
     (pipeline, _, _) = set_up_ten_hours()
     counts = simulate(only: [], () => {
-      tasks.map_index(2, i => remove_noise(pipeline, 3 + 2 * i, 4 + 2 * i).int_at("removed"))
+      tasks.map_index(
+        2,
+        i => remove_noise(pipeline, hour(3 + 2 * i), hour(4 + 2 * i)).int_at("removed"),
+      )
     })
 
     expect counts == [1, 1]
@@ -912,8 +924,7 @@ test "a stored reading of decades still opens and counts, and can be trimmed to 
   with_old_data(() => {
     pipeline = enroll("pipeline", "pipeline")
     expect small_seconds() == "1767261600.000000"
-    expect pipeline.delete("/noise?from=2000-01-01T00:00:00Z&to=2000-01-02T00:00:00Z")
-        .int_at("removed")
+    expect remove_noise(pipeline, "2000-01-01T00:00:00Z", "2000-01-02T00:00:00Z").int_at("removed")
       == 1
     kill()
     start([])
@@ -924,7 +935,7 @@ test "a stored reading of decades still opens and counts, and can be trimmed to 
     for from in -hours_since_1970..-1 by month {
       to = min(from + month, -1)
       pieces = if hour(from) < "2000" < hour(to) { 2 } else { 1 }
-      expect remove_noise(pipeline, from, to).int_at("removed") == pieces
+      expect remove_noise(pipeline, hour(from), hour(to)).int_at("removed") == pieces
     }
 
     expect small_seconds() == "39600.000000"
@@ -1171,21 +1182,17 @@ test "whatever fails, an accepted search is kept and a retry doesn't add it twic
   })
 }
 
-fn retract_search(client: TestClient, name: Str) -> Reply {
-  client.post("/searches/{name}/retraction", `{"reason":"hasty"}`)
-}
-
 test "a search is retracted once, by its author or the lead, and stays in the list" {
   with_server(() => {
     (pipeline, ann, guest) = set_up_ten_hours()
     bo = enroll("bo", "researcher")
     _ = (post_search(ann, "a", 0, 4, 2), post_search(bo, "b", 3, 9, 20))
-    for other in [bo, guest, pipeline] { expect retract_search(other, "a").status() == 403 }
+    for other in [bo, guest, pipeline] { expect retract(other, :searches, "a").status() == 403 }
     expect ann.post("/searches/a/retraction", "\{}").status() == 400
-    retracted = retract_search(ann, "a")
-    expect retracted.status() == 200 and retracted.text_at("retraction.reason") == "hasty"
+    retracted = retract(ann, :searches, "a")
+    expect retracted.status() == 200 and retracted.text_at("retraction.reason") == "mistyped"
     expect retracted.text_at("retraction.by") == "ann"
-    expect retract_search(lead(), "a").body == retracted.body
+    expect retract(lead(), :searches, "a").body == retracted.body
 
     expect pages_of(guest, "/searches?", "name") == ["a b"]
     expect guest.get("/searches").json_at("items.0") == retracted.body
@@ -1193,9 +1200,9 @@ test "a search is retracted once, by its author or the lead, and stays in the li
     again = post_search(ann, "a", 0, 4, 2)
     expect again.status() == 409 and again.text_at("error") == "name_taken"
 
-    by_lead = retract_search(lead(), "b")
+    by_lead = retract(lead(), :searches, "b")
     expect by_lead.status() == 200 and by_lead.text_at("retraction.by") == "lead"
-    expect retract_search(ann, "c").status() == 404
+    expect retract(ann, :searches, "c").status() == 404
     expect not guest.get("/detections").contains("retraction")  // They have the same names.
   })
 }
@@ -1204,7 +1211,7 @@ test "if its author and the lead retract a search at once, both are shown the on
   with_server(() => {
     callers = [enroll("ann", "researcher"), lead()]
     _ = post_search(callers[0], "a", 0, 4, 2)
-    replies = simulate(only: [], () => tasks.map_index(2, i => retract_search(callers[i], "a")))
+    replies = simulate(only: [], () => tasks.map_index(2, i => retract(callers[i], :searches, "a")))
     expect replies.all(reply => lead().get("/searches").json_at("items") == "[{reply.body}]")
   })
 }
@@ -1213,8 +1220,8 @@ test "a new key under an author's name may retract their searches only as a rese
   with_server(() => {
     _ = (post_search(enroll("ann", "researcher"), "a", 0, 4, 2), lead().delete("/keys/ann"))
     (role, status) = each(("researcher", 200), ("guest", 403), ("pipeline", 403))
-    expect retract_search(enroll("ann", role), "a").status() == status
-    expect lead().get("/searches").contains("hasty") == (status == 200)
+    expect retract(enroll("ann", role), :searches, "a").status() == status
+    expect lead().get("/searches").contains("mistyped") == (status == 200)
   })
 }
 
@@ -1388,7 +1395,7 @@ test "groups follow the searches, and so do new bands" {
 
 test "a retracted search's time stops counting, unless another search has it" {
   with_server(() => {
-    expect retract_search(set_up_two_searches(), "a").status() == 200
+    expect retract(set_up_two_searches(), :searches, "a").status() == 200
     expect totals() == [(0, 0, 3, 18_000), (21_600, 2, 0, 10_800)]
   })
 }
@@ -1571,13 +1578,9 @@ test "a search vouches for its whole span under a lower ratio, until it's retrac
     _ = set_bands([with_ratio(small, "1.25"), large])
     expect totals()[0] == (72_000, 1, 0, 0) and total_rates()[0] == 0.05
 
-    _ = (retract_search(ann, "day"), post_search(ann, "calm", 0, 5, 2))
+    _ = (retract(ann, :searches, "day"), post_search(ann, "calm", 0, 5, 2))
     expect totals()[0] == (18_000, 1, 0, 54_000) and total_rates()[0] == 0.2
   })
-}
-
-fn remove_between(client: TestClient, from: Str, to: Str) -> Reply {
-  client.delete("/noise?from={from}&to={to}")
 }
 
 test "a removal's window may last 31 days and no more, whether or not a reading is in it" {
@@ -1588,14 +1591,14 @@ test "a removal's window may last 31 days and no more, whether or not a reading 
       ("2025-12-01T00:59:59.999999Z", hour(1)),
       ("2024-01-01T00:00:00Z", "2025-01-01T00:00:00Z"),
     ] {
-      reply = remove_between(pipeline, from, to)
+      reply = remove_noise(pipeline, from, to)
       expect small_rate() == "18000.000000, 1, 0, 0.2"
       expect refusal(reply) == "400 too_long to"
-      expect remove_between(ann, from, to).status() == 403
-      expect refusal(remove_between(pipeline, to, from)) == "400 bad_request to"
+      expect remove_noise(ann, from, to).status() == 403
+      expect refusal(remove_noise(pipeline, to, from)) == "400 bad_request to"
     }
 
-    expect remove_between(pipeline, "2025-12-01T01:00:00Z", hour(1)).body
+    expect remove_noise(pipeline, "2025-12-01T01:00:00Z", hour(1)).body
       == `{"removed":1,"has_more":false}`
     expect small_rate() == "14400.000000, 1, 0, 0.25"
   })
@@ -1604,9 +1607,9 @@ test "a removal's window may last 31 days and no more, whether or not a reading 
 test "a stored reading of decades doesn't excuse a longer window" {
   with_old_data(() => {
     pipeline = enroll("pipeline", "pipeline")
-    expect refusal(remove_between(pipeline, "1970-01-01T00:00:00Z", hour(-1))) == "400 too_long to"
+    expect refusal(remove_noise(pipeline, "1970-01-01T00:00:00Z", hour(-1))) == "400 too_long to"
     expect small_seconds() == "1767261600.000000"
-    expect remove_between(pipeline, "2025-12-01T00:00:00Z", hour(0)).int_at("removed") == 1
+    expect remove_noise(pipeline, "2025-12-01T00:00:00Z", hour(0)).int_at("removed") == 1
     expect small_seconds() == "1764583200.000000"
   })
 }
@@ -1637,7 +1640,7 @@ test "the count of quakes below every band follows retractions and new bands" {
   with_server(() => {
     (_, ann) = set_up_five_hours()
     detect_faint_quakes(ann)
-    _ = retract(ann, "b")
+    _ = retract(ann, :detections, "b")
     expect quakes_below() == 1
     _ = set_bands([`{"name":"small","min_strength":1}`, large])
     expect quakes_below() == 0 and small_rate() == "18000.000000, 1, 2, 0.2"
@@ -1704,7 +1707,7 @@ test "a cursor works on its own list alone, even after its row is removed" {
     }
 
     third = next_of("/noise", next_of("/noise"))
-    expect remove_noise(pipeline, 5, 6).int_at("removed") == 1
+    expect remove_noise(pipeline, hour(5), hour(6)).int_at("removed") == 1
     expect lead().get("/noise?cursor={third}").json_at("items") == "[{noise(6, 7, 0.5)}]"
   })
 }
