@@ -180,9 +180,12 @@ test "outages may overlap or be planned, and each is removed by itself" {
   })
 }
 
+fn detection_body(name: Str, when: Str, strength: AnyLevel) -> Text {
+  json.object().put("name", name).put("time", when).put("strength", strength).finish()
+}
+
 fn detect(client: TestClient, name: Str, at_hour: Int, strength: AnyLevel) -> Reply {
-  detection = json.object().put("name", name).put("time", hour(at_hour)).put("strength", strength)
-  client.post("/detections", detection.finish())
+  client.post("/detections", detection_body(name, hour(at_hour), strength))
 }
 
 test "a quake is in the catalog once, and the catalog is in order of time" {
@@ -357,7 +360,7 @@ test "a retracted detection leaves the rates, stays in the catalog and can be re
 }
 
 // One team with a key for each role, and some data for each route to work on.
-fn set_up_team(name: Str) -> Customer {
+fn set_up_customer(name: Str) -> Customer {
   (pipeline, researcher) = (enroll("{name}-pipeline", "pipeline"), enroll(name, "researcher"))
   (guest, leaver) = (enroll("{name}-guest", "guest"), enroll("{name}-leaver", "researcher"))
   first = 10 * (access_test.names.find_where(each => each == name) else panic("an unknown team"))
@@ -395,12 +398,12 @@ fn set_up_team(name: Str) -> Customer {
 // This finds every route by itself, including any that are added later.
 test "each role is refused whatever isn't its job" {
   set_time_limit(5m)
-  access_test.run(with_server, set_up_team, [:shared("/*")])
+  access_test.run(with_server, set_up_customer, [:shared("/*")])
 }
 
 test "no sequence of requests breaks a rule or gets a 500" (seed: request_search.Seed) {
   set_time_limit(5m)
-  request_search.run(with_server, seed, set_up_team)
+  request_search.run(with_server, seed, set_up_customer)
 }
 
 test "a window with no ends has everything, even a time that an offset puts before year 0" {
@@ -410,7 +413,7 @@ test "a window with no ends has everything, even a time that an offset puts befo
     _ = post_noise(pipeline, [
       `{"start":"0000-01-01T00:00:00+02:00","end":"0000-01-01T00:00:00Z","level":1}`,
     ])
-    _ = ann.post("/detections", `{"name":"a","time":"0000-01-01T00:00:00+01:00","strength":5}`)
+    _ = ann.post("/detections", detection_body("a", "0000-01-01T00:00:00+01:00", 5))
     expect rate_at(ann.get("/rates?by=season_and_hour"), "total.0") == "7200.000000, 1, 0, 0.5"
   })
 }
@@ -481,10 +484,9 @@ test "a time may be five minutes ahead of the clock, and no more" {
     (lead_time, is_accepted) = each((299s, true), (301s, false))
     moment = time.format(Clock.now() + lead_time)
     reading = json.object().put("start", Clock.now() - 1h).put("end", moment).put("level", 1)
-    detection = json.object().put("name", "a").put("time", moment).put("strength", 5)
     for reply in [
       post_noise(pipeline, [reading.finish()]),
-      ann.post("/detections", detection.finish()),
+      ann.post("/detections", detection_body("a", moment, 5)),
       ann.post("/searches", search_body("a", time.format(Clock.now() - 1h), moment, 2)),
     ] {
       expect if is_accepted {
@@ -604,8 +606,8 @@ fn post_mission(mission: Mission) -> Mission {
 
   var posted = Mission { ..mission, quakes: [] }
   for index, quake in mission.quakes {
-    body = json.object().put("name", "q{index}").put("time", at(quake.second))
-    reply = ann.post("/detections", body.put("strength", quake.strength).finish())
+    body = detection_body("q{index}", time.format(at(quake.second)), AnyLevel(quake.strength))
+    reply = ann.post("/detections", body)
     is_repeat = posted.quakes.any(other => other.second == quake.second and not other.is_retracted)
     expect reply.status() == if is_repeat { 409 } else { 201 }
     if is_repeat { continue }
@@ -790,12 +792,60 @@ test "each limit in NOTES.md takes its last value and refuses the next" {
   })
 }
 
-// Ten calm hours with two small quakes. Returns the pipeline, a researcher and a guest.
-fn set_up_ten_hours() -> (TestClient, TestClient, TestClient) {
+// The data that a test starts from. It's all on the first day of 2026.
+data Sample {
+  readings: List<(Int, Int, AnyLevel)>,  // from one hour to another, at a level
+  outages: List<(Int, Int)> = [],
+  quakes: List<(Text, Text, AnyLevel)>,  // a name, a time of day and a strength
+}
+
+const five_calm_hours = Sample { readings: [(0, 5, 0.5)], quakes: [("a", "02:00", 4)] }
+
+const ten_calm_hours = Sample {
+  readings: [(0, 10, 0.5)],
+  quakes: [("a", "02:00", 4), ("b", "08:00", 4)],
+}
+
+const calm_then_windy = Sample {
+  readings: [(0, 6, 0.5), (6, 10, 7.5)],
+  outages: [(1, 2)],
+  quakes: [
+    ("q0", "00:30", 4),
+    ("q3", "03:00", 4),
+    ("q4", "04:00", 30),
+    ("q5", "05:00", 4),
+    ("q8", "08:00", 30),
+  ],
+}
+
+const rising_noise = Sample {
+  readings: [(0, 2, 0.5), (2, 4, 1.6), (4, 6, 4), (6, 10, 7.5)],
+  outages: [(1, 2)],
+  quakes: [
+    ("q0", "00:30", 4),
+    ("q2", "02:30", 4),
+    ("q3", "03:30", 4),
+    ("q5", "05:00", 30),
+    ("q8", "08:00", 30),
+  ],
+}
+
+// Ann and Bo are researchers.
+data Team { pipeline: TestClient, ann: TestClient, bo: TestClient, guest: TestClient }
+
+// Posts the sample, with Ann as its quakes' author. The bands are `small` and `large`, at a ratio
+// of 2, and a year is one day of 24 hours, whose first season ends at 03:00.
+fn set_up(sample: Sample) -> Team {
   (pipeline, ann) = (enroll("pipeline", "pipeline"), enroll("ann", "researcher"))
-  _ = (set_bands([small, large]), post_noise(pipeline, [noise(0, 10, 0.5)]))
-  _ = (detect(ann, "a", 2, 4), detect(ann, "b", 8, 4))
-  (pipeline, ann, enroll("gil", "guest"))
+  _ = set_bands([small, large])
+  _ = set_calendar(86_400, `[{"name":"early","days":0.125},{"name":"late","days":0.875}]`)
+  _ = post_noise(pipeline, sample.readings.map(((start, end, level)) => noise(start, end, level)))
+  _ = post_outages(pipeline, sample.outages.map(((start, end)) => period(start, end)))
+  for (name, time_of_day, strength) in sample.quakes {
+    _ = ann.post("/detections", detection_body(name, "2026-01-01T{time_of_day}:00Z", strength))
+  }
+
+  Team { pipeline, ann, bo: enroll("bo", "researcher"), guest: enroll("gil", "guest") }
 }
 
 fn remove_noise(client: TestClient, from: Str, to: Str) -> Reply {
@@ -812,7 +862,7 @@ fn small_seconds() -> Text { lead().get("/rates").json_at("total.0.listening_sec
 
 test "removing the middle of a reading leaves both of its ends" {
   with_server(() => {
-    (pipeline, _, _) = set_up_ten_hours()
+    pipeline = set_up(ten_calm_hours).pipeline
     expect remove_noise(pipeline, hour(4), hour(6)).body == `{"removed":1,"has_more":false}`
     expect has_noise([noise(0, 4, 0.5), noise(6, 10, 0.5)])
     expect small_rate() == "28800.000000, 2, 0, 0.25"
@@ -826,7 +876,7 @@ test "removing the middle of a reading leaves both of its ends" {
 
 test "what a removal leaves are ordinary readings, with room for a correction between them" {
   with_server(() => {
-    (pipeline, _, guest) = set_up_ten_hours()
+    Team { pipeline, guest, .. } = set_up(ten_calm_hours)
     _ = remove_noise(pipeline, hour(4), hour(6))
     refused = post_noise(pipeline, [noise(0, 10, 0.5)])
     expect refused.status() == 409 and refused.text_at("error") == "overlap"
@@ -839,7 +889,7 @@ test "what a removal leaves are ordinary readings, with room for a correction be
 
 test "a removal trims the readings at its ends, and counts each that lost time" {
   with_server(() => {
-    (pipeline, _, _) = set_up_ten_hours()
+    pipeline = set_up(ten_calm_hours).pipeline
     _ = post_noise(pipeline, [noise(10, 12, 7.5), noise(12, 14, 1)])
     expect remove_noise(pipeline, hour(8), hour(13)).int_at("removed") == 3
     expect has_noise([noise(0, 8, 0.5), noise(13, 14, 1)])
@@ -894,7 +944,7 @@ test "a removal takes just its window's time, and changes no figure on either si
 
 test "two removals from one reading at once each take just their own time" {
   with_server(() => {
-    (pipeline, _, _) = set_up_ten_hours()
+    pipeline = set_up(ten_calm_hours).pipeline
     counts = simulate(only: [], () => {
       tasks.map_index(
         2,
@@ -907,8 +957,8 @@ test "two removals from one reading at once each take just their own time" {
   })
 }
 
-// The server saved this before a reading's length had a limit. It has what `set_up_ten_hours`
-// posts, and a reading from 1970 up to those ten hours.
+// The server saved this before a reading's length had a limit. It has `ten_calm_hours`, and
+// a reading from 1970 up to those ten hours.
 const old_data = embed "../test/old_data/"
 
 fn with_old_data(scene: fn(), files: [(Str, [u8])] = old_data) {
@@ -952,7 +1002,7 @@ fn refusal(reply: Reply) -> Text {
 
 test "a reading that wrongly starts in 1970 is refused" {
   with_server(() => {
-    (pipeline, _, _) = set_up_ten_hours()
+    pipeline = set_up(ten_calm_hours).pipeline
     reply = post_noise(pipeline, [noise_since("1970-01-01T00:00:00Z")])
     expect small_rate() == "36000.000000, 2, 0, 0.2"
     expect refusal(reply) == "400 too_long readings[0]"
@@ -961,7 +1011,7 @@ test "a reading that wrongly starts in 1970 is refused" {
 
 test "a reading may last 31 days and no more, and an outage any time" {
   with_server(() => {
-    (pipeline, _, _) = set_up_ten_hours()
+    pipeline = set_up(ten_calm_hours).pipeline
     batch = [noise(10, 11, 0.5), noise_since("2025-11-30T23:59:59.999999Z")]
     expect refusal(post_noise(pipeline, batch)) == "400 too_long readings[1]"
     expect small_seconds() == "36000.000000"
@@ -987,7 +1037,7 @@ test "a reading's length is judged after the future, and before a repeat or an o
 
 test "a misnamed window or option isn't answered as if it had been left out" {
   with_server(() => {
-    (_, _, guest) = set_up_ten_hours()
+    guest = set_up(ten_calm_hours).guest
     for (path, name) in [
       ("/rates?start={hour(0)}&end={hour(4)}", "start"),
       ("/rates?season=spring", "season"),
@@ -1008,12 +1058,12 @@ test "a misnamed window or option isn't answered as if it had been left out" {
 
 test "a write with an option that it doesn't have changes nothing" {
   with_server(() => {
-    (pipeline, ann, guest) = set_up_ten_hours()
+    Team { pipeline, ann, guest, .. } = set_up(ten_calm_hours)
     dry_run = pipeline.delete("/noise?from={hour(0)}&to={hour(10)}&dry_run=true")
     expect has_noise([noise(0, 10, 0.5)])
     expect refusal(dry_run) == "400 bad_request dry_run"
 
-    detection = json.object().put("name", "c").put("time", hour(3)).put("strength", 4).finish()
+    detection = detection_body("c", hour(3), 4)
     expect refusal(ann.post("/detections?force=1", detection)) == "400 bad_request force"
     expect ann.get("/detections").int_at("items.size") == 2
 
@@ -1047,7 +1097,7 @@ table roles_served(route: Str) -> Str {
 test "every route refuses each name that it doesn't take, once it has let the caller in" {
   set_time_limit(120s)
   with_server(() => {
-    (pipeline, ann, guest) = set_up_ten_hours()
+    Team { pipeline, ann, guest, .. } = set_up(ten_calm_hours)
     clients = [("guest", guest), ("researcher", ann), ("pipeline", pipeline), ("lead", lead())]
     before = scenarios.stored_rows()
     name = each("from", "to", "start", "end", "by", "limit", "cursor", "name", "From", "to.x")
@@ -1107,7 +1157,7 @@ test "a search is stored once, whoever repeats it, and its name is its own" {
 
 test "a search from another role, or with a bad field, saves nothing" {
   with_server(() => {
-    (pipeline, ann, guest) = set_up_ten_hours()
+    Team { pipeline, ann, guest, .. } = set_up(ten_calm_hours)
     for other in [lead(), pipeline, guest] {
       expect post_search(other, "s", 0, 4, 2).status() == 403
     }
@@ -1184,8 +1234,7 @@ test "whatever fails, an accepted search is kept and a retry doesn't add it twic
 
 test "a search is retracted once, by its author or the lead, and stays in the list" {
   with_server(() => {
-    (pipeline, ann, guest) = set_up_ten_hours()
-    bo = enroll("bo", "researcher")
+    Team { pipeline, ann, bo, guest } = set_up(ten_calm_hours)
     _ = (post_search(ann, "a", 0, 4, 2), post_search(bo, "b", 3, 9, 20))
     for other in [bo, guest, pipeline] { expect retract(other, :searches, "a").status() == 403 }
     expect ann.post("/searches/a/retraction", "\{}").status() == 400
@@ -1225,22 +1274,6 @@ test "a new key under an author's name may retract their searches only as a rese
   })
 }
 
-// A calm morning with an outage, then a windier one, and five quakes. Returns the pipeline, two
-// researchers and a guest.
-fn set_up_morning() -> (TestClient, TestClient, TestClient, TestClient) {
-  (pipeline, ann) = (enroll("pipeline", "pipeline"), enroll("ann", "researcher"))
-  _ = set_bands([small, large])
-  _ = set_calendar(86_400, `[{"name":"early","days":0.125},{"name":"late","days":0.875}]`)
-  _ = post_noise(pipeline, [noise(0, 6, 0.5), noise(6, 10, 7.5)])
-  _ = post_outages(pipeline, [period(1, 2)])
-  _ = ann.post("/detections", `{"name":"q0","time":"2026-01-01T00:30:00Z","strength":4}`)
-  for (at_hour, strength) in [(3, 4), (5, 4), (4, 30), (8, 30)] {
-    _ = detect(ann, "q{at_hour}", at_hour, AnyLevel(strength))
-  }
-
-  (pipeline, ann, enroll("bo", "researcher"), enroll("gil", "guest"))
-}
-
 // A band's `listening_seconds`, `quakes`, `left_out` and `unsearched_seconds`.
 type Figures = (F64, Int, Int, F64)
 
@@ -1256,7 +1289,7 @@ fn totals() -> List<Figures> { figures(sent_report().total) }
 
 test "a search takes its time out of what's unsearched, for the bands that it reaches down to" {
   with_server(() => {
-    (_, ann, bo, guest) = set_up_morning()
+    Team { ann, bo, guest, .. } = set_up(calm_then_windy)
     expect totals() == [(18_000, 3, 0, 18_000), (32_400, 2, 0, 32_400)]
     expect guest.get("/rates").json_at("total.0.unsearched_seconds") == "18000.000000"
     _ = (post_search(ann, "a", 0, 4, 2), post_search(bo, "b", 3, 9, 20))
@@ -1266,7 +1299,7 @@ test "a search takes its time out of what's unsearched, for the bands that it re
 
 test "a window has the searches that began up to 31 days before it" {
   with_server(() => {
-    (_, ann, _, _) = set_up_morning()
+    ann = set_up(calm_then_windy).ann
     _ = post_search(ann, "month", 10 - 31 * 24, 10, 2)
     last = sent_report("from=2026-01-01T09:59:59.999999Z")
     expect figures(last.total) == [(0, 0, 0, 0), (0.000001, 0, 0, 0)]
@@ -1281,7 +1314,7 @@ fn has_hours(path: Str, hours: [(Int, Int)]) -> Bool {
 
 test "a guest pages through what's still to be searched" {
   with_server(() => {
-    (_, ann, bo, guest) = set_up_morning()
+    Team { ann, bo, guest, .. } = set_up(calm_then_windy)
     first = guest.get("/bands/small/unsearched?limit=1")
     expect first.json_at("items") == "[{period(0, 1)}]" and first.text_at("next_from") == hour(2)
     expect has_hours("/bands/small/unsearched?limit=1&from={hour(2)}", [(2, 6)])
@@ -1316,12 +1349,12 @@ fn expect_switch_to_leave_out_everything() {
 
 test "with the switch on and no searches, nothing counts" {
   with_server(() => {
-    _ = set_up_morning()
+    _ = set_up(calm_then_windy)
     expect_switch_to_leave_out_everything()
   })
 }
 
-// The server saved this before it had searches or the switch. It has what `set_up_morning` posts.
+// The server saved this before it had searches or the switch. It has `calm_then_windy`.
 const old_morning = embed "../test/old_morning/"
 
 test "the switch starts off in data that was saved before there was one" {
@@ -1330,7 +1363,7 @@ test "the switch starts off in data that was saved before there was one" {
 
 test "only the lead sets the switch, and has to say which way" {
   with_server(() => {
-    (pipeline, ann, _, guest) = set_up_morning()
+    Team { pipeline, ann, guest, .. } = set_up(calm_then_windy)
     for other in [pipeline, ann, guest] {
       expect other.put("/counting", `{"searched_only":true}`).status() == 403
     }
@@ -1347,7 +1380,7 @@ test "only the lead sets the switch, and has to say which way" {
 
 test "with the switch on, a search makes its time and quakes count, and a restart keeps both" {
   with_server(() => {
-    (_, ann, _, _) = set_up_morning()
+    ann = set_up(calm_then_windy).ann
     _ = (set_counting(true), post_search(ann, "a", 0, 4, 2))
     for _ in 0..2 {
       expect totals() == [(10_800, 2, 1, 7200), (10_800, 0, 2, 21_600)] and total_rates()[1] == 0.0
@@ -1359,7 +1392,7 @@ test "with the switch on, a search makes its time and quakes count, and a restar
 
 // The morning with the switch on, Ann's search for every band and Bo's for large quakes.
 fn set_up_two_searches() -> TestClient {
-  (_, ann, bo, _) = set_up_morning()
+  Team { ann, bo, .. } = set_up(calm_then_windy)
   _ = (set_counting(true), post_search(ann, "a", 0, 4, 2), post_search(bo, "b", 3, 9, 20))
   ann
 }
@@ -1402,7 +1435,7 @@ test "a retracted search's time stops counting, unless another search has it" {
 
 test "a search vouches for noise that's posted later, and for an outage that's removed" {
   with_server(() => {
-    (pipeline, ann, _, _) = set_up_morning()
+    Team { pipeline, ann, .. } = set_up(calm_then_windy)
     _ = (set_counting(true), post_search(ann, "a", 0, 4, 2))
     before = sent_report("by=season_and_hour")
     expect post_search(ann, "c", 10, 12, 0).status() == 201
@@ -1412,22 +1445,6 @@ test "a search vouches for noise that's posted later, and for an outage that's r
     _ = pipeline.delete("/outages?start={hour(1)}&end={hour(2)}")
     expect totals()[0] == (18_000, 2, 1, 7200)
   })
-}
-
-// A morning that gets steadily noisier, with an outage and five quakes. Returns a researcher.
-fn set_up_rising_noise() -> TestClient {
-  (pipeline, ann) = (enroll("pipeline", "pipeline"), enroll("ann", "researcher"))
-  _ = set_bands([small, large])
-  _ = set_calendar(86_400, `[{"name":"early","days":0.125},{"name":"late","days":0.875}]`)
-  _ = post_noise(pipeline, [noise(0, 2, 0.5), noise(2, 4, 1.6), noise(4, 6, 4), noise(6, 10, 7.5)])
-  _ = post_outages(pipeline, [period(1, 2)])
-  for at_hour in [0, 2, 3] {
-    quake = json.object().put("name", "q{at_hour}").put("time", "2026-01-01T0{at_hour}:30:00Z")
-    _ = ann.post("/detections", quake.put("strength", 4).finish())
-  }
-
-  _ = (detect(ann, "q5", 5, 30), detect(ann, "q8", 8, 30))
-  ann
 }
 
 fn with_ratio(band: Str, ratio: Str) -> Text { band.replace("}", ",\"signal_to_noise\":{ratio}}") }
@@ -1443,14 +1460,14 @@ fn expect_just_the_shared_ratio() {
 
 test "a band whose ratio is left out or null follows the shared one" {
   with_server(() => {
-    _ = set_up_rising_noise()
+    _ = set_up(rising_noise)
     expect_just_the_shared_ratio()
     expect set_bands([with_ratio(small, "null"), large]).body == lead().get("/bands").body
     expect_just_the_shared_ratio()
   })
 }
 
-// The server saved this before a band could have a ratio. It has what `set_up_rising_noise` posts.
+// The server saved this before a band could have a ratio. It has `rising_noise`.
 const old_bands = embed "../test/old_bands/"
 
 test "bands that were saved before they could have ratios follow the shared one, until given one" {
@@ -1465,7 +1482,7 @@ test "bands that were saved before they could have ratios follow the shared one,
 
 test "a band's own lower ratio gains it time and quakes, and outlasts a restart" {
   with_server(() => {
-    _ = set_up_rising_noise()
+    _ = set_up(rising_noise)
     reply = set_bands([with_ratio(small, "1.25"), large])
     expect reply.status() == 200
     expect reply.json_at("bands") == "[{with_ratio(sent_small, "1.250")},{sent_large}]"
@@ -1484,7 +1501,7 @@ test "a band's own lower ratio gains it time and quakes, and outlasts a restart"
 
 test "a band's own higher ratio costs it time and quakes" {
   with_server(() => {
-    _ = (set_up_rising_noise(), set_bands([small, with_ratio(large, "5")]))
+    _ = (set_up(rising_noise), set_bands([small, with_ratio(large, "5")]))
     expect totals() == [(3600, 1, 2, 3600), (18_000, 1, 1, 18_000)] and total_rates()[1] == 0.2
     _ = set_bands([small, with_ratio(large, "5.001")])
     expect totals()[1] == (10_800, 0, 2, 10_800) and total_rates()[1] == 0.0
@@ -1493,7 +1510,7 @@ test "a band's own higher ratio costs it time and quakes" {
 
 test "groups go by each band's own ratio" {
   with_server(() => {
-    _ = (set_up_rising_noise(), set_bands([with_ratio(small, "1.25"), with_ratio(large, "5")]))
+    _ = (set_up(rising_noise), set_bands([with_ratio(small, "1.25"), with_ratio(large, "5")]))
     seasons = sent_report("by=season").groups
     expect figures(seasons[0].bands) == [(7200, 2, 0, 7200), (7200, 0, 0, 7200)]
     expect figures(seasons[1].bands) == [(3600, 1, 0, 3600), (10_800, 1, 1, 10_800)]
@@ -1502,7 +1519,7 @@ test "groups go by each band's own ratio" {
 
 test "a band that's sent again without its ratio goes back to the shared one" {
   with_server(() => {
-    _ = (set_up_rising_noise(), set_bands([with_ratio(small, "1.25"), large], ratio: "4"))
+    _ = (set_up(rising_noise), set_bands([with_ratio(small, "1.25"), large], ratio: "4"))
     expect totals() == [(10_800, 3, 0, 10_800), (18_000, 1, 1, 18_000)]
     _ = set_bands([small, large], ratio: "4")
     expect totals()[0] == (3600, 1, 2, 3600)
@@ -1512,7 +1529,7 @@ test "a band that's sent again without its ratio goes back to the shared one" {
 
 test "searched and unsearched time go by each band's own ratio" {
   with_server(() => {
-    ann = set_up_rising_noise()
+    ann = set_up(rising_noise).ann
     _ = set_bands([with_ratio(small, "1.25"), with_ratio(large, "5")])
     _ = (post_search(ann, "a", 0, 3, 2), set_counting(true))
     expect totals() == [(7200, 2, 1, 3600), (7200, 0, 2, 10_800)]
@@ -1523,7 +1540,7 @@ test "searched and unsearched time go by each band's own ratio" {
 
 test "a band's ratio has the shared one's limits, doesn't excuse it, and is the lead's to set" {
   with_server(() => {
-    ann = set_up_rising_noise()
+    ann = set_up(rising_noise).ann
     for ratio in ["0", "-1", "1000000.001", "1.2345"] {
       refused = set_bands([with_ratio(small, ratio), large])
       expect refusal(refused) == "400 bad_request bands[0].signal_to_noise"
@@ -1544,7 +1561,7 @@ test "a band's ratio has the shared one's limits, doesn't excuse it, and is the 
 
 test "ratios that could leave a stronger band less time than a weaker one are refused" {
   with_server(() => {
-    _ = set_up_rising_noise()
+    _ = set_up(rising_noise)
     for refused in [
       set_bands([with_ratio(small, "1.25"), with_ratio(large, "15")]),
       set_bands([with_ratio(small, "1.25"), large], ratio: "12.501"),
@@ -1560,17 +1577,9 @@ test "ratios that could leave a stronger band less time than a weaker one are re
   })
 }
 
-// Five calm hours with one small quake. Returns the pipeline and a researcher.
-fn set_up_five_hours() -> (TestClient, TestClient) {
-  (pipeline, ann) = (enroll("pipeline", "pipeline"), enroll("ann", "researcher"))
-  _ = (set_bands([small, large]), set_calendar(86_400, `[{"name":"all","days":1}]`))
-  _ = (post_noise(pipeline, [noise(0, 5, 0.5)]), detect(ann, "a", 2, 4))
-  (pipeline, ann)
-}
-
 test "a search vouches for its whole span under a lower ratio, until it's retracted" {
   with_server(() => {
-    (pipeline, ann) = set_up_five_hours()
+    Team { pipeline, ann, .. } = set_up(five_calm_hours)
     _ = post_noise(pipeline, [noise(5, 20, 1.5)])
     _ = (post_search(ann, "day", 0, 20, 2), set_counting(true))
     expect totals()[0] == (18_000, 1, 0, 0)
@@ -1585,7 +1594,7 @@ test "a search vouches for its whole span under a lower ratio, until it's retrac
 
 test "a removal's window may last 31 days and no more, whether or not a reading is in it" {
   with_server(() => {
-    (pipeline, ann) = set_up_five_hours()
+    Team { pipeline, ann, .. } = set_up(five_calm_hours)
     for (from, to) in [
       ("2016-01-01T04:00:00Z", hour(5)),
       ("2025-12-01T00:59:59.999999Z", hour(1)),
@@ -1622,7 +1631,7 @@ fn quakes_below(query: Str = "") -> Int { lead().get("/rates?{query}").int_at("b
 
 test "a report counts the window's quakes that are weaker than every band, heard or not" {
   with_server(() => {
-    (pipeline, ann) = set_up_five_hours()
+    Team { pipeline, ann, .. } = set_up(five_calm_hours)
     expect quakes_below() == 0
     detect_faint_quakes(ann)
     expect quakes_below() == 2 and small_rate() == "18000.000000, 1, 1, 0.2"
@@ -1638,7 +1647,7 @@ test "a report counts the window's quakes that are weaker than every band, heard
 
 test "the count of quakes below every band follows retractions and new bands" {
   with_server(() => {
-    (_, ann) = set_up_five_hours()
+    ann = set_up(five_calm_hours).ann
     detect_faint_quakes(ann)
     _ = retract(ann, :detections, "b")
     expect quakes_below() == 1
@@ -1653,7 +1662,7 @@ const bad_cursor = "400 bad_request cursor"
 
 test "a cursor outlasts a restart and a new window or limit, and a damaged one is refused" {
   with_server(() => {
-    (_, ann) = set_up_five_hours()
+    ann = set_up(five_calm_hours).ann
     detect_faint_quakes(ann)
     first = ann.get("/detections?limit=1")
     expect first.int_at("items.size") == 1 and first.text_at("items.0.name") == "a"
@@ -1678,8 +1687,8 @@ const paged_lists = ["/noise", "/outages", "/detections", "/searches", "/keys"]
 // Gives each list three items or more. Detections and searches have the same names and times, so
 // that their cursors are as alike as they can be. Returns the pipeline.
 fn set_up_lists() -> TestClient {
-  (pipeline, ann) = set_up_five_hours()
-  _ = (enroll("gil", "guest"), post_noise(pipeline, [noise(5, 6, 0.5), noise(6, 7, 0.5)]))
+  Team { pipeline, ann, .. } = set_up(five_calm_hours)
+  _ = post_noise(pipeline, [noise(5, 6, 0.5), noise(6, 7, 0.5)])
   _ = post_outages(pipeline, [period(0, 5), period(5, 6), period(6, 7)])
   detect_faint_quakes(ann)
   for (name, start) in [("a", 2), ("b", 3), ("c", 7)] { _ = post_search(ann, name, start, 8, 2) }
@@ -1785,7 +1794,7 @@ fn bands_named(reply: Reply, names: [Str]) -> Text {
 
 test "a clash of ratios is reported at the weakest band that has one, and names both bands" {
   with_server(() => {
-    _ = set_up_five_hours()
+    _ = set_up(five_calm_hours)
     before = lead().get("/bands").body
     for (ratio, field, names) in [
       ("15", "bands[2]", "small large"),
