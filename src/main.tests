@@ -235,12 +235,6 @@ test "a guest pages through a band's listening intervals" {
   })
 }
 
-// The values of one band's rate, as "listening seconds, quakes, left out, quakes per hour".
-fn rate_at(report: Reply, path: Str) -> Text {
-  fields = ["listening_seconds", "quakes", "left_out", "quakes_per_hour"]
-  fields.map(field => report.json_at("{path}.{field}")).join(", ")
-}
-
 test "a windy afternoon and an outage add neither time nor quakes" {
   with_server(() => {
     (pipeline, ann) = (enroll("pipeline", "pipeline"), enroll("ann", "researcher"))
@@ -254,18 +248,14 @@ test "a windy afternoon and an outage add neither time nor quakes" {
     _ = detect(ann, "lucky", 6, 19)
     _ = detect(ann, "loud", 7, 20)
     _ = detect(ann, "unmeasured", 12, 50)
-    expect rate_at(guest.get("/rates"), "total.1") == "43200.000000, 2, 1, 0.16666666666666666"
+    expect figures()[1] == (43_200, 43_200, 2, 1, 1.0 / 6.0)
 
     // An outage that's posted late still takes effect.
     _ = post_outages(pipeline, [period(2, 4)])
-    report = guest.get("/rates")
-    expect rate_at(report, "total.0") == "14400.000000, 1, 1, 0.25"
-    expect rate_at(report, "total.1") == "36000.000000, 1, 2, 0.1"
+    expect figures() == [(14_400, 14_400, 1, 1, 0.25), (36_000, 36_000, 1, 2, 0.1)]
 
     // No listening is an unknown rate, and listening without a quake is a rate of zero.
-    windy = guest.get("/rates?from={hour(8)}&to={hour(10)}")
-    expect rate_at(windy, "total.0") == "0.000000, 0, 0, null"
-    expect rate_at(windy, "total.1") == "7200.000000, 0, 0, 0"
+    expect figures("from={hour(8)}&to={hour(10)}") == [(0, 0, 0, 0, none), (7200, 7200, 0, 0, 0)]
   })
 }
 
@@ -305,22 +295,22 @@ test "a guest compares rates by season and by local hour" {
     _ = set_calendar(48 * 3600)
     seasons = guest.get("/rates?by=season")
     expect seasons.int_at("groups.size") == 2 and seasons.text_at("groups.1.season") == "dusty"
-    expect rate_at(seasons, "groups.0.bands.0") == "86400.000000, 2, 1, 0.08333333333333333"
-    expect rate_at(seasons, "groups.1.bands.0") == "10800.000000, 1, 0, 0.3333333333333333"
+    expect figures("by=season", group: 0)[0] == (86_400, 86_400, 2, 1, 1.0 / 12.0)
+    expect figures("by=season", group: 1)[0] == (10_800, 10_800, 1, 0, 1.0 / 3.0)
 
     hours = guest.get("/rates?by=hour")
     expect hours.int_at("groups.size") == 24 and hours.int_at("groups.15.hour") == 15
-    expect rate_at(hours, "groups.1.bands.0") == "10800.000000, 3, 0, 1"
-    expect rate_at(hours, "groups.15.bands.0") == "0.000000, 0, 1, null"
-    expect rate_at(hours, "groups.15.bands.1") == "7200.000000, 0, 0, 0"
+    expect figures("by=hour", group: 1)[0] == (10_800, 10_800, 3, 0, 1)
+    expect figures("by=hour", group: 15)[0] == (0, 0, 0, 1, none)
+    expect figures("by=hour", group: 15)[1] == (7200, 7200, 0, 0, 0)
 
     both = guest.get("/rates?by=season_and_hour")
     expect both.text_at("groups.25.season") == "dusty" and both.int_at("groups.25.hour") == 1
-    expect rate_at(both, "groups.25.bands.0") == "3600.000000, 1, 0, 1"
+    expect figures("by=season_and_hour", group: 25)[0] == (3600, 3600, 1, 0, 1)
 
     // A new day length applies to the data that's already there.
     _ = set_calendar(24 * 3600)
-    expect rate_at(guest.get("/rates?by=hour"), "groups.2.bands.0") == "7200.000000, 2, 0, 1"
+    expect figures("by=hour", group: 2)[0] == (7200, 7200, 2, 0, 1)
   })
 }
 
@@ -352,9 +342,7 @@ test "a retracted detection leaves the rates, stays in the catalog and can be re
 
     expect detect(ann, "a", 1, 50).text_at("error") == "name_taken"
     expect detect(ann, "a2", 1, 5).status() == 201
-    report = bo.get("/rates")
-    expect rate_at(report, "total.0") == "7200.000000, 1, 0, 0.5"
-    expect rate_at(report, "total.1") == "7200.000000, 0, 0, 0"
+    expect figures() == [(7200, 7200, 1, 0, 0.5), (7200, 7200, 0, 0, 0)]
     expect bo.get("/detections").text_at("items.0.retraction.reason") == "mistyped"
   })
 }
@@ -414,7 +402,7 @@ test "a window with no ends has everything, even a time that an offset puts befo
       `{"start":"0000-01-01T00:00:00+02:00","end":"0000-01-01T00:00:00Z","level":1}`,
     ])
     _ = ann.post("/detections", detection_body("a", "0000-01-01T00:00:00+01:00", 5))
-    expect rate_at(ann.get("/rates?by=season_and_hour"), "total.0") == "7200.000000, 1, 0, 0.5"
+    expect figures("by=season_and_hour")[0] == (7200, 7200, 1, 0, 0.5)
   })
 }
 
@@ -856,20 +844,16 @@ fn has_noise(readings: [Text]) -> Bool {
   lead().get("/noise").json_at("items") == "[{readings.join(",")}]"
 }
 
-fn small_rate() -> Text { rate_at(lead().get("/rates"), "total.0") }
-
-fn small_seconds() -> Text { lead().get("/rates").json_at("total.0.listening_seconds") }
-
 test "removing the middle of a reading leaves both of its ends" {
   with_server(() => {
     pipeline = set_up(ten_calm_hours).pipeline
     expect remove_noise(pipeline, hour(4), hour(6)).body == `{"removed":1,"has_more":false}`
     expect has_noise([noise(0, 4, 0.5), noise(6, 10, 0.5)])
-    expect small_rate() == "28800.000000, 2, 0, 0.25"
+    expect figures()[0] == (28_800, 28_800, 2, 0, 0.25)
 
     kill()
     start([])
-    expect small_rate() == "28800.000000, 2, 0, 0.25"
+    expect figures()[0] == (28_800, 28_800, 2, 0, 0.25)
     expect remove_noise(pipeline, hour(4), hour(6)).body == `{"removed":0,"has_more":false}`
   })
 }
@@ -882,8 +866,8 @@ test "what a removal leaves are ordinary readings, with room for a correction be
     expect refused.status() == 409 and refused.text_at("error") == "overlap"
     expect post_noise(pipeline, [noise(0, 4, 0.5)]).int_at("added") == 0
     expect post_noise(pipeline, [noise(4, 6, 7.5)]).int_at("added") == 1
-    expect small_rate() == "28800.000000, 2, 0, 0.25"
-    expect rate_at(guest.get("/rates"), "total.1") == "36000.000000, 0, 0, 0"
+    expect figures()[0] == (28_800, 28_800, 2, 0, 0.25)
+    expect figures()[1] == (36_000, 36_000, 0, 0, 0)
   })
 }
 
@@ -893,7 +877,7 @@ test "a removal trims the readings at its ends, and counts each that lost time" 
     _ = post_noise(pipeline, [noise(10, 12, 7.5), noise(12, 14, 1)])
     expect remove_noise(pipeline, hour(8), hour(13)).int_at("removed") == 3
     expect has_noise([noise(0, 8, 0.5), noise(13, 14, 1)])
-    expect small_rate() == "32400.000000, 1, 1, 0.1111111111111111"
+    expect figures()[0] == (32_400, 32_400, 1, 1, 1.0 / 9.0)
     expect remove_noise(pipeline, hour(14), hour(15)).int_at("removed") == 0
   })
 }
@@ -973,12 +957,12 @@ test "a stored reading of decades still opens and counts, and can be trimmed to 
   set_time_limit(120s)
   with_old_data(() => {
     pipeline = enroll("pipeline", "pipeline")
-    expect small_seconds() == "1767261600.000000"
+    expect figures()[0].0 == 1_767_261_600
     expect remove_noise(pipeline, "2000-01-01T00:00:00Z", "2000-01-02T00:00:00Z").int_at("removed")
       == 1
     kill()
     start([])
-    expect small_seconds() == "1767175200.000000"
+    expect figures()[0].0 == 1_767_175_200
 
     // Each window has one piece, except the one with a piece on either side of that day.
     (month, hours_since_1970) = (31 * 24, 490_896)
@@ -988,7 +972,7 @@ test "a stored reading of decades still opens and counts, and can be trimmed to 
       expect remove_noise(pipeline, hour(from), hour(to)).int_at("removed") == pieces
     }
 
-    expect small_seconds() == "39600.000000"
+    expect figures()[0].0 == 39_600
   })
 }
 
@@ -1004,7 +988,7 @@ test "a reading that wrongly starts in 1970 is refused" {
   with_server(() => {
     pipeline = set_up(ten_calm_hours).pipeline
     reply = post_noise(pipeline, [noise_since("1970-01-01T00:00:00Z")])
-    expect small_rate() == "36000.000000, 2, 0, 0.2"
+    expect figures()[0] == (36_000, 36_000, 2, 0, 0.2)
     expect refusal(reply) == "400 too_long readings[0]"
   })
 }
@@ -1014,10 +998,10 @@ test "a reading may last 31 days and no more, and an outage any time" {
     pipeline = set_up(ten_calm_hours).pipeline
     batch = [noise(10, 11, 0.5), noise_since("2025-11-30T23:59:59.999999Z")]
     expect refusal(post_noise(pipeline, batch)) == "400 too_long readings[1]"
-    expect small_seconds() == "36000.000000"
+    expect figures()[0].0 == 36_000
 
     expect post_noise(pipeline, [noise_since("2025-12-01T00:00:00Z")]).int_at("added") == 1
-    expect small_seconds() == "2714400.000000"
+    expect figures()[0].0 == 2_714_400
     year = `{"start":"2024-01-01T00:00:00Z","end":"2025-01-01T00:00:00Z"}`
     expect post_outages(pipeline, [year]).int_at("added") == 1
   })
@@ -1049,9 +1033,10 @@ test "a misnamed window or option isn't answered as if it had been left out" {
       expect refusal(guest.get(path)) == "400 bad_request {name}"
     }
 
-    expect guest.get("/rates?").json_at("total.0.quakes_per_hour") == "0.2"
+    expect guest.get("/rates?").body == guest.get("/rates").body
+    expect figures()[0] == (36_000, 36_000, 2, 0, 0.2)
     for window in ["from={hour(0)}&to={hour(4)}", "&%74o={hour(4)}&"] {
-      expect guest.get("/rates?{window}").json_at("total.0.quakes_per_hour") == "0.25"
+      expect figures(window)[0] == (14_400, 14_400, 1, 0, 0.25)
     }
   })
 }
@@ -1274,26 +1259,56 @@ test "a new key under an author's name may retract their searches only as a rese
   })
 }
 
-// A band's `listening_seconds`, `quakes`, `left_out` and `unsearched_seconds`.
-type Figures = (F64, Int, Int, F64)
-
-fn figures(rates: [SentRate]) -> List<Figures> {
-  rates.map(rate => (rate.listening_seconds, rate.quakes, rate.left_out, rate.unsearched_seconds))
-}
-
 fn sent_report(query: Str = "") -> SentReport {
   json.decode_strict<SentReport>(lead().get("/rates?{query}").body)
 }
 
-fn totals() -> List<Figures> { figures(sent_report().total) }
+// A band's `listening_seconds`, `unsearched_seconds`, `quakes`, `left_out` and `quakes_per_hour`.
+type Figures = (F64, F64, Int, Int, F64?)
+
+// Each band's figures, in the total of the report for this query or in one of its groups.
+fn figures(query: Str = "", group: Int? = none) -> List<Figures> {
+  sent = sent_report(query)
+  rates = if group is some(index) { sent.groups[index].bands } else { sent.total }
+  rates.map(rate => {
+    (
+      rate.listening_seconds,
+      rate.unsearched_seconds,
+      rate.quakes,
+      rate.left_out,
+      rate.quakes_per_hour,
+    )
+  })
+}
+
+// `figures` reads the numbers' values, so this is where their written form is checked.
+test "every role is sent seconds to six places, a rate in full, and null for an unknown one" {
+  with_server(() => {
+    Team { pipeline, ann, guest, .. } = set_up(calm_then_windy)
+    for reader in [lead(), pipeline, ann, guest] {
+      windy = reader.get("/rates?from={hour(7)}")
+      expect windy.json_at("total.0")
+        == `{"band":"small","min_strength":2.000000,"listening_seconds":0.000000,`
+          + `"unsearched_seconds":0.000000,"quakes":0,"left_out":0,"quakes_per_hour":null}`
+      expect windy.json_at("total.1")
+        == `{"band":"large","min_strength":20.000000,"listening_seconds":10800.000000,`
+          + `"unsearched_seconds":10800.000000,"quakes":1,"left_out":0,`
+          + `"quakes_per_hour":0.3333333333333333}`
+
+      hours = reader.get("/rates?by=hour")
+      for local_hour, rate in ["1", "null", "0", "1"] {
+        expect hours.json_at("groups.{local_hour}.bands.0.quakes_per_hour") == rate
+      }
+    }
+  })
+}
 
 test "a search takes its time out of what's unsearched, for the bands that it reaches down to" {
   with_server(() => {
-    Team { ann, bo, guest, .. } = set_up(calm_then_windy)
-    expect totals() == [(18_000, 3, 0, 18_000), (32_400, 2, 0, 32_400)]
-    expect guest.get("/rates").json_at("total.0.unsearched_seconds") == "18000.000000"
+    Team { ann, bo, .. } = set_up(calm_then_windy)
+    expect figures() == [(18_000, 18_000, 3, 0, 0.6), (32_400, 32_400, 2, 0, 2.0 / 9.0)]
     _ = (post_search(ann, "a", 0, 4, 2), post_search(bo, "b", 3, 9, 20))
-    expect totals() == [(18_000, 3, 0, 7200), (32_400, 2, 0, 3600)]
+    expect figures() == [(18_000, 7200, 3, 0, 0.6), (32_400, 3600, 2, 0, 2.0 / 9.0)]
   })
 }
 
@@ -1301,8 +1316,8 @@ test "a window has the searches that began up to 31 days before it" {
   with_server(() => {
     ann = set_up(calm_then_windy).ann
     _ = post_search(ann, "month", 10 - 31 * 24, 10, 2)
-    last = sent_report("from=2026-01-01T09:59:59.999999Z")
-    expect figures(last.total) == [(0, 0, 0, 0), (0.000001, 0, 0, 0)]
+    expect figures("from=2026-01-01T09:59:59.999999Z")
+      == [(0, 0, 0, 0, none), (0.000001, 0, 0, 0, 0)]
   })
 }
 
@@ -1333,18 +1348,16 @@ fn set_counting(searched_only: Bool) -> Reply {
   lead().put("/counting", json.object().put("searched_only", searched_only).finish())
 }
 
-fn total_rates() -> List<F64?> { sent_report().total.map(rate => rate.quakes_per_hour) }
-
 fn expect_switch_to_leave_out_everything() {
   expect lead().get("/counting").body == `{"searched_only":false}`
   expect not sent_report().searched_only
-  expect totals() == [(18_000, 3, 0, 18_000), (32_400, 2, 0, 32_400)] and total_rates()[0] == 0.6
+  expect figures() == [(18_000, 18_000, 3, 0, 0.6), (32_400, 32_400, 2, 0, 2.0 / 9.0)]
 
   switched = set_counting(true)
   expect switched.status() == 200 and switched.body == `{"searched_only":true}`
   expect enroll("visitor", "guest").get("/counting").body == switched.body
   expect sent_report().searched_only
-  expect totals() == [(0, 0, 3, 18_000), (0, 0, 2, 32_400)] and total_rates() == [none, none]
+  expect figures() == [(0, 18_000, 0, 3, none), (0, 32_400, 0, 2, none)]
 }
 
 test "with the switch on and no searches, nothing counts" {
@@ -1383,7 +1396,7 @@ test "with the switch on, a search makes its time and quakes count, and a restar
     ann = set_up(calm_then_windy).ann
     _ = (set_counting(true), post_search(ann, "a", 0, 4, 2))
     for _ in 0..2 {
-      expect totals() == [(10_800, 2, 1, 7200), (10_800, 0, 2, 21_600)] and total_rates()[1] == 0.0
+      expect figures() == [(10_800, 7200, 2, 1, 2.0 / 3.0), (10_800, 21_600, 0, 2, 0)]
       kill()
       start([])
     }
@@ -1400,7 +1413,7 @@ fn set_up_two_searches() -> TestClient {
 test "a look for large quakes does nothing for small ones, and the switch changes no unsearched time" {
   with_server(() => {
     _ = set_up_two_searches()
-    expect totals() == [(10_800, 2, 1, 7200), (28_800, 2, 0, 3600)] and total_rates()[1] == 0.25
+    expect figures() == [(10_800, 7200, 2, 1, 2.0 / 3.0), (28_800, 3600, 2, 0, 0.25)]
     for (searched_only, last_hour) in [(true, 9), (false, 10)] {
       _ = set_counting(searched_only)
       expect has_hours("/bands/large/intervals", [(0, 1), (2, last_hour)])
@@ -1408,28 +1421,27 @@ test "a look for large quakes does nothing for small ones, and the switch change
       expect has_hours("/bands/small/unsearched", [(4, 6)])
     }
 
-    expect totals() == [(18_000, 3, 0, 7200), (32_400, 2, 0, 3600)]
+    expect figures() == [(18_000, 7200, 3, 0, 0.6), (32_400, 3600, 2, 0, 2.0 / 9.0)]
   })
 }
 
 test "groups follow the searches, and so do new bands" {
   with_server(() => {
     _ = set_up_two_searches()
-    seasons = sent_report("by=season").groups
-    expect figures(seasons[0].bands) == [(7200, 1, 0, 0), (7200, 0, 0, 0)]
-    expect figures(seasons[1].bands) == [(3600, 1, 1, 7200), (21_600, 2, 0, 3600)]
-    fifth = sent_report("by=hour").groups[5].bands
-    expect figures(fifth) == [(0, 0, 1, 3600), (3600, 0, 0, 0)] and fifth[0].quakes_per_hour is none
+    expect figures("by=season", group: 0) == [(7200, 0, 1, 0, 0.5), (7200, 0, 0, 0, 0)]
+    expect figures("by=season", group: 1)
+      == [(3600, 7200, 1, 1, 1), (21_600, 3600, 2, 0, 1.0 / 3.0)]
+    expect figures("by=hour", group: 5) == [(0, 3600, 0, 1, none), (3600, 0, 0, 0, 0)]
 
     _ = set_bands([small, `{"name":"large","min_strength":19.999999}`])
-    expect totals()[1] == (10_800, 0, 2, 21_600)
+    expect figures()[1] == (10_800, 21_600, 0, 2, 0)
   })
 }
 
 test "a retracted search's time stops counting, unless another search has it" {
   with_server(() => {
     expect retract(set_up_two_searches(), :searches, "a").status() == 200
-    expect totals() == [(0, 0, 3, 18_000), (21_600, 2, 0, 10_800)]
+    expect figures() == [(0, 18_000, 0, 3, none), (21_600, 10_800, 2, 0, 1.0 / 3.0)]
   })
 }
 
@@ -1441,9 +1453,9 @@ test "a search vouches for noise that's posted later, and for an outage that's r
     expect post_search(ann, "c", 10, 12, 0).status() == 201
     expect sent_report("by=season_and_hour") == before
     _ = post_noise(pipeline, [noise(10, 11, 0.5)])
-    expect totals()[0] == (14_400, 2, 1, 7200)
+    expect figures()[0] == (14_400, 7200, 2, 1, 0.5)
     _ = pipeline.delete("/outages?start={hour(1)}&end={hour(2)}")
-    expect totals()[0] == (18_000, 2, 1, 7200)
+    expect figures()[0] == (18_000, 7200, 2, 1, 0.4)
   })
 }
 
@@ -1455,7 +1467,7 @@ const sent_large = `{"name":"large","min_strength":20.000000}`
 fn expect_just_the_shared_ratio() {
   expect lead().get("/bands").body
     == "\{\"signal_to_noise\":2.000,\"bands\":[{sent_small},{sent_large}]}"
-  expect totals() == [(3600, 1, 2, 3600), (32_400, 2, 0, 32_400)]
+  expect figures() == [(3600, 3600, 1, 2, 1), (32_400, 32_400, 2, 0, 2.0 / 9.0)]
 }
 
 test "a band whose ratio is left out or null follows the shared one" {
@@ -1476,7 +1488,7 @@ test "bands that were saved before they could have ratios follow the shared one,
     expect set_bands([with_ratio(small, "1.25"), large]).status() == 200
     kill()
     start(["LEAD_TOKEN={lead_token}"])
-    expect totals() == [(10_800, 3, 0, 10_800), (32_400, 2, 0, 32_400)]
+    expect figures() == [(10_800, 10_800, 3, 0, 1), (32_400, 32_400, 2, 0, 2.0 / 9.0)]
   })
 }
 
@@ -1488,41 +1500,41 @@ test "a band's own lower ratio gains it time and quakes, and outlasts a restart"
     expect reply.json_at("bands") == "[{with_ratio(sent_small, "1.250")},{sent_large}]"
     for _ in 0..2 {
       expect lead().get("/bands").body == reply.body
-      expect totals() == [(10_800, 3, 0, 10_800), (32_400, 2, 0, 32_400)]
-      expect total_rates()[0] == 1.0 and has_hours("/bands/small/intervals", [(0, 1), (2, 4)])
+      expect figures() == [(10_800, 10_800, 3, 0, 1), (32_400, 32_400, 2, 0, 2.0 / 9.0)]
+      expect has_hours("/bands/small/intervals", [(0, 1), (2, 4)])
       kill()
       start([])
     }
 
     _ = set_bands([with_ratio(small, "1.251"), large])
-    expect totals()[0] == (3600, 1, 2, 3600)
+    expect figures()[0] == (3600, 3600, 1, 2, 1)
   })
 }
 
 test "a band's own higher ratio costs it time and quakes" {
   with_server(() => {
     _ = (set_up(rising_noise), set_bands([small, with_ratio(large, "5")]))
-    expect totals() == [(3600, 1, 2, 3600), (18_000, 1, 1, 18_000)] and total_rates()[1] == 0.2
+    expect figures() == [(3600, 3600, 1, 2, 1), (18_000, 18_000, 1, 1, 0.2)]
     _ = set_bands([small, with_ratio(large, "5.001")])
-    expect totals()[1] == (10_800, 0, 2, 10_800) and total_rates()[1] == 0.0
+    expect figures()[1] == (10_800, 10_800, 0, 2, 0)
   })
 }
 
 test "groups go by each band's own ratio" {
   with_server(() => {
     _ = (set_up(rising_noise), set_bands([with_ratio(small, "1.25"), with_ratio(large, "5")]))
-    seasons = sent_report("by=season").groups
-    expect figures(seasons[0].bands) == [(7200, 2, 0, 7200), (7200, 0, 0, 7200)]
-    expect figures(seasons[1].bands) == [(3600, 1, 0, 3600), (10_800, 1, 1, 10_800)]
+    expect figures("by=season", group: 0) == [(7200, 7200, 2, 0, 1), (7200, 7200, 0, 0, 0)]
+    expect figures("by=season", group: 1)
+      == [(3600, 3600, 1, 0, 1), (10_800, 10_800, 1, 1, 1.0 / 3.0)]
   })
 }
 
 test "a band that's sent again without its ratio goes back to the shared one" {
   with_server(() => {
     _ = (set_up(rising_noise), set_bands([with_ratio(small, "1.25"), large], ratio: "4"))
-    expect totals() == [(10_800, 3, 0, 10_800), (18_000, 1, 1, 18_000)]
+    expect figures() == [(10_800, 10_800, 3, 0, 1), (18_000, 18_000, 1, 1, 0.2)]
     _ = set_bands([small, large], ratio: "4")
-    expect totals()[0] == (3600, 1, 2, 3600)
+    expect figures()[0] == (3600, 3600, 1, 2, 1)
     expect lead().get("/bands").json_at("bands") == "[{sent_small},{sent_large}]"
   })
 }
@@ -1532,7 +1544,7 @@ test "searched and unsearched time go by each band's own ratio" {
     ann = set_up(rising_noise).ann
     _ = set_bands([with_ratio(small, "1.25"), with_ratio(large, "5")])
     _ = (post_search(ann, "a", 0, 3, 2), set_counting(true))
-    expect totals() == [(7200, 2, 1, 3600), (7200, 0, 2, 10_800)]
+    expect figures() == [(7200, 3600, 2, 1, 1), (7200, 10_800, 0, 2, 0)]
     expect has_hours("/bands/small/unsearched", [(3, 4)])
     expect has_hours("/bands/large/unsearched", [(3, 6)])
   })
@@ -1573,7 +1585,7 @@ test "ratios that could leave a stronger band less time than a weaker one are re
 
     expect_just_the_shared_ratio()
     expect set_bands([with_ratio(small, "1.25"), with_ratio(large, "12.5")]).status() == 200
-    expect totals() == [(10_800, 3, 0, 10_800), (10_800, 0, 2, 10_800)]
+    expect figures() == [(10_800, 10_800, 3, 0, 1), (10_800, 10_800, 0, 2, 0)]
   })
 }
 
@@ -1582,13 +1594,13 @@ test "a search vouches for its whole span under a lower ratio, until it's retrac
     Team { pipeline, ann, .. } = set_up(five_calm_hours)
     _ = post_noise(pipeline, [noise(5, 20, 1.5)])
     _ = (post_search(ann, "day", 0, 20, 2), set_counting(true))
-    expect totals()[0] == (18_000, 1, 0, 0)
+    expect figures()[0] == (18_000, 0, 1, 0, 0.2)
 
     _ = set_bands([with_ratio(small, "1.25"), large])
-    expect totals()[0] == (72_000, 1, 0, 0) and total_rates()[0] == 0.05
+    expect figures()[0] == (72_000, 0, 1, 0, 0.05)
 
     _ = (retract(ann, :searches, "day"), post_search(ann, "calm", 0, 5, 2))
-    expect totals()[0] == (18_000, 1, 0, 54_000) and total_rates()[0] == 0.2
+    expect figures()[0] == (18_000, 54_000, 1, 0, 0.2)
   })
 }
 
@@ -1601,7 +1613,7 @@ test "a removal's window may last 31 days and no more, whether or not a reading 
       ("2024-01-01T00:00:00Z", "2025-01-01T00:00:00Z"),
     ] {
       reply = remove_noise(pipeline, from, to)
-      expect small_rate() == "18000.000000, 1, 0, 0.2"
+      expect figures()[0] == (18_000, 18_000, 1, 0, 0.2)
       expect refusal(reply) == "400 too_long to"
       expect remove_noise(ann, from, to).status() == 403
       expect refusal(remove_noise(pipeline, to, from)) == "400 bad_request to"
@@ -1609,7 +1621,7 @@ test "a removal's window may last 31 days and no more, whether or not a reading 
 
     expect remove_noise(pipeline, "2025-12-01T01:00:00Z", hour(1)).body
       == `{"removed":1,"has_more":false}`
-    expect small_rate() == "14400.000000, 1, 0, 0.25"
+    expect figures()[0] == (14_400, 14_400, 1, 0, 0.25)
   })
 }
 
@@ -1617,9 +1629,9 @@ test "a stored reading of decades doesn't excuse a longer window" {
   with_old_data(() => {
     pipeline = enroll("pipeline", "pipeline")
     expect refusal(remove_noise(pipeline, "1970-01-01T00:00:00Z", hour(-1))) == "400 too_long to"
-    expect small_seconds() == "1767261600.000000"
+    expect figures()[0].0 == 1_767_261_600
     expect remove_noise(pipeline, "2025-12-01T00:00:00Z", hour(0)).int_at("removed") == 1
-    expect small_seconds() == "1764583200.000000"
+    expect figures()[0].0 == 1_764_583_200
   })
 }
 
@@ -1627,21 +1639,21 @@ fn detect_faint_quakes(ann: TestClient) {
   _ = (detect(ann, "b", 3, 0.004), detect(ann, "c", 7, 1.999999), detect(ann, "d", 8, 2))
 }
 
-fn quakes_below(query: Str = "") -> Int { lead().get("/rates?{query}").int_at("below_bands") }
-
 test "a report counts the window's quakes that are weaker than every band, heard or not" {
   with_server(() => {
     Team { pipeline, ann, .. } = set_up(five_calm_hours)
-    expect quakes_below() == 0
+    expect sent_report().below_bands == 0
     detect_faint_quakes(ann)
-    expect quakes_below() == 2 and small_rate() == "18000.000000, 1, 1, 0.2"
-    expect quakes_below("by=hour") == 2
+    expect sent_report().below_bands == 2 and figures()[0] == (18_000, 18_000, 1, 1, 0.2)
+    expect sent_report("by=hour").below_bands == 2
     expect not lead().get("/rates?by=hour").json_at("groups").contains("below_bands")
 
-    expect set_counting(true).status() == 200 and quakes_below() == 2
-    expect post_outages(pipeline, [period(0, 24)]).status() == 200 and quakes_below() == 2
-    expect quakes_below("to={hour(7)}") == 1 and quakes_below("from={hour(7)}") == 1
-    expect quakes_below("from={hour(8)}") == 0
+    expect set_counting(true).status() == 200 and sent_report().below_bands == 2
+    expect post_outages(pipeline, [period(0, 24)]).status() == 200
+      and sent_report().below_bands == 2
+    expect sent_report("to={hour(7)}").below_bands == 1
+      and sent_report("from={hour(7)}").below_bands == 1
+    expect sent_report("from={hour(8)}").below_bands == 0
   })
 }
 
@@ -1650,11 +1662,11 @@ test "the count of quakes below every band follows retractions and new bands" {
     ann = set_up(five_calm_hours).ann
     detect_faint_quakes(ann)
     _ = retract(ann, :detections, "b")
-    expect quakes_below() == 1
+    expect sent_report().below_bands == 1
     _ = set_bands([`{"name":"small","min_strength":1}`, large])
-    expect quakes_below() == 0 and small_rate() == "18000.000000, 1, 2, 0.2"
+    expect sent_report().below_bands == 0 and figures()[0] == (18_000, 18_000, 1, 2, 0.2)
     _ = set_bands([`{"name":"small","min_strength":5}`, large])
-    expect quakes_below() == 3 and small_rate() == "18000.000000, 0, 0, 0"
+    expect sent_report().below_bands == 3 and figures()[0] == (18_000, 18_000, 0, 0, 0)
   })
 }
 
