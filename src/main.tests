@@ -9,7 +9,7 @@ import server/scenarios { Reply, TestClient, anonymous, as_user, kill, set_disk_
 import server/two_worlds
 import ./groups { Split }
 import ./helpers { at }
-import ./missions { Few, Length, Mission, OwnRatio, Second, floors, mission_scale }
+import ./missions { Few, Length, Mission, OwnRatio, Second, bands_with, floors }
 import ./spans { Reading, Span }
 
 with scenarios
@@ -75,7 +75,7 @@ test "the lead lists keys in pages, and a revoked key stops working" {
 const small = `{"name":"small","min_strength":2}`
 const large = `{"name":"large","min_strength":20}`
 
-fn set_bands(bands: [Str], ratio: Str = "2") -> Reply {
+fn set_bands(bands: [Text], ratio: Str = "2") -> Reply {
   lead().put("/bands", "\{\"signal_to_noise\":{ratio},\"bands\":[{bands.join(",")}]}")
 }
 
@@ -573,7 +573,7 @@ test "a token is shown once, and is never saved or logged" {
 fn post_mission(mission: Mission) -> Mission {
   (pipeline, ann) = (enroll("pipeline", "pipeline"), enroll("ann", "researcher"))
   setup = [
-    lead().put("/bands", json.encode(mission_scale())),
+    set_bands(bands_with([none; 3]).map(band => json.encode(band))),
     lead().put("/calendar", json.encode(mission.calendar())),
     set_counting(mission.searched_only),
     post_noise(pipeline, mission.readings().reversed().map(reading => json.encode(reading))),
@@ -581,9 +581,8 @@ fn post_mission(mission: Mission) -> Mission {
   ]
 
   expect setup.all(reply => reply.status() == 200)
-  wanted = mission.wanted_bands().map(band => json.encode(band))
-  expect set_bands([wanted.join(",")]).status()
-    == if mission.has_refused_ratios() { 400 } else { 200 }
+  wanted = bands_with(mission.wanted_ratios).map(band => json.encode(band))
+  expect set_bands(wanted).status() == if mission.has_refused_ratios() { 400 } else { 200 }
 
   for index, look in mission.searches {
     (start, end) = (time.format(at(look.start)), time.format(at(look.start + look.length)))
@@ -755,8 +754,7 @@ test "each limit in NOTES.md takes its last value and refuses the next" {
     ann = enroll("ann", "researcher")
     for extra, status in [200, 400] {
       bands = List.filled_by(32 + extra, i => "\{\"name\":\"b{i}\",\"min_strength\":{i}}")
-      expect lead().put("/bands", "\{\"signal_to_noise\":2,\"bands\":[{bands.join(",")}]}").status()
-        == status
+      expect set_bands(bands).status() == status
       expect set_bands([small], ratio: ["0.001", "0.0011"][extra]).status() == status
       expect set_bands([small], ratio: ["1000000", "1000000.001"][extra]).status() == status
       for strength in [
@@ -941,11 +939,13 @@ test "two removals from one reading at once each take just their own time" {
   })
 }
 
-// The server saved this before a reading's length had a limit. It has `ten_calm_hours`, and
-// a reading from 1970 up to those ten hours.
-const old_data = embed "../test/old_data/"
+// Earlier releases saved these. The first has `ten_calm_hours` and a reading from 1970 up to them,
+// the second has `calm_then_windy`, and the third has `rising_noise`.
+const saved_before_length_limit = embed "../test/saved_before_length_limit/"
+const saved_before_searches = embed "../test/saved_before_searches/"
+const saved_before_own_ratios = embed "../test/saved_before_own_ratios/"
 
-fn with_old_data(scene: fn(), files: [(Str, [u8])] = old_data) {
+fn with_saved_data(files: [(Str, [u8])], scene: fn()) {
   scenarios.run(main, autostart: false, () => {
     for (name, contents) in files { scenarios.write_file("data/{name}", contents) }
     start(["LEAD_TOKEN={lead_token}"])
@@ -955,7 +955,7 @@ fn with_old_data(scene: fn(), files: [(Str, [u8])] = old_data) {
 
 test "a stored reading of decades still opens and counts, and can be trimmed to any length" {
   set_time_limit(120s)
-  with_old_data(() => {
+  with_saved_data(saved_before_length_limit, () => {
     pipeline = enroll("pipeline", "pipeline")
     expect figures()[0].0 == 1_767_261_600
     expect remove_noise(pipeline, "2000-01-01T00:00:00Z", "2000-01-02T00:00:00Z").int_at("removed")
@@ -1008,7 +1008,7 @@ test "a reading may last 31 days and no more, and an outage any time" {
 }
 
 test "a reading's length is judged after the future, and before a repeat or an overlap" {
-  with_old_data(() => {
+  with_saved_data(saved_before_length_limit, () => {
     pipeline = enroll("pipeline", "pipeline")
     for long in [noise_since("1970-01-01T00:00:00Z"), noise(5, 1000, 1)] {
       expect refusal(post_noise(pipeline, [long])) == "400 too_long readings[0]"
@@ -1367,11 +1367,8 @@ test "with the switch on and no searches, nothing counts" {
   })
 }
 
-// The server saved this before it had searches or the switch. It has `calm_then_windy`.
-const old_morning = embed "../test/old_morning/"
-
 test "the switch starts off in data that was saved before there was one" {
-  with_old_data(expect_switch_to_leave_out_everything, old_morning)
+  with_saved_data(saved_before_searches, expect_switch_to_leave_out_everything)
 }
 
 test "only the lead sets the switch, and has to say which way" {
@@ -1479,11 +1476,8 @@ test "a band whose ratio is left out or null follows the shared one" {
   })
 }
 
-// The server saved this before a band could have a ratio. It has `rising_noise`.
-const old_bands = embed "../test/old_bands/"
-
 test "bands that were saved before they could have ratios follow the shared one, until given one" {
-  with_old_data(files: old_bands, scene: () => {
+  with_saved_data(saved_before_own_ratios, () => {
     expect_just_the_shared_ratio()
     expect set_bands([with_ratio(small, "1.25"), large]).status() == 200
     kill()
@@ -1626,7 +1620,7 @@ test "a removal's window may last 31 days and no more, whether or not a reading 
 }
 
 test "a stored reading of decades doesn't excuse a longer window" {
-  with_old_data(() => {
+  with_saved_data(saved_before_length_limit, () => {
     pipeline = enroll("pipeline", "pipeline")
     expect refusal(remove_noise(pipeline, "1970-01-01T00:00:00Z", hour(-1))) == "400 too_long to"
     expect figures()[0].0 == 1_767_261_600
@@ -1856,14 +1850,10 @@ test "any ratios are either saved, or refused at their first clash" (wanted: [Ow
   set_time_limit(120s)
   with_server(() => {
     names = List.filled_by(wanted.size, band => "band{band}")
-    reply = set_bands([
-      List
-        .filled_by(wanted.size, band => {
-          plain = json.object().put("name", names[band]).put("min_strength", band + 1).finish()
-          with_ratio(plain, json.encode(wanted[band]))
-        })
-        .join(","),
-    ])
+    reply = set_bands(List.filled_by(wanted.size, band => {
+      plain = json.object().put("name", names[band]).put("min_strength", band + 1).finish()
+      with_ratio(plain, json.encode(wanted[band]))
+    }))
 
     for band in 1..wanted.size {
       if (band + 1) * (wanted[band - 1] else 2) >= band * (wanted[band] else 2) { continue }

@@ -150,23 +150,19 @@ pub fn Look.search(self) -> Search {
   if @is_retracted { retracted_search(standing) } else { standing }
 }
 
-pub fn mission_scale() -> Scale {
-  Scale {
-    signal_to_noise: 2,
-    bands: floors.map(floor => Band { name: "from{floor}", min_strength: Amplitude(floor) }),
-  }
-}
-
-pub fn Mission.wanted_bands(self) -> List<Band> {
-  plain = mission_scale().bands
-  List.filled_by(plain.size, band => {
-    Band { ..plain[band], signal_to_noise: @wanted_ratios[band].map(own => Ratio(own)) }
+// A band from each of the floors.
+pub fn bands_with(own_ratios: [OwnRatio?; 3]) -> List<Band> {
+  List.filled_by(floors.size, band => Band {
+    name: "from{floors[band]}",
+    min_strength: Amplitude(floors[band]),
+    signal_to_noise: own_ratios[band].map(own => Ratio(own)),
   })
 }
 
+// If the lead's ratios are refused, every band follows the shared one.
 pub fn Mission.scale(self) -> Scale {
-  if @has_refused_ratios() { return mission_scale() }
-  Scale { ..mission_scale(), bands: @wanted_bands() }
+  bands = bands_with(if @has_refused_ratios() { [none; 3] } else { @wanted_ratios })
+  Scale { signal_to_noise: Ratio(shared_ratio), bands }
 }
 
 pub fn Mission.calendar(self) -> Calendar {
