@@ -5,33 +5,29 @@ import tasks
 import time
 import server/access_test { Customer }
 import server/request_search
-import server/scenarios { Reply, TestClient, anonymous, as_user, kill, set_disk_fault, start, wait }
+import server/scenarios { Reply, TestClient, anonymous, kill, set_disk_fault, start, wait }
 import server/two_worlds
 import ./groups { Split }
 import ./helpers { at }
-import ./missions { Few, Length, Mission, OwnRatio, Second, bands_with, floors }
+import ./missions { Few, Length, Mission, OwnRatio, Second, floors }
 import ./spans { Reading, Span }
+import ./scenes/replies {
+  SentGroup, SentRate, SentReport, figures, has_hours, has_noise, pages_of, refusal, sent_report,
+}
+import ./scenes/requests {
+  AnyLevel, detect, detection_body, enroll, holder, hour, large, lead, lead_token, noise, period,
+  post_noise, post_outages, post_search, remove_noise, retract, search_body, set_bands,
+  set_calendar, set_counting, small, with_ratio, with_token,
+}
+import ./scenes/samples {
+  Team, calm_then_windy, detect_faint_quakes, five_calm_hours, post_mission, rising_noise, set_up,
+  ten_calm_hours,
+}
 
 with scenarios
 
-const lead_token = "the-lead's-test-token"
-
 fn with_server(scene: fn()) {
   scenarios.run(main, settings: ["LEAD_TOKEN={lead_token}"], scene)
-}
-
-fn with_token(name: Str, token: Str) -> TestClient {
-  as_user(name).with_header("authorization", "Bearer {token}")
-}
-
-fn lead() -> TestClient { with_token("lead", lead_token) }
-
-fn holder(name: Str, role: Str) -> Text {
-  json.object().put("name", name).put("role", role).finish()
-}
-
-fn enroll(name: Str, role: Str) -> TestClient {
-  with_token(name, lead().post("/keys", holder(name, role)).text_at("token"))
 }
 
 test "only the lead issues keys, and they outlast a crash" {
@@ -72,13 +68,6 @@ test "the lead lists keys in pages, and a revoked key stops working" {
   })
 }
 
-const small = `{"name":"small","min_strength":2}`
-const large = `{"name":"large","min_strength":20}`
-
-fn set_bands(bands: [Text], ratio: Str = "2") -> Reply {
-  lead().put("/bands", "\{\"signal_to_noise\":{ratio},\"bands\":[{bands.join(",")}]}")
-}
-
 test "the lead sets the bands, which have to be distinct and in order" {
   with_server(() => {
     guest = enroll("gil", "guest")
@@ -92,19 +81,6 @@ test "the lead sets the bands, which have to be distinct and in order" {
     expect set_bands([small], ratio: "0").status() == 400
     expect guest.get("/bands").text_at("bands.1.name") == "large"
   })
-}
-
-// The time that's this many hours into 2026.
-fn hour(n: Int) -> Text { time.format(Moment.from_seconds(1_767_225_600 + n * 3600)) }
-
-type AnyLevel = Decimal(6)  // Unlike an Amplitude, it may be one that the server refuses.
-
-fn noise(start: Int, end: Int, level: AnyLevel) -> Text {
-  json.object().put("start", hour(start)).put("end", hour(end)).put("level", level).finish()
-}
-
-fn post_noise(client: TestClient, readings: [Text]) -> Reply {
-  client.post("/noise", "\{\"readings\":[{readings.join(",")}]}")
 }
 
 test "a repeated reading is skipped, and a batch with an overlap is refused whole" {
@@ -157,14 +133,6 @@ test "of two overlapping readings that are sent at once, only one is kept" {
   })
 }
 
-fn period(start: Int, end: Int) -> Text {
-  json.object().put("start", hour(start)).put("end", hour(end)).finish()
-}
-
-fn post_outages(client: TestClient, outages: [Text]) -> Reply {
-  client.post("/outages", "\{\"outages\":[{outages.join(",")}]}")
-}
-
 test "outages may overlap or be planned, and each is removed by itself" {
   with_server(() => {
     pipeline = enroll("pipeline", "pipeline")
@@ -178,14 +146,6 @@ test "outages may overlap or be planned, and each is removed by itself" {
     expect pipeline.delete("/outages?start={hour(0)}&end={hour(9)}").status() == 204
     expect pipeline.get(window).json_at("items") == "[{period(5, 6)}]"
   })
-}
-
-fn detection_body(name: Str, when: Str, strength: AnyLevel) -> Text {
-  json.object().put("name", name).put("time", when).put("strength", strength).finish()
-}
-
-fn detect(client: TestClient, name: Str, at_hour: Int, strength: AnyLevel) -> Reply {
-  client.post("/detections", detection_body(name, hour(at_hour), strength))
 }
 
 test "a quake is in the catalog once, and the catalog is in order of time" {
@@ -259,15 +219,6 @@ test "a windy afternoon and an outage add neither time nor quakes" {
   })
 }
 
-// Each year is a dry day and then a dusty one.
-fn set_calendar(
-  day_seconds: Int,
-  seasons: Str = `[{"name":"dry","days":1},{"name":"dusty","days":1}]`,
-) -> Reply {
-  starts = "\"midnight\":\"{hour(0)}\",\"year_start\":\"{hour(0)}\""
-  lead().put("/calendar", "\{\"day_seconds\":{day_seconds},{starts},\"seasons\":{seasons}}")
-}
-
 test "the lead sets the day length and the seasons" {
   with_server(() => {
     guest = enroll("gil", "guest")
@@ -322,12 +273,6 @@ test "a split over too many local days is refused, and a shorter window isn't" {
     expect pipeline.get("/rates?by=hour&to={hour(1)}").status() == 200
     expect pipeline.get("/rates").status() == 200
   })
-}
-
-type EntryList = detections | searches
-
-fn retract(client: TestClient, list: EntryList, name: Str, reason: Str = "mistyped") -> Reply {
-  client.post("/{list.name}/{name}/retraction", json.object().put("reason", reason).finish())
 }
 
 test "a retracted detection leaves the rates, stays in the catalog and can be replaced" {
@@ -404,19 +349,6 @@ test "a window with no ends has everything, even a time that an offset puts befo
     _ = ann.post("/detections", detection_body("a", "0000-01-01T00:00:00+01:00", 5))
     expect figures("by=season_and_hour")[0] == (7200, 7200, 1, 0, 0.5)
   })
-}
-
-// Follows `next` to the end of a list, and returns one field of each item, a page at a time.
-fn pages_of(client: TestClient, query: Str, field: Str, after: Str = "") -> List<Text> {
-  var pages = List<Text>(), cursor = Text(after)
-  loop {
-    page = client.get("{query}&cursor={cursor}")
-    fields = List.filled_by(page.int_at("items.size"), i => page.text_at("items.{i}.{field}"))
-    pages.push(fields.join(" "))
-    if page.json_at("next") == "null" { return pages }
-    expect pages.size < 10  // A list that ignored its cursor would never end.
-    cursor = page.text_at("next")
-  }
 }
 
 test "paging gives each reading in the window once" {
@@ -567,62 +499,6 @@ test "a token is shown once, and is never saved or logged" {
       expect not scenarios.server_log(0).any(line => line.contains(secret))
     }
   })
-}
-
-// Posts a mission, and returns it without the quakes that are refused for repeating a time.
-fn post_mission(mission: Mission) -> Mission {
-  (pipeline, ann) = (enroll("pipeline", "pipeline"), enroll("ann", "researcher"))
-  setup = [
-    set_bands(bands_with([none; 3]).map(band => json.encode(band))),
-    lead().put("/calendar", json.encode(mission.calendar())),
-    set_counting(mission.searched_only),
-    post_noise(pipeline, mission.readings().reversed().map(reading => json.encode(reading))),
-    post_outages(pipeline, mission.outages.map(outage => json.encode(outage.span()))),
-  ]
-
-  expect setup.all(reply => reply.status() == 200)
-  wanted = bands_with(mission.wanted_ratios).map(band => json.encode(band))
-  expect set_bands(wanted).status() == if mission.has_refused_ratios() { 400 } else { 200 }
-
-  for index, look in mission.searches {
-    (start, end) = (time.format(at(look.start)), time.format(at(look.start + look.length)))
-    body = search_body("s{index}", start, end, AnyLevel(look.min_strength))
-    expect ann.post("/searches", body).status() == 201
-    if look.is_retracted { expect retract(ann, :searches, "s{index}").status() == 200 }
-  }
-
-  var posted = Mission { ..mission, quakes: [] }
-  for index, quake in mission.quakes {
-    body = detection_body("q{index}", time.format(at(quake.second)), AnyLevel(quake.strength))
-    reply = ann.post("/detections", body)
-    is_repeat = posted.quakes.any(other => other.second == quake.second and not other.is_retracted)
-    expect reply.status() == if is_repeat { 409 } else { 201 }
-    if is_repeat { continue }
-    if quake.is_retracted { expect retract(ann, :detections, "q{index}").status() == 200 }
-    posted.quakes.push(quake)
-  }
-
-  posted
-}
-
-// These are written out from README.md, so that a change to what's sent is noticed.
-data SentRate is Json {
-  band: Text,
-  min_strength: F64,
-  listening_seconds: F64,
-  unsearched_seconds: F64,
-  quakes: Int,
-  left_out: Int,
-  quakes_per_hour: F64?,
-}
-
-data SentGroup is Json { season: Text?, hour: Int?, bands: List<SentRate> }
-
-data SentReport is Json {
-  searched_only: Bool,
-  total: List<SentRate>,
-  below_bands: Int,
-  groups: List<SentGroup>,
 }
 
 fn expected_rates(mission: Mission, is_in_group: fn(Int) -> Bool) -> List<SentRate> {
@@ -778,70 +654,6 @@ test "each limit in NOTES.md takes its last value and refuses the next" {
   })
 }
 
-// The data that a test starts from. It's all on the first day of 2026.
-data Sample {
-  readings: List<(Int, Int, AnyLevel)>,  // from one hour to another, at a level
-  outages: List<(Int, Int)> = [],
-  quakes: List<(Text, Text, AnyLevel)>,  // a name, a time of day and a strength
-}
-
-const five_calm_hours = Sample { readings: [(0, 5, 0.5)], quakes: [("a", "02:00", 4)] }
-
-const ten_calm_hours = Sample {
-  readings: [(0, 10, 0.5)],
-  quakes: [("a", "02:00", 4), ("b", "08:00", 4)],
-}
-
-const calm_then_windy = Sample {
-  readings: [(0, 6, 0.5), (6, 10, 7.5)],
-  outages: [(1, 2)],
-  quakes: [
-    ("q0", "00:30", 4),
-    ("q3", "03:00", 4),
-    ("q4", "04:00", 30),
-    ("q5", "05:00", 4),
-    ("q8", "08:00", 30),
-  ],
-}
-
-const rising_noise = Sample {
-  readings: [(0, 2, 0.5), (2, 4, 1.6), (4, 6, 4), (6, 10, 7.5)],
-  outages: [(1, 2)],
-  quakes: [
-    ("q0", "00:30", 4),
-    ("q2", "02:30", 4),
-    ("q3", "03:30", 4),
-    ("q5", "05:00", 30),
-    ("q8", "08:00", 30),
-  ],
-}
-
-// Ann and Bo are researchers.
-data Team { pipeline: TestClient, ann: TestClient, bo: TestClient, guest: TestClient }
-
-// Posts the sample, with Ann as its quakes' author. The bands are `small` and `large`, at a ratio
-// of 2, and a year is one day of 24 hours, whose first season ends at 03:00.
-fn set_up(sample: Sample) -> Team {
-  (pipeline, ann) = (enroll("pipeline", "pipeline"), enroll("ann", "researcher"))
-  _ = set_bands([small, large])
-  _ = set_calendar(86_400, `[{"name":"early","days":0.125},{"name":"late","days":0.875}]`)
-  _ = post_noise(pipeline, sample.readings.map(((start, end, level)) => noise(start, end, level)))
-  _ = post_outages(pipeline, sample.outages.map(((start, end)) => period(start, end)))
-  for (name, time_of_day, strength) in sample.quakes {
-    _ = ann.post("/detections", detection_body(name, "2026-01-01T{time_of_day}:00Z", strength))
-  }
-
-  Team { pipeline, ann, bo: enroll("bo", "researcher"), guest: enroll("gil", "guest") }
-}
-
-fn remove_noise(client: TestClient, from: Str, to: Str) -> Reply {
-  client.delete("/noise?from={from}&to={to}")
-}
-
-fn has_noise(readings: [Text]) -> Bool {
-  lead().get("/noise").json_at("items") == "[{readings.join(",")}]"
-}
-
 test "removing the middle of a reading leaves both of its ends" {
   with_server(() => {
     pipeline = set_up(ten_calm_hours).pipeline
@@ -979,11 +791,6 @@ test "a stored reading of decades still opens and counts, and can be trimmed to 
 // A calm reading that ends where the ten hours begin.
 fn noise_since(start: Str) -> Text { noise(-1, 0, 0.5).replace(hour(-1), start) }
 
-// An error's status, code and field.
-fn refusal(reply: Reply) -> Text {
-  "{reply.status()} {reply.text_at("error")} {reply.text_at("field")}"
-}
-
 test "a reading that wrongly starts in 1970 is refused" {
   with_server(() => {
     pipeline = set_up(ten_calm_hours).pipeline
@@ -1106,15 +913,6 @@ test "every route refuses each name that it doesn't take, once it has let the ca
 
     expect scenarios.stored_rows() == before
   })
-}
-
-fn search_body(name: Str, start: Str, end: Str, min_strength: AnyLevel) -> Text {
-  span = json.object().put("name", name).put("start", start).put("end", end)
-  span.put("min_strength", min_strength).finish()
-}
-
-fn post_search(client: TestClient, name: Str, start: Int, end: Int, strength: AnyLevel) -> Reply {
-  client.post("/searches", search_body(name, hour(start), hour(end), strength))
 }
 
 test "a search is stored once, whoever repeats it, and its name is its own" {
@@ -1259,28 +1057,6 @@ test "a new key under an author's name may retract their searches only as a rese
   })
 }
 
-fn sent_report(query: Str = "") -> SentReport {
-  json.decode_strict<SentReport>(lead().get("/rates?{query}").body)
-}
-
-// A band's `listening_seconds`, `unsearched_seconds`, `quakes`, `left_out` and `quakes_per_hour`.
-type Figures = (F64, F64, Int, Int, F64?)
-
-// Each band's figures, in the total of the report for this query or in one of its groups.
-fn figures(query: Str = "", group: Int? = none) -> List<Figures> {
-  sent = sent_report(query)
-  rates = if group is some(index) { sent.groups[index].bands } else { sent.total }
-  rates.map(rate => {
-    (
-      rate.listening_seconds,
-      rate.unsearched_seconds,
-      rate.quakes,
-      rate.left_out,
-      rate.quakes_per_hour,
-    )
-  })
-}
-
 // `figures` reads the numbers' values, so this is where their written form is checked.
 test "every role is sent seconds to six places, a rate in full, and null for an unknown one" {
   with_server(() => {
@@ -1321,12 +1097,6 @@ test "a window has the searches that began up to 31 days before it" {
   })
 }
 
-// The whole of a list of intervals, as pairs of hours.
-fn has_hours(path: Str, hours: [(Int, Int)]) -> Bool {
-  items = hours.map(((start, end)) => period(start, end)).join(",")
-  lead().get(path).body == "\{\"items\":[{items}],\"next_from\":null}"
-}
-
 test "a guest pages through what's still to be searched" {
   with_server(() => {
     Team { ann, bo, guest, .. } = set_up(calm_then_windy)
@@ -1342,10 +1112,6 @@ test "a guest pages through what's still to be searched" {
     expect has_hours("/bands/large/unsearched", [(9, 10)])
     expect has_hours("/bands/large/intervals", [(0, 1), (2, 10)])
   })
-}
-
-fn set_counting(searched_only: Bool) -> Reply {
-  lead().put("/counting", json.object().put("searched_only", searched_only).finish())
 }
 
 fn expect_switch_to_leave_out_everything() {
@@ -1455,8 +1221,6 @@ test "a search vouches for noise that's posted later, and for an outage that's r
     expect figures()[0] == (18_000, 7200, 2, 1, 0.4)
   })
 }
-
-fn with_ratio(band: Str, ratio: Str) -> Text { band.replace("}", ",\"signal_to_noise\":{ratio}}") }
 
 const sent_small = `{"name":"small","min_strength":2.000000}`
 const sent_large = `{"name":"large","min_strength":20.000000}`
@@ -1627,10 +1391,6 @@ test "a stored reading of decades doesn't excuse a longer window" {
     expect remove_noise(pipeline, "2025-12-01T00:00:00Z", hour(0)).int_at("removed") == 1
     expect figures()[0].0 == 1_764_583_200
   })
-}
-
-fn detect_faint_quakes(ann: TestClient) {
-  _ = (detect(ann, "b", 3, 0.004), detect(ann, "c", 7, 1.999999), detect(ann, "d", 8, 2))
 }
 
 test "a report counts the window's quakes that are weaker than every band, heard or not" {
