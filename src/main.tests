@@ -3,19 +3,17 @@ import json { Json }
 import sim
 import tasks
 import time
-import server/access_test { Customer }
-import server/request_search
-import server/scenarios { Reply, TestClient, anonymous, kill, set_disk_fault, start, wait }
-import server/two_worlds
+import server/scenarios { Reply, TestClient, kill, start }
 import ./groups { Split }
 import ./helpers { at }
 import ./missions { Few, Length, Mission, OwnRatio, Second, floors }
 import ./spans { Reading, Span }
+import ./scenes/queries { names_taken }
 import ./scenes/replies {
   SentGroup, SentRate, SentReport, figures, has_hours, has_noise, pages_of, refusal, sent_report,
 }
 import ./scenes/requests {
-  AnyLevel, detect, detection_body, enroll, holder, hour, large, lead, lead_token, noise, period,
+  AnyLevel, detect, detection_body, enroll, hour, large, lead, lead_token, noise, period,
   post_noise, post_outages, post_search, remove_noise, retract, search_body, set_bands,
   set_calendar, set_counting, small, with_ratio, with_token,
 }
@@ -26,46 +24,8 @@ import ./scenes/samples {
 
 with scenarios
 
-fn with_server(scene: fn()) {
+pub fn with_server(scene: fn()) {
   scenarios.run(main, settings: ["LEAD_TOKEN={lead_token}"], scene)
-}
-
-test "only the lead issues keys, and they outlast a crash" {
-  with_server(() => {
-    ann = enroll("ann", "researcher")
-    kill()
-    start([])
-    expect ann.post("/keys", holder("bo", "guest")).status() == 403
-    expect anonymous().post("/keys", holder("bo", "guest")).status() == 401
-    expect with_token("eve", "a-token-nobody-issued").post("/keys", holder("bo", "guest")).status()
-      == 401
-  })
-}
-
-test "a key can't take a name that's in use, or the lead's role" {
-  with_server(() => {
-    _ = enroll("ann", "researcher")
-    expect lead().post("/keys", holder("ann", "guest")).status() == 409
-    expect lead().post("/keys", holder("lead", "guest")).status() == 409
-    expect lead().post("/keys", holder("bo", "lead")).status() == 400
-    expect lead().post("/keys", holder("b/o", "guest")).status() == 400
-  })
-}
-
-test "the lead lists keys in pages, and a revoked key stops working" {
-  with_server(() => {
-    (ann, _) = (enroll("ann", "researcher"), enroll("bo", "guest"))
-    first = lead().get("/keys?limit=1")
-    expect first.json_at("items") == `[{"name":"ann","role":"researcher"}]`
-    second = lead().get("/keys?cursor={first.text_at("next")}")
-    expect second.body == `{"items":[{"name":"bo","role":"guest"}],"next":null}`
-
-    expect ann.get("/keys").status() == 403
-    expect lead().delete("/keys/ann").status() == 204
-    expect lead().delete("/keys/ann").status() == 404
-    _ = enroll("ann", "researcher")
-    expect ann.get("/keys").status() == 401
-  })
 }
 
 test "the lead sets the bands, which have to be distinct and in order" {
@@ -292,53 +252,6 @@ test "a retracted detection leaves the rates, stays in the catalog and can be re
   })
 }
 
-// One team with a key for each role, and some data for each route to work on.
-fn set_up_customer(name: Str) -> Customer {
-  (pipeline, researcher) = (enroll("{name}-pipeline", "pipeline"), enroll(name, "researcher"))
-  (guest, leaver) = (enroll("{name}-guest", "guest"), enroll("{name}-leaver", "researcher"))
-  first = 10 * (access_test.names.find_where(each => each == name) else panic("an unknown team"))
-  _ = (set_bands([small, large]), set_calendar(88_775), set_counting(true))
-  _ = post_noise(pipeline, [noise(first, first + 4, 1), noise(first + 4, first + 5, 1)])
-  _ = remove_noise(pipeline, hour(first + 4), hour(first + 5))
-  _ = post_outages(pipeline, [period(first, first + 1)])
-  _ = pipeline.delete("/outages?start={hour(first)}&end={hour(first + 1)}")
-  _ = post_outages(pipeline, [period(first, first + 1)])  // so that the removal can be tried again
-  _ = (detect(researcher, "{name}-a", first + 2, 5), detect(researcher, "{name}-b", first + 3, 5))
-  _ = retract(researcher, :detections, "{name}-b")
-  _ = post_search(researcher, "{name}-a", first, first + 3, 2)
-  _ = post_search(researcher, "{name}-b", first, first + 4, 20)
-  _ = retract(researcher, :searches, "{name}-b")
-  _ = (guest.get("/bands/small/intervals"), guest.get("/bands/small/unsearched"))
-  _ = lead().delete("/keys/{name}-leaver")
-  Customer {
-    people: [lead(), pipeline, researcher, guest],
-    refused: [
-      (guest, "POST PUT DELETE /*"),
-      (guest, "/keys/*"),
-      (researcher, "POST PUT DELETE /* except /detections/* /searches/*"),
-      (researcher, "/keys/*"),
-      (pipeline, "POST PUT DELETE /* except /noise /outages"),
-      (pipeline, "/keys/*"),
-      (
-        lead(),
-        "POST DELETE /* except /keys/* /detections/:name/retraction /searches/:name/retraction",
-      ),
-      (leaver, "/* except /healthz"),
-    ],
-  }
-}
-
-// This finds every route by itself, including any that are added later.
-test "each role is refused whatever isn't its job" {
-  set_time_limit(5m)
-  access_test.run(with_server, set_up_customer, [:shared("/*")])
-}
-
-test "no sequence of requests breaks a rule or gets a 500" (seed: request_search.Seed) {
-  set_time_limit(5m)
-  request_search.run(with_server, seed, set_up_customer)
-}
-
 test "a window with no ends has everything, even a time that an offset puts before year 0" {
   with_server(() => {
     (pipeline, ann) = (enroll("pipeline", "pipeline"), enroll("ann", "researcher"))
@@ -398,30 +311,6 @@ test "a band's intervals are cut at both ends of the window" {
   })
 }
 
-test "a time may be five minutes ahead of the clock, and no more" {
-  with_server(() => {
-    (pipeline, ann) = (enroll("pipeline", "pipeline"), enroll("ann", "researcher"))
-    (lead_time, is_accepted) = each((299s, true), (301s, false))
-    moment = time.format(Clock.now() + lead_time)
-    reading = json.object().put("start", Clock.now() - 1h).put("end", moment).put("level", 1)
-    for reply in [
-      post_noise(pipeline, [reading.finish()]),
-      ann.post("/detections", detection_body("a", moment, 5)),
-      ann.post("/searches", search_body("a", time.format(Clock.now() - 1h), moment, 2)),
-    ] {
-      expect if is_accepted {
-        reply.status() < 300
-      } else {
-        reply.text_at("error") == "in_the_future"
-      }
-    }
-
-    for list in ["/noise", "/detections", "/searches"] {
-      expect ann.get(list).int_at("items.size") == Int(is_accepted)
-    }
-  })
-}
-
 test "a split is refused from exactly 200,000 local days of recorded time" {
   set_time_limit(120s)
   with_server(() => {
@@ -431,26 +320,6 @@ test "a split is refused from exactly 200,000 local days of recorded time" {
     _ = (post_noise(pipeline, readings), post_outages(pipeline, [period(5, 6)]))
     expect pipeline.get("/rates?by=season").text_at("error") == "too_many_days"
     expect pipeline.get("/rates?by=season&from=2026-01-01T00:00:00.000001Z").status() == 200
-  })
-}
-
-// Sign-in only sees what has reached the disk. So while the revocation is being saved, Ann's
-// request gets in, and it's `check_caller` that has to stop it.
-test "a key that's revoked while its request is running saves nothing" {
-  with_server(() => {
-    ann = enroll("ann", "researcher")
-    set_disk_fault(:slow(2s))
-    (revocation, reply) = tasks.all(
-      () => lead().delete("/keys/ann"),
-      () => {
-        wait(500ms)
-        detect(ann, "a", 1, 5)
-      },
-    )
-
-    expect revocation.status() == 204
-    expect reply.status() == 401 and reply.text_at("error") == "key_revoked"
-    expect lead().get("/detections").int_at("items.size") == 0
   })
 }
 
@@ -464,40 +333,6 @@ test "the server won't start without a lead's token of 16 bytes" {
     start(["LEAD_TOKEN=1234567890123456"])
     expect with_token("lead", "1234567890123456").get("/keys").status() == 200
     expect with_token("eve", "123456789012345").get("/keys").status() == 401
-  })
-}
-
-test "nobody but the lead can tell who else holds a key" {
-  set_time_limit(120s)
-  two_worlds.run(with_server, worlds => {
-    outsiders = ["guest", "researcher", "pipeline"].map(role => enroll(role, role))
-    _ = (set_bands([small]), set_calendar(88_775), detect(outsiders[1], "a", 1, 5))
-    _ = worlds.secretly(
-      owner: lead(),
-      outsiders: outsiders + [anonymous()],
-      () => lead().post("/keys", holder("reviewer", "guest")),
-    )
-
-    for outsider in outsiders + [anonymous()] { _ = post_noise(outsider, [noise(0, 2, 1)]) }
-  })
-}
-
-test "a token is shown once, and is never saved or logged" {
-  with_server(() => {
-    token = lead().post("/keys", holder("ann", "researcher")).text_at("token")
-    ann = with_token("ann", token)
-    replies = [
-      detect(ann, "a", 1, 5),
-      ann.get("/keys"),
-      lead().get("/keys"),
-      retract(lead(), :detections, "a"),
-    ]
-    expect scenarios.count_writes_containing("researcher") > 0  // so that the search below can work
-    for secret in [token, lead_token] {
-      expect not replies.any(reply => reply.contains(secret))
-      expect scenarios.count_writes_containing(secret) == 0
-      expect not scenarios.server_log(0).any(line => line.contains(secret))
-    }
   })
 }
 
@@ -625,35 +460,6 @@ test "a new key under an author's name may retract their detections only as a re
   })
 }
 
-test "each limit in NOTES.md takes its last value and refuses the next" {
-  with_server(() => {
-    ann = enroll("ann", "researcher")
-    for extra, status in [200, 400] {
-      bands = List.filled_by(32 + extra, i => "\{\"name\":\"b{i}\",\"min_strength\":{i}}")
-      expect set_bands(bands).status() == status
-      expect set_bands([small], ratio: ["0.001", "0.0011"][extra]).status() == status
-      expect set_bands([small], ratio: ["1000000", "1000000.001"][extra]).status() == status
-      for strength in [
-        ["0.000001", "0.0000011"][extra],
-        ["1000000000", "1000000000.000001"][extra],
-      ] {
-        expect set_bands(["\{\"name\":\"b\",\"min_strength\":{strength}}"]).status() == status
-      }
-
-      seasons = List.filled_by(24 + extra, i => "\{\"name\":\"s{i}\",\"days\":1}")
-      expect set_calendar(60, "[{seasons.join(",")}]").status() == status
-      expect set_calendar(50_000_000 + extra).status() == status
-      for days in [["0.1", "0.099"][extra], ["100000", "100000.001"][extra]] {
-        expect set_calendar(60, "[\{\"name\":\"s\",\"days\":{days}}]").status() == status
-      }
-
-      name = "n".repeat(64)
-      expect detect(ann, "n".repeat(64 + extra), extra, 5).status() == [201, 400][extra]
-      expect retract(ann, :detections, name, "r".repeat(1000 + extra)).status() == status
-    }
-  })
-}
-
 test "removing the middle of a reading leaves both of its ends" {
   with_server(() => {
     pipeline = set_up(ten_calm_hours).pipeline
@@ -753,11 +559,11 @@ test "two removals from one reading at once each take just their own time" {
 
 // Earlier releases saved these. The first has `ten_calm_hours` and a reading from 1970 up to them,
 // the second has `calm_then_windy`, and the third has `rising_noise`.
-const saved_before_length_limit = embed "../test/saved_before_length_limit/"
-const saved_before_searches = embed "../test/saved_before_searches/"
-const saved_before_own_ratios = embed "../test/saved_before_own_ratios/"
+pub const saved_before_length_limit = embed "../test/saved_before_length_limit/"
+pub const saved_before_searches = embed "../test/saved_before_searches/"
+pub const saved_before_own_ratios = embed "../test/saved_before_own_ratios/"
 
-fn with_saved_data(files: [(Str, [u8])], scene: fn()) {
+pub fn with_saved_data(files: [(Str, [u8])], scene: fn()) {
   scenarios.run(main, autostart: false, () => {
     for (name, contents) in files { scenarios.write_file("data/{name}", contents) }
     start(["LEAD_TOKEN={lead_token}"])
@@ -823,95 +629,6 @@ test "a reading's length is judged after the future, and before a repeat or an o
 
     expect refusal(post_noise(pipeline, [noise(5, 1_000_000, 1)]))
       == "400 in_the_future readings[0].end"
-  })
-}
-
-test "a misnamed window or option isn't answered as if it had been left out" {
-  with_server(() => {
-    guest = set_up(ten_calm_hours).guest
-    for (path, name) in [
-      ("/rates?start={hour(0)}&end={hour(4)}", "start"),
-      ("/rates?season=spring", "season"),
-      ("/rates?By=hour", "By"),
-      ("/rates?x", "x"),
-      ("/bands?limit=1", "limit"),
-      ("/bands/small/intervals?cursor=a", "cursor"),
-    ] {
-      expect refusal(guest.get(path)) == "400 bad_request {name}"
-    }
-
-    expect guest.get("/rates?").body == guest.get("/rates").body
-    expect figures()[0] == (36_000, 36_000, 2, 0, 0.2)
-    for window in ["from={hour(0)}&to={hour(4)}", "&%74o={hour(4)}&"] {
-      expect figures(window)[0] == (14_400, 14_400, 1, 0, 0.25)
-    }
-  })
-}
-
-test "a write with an option that it doesn't have changes nothing" {
-  with_server(() => {
-    Team { pipeline, ann, guest, .. } = set_up(ten_calm_hours)
-    dry_run = pipeline.delete("/noise?from={hour(0)}&to={hour(10)}&dry_run=true")
-    expect has_noise([noise(0, 10, 0.5)])
-    expect refusal(dry_run) == "400 bad_request dry_run"
-
-    detection = detection_body("c", hour(3), 4)
-    expect refusal(ann.post("/detections?force=1", detection)) == "400 bad_request force"
-    expect ann.get("/detections").int_at("items.size") == 2
-
-    expect anonymous().get("/healthz?x=1").status() == 200
-    expect anonymous().get("/rates?x=1").status() == 401
-    expect guest.get("/keys?x=1").status() == 403
-  })
-}
-
-// The query names that a route takes, from README.md. A new route takes none until it's added here.
-table names_taken(route: Str) -> Str {
-  "GET /rates"      => "from to by"
-  "GET /bands/:name/intervals" or "GET /bands/:name/unsearched" => "from to limit"
-  "GET /noise" or "GET /outages" or "GET /detections" or "GET /searches" => "from to limit cursor"
-  "GET /keys"       => "limit cursor"
-  "DELETE /noise"   => "from to"
-  "DELETE /outages" => "start end"
-  else              => ""
-}
-
-table roles_served(route: Str) -> Str {
-  "POST /noise" or "POST /outages" or "DELETE /noise" or "DELETE /outages" => "pipeline"
-  "POST /detections" or "POST /searches" => "researcher"
-  "POST /detections/:name/retraction" or "POST /searches/:name/retraction" => "researcher lead"
-  "PUT /bands" or "PUT /calendar" or "PUT /counting" => "lead"
-  "POST /keys" or "GET /keys" or "DELETE /keys/:name" => "lead"
-  else                                   => "guest researcher pipeline lead"
-}
-
-// The requests have no body and no right names, so the wrong name has to be what's reported first.
-test "every route refuses each name that it doesn't take, once it has let the caller in" {
-  set_time_limit(120s)
-  with_server(() => {
-    Team { pipeline, ann, guest, .. } = set_up(ten_calm_hours)
-    clients = [("guest", guest), ("researcher", ann), ("pipeline", pipeline), ("lead", lead())]
-    before = scenarios.stored_rows()
-    name = each("from", "to", "start", "end", "by", "limit", "cursor", "name", "From", "to.x")
-    for (method, pattern) in scenarios.served_routes() {
-      route = "{method} {pattern}"
-      if pattern == "/healthz" or names_taken(route).words().has(name) { continue }
-      for path in scenarios.fill_in_path(pattern, ["a", "gil", "small", "no.name"]) {
-        for target in ["{path}?{name}", "{path}?{name}={hour(1)}"] {
-          expect anonymous().call(method, target, "").status() == 401
-          for (role, client) in clients {
-            reply = client.call(method, target, "")
-            if roles_served(route).words().has(role) {
-              expect refusal(reply) == "400 bad_request {name}"
-            } else {
-              expect reply.status() == 403
-            }
-          }
-        }
-      }
-    }
-
-    expect scenarios.stored_rows() == before
   })
 }
 
