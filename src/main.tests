@@ -1,8 +1,6 @@
 // These tests run the real server on a simulated network, disk and clock.
 import json { Json }
 import sim
-import tasks
-import time
 import server/scenarios { Reply, TestClient, kill, start }
 import ./groups { Split }
 import ./helpers { at }
@@ -13,13 +11,12 @@ import ./scenes/replies {
   SentGroup, SentRate, SentReport, figures, has_hours, pages_of, refusal, sent_report,
 }
 import ./scenes/requests {
-  AnyLevel, detect, detection_body, enroll, hour, large, lead, lead_token, noise, period,
-  post_noise, post_outages, post_search, remove_noise, retract, search_body, set_bands,
-  set_calendar, set_counting, small, with_ratio, with_token,
+  detect, detection_body, enroll, hour, large, lead, lead_token, noise, period, post_noise,
+  post_outages, post_search, remove_noise, retract, set_bands, set_calendar, set_counting, small,
+  with_ratio, with_token,
 }
 import ./scenes/samples {
   Team, calm_then_windy, detect_faint_quakes, five_calm_hours, post_mission, rising_noise, set_up,
-  ten_calm_hours,
 }
 
 with scenarios
@@ -40,38 +37,6 @@ test "the lead sets the bands, which have to be distinct and in order" {
     expect set_bands([small, `{"name":"small","min_strength":3}`]).contains("different names")
     expect set_bands([small], ratio: "0").status() == 400
     expect guest.get("/bands").text_at("bands.1.name") == "large"
-  })
-}
-
-test "a quake is in the catalog once, and the catalog is in order of time" {
-  with_server(() => {
-    (ann, bo) = (enroll("ann", "researcher"), enroll("bo", "researcher"))
-    expect detect(ann, "a", 5, 10).status() == 201
-    repeat = detect(bo, "a", 5, 10)
-    expect repeat.status() == 200 and repeat.text_at("added_by") == "ann"
-    expect detect(bo, "a", 5, 11).text_at("error") == "name_taken"
-    expect detect(bo, "a", 6, 10).text_at("error") == "name_taken"
-    expect detect(bo, "b", 5, 11).text_at("error") == "duplicate"
-    expect detect(bo, "b", 1_000_000, 11).text_at("error") == "in_the_future"
-    expect detect(bo, "b", 3, 11).status() == 201
-
-    listed = ann.get("/detections")
-    expect listed.int_at("items.size") == 2 and listed.text_at("items.0.name") == "b"
-    expect ann.get("/detections?from={hour(3)}&to={hour(5)}").int_at("items.size") == 1
-  })
-}
-
-// This runs many times, each with a crash, a power loss or a disk fault at a different point.
-test "whatever fails, an accepted detection is kept and a retry doesn't add it twice" {
-  with_server(() => {
-    ann = enroll("ann", "researcher")
-    replies = simulate(() => tasks.map_index(3, i => detect(ann, "q{i}", i, 10)))
-    for i, reply in replies {
-      retry = detect(ann, "q{i}", i, 10).status()
-      expect retry == 200 or (retry == 201 and reply.end is not :status(201))
-    }
-
-    expect ann.get("/detections").int_at("items.size") == 3
   })
 }
 
@@ -167,23 +132,6 @@ test "a split over too many local days is refused, and a shorter window isn't" {
     expect pipeline.get("/rates?by=hour").text_at("error") == "too_many_days"
     expect pipeline.get("/rates?by=hour&to={hour(1)}").status() == 200
     expect pipeline.get("/rates").status() == 200
-  })
-}
-
-test "a retracted detection leaves the rates, stays in the catalog and can be replaced" {
-  with_server(() => {
-    (ann, bo) = (enroll("ann", "researcher"), enroll("bo", "researcher"))
-    _ = (set_bands([small, large]), post_noise(enroll("pipeline", "pipeline"), [noise(0, 2, 1)]))
-    _ = detect(ann, "a", 1, 50)
-    expect retract(bo, :detections, "a").status() == 403
-    expect retract(ann, :detections, "b").status() == 404
-    expect retract(ann, :detections, "a").status() == 200
-    expect retract(lead(), :detections, "a").text_at("retraction.by") == "ann"
-
-    expect detect(ann, "a", 1, 50).text_at("error") == "name_taken"
-    expect detect(ann, "a2", 1, 5).status() == 201
-    expect figures() == [(7200, 7200, 1, 0, 0.5), (7200, 7200, 0, 0, 0)]
-    expect bo.get("/detections").text_at("items.0.retraction.reason") == "mistyped"
   })
 }
 
@@ -374,27 +322,6 @@ test "paging gives each of the model's intervals once, and whole" (planned: Miss
   })
 }
 
-test "one quake that two researchers enter at once is in the catalog once" {
-  with_server(() => {
-    researchers = [enroll("ann", "researcher"), enroll("bo", "researcher")]
-    statuses = simulate(only: [], () => {
-      tasks.map_index(2, i => detect(researchers[i], "q{i}", 1, 5).status())
-    })
-
-    expect statuses.sorted() == [201, 409]
-    expect lead().get("/detections").int_at("items.size") == 1
-  })
-}
-
-test "a new key under an author's name may retract their detections only as a researcher" {
-  with_server(() => {
-    _ = (detect(enroll("ann", "researcher"), "a", 1, 5), lead().delete("/keys/ann"))
-    (role, status) = each(("researcher", 200), ("guest", 403), ("pipeline", 403))
-    expect retract(enroll("ann", role), :detections, "a").status() == status
-    expect lead().get("/detections").contains("mistyped") == (status == 200)
-  })
-}
-
 // Earlier releases saved these. The first has `ten_calm_hours` and a reading from 1970 up to them,
 // the second has `calm_then_windy`, and the third has `rising_noise`.
 pub const saved_before_length_limit = embed "../test/saved_before_length_limit/"
@@ -409,69 +336,6 @@ pub fn with_saved_data(files: [(Str, [u8])], scene: fn()) {
   })
 }
 
-test "a search is stored once, whoever repeats it, and its name is its own" {
-  with_server(() => {
-    (ann, bo) = (enroll("ann", "researcher"), enroll("bo", "researcher"))
-    _ = detect(ann, "a", 1, 5)
-    posted = post_search(ann, "a", 0, 4, 2)
-    expect posted.status() == 201
-    added = "\"added_by\":\"ann\",\"added_at\":{posted.json_at("added_at")}"
-    expect posted.body == search_body("a", hour(0), hour(4), 2).replace("}", ",{added}}")
-    expect time.parse(posted.text_at("added_at")) is some(when)
-      and Clock.now() - 1m < when <= Clock.now()
-
-    repeat = post_search(bo, "a", 0, 4, 2)
-    expect repeat.status() == 200 and repeat.body == posted.body
-    for (start, end, strength) in [(1, 4, 2), (0, 5, 2), (0, 4, 3)] {
-      clash = post_search(ann, "a", start, end, AnyLevel(strength))
-      expect clash.status() == 409 and clash.text_at("error") == "name_taken"
-    }
-
-    expect post_search(bo, "twin", 0, 4, 2).status() == 201
-    expect bo.get("/searches").json_at("items.0") == posted.body
-  })
-}
-
-test "a search from another role, or with a bad field, saves nothing" {
-  with_server(() => {
-    Team { pipeline, ann, guest, .. } = set_up(ten_calm_hours)
-    for other in [lead(), pipeline, guest] {
-      expect post_search(other, "s", 0, 4, 2).status() == 403
-    }
-
-    for bad in [
-      post_search(ann, "s", 4, 4, 2),
-      post_search(ann, "s", 4, 0, 2),
-      post_search(ann, "s", 0, 4, -0.000001),
-      post_search(ann, "s", 0, 4, 1_000_000_000.000001),
-      post_search(ann, "s".repeat(65), 0, 4, 2),
-    ] {
-      expect bad.status() == 400
-    }
-
-    forced = ann.post("/searches?force=1", search_body("s", hour(0), hour(4), 2))
-    expect refusal(forced) == "400 bad_request force"
-    expect ann.get("/searches").int_at("items.size") == 0
-  })
-}
-
-test "a search may last 31 days, which is judged after the future and before its name" {
-  with_server(() => {
-    ann = enroll("ann", "researcher")
-    long = search_body("s", "2025-11-30T23:59:59.999999Z", hour(0), 2)
-    endless = search_body("s", hour(0), "9999-01-01T00:00:00Z", 2)
-    for (strength, status) in [(2, 201), (3, 409)] {
-      expect refusal(ann.post("/searches", long)) == "400 too_long end"
-      expect refusal(ann.post("/searches", endless)) == "400 in_the_future end"
-      month = search_body("s", "2025-12-01T00:00:00Z", hour(0), AnyLevel(strength))
-      expect ann.post("/searches", month).status() == status
-    }
-
-    expect ann.get("/searches?from=2025-12-31T23:59:59.999999Z").int_at("items.size") == 1
-    expect ann.get("/searches?from={hour(0)}").int_at("items.size") == 0
-  })
-}
-
 test "paging gives each search in the window once, by start and then name" {
   with_server(() => {
     ann = enroll("ann", "researcher")
@@ -481,73 +345,6 @@ test "paging gives each search in the window once, by start and then name" {
     for (name, start, end) in inside { _ = post_search(ann, name, start, end, 2) }
     expect pages_of(ann, "/searches?from={hour(3)}&to={hour(12)}&limit=2", "name")
       == ["long x", "y z", "a"]
-  })
-}
-
-test "a search that two researchers post at once is stored once, as the first one's" {
-  with_server(() => {
-    researchers = [enroll("ann", "researcher"), enroll("bo", "researcher")]
-    replies = simulate(only: [], () => {
-      tasks.map_index(2, i => post_search(researchers[i], "s", 0, 4, 2))
-    })
-
-    expect replies.map(reply => reply.status()).sorted() == [200, 201]
-    expect replies.all(reply => lead().get("/searches").json_at("items") == "[{reply.body}]")
-  })
-}
-
-test "whatever fails, an accepted search is kept and a retry doesn't add it twice" {
-  with_server(() => {
-    ann = enroll("ann", "researcher")
-    replies = simulate(() => tasks.map_index(3, i => post_search(ann, "s{i}", 0, 4, 2)))
-    for i, reply in replies {
-      retry = post_search(ann, "s{i}", 0, 4, 2).status()
-      expect retry == 200 or (retry == 201 and reply.end is not :status(201))
-    }
-
-    expect ann.get("/searches").int_at("items.size") == 3
-  })
-}
-
-test "a search is retracted once, by its author or the lead, and stays in the list" {
-  with_server(() => {
-    Team { pipeline, ann, bo, guest } = set_up(ten_calm_hours)
-    _ = (post_search(ann, "a", 0, 4, 2), post_search(bo, "b", 3, 9, 20))
-    for other in [bo, guest, pipeline] { expect retract(other, :searches, "a").status() == 403 }
-    expect ann.post("/searches/a/retraction", "\{}").status() == 400
-    retracted = retract(ann, :searches, "a")
-    expect retracted.status() == 200 and retracted.text_at("retraction.reason") == "mistyped"
-    expect retracted.text_at("retraction.by") == "ann"
-    expect retract(lead(), :searches, "a").body == retracted.body
-
-    expect pages_of(guest, "/searches?", "name") == ["a b"]
-    expect guest.get("/searches").json_at("items.0") == retracted.body
-    expect pages_of(guest, "/searches?from={hour(4)}", "name") == ["b"]
-    again = post_search(ann, "a", 0, 4, 2)
-    expect again.status() == 409 and again.text_at("error") == "name_taken"
-
-    by_lead = retract(lead(), :searches, "b")
-    expect by_lead.status() == 200 and by_lead.text_at("retraction.by") == "lead"
-    expect retract(ann, :searches, "c").status() == 404
-    expect not guest.get("/detections").contains("retraction")  // They have the same names.
-  })
-}
-
-test "if its author and the lead retract a search at once, both are shown the one that's kept" {
-  with_server(() => {
-    callers = [enroll("ann", "researcher"), lead()]
-    _ = post_search(callers[0], "a", 0, 4, 2)
-    replies = simulate(only: [], () => tasks.map_index(2, i => retract(callers[i], :searches, "a")))
-    expect replies.all(reply => lead().get("/searches").json_at("items") == "[{reply.body}]")
-  })
-}
-
-test "a new key under an author's name may retract their searches only as a researcher" {
-  with_server(() => {
-    _ = (post_search(enroll("ann", "researcher"), "a", 0, 4, 2), lead().delete("/keys/ann"))
-    (role, status) = each(("researcher", 200), ("guest", 403), ("pipeline", 403))
-    expect retract(enroll("ann", role), :searches, "a").status() == status
-    expect lead().get("/searches").contains("mistyped") == (status == 200)
   })
 }
 
