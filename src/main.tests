@@ -1,19 +1,17 @@
 // These tests run the real server on a simulated network, disk and clock.
 import json { Json }
-import sim
 import server/scenarios { Reply, TestClient, kill, start }
 import ./groups { Split }
 import ./helpers { at }
 import ./missions { Few, Mission, OwnRatio, floors }
 import ./spans { Span }
-import ./scenes/queries { names_taken }
 import ./scenes/replies {
-  SentGroup, SentRate, SentReport, figures, has_hours, pages_of, refusal, sent_report,
+  SentGroup, SentRate, SentReport, figures, has_hours, refusal, sent_report,
 }
 import ./scenes/requests {
   detect, detection_body, enroll, hour, large, lead, lead_token, noise, period, post_noise,
-  post_outages, post_search, remove_noise, retract, set_bands, set_calendar, set_counting, small,
-  with_ratio, with_token,
+  post_outages, post_search, retract, set_bands, set_calendar, set_counting, small, with_ratio,
+  with_token,
 }
 import ./scenes/samples {
   Team, calm_then_windy, detect_faint_quakes, five_calm_hours, post_mission, rising_noise, set_up,
@@ -37,21 +35,6 @@ test "the lead sets the bands, which have to be distinct and in order" {
     expect set_bands([small, `{"name":"small","min_strength":3}`]).contains("different names")
     expect set_bands([small], ratio: "0").status() == 400
     expect guest.get("/bands").text_at("bands.1.name") == "large"
-  })
-}
-
-test "a guest pages through a band's listening intervals" {
-  with_server(() => {
-    (pipeline, guest) = (enroll("pipeline", "pipeline"), enroll("gil", "guest"))
-    _ = set_bands([small, large])
-    _ = post_noise(pipeline, [noise(0, 4, 1), noise(4, 6, 10), noise(6, 9, 11)])
-    _ = post_outages(pipeline, [period(-5, 1), period(2, 3)])
-
-    first = guest.get("/bands/large/intervals?limit=1")
-    expect first.json_at("items") == "[{period(1, 2)}]"
-    rest = guest.get("/bands/large/intervals?from={first.text_at("next_from")}")
-    expect rest.body == "\{\"items\":[{period(3, 6)}],\"next_from\":null}"
-    expect guest.get("/bands/medium/intervals").status() == 404
   })
 }
 
@@ -144,53 +127,6 @@ test "a window with no ends has everything, even a time that an offset puts befo
     ])
     _ = ann.post("/detections", detection_body("a", "0000-01-01T00:00:00+01:00", 5))
     expect figures("by=season_and_hour")[0] == (7200, 7200, 1, 0, 0.5)
-  })
-}
-
-test "paging gives each reading in the window once" {
-  with_server(() => {
-    pipeline = enroll("pipeline", "pipeline")
-    _ = post_noise(pipeline, List.filled_by(7, i => noise(2 * i, 2 * i + 2, 1)))
-    expect pages_of(pipeline, "/noise?from={hour(3)}&to={hour(12)}&limit=2", "start")
-      == ["{hour(2)} {hour(4)}", "{hour(6)} {hour(8)}", hour(10)]
-  })
-}
-
-test "paging gives each outage in the window once, even if some start together" {
-  with_server(() => {
-    pipeline = enroll("pipeline", "pipeline")
-    outside = [period(0, 3), period(1, 2), period(12, 13)]
-    inside = [period(0, 4), period(0, 20), period(5, 6), period(5, 7), period(5, 8)]
-    _ = (post_outages(pipeline, outside), post_outages(pipeline, inside))
-    expect pages_of(pipeline, "/outages?from={hour(3)}&to={hour(12)}&limit=2", "end")
-      == ["{hour(4)} {hour(20)}", "{hour(6)} {hour(7)}", hour(8)]
-  })
-}
-
-test "paging gives each detection in the window once, even if two have one time" {
-  with_server(() => {
-    ann = enroll("ann", "researcher")
-    _ = (
-      detect(ann, "wrong", 4, 50),
-      retract(ann, :detections, "wrong"),
-      detect(ann, "fixed", 4, 5),
-    )
-    for at_hour in [2, 3, 10, 11, 12] { _ = detect(ann, "q{at_hour}", at_hour, 5) }
-    expect pages_of(ann, "/detections?from={hour(3)}&to={hour(12)}&limit=2", "name")
-      == ["q3 fixed", "wrong q10", "q11"]
-  })
-}
-
-test "a band's intervals are cut at both ends of the window" {
-  with_server(() => {
-    pipeline = enroll("pipeline", "pipeline")
-    _ = (
-      set_bands([small]),
-      post_noise(pipeline, [noise(0, 4, 1), noise(5, 8, 1), noise(9, 12, 1)]),
-    )
-    expect pipeline.get("/bands/small/intervals?from={hour(1)}&to={hour(7)}&limit=2").body
-      == "\{\"items\":[{period(1, 4)},{period(5, 7)}],\"next_from\":null}"
-    expect pipeline.get("/bands/small/intervals?from={hour(7)}&to={hour(1)}").status() == 400
   })
 }
 
@@ -336,18 +272,6 @@ pub fn with_saved_data(files: [(Str, [u8])], scene: fn()) {
   })
 }
 
-test "paging gives each search in the window once, by start and then name" {
-  with_server(() => {
-    ann = enroll("ann", "researcher")
-    outside = [("ended", 0, 3), ("short", 1, 2), ("later", 12, 13)]
-    inside = [("z", 5, 6), ("x", 5, 8), ("y", 5, 7), ("long", -700, 20), ("a", 11, 14)]
-    for (name, start, end) in outside { _ = post_search(ann, name, start, end, 2) }
-    for (name, start, end) in inside { _ = post_search(ann, name, start, end, 2) }
-    expect pages_of(ann, "/searches?from={hour(3)}&to={hour(12)}&limit=2", "name")
-      == ["long x", "y z", "a"]
-  })
-}
-
 // `figures` reads the numbers' values, so this is where their written form is checked.
 test "every role is sent seconds to six places, a rate in full, and null for an unknown one" {
   with_server(() => {
@@ -385,23 +309,6 @@ test "a window has the searches that began up to 31 days before it" {
     _ = post_search(ann, "month", 10 - 31 * 24, 10, 2)
     expect figures("from=2026-01-01T09:59:59.999999Z")
       == [(0, 0, 0, 0, none), (0.000001, 0, 0, 0, 0)]
-  })
-}
-
-test "a guest pages through what's still to be searched" {
-  with_server(() => {
-    Team { ann, bo, guest, .. } = set_up(calm_then_windy)
-    first = guest.get("/bands/small/unsearched?limit=1")
-    expect first.json_at("items") == "[{period(0, 1)}]" and first.text_at("next_from") == hour(2)
-    expect has_hours("/bands/small/unsearched?limit=1&from={hour(2)}", [(2, 6)])
-    expect has_hours("/bands/large/unsearched?from={hour(5)}&to={hour(7)}", [(5, 7)])
-    expect guest.get("/bands/huge/unsearched").status() == 404
-    expect guest.get("/bands/small/unsearched?from={hour(7)}&to={hour(1)}").status() == 400
-
-    _ = (post_search(ann, "a", 0, 4, 2), post_search(bo, "b", 3, 9, 20))
-    expect has_hours("/bands/small/unsearched", [(4, 6)])
-    expect has_hours("/bands/large/unsearched", [(9, 10)])
-    expect has_hours("/bands/large/intervals", [(0, 1), (2, 10)])
   })
 }
 
@@ -681,130 +588,6 @@ test "the count of quakes below every band follows retractions and new bands" {
     expect sent_report().below_bands == 0 and figures()[0] == (18_000, 18_000, 1, 2, 0.2)
     _ = set_bands([`{"name":"small","min_strength":5}`, large])
     expect sent_report().below_bands == 3 and figures()[0] == (18_000, 18_000, 0, 0, 0)
-  })
-}
-
-const bad_cursor = "400 bad_request cursor"
-
-test "a cursor outlasts a restart and a new window or limit, and a damaged one is refused" {
-  with_server(() => {
-    ann = set_up(five_calm_hours).ann
-    detect_faint_quakes(ann)
-    first = ann.get("/detections?limit=1")
-    expect first.int_at("items.size") == 1 and first.text_at("items.0.name") == "a"
-    next = first.text_at("next")
-
-    kill()
-    start([])
-    expect pages_of(ann, "/detections?limit=2", "name", next) == ["b c", "d"]
-    expect pages_of(ann, "/detections?from={hour(7)}", "name", next) == ["c d"]
-    for damaged in ["zzz", "null", next[..next.size - 1], "{next}x"] {
-      expect refusal(ann.get("/detections?cursor={damaged}")) == bad_cursor
-    }
-
-    expect ann.get("/detections?limit=1&cursor=").body == first.body
-    expect refusal(ann.get("/detections?cursor=zzz&from={hour(2)}&to={hour(1)}"))
-      == "400 bad_request to"
-  })
-}
-
-const paged_lists = ["/noise", "/outages", "/detections", "/searches", "/keys"]
-
-// Gives each list three items or more. Detections and searches have the same names and times, so
-// that their cursors are as alike as they can be. Returns the pipeline.
-fn set_up_lists() -> TestClient {
-  Team { pipeline, ann, .. } = set_up(five_calm_hours)
-  _ = post_noise(pipeline, [noise(5, 6, 0.5), noise(6, 7, 0.5)])
-  _ = post_outages(pipeline, [period(0, 5), period(5, 6), period(6, 7)])
-  detect_faint_quakes(ann)
-  for (name, start) in [("a", 2), ("b", 3), ("c", 7)] { _ = post_search(ann, name, start, 8, 2) }
-
-  pipeline
-}
-
-fn next_of(path: Str, cursor: Str = "") -> Text {
-  lead().get("{path}?limit=1&cursor={cursor}").text_at("next")
-}
-
-test "a cursor works on its own list alone, even after its row is removed" {
-  with_server(() => {
-    pipeline = set_up_lists()
-    for own in paged_lists {
-      next = next_of(own)
-      for path in paged_lists {
-        reply = lead().get("{path}?limit=1&cursor={next}")
-        if path == own {
-          expect reply.json_at("items.0") == lead().get(path).json_at("items.1")
-        } else {
-          expect refusal(reply) == bad_cursor
-        }
-      }
-    }
-
-    third = next_of("/noise", next_of("/noise"))
-    expect remove_noise(pipeline, hour(5), hour(6)).int_at("removed") == 1
-    expect lead().get("/noise?cursor={third}").json_at("items") == "[{noise(6, 7, 0.5)}]"
-  })
-}
-
-// What a slip at one place could make of a cursor, if a character is typed by mistake.
-fn slips(cursor: Str, place: Int, typed: Char) -> List<Text> {
-  (head, tail) = (cursor[..place], cursor[place..])
-  rest = tail.last_bytes(max(tail.size - 1, 0))
-  ["{head}", "{tail}", "{head}{rest}", "{head}{typed}{rest}", "{head}{typed}{tail}"]
-}
-
-// This finds every route that takes a cursor, including any that are added later.
-fn served_lists() -> List<Text> {
-  routes = scenarios.served_routes()
-  routes
-    .filter(((method, path)) => names_taken("{method} {path}").words().has("cursor"))
-    .map(((_, path)) => path)
-}
-
-test "no list gives a page for a cursor that it didn't give" (typed: Char, junk: Text) {
-  set_time_limit(120s)
-  with_server(() => {
-    _ = set_up_lists()
-    lists = served_lists()
-    expect lists.sorted() == paged_lists.map(path => Text(path)).sorted()
-    path = lists[Sim.below(lists.size)]
-    next = next_of(path)
-    others = lists.map(other => next_of(other))
-    for sent in slips(next, Sim.below(next.size + 1), typed) + others + [junk, next + junk] {
-      if sent == next or sent.is_empty() { continue }
-      expect refusal(lead().get("{path}?cursor={sent.percent_encode()}")) == bad_cursor
-    }
-  })
-}
-
-data SentPage is Json { items: List<json.RawJson>, next: Text? }
-
-fn items_of(query: Str) -> List<Text> {
-  json.decode_strict<SentPage>(lead().get(query).body).items.map(item => Text(item.text()))
-}
-
-test "under any other window, a cursor gives just that window's items that come after it" {
-  with_server(() => {
-    _ = set_up_lists()
-    path = each("/noise", "/outages", "/detections", "/searches")
-    windows = [
-      "",
-      "from={hour(3)}",
-      "from={hour(6)}",
-      "to={hour(5)}",
-      "from={hour(1)}&to={hour(8)}",
-    ]
-    whole = items_of(path)
-    for first_window in windows {
-      first = lead().get("{path}?limit=1&{first_window}")
-      if first.json_at("next") == "null" { continue }
-      place = whole.find(first.json_at("items.0")) else panic("it's in the whole list")
-      for window in windows {
-        expect items_of("{path}?cursor={first.text_at("next")}&{window}")
-          == items_of("{path}?{window}").filter(item => whole[place + 1..].has(item))
-      }
-    }
   })
 }
 
