@@ -3,9 +3,12 @@ import tasks
 import time
 import server/scenarios
 import ../main { with_server }
-import ./replies { refusal }
-import ./requests { AnyLevel, detect, enroll, hour, lead, post_search, search_body }
-import ./samples { Team, set_up, ten_calm_hours }
+import ./replies { figures, refusal }
+import ./requests {
+  AnyLevel, EntryList, detect, detection_body, enroll, hour, lead, post_search, retract,
+  search_body,
+}
+import ./samples { Team, partly_searched, set_up, ten_calm_hours }
 
 with scenarios
 
@@ -24,6 +27,21 @@ test "a quake is in the catalog once, and the catalog is in order of time" {
     listed = ann.get("/detections")
     expect listed.int_at("items.size") == 2 and listed.text_at("items.0.name") == "b"
     expect ann.get("/detections?from={hour(3)}&to={hour(5)}").int_at("items.size") == 1
+  })
+}
+
+test "a quake's time is compared to the microsecond, however it's written" {
+  with_server(() => {
+    ann = set_up(partly_searched).ann
+    leap = ann.post("/detections", detection_body("b", "2025-12-31T23:59:60Z", 4))
+    expect leap.status() == 201 and leap.text_at("time") == "2026-01-01T00:00:00.000Z"
+    for taken in ["2026-01-01T01:00:00+01:00", "2026-01-01T02:00:00.0000009Z"] {
+      refused = ann.post("/detections", detection_body("c", taken, 4))
+      expect refused.status() == 409 and refused.text_at("error") == "duplicate"
+    }
+
+    next = ann.post("/detections", detection_body("c", "2026-01-01T02:00:00.000001Z", 4))
+    expect next.status() == 201 and figures()[0] == (18_000, 7200, 3, 0, 0.6)
   })
 }
 
@@ -138,5 +156,25 @@ test "whatever fails, an accepted search is kept and a retry doesn't add it twic
     }
 
     expect ann.get("/searches").int_at("items.size") == 3
+  })
+}
+
+test "a name that's taken is refused with the reason, and after a time in the future" {
+  with_server(() => {
+    Team { ann, bo, .. } = set_up(partly_searched)
+    (list, noun, body) = each(
+      (EntryList.detections, "detection", detection_body("a", hour(2), 5)),
+      (EntryList.searches, "search", search_body("a", hour(0), hour(3), 3)),
+    )
+
+    for standing in ["different", "retracted"] {
+      refused = bo.post("/{list.name}", body)
+      expect refused.status() == 409 and refused.text_at("error") == "name_taken"
+      expect refused.text_at("message") == "a {standing} {noun} has that name"
+      expect retract(ann, list, "a").status() == 200
+    }
+
+    early = bo.post("/{list.name}", body.replace("2026", "9999"))
+    expect early.status() == 400 and early.text_at("error") == "in_the_future"
   })
 }

@@ -3,8 +3,8 @@ import tasks
 import server/scenarios
 import ../main { saved_before_length_limit, with_saved_data, with_server }
 import ./replies { figures, refusal }
-import ./requests { enroll, hour, noise, period, post_noise, post_outages }
-import ./samples { set_up, ten_calm_hours }
+import ./requests { enroll, hour, noise, period, post_noise, post_outages, reading_body }
+import ./samples { partly_searched, set_up, ten_calm_hours }
 
 with scenarios
 
@@ -44,7 +44,7 @@ test "of two overlapping readings that are sent at once, only one is kept" {
 }
 
 // A calm reading that ends where the ten hours begin.
-fn noise_since(start: Str) -> Text { noise(-1, 0, 0.5).replace(hour(-1), start) }
+fn noise_since(start: Str) -> Text { reading_body(start, hour(0), "0.5") }
 
 test "a reading that wrongly starts in 1970 is refused" {
   with_server(() => {
@@ -78,6 +78,28 @@ test "a reading's length is judged after the future, and before a repeat or an o
 
     expect refusal(post_noise(pipeline, [noise(5, 1_000_000, 1)]))
       == "400 in_the_future readings[0].end"
+  })
+}
+
+test "a level with more than six decimal places is refused, however it's written" {
+  with_server(() => {
+    pipeline = set_up(partly_searched).pipeline
+    for level in ["2.5e-10", "0.30000000000000004", "0.0000011"] {
+      refused = post_noise(pipeline, [reading_body(hour(5), hour(6), level)])
+      expect refusal(refused) == "400 bad_request readings[0].level"
+    }
+
+    expect post_noise(pipeline, [reading_body(hour(5), hour(6), "1e-6")]).int_at("added") == 1
+    expect pipeline.get("/noise").json_at("items.1.level") == "0.000001"
+    expect figures()[0] == (21_600, 10_800, 1, 0, 1.0 / 6.0)
+  })
+}
+
+test "an empty batch adds nothing" {
+  with_server(() => {
+    pipeline = set_up(partly_searched).pipeline
+    expect post_noise(pipeline, []).body == `{"added":0}`
+    expect post_outages(pipeline, []).body == `{"added":0}`
   })
 }
 

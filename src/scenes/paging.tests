@@ -1,15 +1,16 @@
 // Lists, their pages and their cursors.
 import json { Json }
 import sim
+import time
 import server/scenarios { TestClient, kill, start }
 import ../main { with_server }
 import ./queries { names_taken }
 import ./replies { pages_of, refusal }
 import ./requests {
-  detect, enroll, hour, lead, noise, period, post_noise, post_outages, post_search, remove_noise,
-  retract,
+  detect, enroll, hour, lead, noise, period, post_noise, post_outages, post_search, reading_body,
+  remove_noise, retract,
 }
-import ./samples { Team, detect_faint_quakes, five_calm_hours, set_up }
+import ./samples { Team, detect_faint_quakes, five_calm_hours, partly_searched, set_up }
 
 with scenarios
 
@@ -56,6 +57,33 @@ test "paging gives each search in the window once, by start and then name" {
     for (name, start, end) in inside { _ = post_search(ann, name, start, end, 2) }
     expect pages_of(ann, "/searches?from={hour(3)}&to={hour(12)}&limit=2", "name")
       == ["long x", "y z", "a"]
+  })
+}
+
+test "a page has 1,000 items, unless its limit asks for up to 10,000" {
+  set_time_limit(120s)
+  with_server(() => {
+    pipeline = set_up(partly_searched).pipeline
+    first = time.parse(hour(6)) else panic("that's a time")
+    _ = post_noise(pipeline, List.filled_by(1000, i => {
+      reading_body("{first + 2s * i}", "{first + 2s * i + 1s}", "0.5")
+    }))
+
+    for (path, next) in [
+      ("/noise", "next"),
+      ("/bands/small/intervals", "next_from"),
+      ("/bands/small/unsearched", "next_from"),
+    ] {
+      page = pipeline.get(path)
+      expect page.int_at("items.size") == 1000 and page.json_at(next) != "null"
+      if next == "next_from" { expect page.text_at(next) == "2026-01-01T06:33:18.000Z" }
+
+      whole = pipeline.get("{path}?limit=10000")
+      expect whole.int_at("items.size") == 1001 and whole.json_at(next) == "null"
+      for limit in [0, 10_001] {
+        expect refusal(pipeline.get("{path}?limit={limit}")) == "400 bad_request limit"
+      }
+    }
   })
 }
 

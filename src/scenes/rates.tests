@@ -4,9 +4,11 @@ import ../main { with_server }
 import ./replies { figures, sent_report }
 import ./requests {
   detect, detection_body, enroll, hour, large, lead, noise, period, post_noise, post_outages,
-  retract, set_bands, set_calendar, set_counting, small,
+  reading_body, remove_noise, retract, set_bands, set_calendar, set_counting, small,
 }
-import ./samples { Team, calm_then_windy, detect_faint_quakes, five_calm_hours, set_up }
+import ./samples {
+  Team, calm_then_windy, detect_faint_quakes, five_calm_hours, partly_searched, set_up,
+}
 
 with scenarios
 
@@ -31,6 +33,34 @@ test "a windy afternoon and an outage add neither time nor quakes" {
 
     // No listening is an unknown rate, and listening without a quake is a rate of zero.
     expect figures("from={hour(8)}&to={hour(10)}") == [(0, 0, 0, 0, none), (7200, 7200, 0, 0, 0)]
+  })
+}
+
+test "a quake whose own signal is in the noise level is left out, until that's corrected" {
+  with_server(() => {
+    Team { pipeline, ann, .. } = set_up(partly_searched)
+    minute_end = "2026-01-01T05:01:00Z"
+    _ = post_noise(pipeline, [
+      reading_body(hour(5), minute_end, "15"),
+      reading_body(minute_end, hour(6), "0.5"),
+    ])
+    _ = detect(ann, "b", 5, 30)
+    expect figures()[1] == (21_540, 10_740, 0, 1, 0)
+
+    _ = remove_noise(pipeline, hour(5), minute_end)
+    _ = post_noise(pipeline, [reading_body(hour(5), minute_end, "0.5")])
+    expect figures()[1] == (21_600, 10_800, 1, 0, 1.0 / 6.0)
+  })
+}
+
+test "a band that starts from 0 listens only while there's no noise at all" {
+  with_server(() => {
+    Team { pipeline, ann, .. } = set_up(partly_searched)
+    _ = set_bands([`{"name":"small","min_strength":0}`, large])
+    _ = post_noise(pipeline, [noise(5, 6, 0), noise(6, 7, 0.000001)])
+    _ = ann.post("/detections", detection_body("b", "2026-01-01T05:30:00Z", 0))
+    expect figures() == [(3600, 3600, 1, 1, 1), (25_200, 14_400, 0, 0, 0)]
+    expect sent_report().below_bands == 0
   })
 }
 

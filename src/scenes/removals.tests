@@ -8,7 +8,7 @@ import ../missions { Length, Mission, Second }
 import ../spans { Reading, Span }
 import ./replies { SentReport, figures, has_noise, refusal }
 import ./requests { enroll, hour, noise, post_noise, remove_noise }
-import ./samples { Team, five_calm_hours, post_mission, set_up, ten_calm_hours }
+import ./samples { Team, five_calm_hours, partly_searched, post_mission, set_up, ten_calm_hours }
 
 with scenarios
 
@@ -62,6 +62,17 @@ test "a removal trims the readings at its ends, and counts each that lost time" 
     expect has_noise([noise(0, 8, 0.5), noise(13, 14, 1)])
     expect figures()[0] == (32_400, 32_400, 1, 1, 1.0 / 9.0)
     expect remove_noise(pipeline, hour(14), hour(15)).int_at("removed") == 0
+  })
+}
+
+test "removed noise comes back if it's posted again" {
+  with_server(() => {
+    pipeline = set_up(partly_searched).pipeline
+    expect figures()[0] == (18_000, 7200, 1, 0, 0.2)
+    _ = remove_noise(pipeline, hour(0), hour(5))
+    expect figures()[0] == (0, 0, 0, 1, none)
+    expect post_noise(pipeline, [noise(0, 5, 0.5)]).body == `{"added":1}`
+    expect figures()[0] == (18_000, 7200, 1, 0, 0.2)
   })
 }
 

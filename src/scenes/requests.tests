@@ -48,8 +48,13 @@ pub fn set_counting(searched_only: Bool) -> Reply {
   lead().put("/counting", json.object().put("searched_only", searched_only).finish())
 }
 
+// The level is sent just as it's written here.
+pub fn reading_body(start: Str, end: Str, level: Str) -> Text {
+  "\{\"start\":\"{start}\",\"end\":\"{end}\",\"level\":{level}}"
+}
+
 pub fn noise(start: Int, end: Int, level: AnyLevel) -> Text {
-  json.object().put("start", hour(start)).put("end", hour(end)).put("level", level).finish()
+  reading_body(hour(start), hour(end), level.text())
 }
 
 pub fn post_noise(client: TestClient, readings: [Text]) -> Reply {

@@ -2,11 +2,12 @@
 import tasks
 import server/scenarios
 import ../main { with_server }
-import ./replies { figures, pages_of }
+import ./replies { figures, pages_of, refusal }
 import ./requests {
-  detect, enroll, hour, large, lead, noise, post_noise, post_search, retract, set_bands, small,
+  EntryList, detect, enroll, hour, large, lead, noise, post_noise, post_search, retract, set_bands,
+  small,
 }
-import ./samples { Team, set_up, ten_calm_hours }
+import ./samples { Team, partly_searched, set_up, ten_calm_hours }
 
 with scenarios
 
@@ -66,6 +67,27 @@ test "a new key under an author's name may retract their searches only as a rese
     (role, status) = each(("researcher", 200), ("guest", 403), ("pipeline", 403))
     expect retract(enroll("ann", role), :searches, "a").status() == status
     expect lead().get("/searches").contains("mistyped") == (status == 200)
+  })
+}
+
+test "a retraction is judged by its reason, its name and then its caller, and the first one stands" {
+  with_server(() => {
+    Team { ann, bo, .. } = set_up(partly_searched)
+    (list, noun) = each((EntryList.detections, "detection"), (EntryList.searches, "search"))
+    for name in ["a", "z"] {
+      expect refusal(bo.post("/{list.name}/{name}/retraction", "\{}")) == "400 bad_request reason"
+    }
+
+    expect retract(bo, list, "z").status() == 404
+    refused = retract(bo, list, "a")
+    expect refused.status() == 403
+    expect refused.text_at("message") == "only its author or the lead may retract a {noun}"
+
+    expect retract(lead(), list, "a", "first").status() == 200
+    again = retract(ann, list, "a", "second")
+    expect again.status() == 200 and again.text_at("retraction.reason") == "first"
+    expect again.text_at("retraction.by") == "lead"
+    expect retract(bo, list, "a").status() == 403
   })
 }
 

@@ -6,17 +6,20 @@ import ../helpers { at }
 import ../missions { Mission, bands_with }
 import ./requests {
   AnyLevel, detect, detection_body, enroll, large, lead, noise, period, post_noise, post_outages,
-  retract, search_body, set_bands, set_calendar, set_counting, small,
+  post_search, retract, search_body, set_bands, set_calendar, set_counting, small,
 }
 
 // All of a sample is on the first day of 2026.
 pub data Sample {
   readings: List<(Int, Int, AnyLevel)>,  // from one hour to another, at a level
   outages: List<(Int, Int)> = [],
-  quakes: List<(Text, Text, AnyLevel)>,  // a name, a time of day and a strength
+  quakes: List<(Text, Text, AnyLevel)>,             // a name, a time of day and a strength
+  searches: List<(Text, Int, Int, AnyLevel)> = [],  // a name, two hours and a `min_strength`
 }
 
 pub const five_calm_hours = Sample { readings: [(0, 5, 0.5)], quakes: [("a", "02:00", 4)] }
+
+pub const partly_searched = Sample { ..five_calm_hours, searches: [("a", 0, 3, 2)] }
 
 pub const ten_calm_hours = Sample {
   readings: [(0, 10, 0.5)],
@@ -50,8 +53,8 @@ pub const rising_noise = Sample {
 // Ann and Bo are researchers.
 pub data Team { pipeline: TestClient, ann: TestClient, bo: TestClient, guest: TestClient }
 
-// Posts the sample, with Ann as its quakes' author. The bands are `small` and `large`, at a ratio
-// of 2, and a year is one day of 24 hours, whose first season ends at 03:00.
+// Posts the sample, with Ann as the author of its quakes and searches. The bands are `small` and
+// `large`, at a ratio of 2. A year is one day of 24 hours, whose first season ends at 03:00.
 pub fn set_up(sample: Sample) -> Team {
   (pipeline, ann) = (enroll("pipeline", "pipeline"), enroll("ann", "researcher"))
   _ = set_bands([small, large])
@@ -60,6 +63,10 @@ pub fn set_up(sample: Sample) -> Team {
   _ = post_outages(pipeline, sample.outages.map(((start, end)) => period(start, end)))
   for (name, time_of_day, strength) in sample.quakes {
     _ = ann.post("/detections", detection_body(name, "2026-01-01T{time_of_day}:00Z", strength))
+  }
+
+  for (name, start, end, min_strength) in sample.searches {
+    _ = post_search(ann, name, start, end, min_strength)
   }
 
   Team { pipeline, ann, bo: enroll("bo", "researcher"), guest: enroll("gil", "guest") }
