@@ -1,5 +1,6 @@
 import ./bands { Amplitude }
-import ./detections { Detection, Retraction }
+import ./detections { Detection }
+import ./retractions { Retraction }
 import ./searches { Search }
 import ./spans { Reading, Span }
 

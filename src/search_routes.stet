@@ -1,17 +1,14 @@
 // The researchers' record of what they've searched, which only grows.
-import error
-import format
 import json { Json }
 import server/http { Later, Request, Response, SignedIn }
 import server/verbs { Verbs }
 import ./access { Researcher }
 import ./bands { Amplitude }
-import ./detections { Retraction }
+import ./entries { Named, NewRetraction, named }
 import ./inputs { Window }
 import ./names { Name }
 import ./paging { Listing, Paging }
 import ./queries { NoQuery, Only }
-import ./retraction_requests { NewRetraction, check_query, not_theirs }
 import ./searches { Search, longest_search }
 import ./state { database }
 
@@ -21,10 +18,6 @@ pub fn add_routes(edit router: http.Router<Text>) {
   router.write("POST /searches/:name/retraction", retract)
 }
 
-data Entry is Json { name: Name, search: format.Flat<Search> }
-
-fn Entry.new(name: Name, search: Search) -> Entry { Entry { name, search: format.Flat(search) } }
-
 data NewSearch is Json { name: Name, start: Moment, end: Moment, min_strength: Amplitude }
   where start < end, "must end after it starts"
 
@@ -33,15 +26,9 @@ fn append(researcher: Researcher, _query: NoQuery, request: Request, new: NewSea
     inputs.refuse_future("end", new.end, tx.now)
     if new.end - new.start > longest_search { fail inputs.too_long("end") }
     if state.searches.get(new.name) is some(known) {
-      if known.retraction is not none {
-        fail error.conflict("a retracted search has that name", code: "name_taken")
-      }
-
-      if (known.start, known.end, known.min_strength) == (new.start, new.end, new.min_strength) {
-        return http.json_of(200, Entry(new.name, known))
-      }
-
-      fail error.conflict("a different search has that name", code: "name_taken")
+      has_same_values =
+        (known.start, known.end, known.min_strength) == (new.start, new.end, new.min_strength)
+      return entries.answer_reuse(new.name, known, has_same_values)
     }
 
     search = Search {
@@ -53,7 +40,7 @@ fn append(researcher: Researcher, _query: NoQuery, request: Request, new: NewSea
     }
 
     state.searches.insert(new.name, search)
-    http.json_of(201, Entry(new.name, search))
+    http.json_of(201, named(new.name, search))
   })
 }
 
@@ -63,11 +50,11 @@ fn list(
   request: Request,
   window: Window,
   paging: Paging,
-) -> Listing<Entry> {
+) -> Listing<Named<Search>> {
   span = window.span()
   database.read(request, state => {
     paging.page(:searches, state.searches_near(span), (name, search) => {
-      if search.end > span.start { some(Entry(name, search)) } else { none }
+      if search.end > span.start { some(named(name, search)) } else { none }
     })
   })
 }
@@ -79,17 +66,5 @@ fn retract(
   name: Later<Name>,
   new: Later<NewRetraction>,
 ) -> Response {
-  check_query(caller, query, "a search")
-  (key, reason) = (name.read(), new.read().reason)
-  database.write(request, caller, (state, tx) => {
-    var search = error.found(state.searches.get(key))
-    if not access.may_retract(tx, search.added_by) { fail not_theirs("a search") }
-
-    if search.retraction is none {
-      search.retraction = Retraction { reason, by: tx.user_id, at: tx.now }
-      state.searches.put(key, search)
-    }
-
-    http.json_of(200, Entry(key, search))
-  })
+  entries.retract<Search>(caller, query, request, name, new)
 }

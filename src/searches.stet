@@ -1,7 +1,7 @@
 // The time that researchers have been through for quakes.
 import json { Json }
 import ./bands { Amplitude, Scale }
-import ./detections { Retraction }
+import ./retractions { Retraction }
 
 pub const longest_search = 24h * 31
 

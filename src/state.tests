@@ -1,6 +1,7 @@
 // These tests break each rule in `State.rules` on purpose. The routes never do, so nothing else
 // would notice if a rule were weakened or removed.
 import ./helpers { at, quake, reading, retracted, retracted_search, search, span }
+import ./retractions { Retraction }
 
 // Returns the roles that the rules allow to make this edit.
 fn roles_allowed(before: State, make_edit: fn(edit State)) -> List<Role> {
@@ -110,7 +111,7 @@ test "only its author or the lead retracts a detection, and that can't be undone
 test "nobody retracts a detection in someone else's name" {
   var before = State {}
   before.detections.insert("q", quake(1, 5))
-  retraction = detections.Retraction { reason: "wind", by: "bo", at: at(0) }
+  retraction = Retraction { reason: "wind", by: "bo", at: at(0) }
   forged = Detection { ..quake(1, 5), retraction }
   expect roles_allowed(before, state => state.detections.put("q", forged)).is_empty()
 }
