@@ -128,7 +128,7 @@ Changes to the data:
 Ratios:
 - The check that `PUT /bands` uses refuses ratios exactly when they clash, which means that some level would be quiet enough for a band and not for the one just above it. It finds the weakest such pair, and otherwise passes the setting on unchanged. Two bands that both follow the shared ratio never clash. Turning that answer into the reply is only tested.
 
-The claims to read first are on `report` in src/reports.stet, and in `State.rules` in src/state.stet.
+The claims to read first are on `report` in src/reports.stet, and in `State.rules` in src/state/rules.stet.
 
 **Where the proofs stop:**
 - They begin at a request that has been read and signed in, and end at the reply's record, before it's JSON.
