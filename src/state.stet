@@ -11,6 +11,7 @@ import ./coverage { Coverage, TimeKind, any_vouches }
 import ./detections { Detection }
 import ./listening { Logbook }
 import ./names { Name }
+import ./retractions { Retraction }
 import ./searches { Search, longest_search }
 import ./spans { Reading, Span }
 

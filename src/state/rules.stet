@@ -20,91 +20,32 @@ pub State is saved_state.Stored {
     is_pipeline = tx.role == Role.pipeline.number
     noise_by_pipeline = readings.all_changes(before.readings, (_, _, _) => is_pipeline)
     tx.guard_rule("only the pipeline changes the noise readings", noise_by_pipeline)
-
-    are_apart = readings.all_changes(before.readings, (start, _, saved) => {
-      reading = saved else return true
-      start == reading.start and after.readings_during(reading.span()).limit(2).keys() == [start]
-    })
-
-    tx.guard_rule("readings never overlap", are_apart)
-
-    // Longer ones were once accepted, and what a removal leaves of one may still be longer.
-    are_short = readings.all_changes(before.readings, (_, _, saved) => {
-      reading = saved else return true
-      reading.end - reading.start <= 2_678_400s or before.contains(reading)
-    })
-
-    tx.guard_rule("a new reading lasts at most 31 days, or is part of an old one", are_short)
-
-    micros_lost = -readings.total_change(before.readings, reading => reading.micros())
-    tx.guard_rule("no change erases more than 31 days of noise", micros_lost <= 2_678_400_000_000)
+    guard_readings(before, after, edit tx)
 
     outages_by_pipeline = outages.all_changes(before.outages, (_, _, _) => is_pipeline)
     tx.guard_rule("only the pipeline changes the outages", outages_by_pipeline)
 
-    by_researchers = detections.all_changes(before.detections, (_, was, now) => {
-      was is not none or (tx.role == Role.researcher.number and now?.added_by == tx.user_id)
-    })
-
-    tx.guard_rule("only researchers append detections, in their own name", by_researchers)
-
-    none_rewritten = detections.all_changes(before.detections, (_, was, now) => {
-      original = was else return true
-      original.retraction is none
-        and now is some(edited)
-        and Detection { ..edited, retraction: none } == original
-    })
-
-    kept_detections = tx.keeps_rule("a detection is never removed or rewritten", none_rewritten)
-    proved require kept_detections
-
-    // This doesn't call `access.may_retract`, since a slip there would then be in the rule too.
-    rightly_retracted = detections.all_changes(before.detections, (_, _, now) => {
-      detection = now else return true
-      retraction = detection.retraction else return true
-      is_author = tx.role == Role.researcher.number and tx.user_id == detection.added_by
-      (is_lead or is_author) and retraction.by == tx.user_id
-    })
-
-    kept_retractions = tx.keeps_rule(
-      "only its author or the lead retracts a detection, in their own name",
-      rightly_retracted,
+    guard_entries(
+      before.detections,
+      detections,
+      edit tx,
+      author: detection => detection.added_by,
+      retraction: detection => detection.retraction,
+      as_appended: detection => Detection { ..detection, retraction: none },
     )
-    proved require kept_retractions
 
-    searches_by_researchers = searches.all_changes(before.searches, (_, was, now) => {
-      was is not none or (tx.role == Role.researcher.number and now?.added_by == tx.user_id)
-    })
-
-    tx.guard_rule("only researchers append searches, in their own name", searches_by_researchers)
-
-    no_search_rewritten = searches.all_changes(before.searches, (_, was, now) => {
-      original = was else return true
-      original.retraction is none
-        and now is some(edited)
-        and Search { ..edited, retraction: none } == original
-    })
-
-    kept_searches = tx.keeps_rule("a search is never removed or rewritten", no_search_rewritten)
-    proved require kept_searches
-
-    searches_rightly_retracted = searches.all_changes(before.searches, (_, _, now) => {
-      search = now else return true
-      retraction = search.retraction else return true
-      is_author = tx.role == Role.researcher.number and tx.user_id == search.added_by
-      (is_lead or is_author) and retraction.by == tx.user_id
-    })
-
-    kept_search_retractions = tx.keeps_rule(
-      "only its author or the lead retracts a search, in their own name",
-      searches_rightly_retracted,
+    guard_entries(
+      before.searches,
+      searches,
+      edit tx,
+      author: search => search.added_by,
+      retraction: search => search.retraction,
+      as_appended: search => Search { ..search, retraction: none },
     )
-    proved require kept_search_retractions
 
     // Only the tests that break a rule on purpose skip this (see package.stet).
     if not tx.skips_proof {
       proved require if before.is_valid() { after.is_valid() }
-      proved require if before.is_valid() { are_short }
     }
   }
 
@@ -115,6 +56,29 @@ pub State is saved_state.Stored {
   }
 }
 
+inline fn guard_readings(before: State, after: State, edit tx: Tx) {
+  are_apart = after.readings.all_changes(before.readings, (start, _, saved) => {
+    reading = saved else return true
+    start == reading.start and after.readings_during(reading.span()).limit(2).keys() == [start]
+  })
+
+  tx.guard_rule("readings never overlap", are_apart)
+
+  // Longer ones were once accepted, and what a removal leaves of one may still be longer.
+  are_short = after.readings.all_changes(before.readings, (_, _, saved) => {
+    reading = saved else return true
+    reading.end - reading.start <= 2_678_400s or before.contains(reading)
+  })
+
+  tx.guard_rule("a new reading lasts at most 31 days, or is part of an old one", are_short)
+  if not tx.skips_proof {
+    proved require if before.is_valid() { are_short }
+  }
+
+  micros_lost = -after.readings.total_change(before.readings, reading => reading.micros())
+  tx.guard_rule("no change erases more than 31 days of noise", micros_lost <= 2_678_400_000_000)
+}
+
 fn State.contains(self, piece: Reading) -> Bool {
   claim if @is_valid() { result == @has_reading_around(piece) }
 
@@ -122,4 +86,43 @@ fn State.contains(self, piece: Reading) -> Bool {
     and whole.start <= piece.start
     and piece.end <= whole.end
     and whole.level == piece.level
+}
+
+// The rules for a table of entries, which are detections or searches. They use neither
+// `entries.Entry` nor `access.may_retract`, since a slip there would then be in the rules too.
+inline fn guard_entries<T: Copy + Owned + Equal, By: store.Indexes<Name, T>>(
+  before: store.Table<Name, T, store.InMemory, By>,
+  after: store.Table<Name, T, store.InMemory, By>,
+  edit tx: Tx,
+  author: pure fn(T) -> Text,
+  retraction: pure fn(T) -> Retraction?,
+  as_appended: pure fn(T) -> T,
+) {
+  is_researcher = tx.role == Role.researcher.number
+  by_researchers = after.all_changes(before, (_, was, now) => {
+    was is not none or (is_researcher and now is some(entry) and author(entry) == tx.user_id)
+  })
+
+  tx.guard_rule("only researchers append entries, in their own name", by_researchers)
+
+  none_rewritten = after.all_changes(before, (_, was, now) => {
+    original = was else return true
+    retraction(original) is none and now is some(edited) and as_appended(edited) == original
+  })
+
+  kept_entries = tx.keeps_rule("an entry is never removed or rewritten", none_rewritten)
+  proved require kept_entries
+
+  rightly_retracted = after.all_changes(before, (_, _, now) => {
+    entry = now else return true
+    signed = retraction(entry) else return true
+    is_author = is_researcher and tx.user_id == author(entry)
+    (tx.role == Role.lead.number or is_author) and signed.by == tx.user_id
+  })
+
+  kept_retractions = tx.keeps_rule(
+    "only its author or the lead retracts an entry, in their own name",
+    rightly_retracted,
+  )
+  proved require kept_retractions
 }
