@@ -1,6 +1,5 @@
 // Works out which bands have been searched for, and when, from searches that may overlap.
 import ./bands { Scale }
-import ./listening { covers }
 import ./searches { Search }
 import ./spans { Span, moments, moments_join }
 
@@ -181,22 +180,6 @@ pub fn Coverage.allows(self, kind: TimeKind, band: Int, stretch: Stretch) -> Boo
     :listening => not @searched_only or stretch.is_searched(band)
     :unsearched => not stretch.is_searched(band)
   }
-}
-
-// The parts of the span where the searches, or the lack of them, rule out this kind of time.
-pub fn Coverage.excluded(self, kind: TimeKind, band: Int, span: Span) -> List<Span> {
-  claim every moment: Moment {
-    covers(result, moment) == (span.has(moment) and not @admits(kind, band, moment))
-  }
-
-  var parts = List<Span>(), cursor = span.start
-  while cursor < span.end {
-    stretch = @first_stretch(Span { start: cursor, end: span.end })
-    if not @allows(kind, band, stretch) { parts.push(Span { start: cursor, end: stretch.end }) }
-    cursor = stretch.end
-  }
-
-  parts
 }
 
 // A stretch adds either all of its length to a band's time of one kind, or none of it.

@@ -58,7 +58,7 @@ pub fn State.quakes_in(self, window: Span) -> List<Detection> {
 
 // The beginning of the window, cut short so that no more than about this many readings, or this
 // many outages, start in it.
-pub fn State.first_part(self, window: Span, rows: Int) -> Span {
+pub fn State.first_part_by_noise(self, window: Span, rows: Int) -> Span {
   require rows > 0
   claim result.start == window.start and result.end <= window.end
 
@@ -67,6 +67,16 @@ pub fn State.first_part(self, window: Span, rows: Int) -> Span {
   reading_cut = readings.get(rows - 1) else window.end
   outage_cut = outages.get(rows - 1)?.0 else window.end
   Span { start: window.start, end: min(reading_cut, outage_cut) }
+}
+
+// The beginning of the window, cut short so that no more than about this many searches start in it.
+pub fn State.first_part_by_searches(self, window: Span, rows: Int) -> Span {
+  require rows > 0
+  claim result.start == window.start and result.end <= window.end
+
+  later = @searches.all_by(it => it.start).after(window.start).before(window.end)
+  end = later.limit(rows).values().get(rows - 1)?.start else window.end
+  Span { start: window.start, end }
 }
 
 // Whether the logbook has all that's needed to say when a band could be heard in its window.
@@ -161,34 +171,4 @@ pub fn State.coverage(self, scale: Scale, window: Span) -> Coverage {
   }
 
   Coverage(near, scale, window, @searched_only)
-}
-
-// The beginning of the window, cut short so that no more than about this many searches start in
-// it, and as much of its coverage as this kind of time depends on.
-pub fn State.first_coverage(
-  self,
-  kind: TimeKind,
-  scale: Scale,
-  window: Span,
-  rows: Int,
-) -> (Span, Coverage) {
-  require rows > 0
-  claim result.0.start == window.start and result.0.end <= window.end
-  claim every band in 0..scale.bands.size {
-    every moment: Moment {
-      if result.0.has(moment) {
-        @has_time(kind, scale, band, moment)
-          == (@could_hear(scale, band, moment) and result.1.admits(kind, band, moment))
-      }
-    }
-  }
-
-  if kind is :listening and not @searched_only {
-    return (window, Coverage { stretches: [], searched_only: false })
-  }
-
-  later = @searches.all_by(it => it.start).after(window.start).before(window.end)
-  end = later.limit(rows).values().get(rows - 1)?.start else window.end
-  span = Span { start: window.start, end }
-  (span, @coverage(scale, span))
 }

@@ -1,5 +1,5 @@
 import tasks
-import ./bands { Band, Scale }
+import ./bands { Band }
 import ./helpers { at, reading, search, span }
 
 const scale = Scale { signal_to_noise: 2, bands: [Band { name: "small", min_strength: 2 }] }
