@@ -1,6 +1,7 @@
 // When each band was listening, and when it could have been heard but hasn't been searched for.
 import server/http { Request, SignedIn }
 import server/verbs { Verbs }
+import ./coverage { TimeKind }
 import ./inputs { Window }
 import ./intervals { Intervals, find_intervals }
 import ./names { Name }
@@ -10,14 +11,15 @@ import ./state { database }
 
 pub fn add_routes(edit router: http.Router<Text>) {
   router.with(inputs.report_options, group => {
-    group.read("GET /bands/:name/intervals", list_intervals)
-    group.read("GET /bands/:name/unsearched", list_unsearched)
+    group.read("GET /bands/:name/intervals", list)
+    group.read("GET /bands/:name/unsearched", list)
   })
 }
 
 data Limit is http.Query { limit: PageSize = 1000 }
 
-fn list_intervals(
+// `route` is the pattern that matched, and not the path as the caller spelled it.
+fn list(
   _: SignedIn<Text>,
   _query: Only<Window, Limit>,
   request: Request,
@@ -27,7 +29,7 @@ fn list_intervals(
 ) -> Intervals {
   claim if succeeds {
     any find_intervals(_, kind, band_name, asked, limit) returned found {
-      kind is :listening
+      (kind is :unsearched) == request.route().ends_with("/unsearched")
         and band_name == name
         and asked.start == window.from
         and asked.end == window.to
@@ -37,28 +39,6 @@ fn list_intervals(
   }
 
   span = window.span()
-  database.read(request, state => find_intervals(state, :listening, name, span, wanted.limit))
-}
-
-fn list_unsearched(
-  _: SignedIn<Text>,
-  _query: Only<Window, Limit>,
-  request: Request,
-  name: Name,
-  window: Window,
-  wanted: Limit,
-) -> Intervals {
-  claim if succeeds {
-    any find_intervals(_, kind, band_name, asked, limit) returned found {
-      kind is :unsearched
-        and band_name == name
-        and asked.start == window.from
-        and asked.end == window.to
-        and limit == wanted.limit
-        and result == found
-    }
-  }
-
-  span = window.span()
-  database.read(request, state => find_intervals(state, :unsearched, name, span, wanted.limit))
+  kind: TimeKind = if request.route().ends_with("/unsearched") { :unsearched } else { :listening }
+  database.read(request, state => find_intervals(state, kind, name, span, wanted.limit))
 }

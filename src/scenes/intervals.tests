@@ -5,7 +5,7 @@ import ./replies { has_hours }
 import ./requests {
   enroll, hour, large, noise, period, post_noise, post_outages, post_search, set_bands, small,
 }
-import ./samples { Team, calm_then_windy, set_up }
+import ./samples { Team, calm_then_windy, partly_searched, set_up }
 
 with scenarios
 
@@ -51,5 +51,13 @@ test "a guest pages through what's still to be searched" {
     expect has_hours("/bands/small/unsearched", [(4, 6)])
     expect has_hours("/bands/large/unsearched", [(9, 10)])
     expect has_hours("/bands/large/intervals", [(0, 1), (2, 10)])
+  })
+}
+
+test "a band that's named after one list still gets the other" {
+  with_server(() => {
+    _ = (set_up(partly_searched), set_bands([small.replace("small", "unsearched")]))
+    expect has_hours("/bands/unsearched/intervals", [(0, 5)])
+    expect has_hours("/bands/unsearched/unsearched", [(3, 5)])
   })
 }
