@@ -1,7 +1,7 @@
 // Works out which bands have been searched for, and when, from searches that may overlap.
 import ./bands { Scale }
 import ./searches { Search }
-import ./spans { Span, moments, moments_join }
+import ./spans { Span }
 
 // A time throughout which the same bands are searched for: `weakest_band` and all above it.
 pub data Stretch { start: Moment, end: Moment, weakest_band: Size? } where start < end
@@ -16,27 +16,12 @@ pub spec fn Stretch.has_band(self, band: Int) -> Bool {
   @weakest_band is some(weakest) and weakest <= band
 }
 
-// Time that's in no stretch isn't searched for any band. `searched_only` is the lead's switch.
-pub data Coverage { stretches: List<Stretch>, searched_only: Bool }
+// Time that's in no stretch isn't searched for any band.
+pub data Coverage { stretches: List<Stretch> }
   where every i in 1..stretches.size { stretches[i - 1].end <= stretches[i].start }
 
 pub spec fn Coverage.has(self, band: Int, moment: Moment) -> Bool {
   have_searched(@stretches, band, moment)
-}
-
-// A band has two kinds of time. Each is a part of the time when it could be heard.
-pub type TimeKind = listening | unsearched
-
-// Whether a moment at which the band could be heard is of this kind.
-pub spec fn Coverage.admits(self, kind: TimeKind, band: Int, moment: Moment) -> Bool {
-  match kind {
-    :listening => not @searched_only or @has(band, moment)
-    :unsearched => not @has(band, moment)
-  }
-}
-
-pub spec fn Coverage.micros(self, kind: TimeKind, band: Int, start: Moment, end: Moment) -> Int {
-  moments(start, end).count(moment => @admits(kind, band, moment))
 }
 
 spec fn have_searched(stretches: [Stretch], band: Int, moment: Moment) -> Bool {
@@ -50,14 +35,8 @@ pub spec fn any_vouches(searches: [Search], scale: Scale, band: Int, moment: Mom
 }
 
 // The cost grows with the number of searches and of bands, however much the searches overlap.
-pub fn Coverage.new(
-  searches: [Search],
-  scale: Scale,
-  window: Span,
-  searched_only: Bool,
-) -> Coverage {
+pub fn Coverage.new(searches: [Search], scale: Scale, window: Span) -> Coverage {
   require every i in 1..searches.size { searches[i - 1].start <= searches[i].start }
-  claim result.searched_only == searched_only
   claim every band in 0..scale.bands.size {
     every moment: Moment {
       result.has(band, moment)
@@ -106,7 +85,7 @@ pub fn Coverage.new(
     cursor = end
   }
 
-  Coverage { stretches, searched_only }
+  Coverage { stretches }
 }
 
 fn extend(edit searched_until: List<Moment>, search: Search, scale: Scale) {
@@ -172,37 +151,4 @@ fn Coverage.count_ended(self, moment: Moment, guess: Size) -> Size {
     and (guess == 0 or @stretches[guess - 1].end <= moment)
     and (guess == @stretches.size or moment < @stretches[guess].end)
   if is_right { guess } else { @stretches.partition_point(stretch => stretch.end <= moment) }
-}
-
-// Whether the time in which a band could be heard is of this kind, during one stretch.
-pub fn Coverage.allows(self, kind: TimeKind, band: Int, stretch: Stretch) -> Bool {
-  match kind {
-    :listening => not @searched_only or stretch.is_searched(band)
-    :unsearched => not stretch.is_searched(band)
-  }
-}
-
-// A stretch adds either all of its length to a band's time of one kind, or none of it.
-pub proof fn adds_all_or_none(
-  searched: Coverage,
-  kind: TimeKind,
-  band: Int,
-  start: Moment,
-  stretch: Stretch,
-) {
-  require start <= stretch.start, searched.is_even_in(stretch)
-  claim searched.micros(kind, band, start, stretch.end)
-    == searched.micros(kind, band, start, stretch.start)
-      + if searched.admits(kind, band, stretch.start) {
-        stretch.end.micros() - stretch.start.micros()
-      } else {
-        0
-      }
-
-  moments_join(start, stretch.start, stretch.end)
-
-  // Every moment of the stretch is judged as its first one is.
-  prove every moment in moments(stretch.start, stretch.end) {
-    searched.admits(kind, band, moment) == searched.admits(kind, band, stretch.start)
-  }
 }

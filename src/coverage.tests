@@ -6,14 +6,14 @@ const scale = Scale { signal_to_noise: 2, bands: bands_with([none; 3]) }
 
 test "a weak search inside a strong one, or a retracted one, ends nothing early" {
   searches = [search(0, 9, 7), search(2, 4, 2), search(3, 5, 4), retracted_search(search(6, 20, 0))]
-  coverage = Coverage(searches, scale, span(-1, 12), searched_only: true)
+  coverage = Coverage(searches, scale, span(-1, 12))
   weakest = List.filled_by(13, i => coverage.first_stretch(span(i - 1, 12)).weakest_band else 9)
   expect weakest == [9, 2, 2, 0, 0, 1, 2, 2, 2, 2, 9, 9, 9]
 }
 
 test "a search that's a millionth too strong for a band does nothing for it" {
   (strength, weakest) = each((bands.Amplitude(4), 1), (4.000001, 2))
-  coverage = Coverage([search(0, 9, strength)], scale, span(0, 9), searched_only: true)
+  coverage = Coverage([search(0, 9, strength)], scale, span(0, 9))
   expect coverage.first_stretch(span(0, 9)).weakest_band == weakest
 }
 
@@ -22,7 +22,7 @@ test "every stretch agrees with the model, and none outside the window is search
   guess: Size,
 ) {
   searches = mission.searches.map(each => each.search()).sorted_by(each => each.start)
-  coverage = Coverage(searches, mission.scale(), mission.window(), mission.searched_only)
+  coverage = Coverage(searches, mission.scale(), mission.window())
   for first in -70..190 {
     stretch = coverage.first_stretch(span(first, 190))
     var place = guess

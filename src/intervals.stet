@@ -7,7 +7,8 @@
 import error
 import json { Json }
 import ./bands { Scale }
-import ./coverage { Coverage, TimeKind }
+import ./conditions { TimeKind }
+import ./coverage { Coverage }
 import ./listening { are_apart, covers }
 import ./names { Name }
 import ./paging { PageSize }

@@ -1,7 +1,7 @@
 // When each band was listening, and when it could have been heard but hasn't been searched for.
 import server/http { Request, SignedIn }
 import server/verbs { Verbs }
-import ./coverage { TimeKind }
+import ./conditions { TimeKind }
 import ./inputs { Window }
 import ./intervals { Intervals, find_intervals }
 import ./names { Name }

@@ -1,137 +1,118 @@
 // Works out what goes into each band's rate.
 part proofs/rates
 
-import ./bands { Amplitude, Scale }
-import ./coverage { Coverage, TimeKind }
+import ./bands { Amplitude }
+import ./conditions { Conditions, TimeKind }
 import ./detections { Detection }
 import ./groups { Grouping, Scope }
-import ./listening { Logbook }
+import ./listening
 import ./spans { Reading, moments, moments_join }
 import ./tallies { Tallies }
 
 // What each band's tally has to be, said one microsecond and one detection at a time.
 pub spec fn are_right(
   tallies: Tallies,
-  logbook: Logbook,
-  searched: Coverage,
+  conditions: Conditions,
   detections: [Detection],
-  scale: Scale,
   scope: Scope,
 ) -> Bool {
-  tallies.bands.size == scale.bands.size
-    and has_right_time(tallies, logbook, searched, scale, scope)
-    and has_right_quakes(tallies, logbook, searched, detections, scale, scope)
+  tallies.bands.size == conditions.scale.bands.size
+    and has_right_time(tallies, conditions, scope)
+    and has_right_quakes(tallies, conditions, detections, scope)
 }
 
-spec fn has_right_time(
-  tallies: Tallies,
-  logbook: Logbook,
-  searched: Coverage,
-  scale: Scale,
-  scope: Scope,
-) -> Bool {
+spec fn has_right_time(tallies: Tallies, conditions: Conditions, scope: Scope) -> Bool {
   every band in 0..tallies.bands.size {
     every kind: TimeKind {
-      tallies.bands[band].micros(kind)
-        == micros_of(logbook, scale, Figure { searched, kind, band, scope })
+      tallies.bands[band].micros(kind) == Figure { conditions, kind, band, scope }.micros()
     }
   }
 }
 
 spec fn has_right_quakes(
   tallies: Tallies,
-  logbook: Logbook,
-  searched: Coverage,
+  conditions: Conditions,
   detections: [Detection],
-  scale: Scale,
   scope: Scope,
 ) -> Bool {
   every band in 0..tallies.bands.size {
-    tallies.bands[band].quakes == heard_quakes(detections, logbook, searched, scale, band, scope)
-      and tallies.bands[band].left_out
-        == unheard_quakes(detections, logbook, searched, scale, band, scope)
+    tallies.bands[band].quakes == heard_quakes(detections, conditions, band, scope)
+      and tallies.bands[band].left_out == unheard_quakes(detections, conditions, band, scope)
   }
 }
 
 // One length of time in a report. It has the moments that would go into it if they were quiet.
-pub spec data Figure { searched: Coverage, kind: TimeKind, band: Int, scope: Scope }
+pub spec data Figure { conditions: Conditions, kind: TimeKind, band: Int, scope: Scope }
 
 pub spec fn Figure.has(self, moment: Moment) -> Bool {
-  @scope.has(moment) and @searched.admits(@kind, @band, moment)
+  @scope.has(moment) and @conditions.admits(@kind, @band, moment)
 }
 
-pub spec fn micros_of(logbook: Logbook, scale: Scale, figure: Figure) -> Int {
-  moments(logbook.window.start, logbook.window.end)
-    .count(moment => figure.has(moment) and logbook.could_hear(scale, figure.band, moment))
+pub spec fn Figure.micros(self) -> Int {
+  window = @conditions.logbook.window
+  moments(window.start, window.end)
+    .count(moment => @has(moment) and @conditions.could_hear(@band, moment))
 }
 
 pub spec fn heard_quakes(
   detections: [Detection],
-  logbook: Logbook,
-  searched: Coverage,
-  scale: Scale,
+  conditions: Conditions,
   band: Int,
   scope: Scope,
 ) -> Int {
-  detections.count(
-    quake => scope.has(quake.time) and qualifies(quake, logbook, searched, scale, band)
-  )
+  detections.count(quake => scope.has(quake.time) and qualifies(quake, conditions, band))
 }
 
 pub spec fn unheard_quakes(
   detections: [Detection],
-  logbook: Logbook,
-  searched: Coverage,
-  scale: Scale,
+  conditions: Conditions,
   band: Int,
   scope: Scope,
 ) -> Int {
-  detections.count(
-    quake => scope.has(quake.time) and is_left_out(quake, logbook, searched, scale, band)
-  )
+  detections.count(quake => scope.has(quake.time) and is_left_out(quake, conditions, band))
 }
 
-pub spec fn is_left_out(
-  quake: Detection,
-  logbook: Logbook,
-  searched: Coverage,
-  scale: Scale,
-  band: Int,
-) -> Bool {
+pub spec fn is_left_out(quake: Detection, conditions: Conditions, band: Int) -> Bool {
   quake.retraction is none
-    and scale.is_in_band(band, quake.strength)
-    and not was_listening(logbook, searched, scale, band, quake.time)
+    and conditions.scale.is_in_band(band, quake.strength)
+    and not conditions.was_listening(band, quake.time)
 }
 
-pub fn tally(
-  logbook: Logbook,
-  searched: Coverage,
-  detections: [Detection],
-  scale: Scale,
-) -> Tallies {
-  claim are_right(result, logbook, searched, detections, scale, :total)
-  claim result.bands.size == scale.bands.size
-  claim every band in 0..scale.bands.size {
-    result.bands[band].listening_micros == quiet_micros(logbook.recorded(), searched, scale, band)
+pub fn tally(conditions: Conditions, detections: [Detection]) -> Tallies {
+  claim are_right(result, conditions, detections, :total)
+  claim result.bands.size == conditions.scale.bands.size
+  claim every band in 0..conditions.scale.bands.size {
+    result.bands[band].listening_micros
+      == quiet_micros(conditions.logbook.recorded(), conditions, band)
   }
 
-  claim every band in 0..scale.bands.size {
-    result.bands[band].quakes
-      == detections.count(quake => qualifies(quake, logbook, searched, scale, band))
+  claim every band in 0..conditions.scale.bands.size {
+    result.bands[band].quakes == detections.count(quake => qualifies(quake, conditions, band))
   }
 
-  pieces = logbook.recorded()
-  var total = Tallies(scale), place: Size = 0
-  for piece in pieces { total.add_time(scale, searched, piece, edit place) }
+  pieces = conditions.logbook.recorded()
+  var total = Tallies(conditions.scale), place: Size = 0
+  for done, piece in pieces {
+    invariant total.bands.size == conditions.scale.bands.size
+    invariant has_time_of(total, pieces[..done], conditions, :total)
+    invariant every band in 0..conditions.scale.bands.size {
+      total.bands[band].listening_micros == quiet_micros(pieces[..done], conditions, band)
+    }
 
-  proof pieces_make_listening_time(total, pieces, logbook, searched, scale, :total)
+    total.add_time(conditions, piece, edit place)
+  }
+
+  proof pieces_make_listening_time(total, pieces, conditions, :total)
   for done, quake in detections {
-    invariant are_right(total, logbook, searched, detections[..done], scale, :total)
+    invariant are_right(total, conditions, detections[..done], :total)
+    invariant every band in 0..conditions.scale.bands.size {
+      total.bands[band].listening_micros == quiet_micros(pieces, conditions, band)
+    }
 
     if quake.retraction is not none { continue }
     noise = listening.level_at(pieces, quake.time)
-    proof noise_decides_hearing(logbook, scale, quake.time, noise)
-    total.add_quake(scale, searched, quake, noise)
+    proof noise_decides_hearing(conditions, quake.time, noise)
+    total.add_quake(conditions, quake, noise)
   }
 
   total
@@ -139,94 +120,71 @@ pub fn tally(
 
 // The same as `tally`, but for each group. No time and no quake is lost or counted twice.
 pub fn tally_groups(
-  logbook: Logbook,
-  searched: Coverage,
+  conditions: Conditions,
   detections: [Detection],
-  scale: Scale,
   grouping: Grouping,
 ) -> List<Tallies> {
-  claim result.size == grouping.size() and have_every_band(result, scale)
+  claim result.size == grouping.size() and have_every_band(result, conditions)
   claim every group in 0..result.size {
-    are_right(result[group], logbook, searched, detections, scale, :group(grouping, group))
+    are_right(result[group], conditions, detections, :group(grouping, group))
   }
 
-  claim every band in 0..scale.bands.size {
-    total_micros(result, band) == quiet_micros(logbook.recorded(), searched, scale, band)
+  claim every band in 0..conditions.scale.bands.size {
+    total_micros(result, band) == quiet_micros(conditions.logbook.recorded(), conditions, band)
   }
 
-  claim every band in 0..scale.bands.size {
-    total_quakes(result, band)
-      == detections.count(quake => qualifies(quake, logbook, searched, scale, band))
+  claim every band in 0..conditions.scale.bands.size {
+    total_quakes(result, band) == detections.count(quake => qualifies(quake, conditions, band))
   }
 
-  pieces = logbook.recorded()
-  var groups = List.filled(grouping.size(), Tallies(scale)), place: Size = 0
+  pieces = conditions.logbook.recorded()
+  var groups = List.filled(grouping.size(), Tallies(conditions.scale)), place: Size = 0
   for done, piece in pieces {
-    invariant groups.size == grouping.size() and have_every_band(groups, scale)
-    invariant every band in 0..scale.bands.size {
-      total_micros(groups, band) == quiet_micros(pieces[..done], searched, scale, band)
+    invariant groups.size == grouping.size() and have_every_band(groups, conditions)
+    invariant every band in 0..conditions.scale.bands.size {
+      total_micros(groups, band) == quiet_micros(pieces[..done], conditions, band)
         and total_quakes(groups, band) == 0
     }
 
     invariant every group in 0..groups.size {
-      has_time_of(groups[group], pieces[..done], searched, scale, :group(grouping, group))
+      has_time_of(groups[group], pieces[..done], conditions, :group(grouping, group))
     }
 
-    spread(edit groups, piece, searched, scale, grouping, edit place)
+    spread(edit groups, piece, conditions, grouping, edit place)
   }
 
   prove every group in 0..groups.size {
-    are_right(groups[group], logbook, searched, [], scale, :group(grouping, group))
+    are_right(groups[group], conditions, [], :group(grouping, group))
   } by {
-    pieces_make_listening_time(
-      groups[group],
-      pieces,
-      logbook,
-      searched,
-      scale,
-      :group(grouping, group),
-    )
+    pieces_make_listening_time(groups[group], pieces, conditions, :group(grouping, group))
   }
 
   for done, quake in detections {
-    invariant groups.size == grouping.size() and have_every_band(groups, scale)
-    invariant every band in 0..scale.bands.size {
-      total_micros(groups, band) == quiet_micros(pieces, searched, scale, band)
+    invariant groups.size == grouping.size() and have_every_band(groups, conditions)
+    invariant every band in 0..conditions.scale.bands.size {
+      total_micros(groups, band) == quiet_micros(pieces, conditions, band)
     }
 
-    invariant every band in 0..scale.bands.size {
+    invariant every band in 0..conditions.scale.bands.size {
       total_quakes(groups, band)
-        == detections[..done].count(each => qualifies(each, logbook, searched, scale, band))
+        == detections[..done].count(each => qualifies(each, conditions, band))
     }
 
     invariant every group in 0..groups.size {
-      are_right(
-        groups[group],
-        logbook,
-        searched,
-        detections[..done],
-        scale,
-        :group(grouping, group),
-      )
+      are_right(groups[group], conditions, detections[..done], :group(grouping, group))
     }
 
     if quake.retraction is not none { continue }
     noise = listening.level_at(pieces, quake.time)
-    proof noise_decides_hearing(logbook, scale, quake.time, noise)
+    proof noise_decides_hearing(conditions, quake.time, noise)
     own = grouping.group_at(quake.time).index
     spec before = groups
-    groups[own].add_quake(scale, searched, quake, noise)
+    groups[own].add_quake(conditions, quake, noise)
     prove every group in 0..groups.size {
-      are_right(
-        groups[group],
-        logbook,
-        searched,
-        detections[..done + 1],
-        scale,
-        :group(grouping, group),
-      )
+      are_right(groups[group], conditions, detections[..done + 1], :group(grouping, group))
     } by {
       cases group == own
+      one_more_quake(detections, done, conditions, :group(grouping, group))
     }
   }
 
@@ -237,20 +195,18 @@ pub fn tally_groups(
 fn spread(
   edit groups: List<Tallies>,
   piece: Reading,
-  searched: Coverage,
-  scale: Scale,
+  conditions: Conditions,
   grouping: Grouping,
   edit place: Size,
 ) {
-  proved require groups.size == grouping.size() and have_every_band(groups, scale)
-  claim groups.size == grouping.size() and have_every_band(groups, scale)
-  claim adds_time(old groups, groups, searched, scale, piece, piece.end)
+  proved require groups.size == grouping.size() and have_every_band(groups, conditions)
+  claim groups.size == grouping.size() and have_every_band(groups, conditions)
+  claim adds_time(old groups, groups, conditions, piece, piece.end)
   claim every group in 0..groups.size {
     gains_time(
       (old groups)[group],
       groups[group],
-      searched,
-      scale,
+      conditions,
       piece,
       piece.end,
       :group(grouping, group),
@@ -259,15 +215,14 @@ fn spread(
 
   var cursor = piece.start
   while cursor < piece.end {
-    invariant adds_time(old groups, groups, searched, scale, piece, cursor)
+    invariant adds_time(old groups, groups, conditions, piece, cursor)
 
     // Each group has been given just its own microseconds of the piece so far.
     invariant every index in 0..groups.size {
       gains_time(
         (old groups)[index],
         groups[index],
-        searched,
-        scale,
+        conditions,
         piece,
         cursor,
         :group(grouping, index),
@@ -279,22 +234,22 @@ fn spread(
     prove every index in 0..groups.size {
       every band: Int {
         every kind: TimeKind {
-          figure = Figure { searched, kind, band, scope: :group(grouping, index) }
+          figure = Figure { conditions, kind, band, scope: :group(grouping, index) }
           micros_in(piece.start, end, figure)
             == micros_in(piece.start, cursor, figure)
-              + if index == group.index { searched.micros(kind, band, cursor, end) } else { 0 }
+              + if index == group.index { conditions.micros(kind, band, cursor, end) } else { 0 }
         }
       }
     } by {
-      figure = Figure { searched, kind, band, scope: :group(grouping, index) }
+      figure = Figure { conditions, kind, band, scope: :group(grouping, index) }
       even_stretch(piece.start, cursor, end, figure, index == group.index)
     }
 
     part = Reading { start: cursor, end, level: piece.level }
     spec before = groups
-    groups[group.index].add_time(scale, searched, part, edit place)
-    prove adds_time(before, groups, searched, scale, part, end)
-    proof admitted_time_joins(searched, piece.start, cursor, end)
+    groups[group.index].add_time(conditions, part, edit place)
+    prove adds_time(before, groups, conditions, part, end)
+    proof admitted_time_joins(conditions, piece.start, cursor, end)
     cursor = end
   }
 }
@@ -303,14 +258,13 @@ fn spread(
 spec fn adds_time(
   before: [Tallies],
   after: [Tallies],
-  searched: Coverage,
-  scale: Scale,
+  conditions: Conditions,
   piece: Reading,
   end: Moment,
 ) -> Bool {
-  every band in 0..scale.bands.size {
-    added = if scale.is_quiet_for(band, piece.level) {
-      searched.micros(:listening, band, piece.start, end)
+  every band in 0..conditions.scale.bands.size {
+    added = if conditions.scale.is_quiet_for(band, piece.level) {
+      conditions.micros(:listening, band, piece.start, end)
     } else {
       0
     }
@@ -320,8 +274,8 @@ spec fn adds_time(
   }
 }
 
-spec fn have_every_band(groups: [Tallies], scale: Scale) -> Bool {
-  every group in groups { group.bands.size == scale.bands.size }
+spec fn have_every_band(groups: [Tallies], conditions: Conditions) -> Bool {
+  every group in groups { group.bands.size == conditions.scale.bands.size }
 }
 
 spec fn total_micros(groups: [Tallies], band: Int) -> Int {
@@ -332,32 +286,16 @@ spec fn total_quakes(groups: [Tallies], band: Int) -> Int {
   groups.sum(group => group.bands.get(band)?.quakes else 0)
 }
 
-spec fn quiet_micros(pieces: [Reading], searched: Coverage, scale: Scale, band: Int) -> Int {
-  pieces.sum(piece => if scale.is_quiet_for(band, piece.level) {
-    searched.micros(:listening, band, piece.start, piece.end)
+spec fn quiet_micros(pieces: [Reading], conditions: Conditions, band: Int) -> Int {
+  pieces.sum(piece => if conditions.scale.is_quiet_for(band, piece.level) {
+    conditions.micros(:listening, band, piece.start, piece.end)
   } else {
     0
   })
 }
 
-pub spec fn qualifies(
-  quake: Detection,
-  logbook: Logbook,
-  searched: Coverage,
-  scale: Scale,
-  band: Int,
-) -> Bool {
+pub spec fn qualifies(quake: Detection, conditions: Conditions, band: Int) -> Bool {
   quake.retraction is none
-    and scale.is_in_band(band, quake.strength)
-    and was_listening(logbook, searched, scale, band, quake.time)
-}
-
-spec fn was_listening(
-  logbook: Logbook,
-  searched: Coverage,
-  scale: Scale,
-  band: Int,
-  moment: Moment,
-) -> Bool {
-  logbook.could_hear(scale, band, moment) and searched.admits(:listening, band, moment)
+    and conditions.scale.is_in_band(band, quake.strength)
+    and conditions.was_listening(band, quake.time)
 }

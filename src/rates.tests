@@ -17,11 +17,10 @@ fn stored(mission: Mission) -> State {
 
 test "every total and every group agrees with the model" (mission: Mission, split: Split) {
   (state, window, scale) = (stored(mission), mission.window(), mission.scale())
-  (logbook, detections) = (state.logbook(window), state.quakes_in(window))
-  searched = state.coverage(scale, window)
+  (conditions, detections) = (state.conditions(scale, window), state.quakes_in(window))
   grouping = Grouping { calendar: mission.calendar(), split }
-  total = tally(logbook, searched, detections, scale)
-  groups = tally_groups(logbook, searched, detections, scale, grouping)
+  total = tally(conditions, detections)
+  groups = tally_groups(conditions, detections, grouping)
   for band in 0..floors.size {
     expect total.bands[band] == mission.expected(band, _ => true)
     for index, group in groups {

@@ -5,7 +5,7 @@ import error
 import json { Json }
 import ./bands { Amplitude, Scale }
 import ./calendar { Calendar }
-import ./coverage { Coverage, TimeKind }
+import ./conditions { Conditions, TimeKind }
 import ./detections { Detection }
 import ./groups { Grouping, Scope, Split }
 import ./listening { Logbook }
@@ -152,12 +152,11 @@ pub fn report(state: State, window: Span, by: Split?) -> Report {
   }
 
   scale = state.scale else fail error.conflict("the lead hasn't set the bands", code: "no_bands")
-  (logbook, detections) = (state.logbook(window), state.quakes_in(window))
-  searched = state.coverage(scale, window)
-  whole = rates.tally(logbook, searched, detections, scale)
+  (conditions, detections) = (state.conditions(scale, window), state.quakes_in(window))
+  whole = rates.tally(conditions, detections)
   total = band_rates(scale, whole)
   spec subject = Subject { state, scale, window, scope: :total }
-  proof fetched_rows_are_enough(subject, logbook, searched, detections, whole, total)
+  proof fetched_rows_are_enough(subject, conditions, detections, whole, total)
   below_bands = count_below_bands(detections, scale)
   proof every_quake_is_counted(subject, total)
   split = by
@@ -165,15 +164,15 @@ pub fn report(state: State, window: Span, by: Split?) -> Report {
 
   calendar = state.calendar
     else fail error.conflict("the lead hasn't set the day length", code: "no_calendar")
-  refuse_too_many_days(logbook, calendar)
+  refuse_too_many_days(conditions.logbook, calendar)
   grouping = Grouping { calendar, split }
-  tallies = rates.tally_groups(logbook, searched, detections, scale, grouping)
+  tallies = rates.tally_groups(conditions, detections, grouping)
   groups = labeled(scale, grouping, tallies)
   prove every index, group in groups {
     if state.is_valid() { group.is_right(state, scale, window, grouping, index) }
   } by {
     narrowed = Subject { ..subject, scope: :group(grouping, index) }
-    fetched_rows_are_enough(narrowed, logbook, searched, detections, tallies[index], group.bands)
+    fetched_rows_are_enough(narrowed, conditions, detections, tallies[index], group.bands)
   }
 
   Report { searched_only: state.searched_only, total, below_bands, groups }

@@ -7,7 +7,8 @@ import server/store
 import ./access { Role }
 import ./bands { Amplitude, Scale }
 import ./calendar { Calendar }
-import ./coverage { Coverage, TimeKind, any_vouches }
+import ./conditions { Conditions, TimeKind }
+import ./coverage { Coverage, any_vouches }
 import ./detections { Detection }
 import ./listening { Logbook }
 import ./names { Name }

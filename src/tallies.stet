@@ -1,6 +1,6 @@
 // Adds up quakes and listening time for every band, and divides one by the other.
 import ./bands { Amplitude, Scale }
-import ./coverage { Coverage, TimeKind, adds_all_or_none }
+import ./conditions { Conditions, TimeKind, adds_all_or_none }
 import ./detections { Detection }
 import ./spans { Reading, Span }
 
@@ -51,36 +51,30 @@ pub fn Tallies.new(scale: Scale) -> Tallies {
 }
 
 // Adds the time of a recorded piece to each band that could be heard in it.
-pub fn Tallies.add_time(
-  edit self,
-  scale: Scale,
-  searched: Coverage,
-  piece: Reading,
-  edit place: Size,
-) {
-  require @bands.size == scale.bands.size
-  claim gains_piece(old @bands, @bands, scale, searched, piece, piece.end)
+pub fn Tallies.add_time(edit self, conditions: Conditions, piece: Reading, edit place: Size) {
+  require @bands.size == conditions.scale.bands.size
+  claim gains_piece(old @bands, @bands, conditions, piece, piece.end)
 
-  drowned = scale.count_drowned(piece.level)
+  drowned = conditions.scale.count_drowned(piece.level)
   var cursor = piece.start
   while cursor < piece.end {
-    invariant gains_piece(old @bands, @bands, scale, searched, piece, cursor)
+    invariant gains_piece(old @bands, @bands, conditions, piece, cursor)
 
-    stretch = searched.next_stretch(Span { start: cursor, end: piece.end }, edit place)
+    stretch = conditions.coverage.next_stretch(Span { start: cursor, end: piece.end }, edit place)
     micros = stretch.end.micros() - cursor.micros()
     prove every band in 0..@bands.size {
       every kind: TimeKind {
-        searched.micros(kind, band, piece.start, stretch.end)
-          == searched.micros(kind, band, piece.start, cursor)
-            + if searched.admits(kind, band, cursor) { micros } else { 0 }
+        conditions.micros(kind, band, piece.start, stretch.end)
+          == conditions.micros(kind, band, piece.start, cursor)
+            + if conditions.admits(kind, band, cursor) { micros } else { 0 }
       }
     } by {
-      adds_all_or_none(searched, kind, band, piece.start, stretch)
+      adds_all_or_none(conditions, kind, band, piece.start, stretch)
     }
 
     for band in drowned..@bands.size {
-      if searched.allows(:listening, band, stretch) { @bands[band].listening_micros += micros }
-      if searched.allows(:unsearched, band, stretch) { @bands[band].unsearched_micros += micros }
+      if conditions.allows(:listening, band, stretch) { @bands[band].listening_micros += micros }
+      if conditions.allows(:unsearched, band, stretch) { @bands[band].unsearched_micros += micros }
     }
 
     cursor = stretch.end
@@ -91,8 +85,7 @@ pub fn Tallies.add_time(
 pub spec fn gains_piece(
   before: [Tally],
   after: [Tally],
-  scale: Scale,
-  searched: Coverage,
+  conditions: Conditions,
   piece: Reading,
   end: Moment,
 ) -> Bool {
@@ -102,8 +95,8 @@ pub spec fn gains_piece(
       and every kind: TimeKind {
         after[band].micros(kind)
           == before[band].micros(kind)
-            + if scale.is_quiet_for(band, piece.level) {
-              searched.micros(kind, band, piece.start, end)
+            + if conditions.scale.is_quiet_for(band, piece.level) {
+              conditions.micros(kind, band, piece.start, end)
             } else {
               0
             }
@@ -112,33 +105,27 @@ pub spec fn gains_piece(
 }
 
 // `noise` is the level at the time of the quake, or none if nothing was being recorded.
-pub fn Tallies.add_quake(
-  edit self,
-  scale: Scale,
-  searched: Coverage,
-  quake: Detection,
-  noise: Amplitude?,
-) {
-  require @bands.size == scale.bands.size
+pub fn Tallies.add_quake(edit self, conditions: Conditions, quake: Detection, noise: Amplitude?) {
+  require @bands.size == conditions.scale.bands.size
   claim @bands.size == old @bands.size
   claim every band in 0..@bands.size {
     was = (old @bands)[band]
-    counts = scale.is_in_band(band, quake.strength)
+    is_its_band = conditions.scale.is_in_band(band, quake.strength)
+    counts = is_its_band
       and noise is some(level)
-      and scale.is_quiet_for(band, level)
-      and searched.admits(:listening, band, quake.time)
+      and conditions.scale.is_quiet_for(band, level)
+      and conditions.admits(:listening, band, quake.time)
     @bands[band].quakes == was.quakes + if counts { 1 } else { 0 }
-      and @bands[band].left_out
-        == was.left_out + if scale.is_in_band(band, quake.strength) and not counts { 1 } else { 0 }
+      and @bands[band].left_out == was.left_out + if is_its_band and not counts { 1 } else { 0 }
       and @bands[band].listening_micros == was.listening_micros
       and @bands[band].unsearched_micros == was.unsearched_micros
   }
 
-  band = scale.band_of(quake.strength) else return
-  stretch = searched.first_stretch(Span { start: quake.time, end: quake.time + 1us })
+  band = conditions.scale.band_of(quake.strength) else return
+  stretch = conditions.coverage.first_stretch(Span { start: quake.time, end: quake.time + 1us })
   if noise is some(level)
-      and scale.hears(band, level)
-      and searched.allows(:listening, band, stretch) {
+      and conditions.scale.hears(band, level)
+      and conditions.allows(:listening, band, stretch) {
     @bands[band].quakes += 1
   } else {
     @bands[band].left_out += 1

@@ -16,82 +16,71 @@ spec fn shows(sent: [BandRate], scale: Scale, counted: Tallies) -> Bool {
     }
 }
 
+// Whether the conditions say just what the stored rows do about the subject's window.
+spec fn Subject.is_under(self, conditions: Conditions) -> Bool {
+  conditions.logbook.window == @window
+    and identical(conditions.scale, @scale)
+    and conditions.searched_only == @state.searched_only
+    and @state.agrees_with(conditions.logbook, @scale)
+    and @state.is_covered_by(conditions.coverage, @scale, @window)
+}
+
+spec fn Subject.figure(self, conditions: Conditions, kind: TimeKind, band: Int) -> rates.Figure {
+  rates.Figure { conditions, kind, band, scope: @scope }
+}
+
 // Rates that are right for the rows that were fetched are right for all of the stored rows.
 proof fn fetched_rows_are_enough(
   subject: Subject,
-  logbook: Logbook,
-  searched: Coverage,
+  conditions: Conditions,
   detections: [Detection],
   counted: Tallies,
   sent: [BandRate],
 ) {
-  require logbook.window == subject.window,
-    subject.state.is_covered_by(searched, subject.scale, subject.window)
-  require if subject.state.is_valid() { subject.state.agrees_with(logbook, subject.scale) }
+  require if subject.state.is_valid() { subject.is_under(conditions) }
   require is_permutation(
     detections,
     subject.state.catalog().filter(quake => subject.window.has(quake.time)),
   )
-  require rates.are_right(counted, logbook, searched, detections, subject.scale, subject.scope),
+  require rates.are_right(counted, conditions, detections, subject.scope),
     shows(sent, subject.scale, counted)
   claim if subject.state.is_valid() { subject.has_rates(sent) }
 
   if not subject.state.is_valid() { return }
   prove every band in 0..sent.size {
     every kind: TimeKind {
-      subject.micros(kind, band) == rates.micros_of(logbook, subject.scale, rates.Figure {
-        searched,
-        kind,
-        band,
-        scope: subject.scope,
-      })
+      subject.micros(kind, band) == subject.figure(conditions, kind, band).micros()
     }
   } by {
-    same_time(subject, logbook, searched, band)
+    same_time(subject, conditions, band)
   }
 
   prove every band in 0..sent.size {
-    subject.quakes(band, true)
-        == rates.heard_quakes(detections, logbook, searched, subject.scale, band, subject.scope)
+    subject.quakes(band, true) == rates.heard_quakes(detections, conditions, band, subject.scope)
       and subject.quakes(band, false)
-        == rates.unheard_quakes(detections, logbook, searched, subject.scale, band, subject.scope)
+        == rates.unheard_quakes(detections, conditions, band, subject.scope)
   } by {
-    same_quakes(subject, logbook, searched, detections, band)
+    same_quakes(subject, conditions, detections, band)
   }
 }
 
-proof fn same_time(subject: Subject, logbook: Logbook, searched: Coverage, band: Int) {
-  require logbook.window == subject.window, subject.state.agrees_with(logbook, subject.scale)
-  require subject.state.is_covered_by(searched, subject.scale, subject.window),
-    0 <= band < subject.scale.bands.size
+proof fn same_time(subject: Subject, conditions: Conditions, band: Int) {
+  require subject.is_under(conditions), 0 <= band < subject.scale.bands.size
   claim every kind: TimeKind {
-    subject.micros(kind, band) == rates.micros_of(logbook, subject.scale, rates.Figure {
-      searched,
-      kind,
-      band,
-      scope: subject.scope,
-    })
+    subject.micros(kind, band) == subject.figure(conditions, kind, band).micros()
   }
 }
 
-proof fn same_quakes(
-  subject: Subject,
-  logbook: Logbook,
-  searched: Coverage,
-  detections: [Detection],
-  band: Int,
-) {
-  require logbook.window == subject.window, subject.state.agrees_with(logbook, subject.scale)
-  require subject.state.is_covered_by(searched, subject.scale, subject.window),
-    0 <= band < subject.scale.bands.size
+proof fn same_quakes(subject: Subject, conditions: Conditions, detections: [Detection], band: Int) {
+  require subject.is_under(conditions), 0 <= band < subject.scale.bands.size
   require is_permutation(
     detections,
     subject.state.catalog().filter(quake => subject.window.has(quake.time)),
   )
   claim subject.quakes(band, true)
-    == rates.heard_quakes(detections, logbook, searched, subject.scale, band, subject.scope)
+    == rates.heard_quakes(detections, conditions, band, subject.scope)
   claim subject.quakes(band, false)
-    == rates.unheard_quakes(detections, logbook, searched, subject.scale, band, subject.scope)
+    == rates.unheard_quakes(detections, conditions, band, subject.scope)
 
   in_window = subject.state.catalog().filter(quake => subject.window.has(quake.time))
   prove every heard: Bool {
@@ -104,14 +93,12 @@ proof fn same_quakes(
   count_same(
     detections,
     quake => subject.counts(quake, band, true),
-    quake => subject.scope.has(quake.time)
-      and rates.qualifies(quake, logbook, searched, subject.scale, band),
+    quake => subject.scope.has(quake.time) and rates.qualifies(quake, conditions, band),
   )
   count_same(
     detections,
     quake => subject.counts(quake, band, false),
-    quake => subject.scope.has(quake.time)
-      and rates.is_left_out(quake, logbook, searched, subject.scale, band),
+    quake => subject.scope.has(quake.time) and rates.is_left_out(quake, conditions, band),
   )
 }
 

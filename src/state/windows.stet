@@ -134,12 +134,12 @@ pub fn State.logbook(self, window: Span) -> Logbook {
   Logbook { window, readings, outages }
 }
 
-// Whether the coverage says just what the stored searches and the switch do about the window.
-pub spec fn State.is_covered_by(self, searched: Coverage, scale: Scale, window: Span) -> Bool {
-  searched.searched_only == @searched_only and every band in 0..scale.bands.size {
+// Whether the coverage says just what the stored searches do about the window.
+pub spec fn State.is_covered_by(self, coverage: Coverage, scale: Scale, window: Span) -> Bool {
+  every band in 0..scale.bands.size {
     every moment: Moment {
       if window.has(moment) {
-        searched.has(band, moment) == @is_searched(scale, band, moment)
+        coverage.has(band, moment) == @is_searched(scale, band, moment)
       }
     }
   }
@@ -170,5 +170,14 @@ pub fn State.coverage(self, scale: Scale, window: Span) -> Coverage {
     }
   }
 
-  Coverage(near, scale, window, @searched_only)
+  Coverage(near, scale, window)
+}
+
+pub fn State.conditions(self, scale: Scale, window: Span) -> Conditions {
+  Conditions {
+    logbook: @logbook(window),
+    scale,
+    coverage: @coverage(scale, window),
+    searched_only: @searched_only,
+  }
 }
