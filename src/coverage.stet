@@ -122,19 +122,22 @@ pub fn Coverage.first_stretch(self, span: Span) -> Stretch {
   claim result.start == span.start and result.end <= span.end
   claim @is_even_in(result)
 
-  var place: Size = 0
-  @next_stretch(span, edit place)
+  var bookmark: Bookmark = 0
+  @next_stretch(span, edit bookmark)
 }
 
-// The same, for spans that come in order. `place` remembers where the last one was, which saves a
-// binary search for most of a report's millions of readings.
-pub fn Coverage.next_stretch(self, span: Span, edit place: Size) -> Stretch {
+// Which of a coverage's stretches was looked at last. It saves a binary search for most of a
+// report's millions of readings, and can't change an answer.
+pub type Bookmark = Size
+
+// The same as `first_stretch`, but faster for spans that come in order.
+pub fn Coverage.next_stretch(self, span: Span, edit bookmark: Bookmark) -> Stretch {
   claim result.start == span.start and result.end <= span.end
   claim @is_even_in(result)
 
-  place = @count_ended(span.start, guess: place)
+  bookmark = @count_ended(span.start, guess: bookmark)
   unsearched = Stretch { start: span.start, end: span.end, weakest_band: none }
-  next = @stretches.get(place) else return unsearched
+  next = @stretches.get(bookmark) else return unsearched
   if span.start < next.start {
     return Stretch { ..unsearched, end: min(span.end, next.start) }
   }

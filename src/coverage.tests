@@ -25,8 +25,8 @@ test "every stretch agrees with the model, and none outside the window is search
   coverage = Coverage(searches, mission.scale(), mission.window())
   for first in -70..190 {
     stretch = coverage.first_stretch(span(first, 190))
-    var place = guess
-    expect coverage.next_stretch(span(first, 190), edit place) == stretch
+    var bookmark = guess
+    expect coverage.next_stretch(span(first, 190), edit bookmark) == stretch
     expect stretch.start == at(first)
     for second in [first, (first + stretch.end.seconds()).floor_div(2), stretch.end.seconds() - 1] {
       is_in_window = mission.window_start <= second < mission.window_end()

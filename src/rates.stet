@@ -3,6 +3,7 @@ part proofs/rates
 
 import ./bands { Amplitude }
 import ./conditions { Conditions, TimeKind }
+import ./coverage { Bookmark }
 import ./detections { Detection }
 import ./groups { Grouping, Scope }
 import ./listening
@@ -36,8 +37,8 @@ spec fn has_right_quakes(
   scope: Scope,
 ) -> Bool {
   every band in 0..tallies.bands.size {
-    tallies.bands[band].quakes == heard_quakes(detections, conditions, band, scope)
-      and tallies.bands[band].left_out == unheard_quakes(detections, conditions, band, scope)
+    tallies.bands[band].quakes == qualifying_quakes(detections, conditions, band, scope)
+      and tallies.bands[band].left_out == left_out_quakes(detections, conditions, band, scope)
   }
 }
 
@@ -54,7 +55,20 @@ pub spec fn Figure.micros(self) -> Int {
     .count(moment => @has(moment) and @conditions.could_hear(@band, moment))
 }
 
-pub spec fn heard_quakes(
+// A band's unretracted quake either qualifies for its rate, or is left out of it.
+pub spec fn qualifies(quake: Detection, conditions: Conditions, band: Int) -> Bool {
+  quake.retraction is none
+    and conditions.scale.is_in_band(band, quake.strength)
+    and conditions.was_listening(band, quake.time)
+}
+
+pub spec fn is_left_out(quake: Detection, conditions: Conditions, band: Int) -> Bool {
+  quake.retraction is none
+    and conditions.scale.is_in_band(band, quake.strength)
+    and not conditions.was_listening(band, quake.time)
+}
+
+pub spec fn qualifying_quakes(
   detections: [Detection],
   conditions: Conditions,
   band: Int,
@@ -63,19 +77,13 @@ pub spec fn heard_quakes(
   detections.count(quake => scope.has(quake.time) and qualifies(quake, conditions, band))
 }
 
-pub spec fn unheard_quakes(
+pub spec fn left_out_quakes(
   detections: [Detection],
   conditions: Conditions,
   band: Int,
   scope: Scope,
 ) -> Int {
   detections.count(quake => scope.has(quake.time) and is_left_out(quake, conditions, band))
-}
-
-pub spec fn is_left_out(quake: Detection, conditions: Conditions, band: Int) -> Bool {
-  quake.retraction is none
-    and conditions.scale.is_in_band(band, quake.strength)
-    and not conditions.was_listening(band, quake.time)
 }
 
 pub fn tally(conditions: Conditions, detections: [Detection]) -> Tallies {
@@ -91,7 +99,7 @@ pub fn tally(conditions: Conditions, detections: [Detection]) -> Tallies {
   }
 
   pieces = conditions.logbook.recorded()
-  var total = Tallies(conditions.scale), place: Size = 0
+  var total = Tallies(conditions.scale), bookmark: Bookmark = 0
   for done, piece in pieces {
     invariant total.bands.size == conditions.scale.bands.size
     invariant has_time_of(total, pieces[..done], conditions, :total)
@@ -99,7 +107,7 @@ pub fn tally(conditions: Conditions, detections: [Detection]) -> Tallies {
       total.bands[band].listening_micros == quiet_micros(pieces[..done], conditions, band)
     }
 
-    total.add_time(conditions, piece, edit place)
+    total.add_time(conditions, piece, edit bookmark)
   }
 
   proof pieces_make_listening_time(total, pieces, conditions, :total)
@@ -138,7 +146,7 @@ pub fn tally_groups(
   }
 
   pieces = conditions.logbook.recorded()
-  var groups = List.filled(grouping.size(), Tallies(conditions.scale)), place: Size = 0
+  var groups = List.filled(grouping.size(), Tallies(conditions.scale)), bookmark: Bookmark = 0
   for done, piece in pieces {
     invariant groups.size == grouping.size() and have_every_band(groups, conditions)
     invariant every band in 0..conditions.scale.bands.size {
@@ -150,7 +158,7 @@ pub fn tally_groups(
       has_time_of(groups[group], pieces[..done], conditions, :group(grouping, group))
     }
 
-    spread(edit groups, piece, conditions, grouping, edit place)
+    spread(edit groups, piece, conditions, grouping, edit bookmark)
   }
 
   prove every group in 0..groups.size {
@@ -191,13 +199,13 @@ pub fn tally_groups(
   groups
 }
 
-// Gives each group its part of a reading.
+// Gives each group its part of a reading. The bookmark is only for speed, as in `add_time`.
 fn spread(
   edit groups: List<Tallies>,
   piece: Reading,
   conditions: Conditions,
   grouping: Grouping,
-  edit place: Size,
+  edit bookmark: Bookmark,
 ) {
   proved require groups.size == grouping.size() and have_every_band(groups, conditions)
   claim groups.size == grouping.size() and have_every_band(groups, conditions)
@@ -247,7 +255,7 @@ fn spread(
 
     part = Reading { start: cursor, end, level: piece.level }
     spec before = groups
-    groups[group.index].add_time(conditions, part, edit place)
+    groups[group.index].add_time(conditions, part, edit bookmark)
     prove adds_time(before, groups, conditions, part, end)
     proof admitted_time_joins(conditions, piece.start, cursor, end)
     cursor = end
@@ -292,10 +300,4 @@ spec fn quiet_micros(pieces: [Reading], conditions: Conditions, band: Int) -> In
   } else {
     0
   })
-}
-
-pub spec fn qualifies(quake: Detection, conditions: Conditions, band: Int) -> Bool {
-  quake.retraction is none
-    and conditions.scale.is_in_band(band, quake.strength)
-    and conditions.was_listening(band, quake.time)
 }

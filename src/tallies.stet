@@ -1,6 +1,7 @@
 // Adds up quakes and listening time for every band, and divides one by the other.
 import ./bands { Amplitude, Scale }
 import ./conditions { Conditions, TimeKind, adds_all_or_none }
+import ./coverage { Bookmark }
 import ./detections { Detection }
 import ./spans { Reading, Span }
 
@@ -50,8 +51,14 @@ pub fn Tallies.new(scale: Scale) -> Tallies {
   Tallies { bands: List.filled(scale.bands.size, Tally {}) }
 }
 
-// Adds the time of a recorded piece to each band that could be heard in it.
-pub fn Tallies.add_time(edit self, conditions: Conditions, piece: Reading, edit place: Size) {
+// Adds the time of a recorded piece to each band that could be heard in it. Pieces come in order,
+// so the caller keeps one bookmark for all of them, which saves searching the coverage for each.
+pub fn Tallies.add_time(
+  edit self,
+  conditions: Conditions,
+  piece: Reading,
+  edit bookmark: Bookmark,
+) {
   require @bands.size == conditions.scale.bands.size
   claim gains_piece(old @bands, @bands, conditions, piece, piece.end)
 
@@ -60,7 +67,8 @@ pub fn Tallies.add_time(edit self, conditions: Conditions, piece: Reading, edit 
   while cursor < piece.end {
     invariant gains_piece(old @bands, @bands, conditions, piece, cursor)
 
-    stretch = conditions.coverage.next_stretch(Span { start: cursor, end: piece.end }, edit place)
+    stretch =
+      conditions.coverage.next_stretch(Span { start: cursor, end: piece.end }, edit bookmark)
     micros = stretch.end.micros() - cursor.micros()
     prove every band in 0..@bands.size {
       every kind: TimeKind {

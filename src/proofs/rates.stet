@@ -16,11 +16,11 @@ proof fn one_more_quake(detections: [Detection], done: Int, conditions: Conditio
   require 0 <= done < detections.size
   claim every band: Int {
     (earlier, quake) = (detections[..done], detections[done])
-    heard_quakes(detections[..done + 1], conditions, band, scope)
-        == heard_quakes(earlier, conditions, band, scope)
+    qualifying_quakes(detections[..done + 1], conditions, band, scope)
+        == qualifying_quakes(earlier, conditions, band, scope)
           + Int(scope.has(quake.time) and qualifies(quake, conditions, band))
-      and unheard_quakes(detections[..done + 1], conditions, band, scope)
-        == unheard_quakes(earlier, conditions, band, scope)
+      and left_out_quakes(detections[..done + 1], conditions, band, scope)
+        == left_out_quakes(earlier, conditions, band, scope)
           + Int(scope.has(quake.time) and is_left_out(quake, conditions, band))
   }
 }

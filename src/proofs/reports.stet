@@ -56,9 +56,10 @@ proof fn fetched_rows_are_enough(
   }
 
   prove every band in 0..sent.size {
-    subject.quakes(band, true) == rates.heard_quakes(detections, conditions, band, subject.scope)
+    subject.quakes(band, true)
+        == rates.qualifying_quakes(detections, conditions, band, subject.scope)
       and subject.quakes(band, false)
-        == rates.unheard_quakes(detections, conditions, band, subject.scope)
+        == rates.left_out_quakes(detections, conditions, band, subject.scope)
   } by {
     same_quakes(subject, conditions, detections, band)
   }
@@ -78,9 +79,9 @@ proof fn same_quakes(subject: Subject, conditions: Conditions, detections: [Dete
     subject.state.catalog().filter(quake => subject.window.has(quake.time)),
   )
   claim subject.quakes(band, true)
-    == rates.heard_quakes(detections, conditions, band, subject.scope)
+    == rates.qualifying_quakes(detections, conditions, band, subject.scope)
   claim subject.quakes(band, false)
-    == rates.unheard_quakes(detections, conditions, band, subject.scope)
+    == rates.left_out_quakes(detections, conditions, band, subject.scope)
 
   in_window = subject.state.catalog().filter(quake => subject.window.has(quake.time))
   prove every heard: Bool {
