@@ -29,26 +29,9 @@ fn Band.noise_limit(self, shared_ratio: Ratio) -> Amplitude {
 
 const max_bands = 32
 
-// Each band runs from its `min_strength` up to, but not including, the next band's.
-pub data Scale { signal_to_noise: Ratio, bands: List<Band> }
-  where 1 <= bands.size <= max_bands,
-    every j in 0..bands.size {
-      every i in 0..j { bands[i].min_strength < bands[j].min_strength }
-    },
-    every j in 0..bands.size {
-      every i in 0..j { bands[i].name != bands[j].name }
-    },
-    // Otherwise a stronger band could have less listening time than a weaker one.
-    every j in 0..bands.size {
-      every i in 0..j {
-        bands[i].noise_limit(signal_to_noise) <= bands[j].noise_limit(signal_to_noise)
-      }
-    }
-
-pub Scale is Json
-
-// A scale as the lead sends it. Its ratios may still clash, since a `where` couldn't say which do.
-pub data NewScale { signal_to_noise: Ratio, bands: List<Band> }
+// The bands as the lead sends them. Each runs from its `min_strength` up to, but not including, the
+// next one's. Their ratios may still clash, since a `where` couldn't say which do.
+pub data BandSetting { signal_to_noise: Ratio, bands: List<Band> }
   where 1 <= bands.size <= max_bands, "must have 1 to 32 bands",
     every j in 0..bands.size {
       every i in 0..j { bands[i].min_strength < bands[j].min_strength }
@@ -57,17 +40,22 @@ pub data NewScale { signal_to_noise: Ratio, bands: List<Band> }
       every i in 0..j { bands[i].name != bands[j].name }
     }, "bands must have different names"
 
-pub NewScale is Json
+pub BandSetting is Json
+
+// A setting whose ratios don't clash, so that no band has less listening time than a weaker one.
+pub type Scale = BandSetting
+  where every j in 0..it.bands.size {
+    every i in 0..j {
+      it.bands[i].noise_limit(it.signal_to_noise) <= it.bands[j].noise_limit(it.signal_to_noise)
+    }
+  }
 
 // `band` needs quieter noise than the band just below it.
 pub data Clash { band: Size }
 
-pub fn NewScale.scale(self) -> Scale {
+pub fn BandSetting.scale(self) -> Scale {
   claim succeeds == every band in 1..@bands.size { not @clashes_at(band) }
-  claim if succeeds {
-    result.signal_to_noise == @signal_to_noise and result.bands == @bands
-  }
-
+  claim if succeeds { result == self }
   claim if fails Clash { band } {
     1 <= band < @bands.size
       and @clashes_at(band)
@@ -84,11 +72,11 @@ pub fn NewScale.scale(self) -> Scale {
     if limits[band] < limits[band - 1] { fail Clash { band } }
   }
 
-  Scale { signal_to_noise: @signal_to_noise, bands: @bands }
+  self
 }
 
 // Whether some level would be quiet enough for the band just below this one, and not for this one.
-spec fn NewScale.clashes_at(self, band: Int) -> Bool {
+spec fn BandSetting.clashes_at(self, band: Int) -> Bool {
   1 <= band < @bands.size and any noise: Amplitude {
     @bands[band - 1].is_heard(@signal_to_noise, noise)
       and not @bands[band].is_heard(@signal_to_noise, noise)
@@ -143,16 +131,7 @@ pub proof fn stronger_bands_are_heard_too(
   claim if scale.hears(weak, noise) { scale.hears(strong, noise) }
 }
 
-// Bands are never refused for their ratios unless there's a level that would put them out of order.
-pub proof fn only_a_clash_is_refused(weak: Band, strong: Band, shared_ratio: Ratio) {
-  require every noise: Amplitude {
-    if weak.is_heard(shared_ratio, noise) { strong.is_heard(shared_ratio, noise) }
-  }
-
-  claim weak.noise_limit(shared_ratio) <= strong.noise_limit(shared_ratio)
-}
-
-// So no setting from before bands had their own ratios is refused now.
+// Two bands that have the same ratio, or both follow the shared one, are always in order.
 pub proof fn one_ratio_never_clashes(weak: Band, strong: Band, shared_ratio: Ratio) {
   require weak.signal_to_noise == strong.signal_to_noise, weak.min_strength < strong.min_strength
   claim weak.noise_limit(shared_ratio) <= strong.noise_limit(shared_ratio)

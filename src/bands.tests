@@ -1,4 +1,4 @@
-const scale = Scale {
+const scale: Scale = BandSetting {
   signal_to_noise: 3,
   bands: [Band { name: "small", min_strength: 0.3 }, Band { name: "large", min_strength: 30 }],
 }
@@ -15,7 +15,7 @@ test "a quake on the edge between two bands is in the stronger one" {
 }
 
 test "the largest noise and ratio don't overflow" {
-  strict = Scale {
+  strict: Scale = BandSetting {
     signal_to_noise: 1_000_000,
     bands: [Band { name: "huge", min_strength: 1_000_000_000 }],
   }
@@ -29,7 +29,7 @@ fn are_accepted(wanted: [(Amplitude, Ratio)]) -> Bool {
     Band { name: "from{min_strength.units}", min_strength, signal_to_noise: ratio }
   })
 
-  _ = NewScale { signal_to_noise: 2, bands }.scale() catch _ { return false }
+  _ = BandSetting { signal_to_noise: 2, bands }.scale() catch _ { return false }
   true
 }
 
@@ -46,7 +46,7 @@ test "ratios are refused only if some level would be heard by a weaker band and 
 }
 
 test "noise drowns out a band from just past its own limit" {
-  mixed = Scale {
+  mixed: Scale = BandSetting {
     signal_to_noise: 2,
     bands: [
       Band { name: "small", min_strength: 2, signal_to_noise: 1.25 },

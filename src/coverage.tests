@@ -1,8 +1,9 @@
+import ./bands { BandSetting }
 import ./helpers { at, retracted_search, search, span }
 import ./missions { Mission, bands_with, floors }
 
 // Its bands start from 2, 4 and 7.
-const scale = Scale { signal_to_noise: 2, bands: bands_with([none; 3]) }
+const scale: Scale = BandSetting { signal_to_noise: 2, bands: bands_with([none; 3]) }
 
 test "a weak search inside a strong one, or a retracted one, ends nothing early" {
   searches = [search(0, 9, 7), search(2, 4, 2), search(3, 5, 4), retracted_search(search(6, 20, 0))]

@@ -1,8 +1,11 @@
 import tasks
-import ./bands { Band }
+import ./bands { Band, BandSetting }
 import ./helpers { at, reading, search, span }
 
-const scale = Scale { signal_to_noise: 2, bands: [Band { name: "small", min_strength: 2 }] }
+const scale: Scale = BandSetting {
+  signal_to_noise: 2,
+  bands: [Band { name: "small", min_strength: 2 }],
+}
 
 test "the first interval of a long mission is found without loading the rest" {
   var state = State { scale }

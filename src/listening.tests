@@ -1,7 +1,7 @@
-import ./bands { Band }
+import ./bands { Band, BandSetting }
 import ./helpers { reading, span }
 
-const scale = Scale {
+const scale: Scale = BandSetting {
   signal_to_noise: 2,
   bands: [Band { name: "small", min_strength: 2 }, Band { name: "large", min_strength: 20 }],
 }

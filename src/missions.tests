@@ -1,6 +1,6 @@
 // Small made-up missions, and a model that looks at one second of them at a time. The model is
 // written from the spec, and calls nothing of the code's.
-import ./bands { Amplitude, Band, Ratio, Scale }
+import ./bands { Amplitude, Band, BandSetting, Ratio, Scale }
 import ./calendar { Calendar, Season }
 import ./detections { Detection }
 import ./groups { Split }
@@ -162,7 +162,7 @@ pub fn bands_with(own_ratios: [OwnRatio?; 3]) -> List<Band> {
 // If the lead's ratios are refused, every band follows the shared one.
 pub fn Mission.scale(self) -> Scale {
   bands = bands_with(if @has_refused_ratios() { [none; 3] } else { @wanted_ratios })
-  Scale { signal_to_noise: Ratio(shared_ratio), bands }
+  BandSetting { signal_to_noise: Ratio(shared_ratio), bands }
 }
 
 pub fn Mission.calendar(self) -> Calendar {

@@ -3,7 +3,7 @@ import error
 import json { Json }
 import server/http { Request, Response, SignedIn, Staff }
 import server/verbs { Verbs }
-import ./bands { NewScale, Scale }
+import ./bands { BandSetting, Scale }
 import ./calendar { Calendar }
 import ./queries { NoQuery }
 import ./state { database }
@@ -21,7 +21,7 @@ pub fn add_routes(edit router: http.Router<Text>) {
   router.read("GET /counting", show_counting)
 }
 
-fn set_bands(lead: Staff<Text>, _query: NoQuery, request: Request, new: NewScale) -> Response {
+fn set_bands(lead: Staff<Text>, _query: NoQuery, request: Request, new: BandSetting) -> Response {
   scale = new.scale() catch clash {
     (weaker, stronger) = (new.bands[clash.band - 1].name, new.bands[clash.band].name)
 

@@ -1,5 +1,6 @@
 // These tests break each rule in `State.rules` on purpose. The routes never do, so nothing else
 // would notice if a rule were weakened or removed.
+import ../bands { Band, BandSetting }
 import ../helpers { at, quake, reading, retracted, retracted_search, search, span }
 
 // Returns the roles that the rules allow to make this edit.
@@ -19,7 +20,7 @@ test "only the lead issues and revokes keys" {
 }
 
 test "only the lead sets the bands" {
-  scale = Scale { signal_to_noise: 2, bands: [bands.Band { name: "all", min_strength: 1 }] }
+  scale: Scale = BandSetting { signal_to_noise: 2, bands: [Band { name: "all", min_strength: 1 }] }
   expect roles_allowed(State {}, state => state.scale = scale) == [:lead]
 }
 
