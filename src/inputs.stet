@@ -1,7 +1,7 @@
 // Inputs that several routes take.
 import error
 import server/http
-import ./spans { Span }
+import ./spans { Span, max_days }
 
 // The whole range of a Moment, so that a window with no ends misses nothing that was accepted.
 const earliest = Moment.checked_from_micros(-(1 << 59)) else panic("that's in a Moment's range")
@@ -36,5 +36,5 @@ pub fn refuse_future(field: Str, moment: Moment, now: Moment) {
 }
 
 pub fn too_long(field: Str) -> error.Error {
-  error.with_field(error.bad_request("lasts more than 31 days", code: "too_long"), field)
+  error.with_field(error.bad_request("lasts more than {max_days} days", code: "too_long"), field)
 }

@@ -8,7 +8,7 @@ import ./inputs { Window, max_batch }
 import ./paging { Listing, Paging }
 import ./queries { NoQuery, Only }
 import ./removals { remove_batch }
-import ./spans { Reading }
+import ./spans { Reading, max_length }
 import ./state { database }
 
 pub fn add_routes(edit router: http.Router<Text>) {
@@ -23,9 +23,6 @@ data Batch is Json { readings: List<Reading> }
 
 data Added is Json { added: Int }
 
-// Without a limit, one wrong start could add decades of listening.
-const longest_reading = 24h * 31
-
 fn add(pipeline: Pipeline, _query: NoQuery, request: Request, batch: Batch) -> Response {
   database.write(request, pipeline.caller, (state, tx) => {
     var added = 0
@@ -33,11 +30,11 @@ fn add(pipeline: Pipeline, _query: NoQuery, request: Request, batch: Batch) -> R
     for index, reading in batch.readings {
       invariant every key: Moment {
         state.readings.row(key) == before.row(key)
-          or (state.readings.row(key) is some(saved) and saved.end - saved.start <= longest_reading)
+          or (state.readings.row(key) is some(saved) and saved.end - saved.start <= max_length)
       }
 
       inputs.refuse_future("readings[{index}].end", reading.end, tx.now)
-      if reading.end - reading.start > longest_reading { fail inputs.too_long("readings[{index}]") }
+      if reading.end - reading.start > max_length { fail inputs.too_long("readings[{index}]") }
 
       // The pipeline may send it again.
       if state.readings.get(reading.start) == reading { continue }
@@ -70,25 +67,23 @@ fn list(
 // Both ends are required here, so that a slip can't remove everything.
 data Removal is http.Query { from: Moment, to: Moment }
 
-// Without a limit, one wrong year could erase years of readings for good.
-const longest_removal = 24h * 31
-
 fn remove(
   pipeline: Pipeline,
   _query: Only<Removal>,
   request: Request,
   removal: Removal,
 ) -> Response {
-  // A mistyped window erases nothing, and any other is passed on just as it was asked for.
+  // A mistyped window erases nothing, and any other is passed on just as it was asked for. This
+  // doesn't use `max_length`, since a slip there would then be in the claim too.
   claim before remove_batch(_, window) {
     window.start == removal.from
       and window.end == removal.to
-      and removal.to.micros() - removal.from.micros() <= 2_678_400_000_000
+      and removal.to - removal.from <= 31 * 24h
   }
 
   span = Window { from: removal.from, to: removal.to }.span()
   database.write(request, pipeline.caller, (state, _) => {
-    if span.end - span.start > longest_removal { fail inputs.too_long("to") }
+    if span.end - span.start > max_length { fail inputs.too_long("to") }
     http.json_of(200, remove_batch(edit state, span))
   })
 }

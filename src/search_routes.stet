@@ -9,7 +9,8 @@ import ./inputs { Window }
 import ./names { Name }
 import ./paging { Listing, Paging }
 import ./queries { NoQuery, Only }
-import ./searches { Search, longest_search }
+import ./searches { Search }
+import ./spans { max_length }
 import ./state { database }
 
 pub fn add_routes(edit router: http.Router<Text>) {
@@ -24,7 +25,7 @@ data NewSearch is Json { name: Name, start: Moment, end: Moment, min_strength: A
 fn append(researcher: Researcher, _query: NoQuery, request: Request, new: NewSearch) -> Response {
   database.write(request, researcher.caller, (state, tx) => {
     inputs.refuse_future("end", new.end, tx.now)
-    if new.end - new.start > longest_search { fail inputs.too_long("end") }
+    if new.end - new.start > max_length { fail inputs.too_long("end") }
     if state.searches.get(new.name) is some(known) {
       has_same_values =
         (known.start, known.end, known.min_strength) == (new.start, new.end, new.min_strength)

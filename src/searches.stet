@@ -2,8 +2,7 @@
 import json { Json }
 import ./bands { Amplitude, Scale }
 import ./retractions { Retraction }
-
-pub const longest_search = 24h * 31
+import ./spans { max_length }
 
 // A researcher's word that every quake of at least `min_strength` that could be heard in this time
 // has been appended. Finding a window's searches relies on the limit to their length.
@@ -14,7 +13,7 @@ pub data Search {
   added_by: Text,
   added_at: Moment,
   retraction: Retraction? = none,
-} where start < end, end - start <= longest_search
+} where start < end, end - start <= max_length
 
 pub Search is Json
 

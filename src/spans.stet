@@ -9,6 +9,14 @@ pub fn Span.has(self, moment: Moment) -> Bool { @start <= moment < @end }
 
 pub fn Span.overlaps(self, other: Span) -> Bool { @start < other.end and other.start < @end }
 
+// The longest that a posted reading, a search or the window of a removal may last. Without a limit,
+// one wrong year could add decades of listening, or erase years of readings for good.
+//
+// `State.rules` and the claim on `DELETE /noise` write this length out for themselves, on purpose,
+// so that a slip here is caught.
+pub const max_days = 31
+pub const max_length = 24h * max_days
+
 // The background noise throughout a stretch of time.
 pub data Reading { start: Moment, end: Moment, level: Amplitude }
   where start < end, "must end after it starts"

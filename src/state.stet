@@ -13,8 +13,8 @@ import ./detections { Detection }
 import ./listening { Logbook }
 import ./names { Name }
 import ./retractions { Retraction }
-import ./searches { Search, longest_search }
-import ./spans { Reading, Span }
+import ./searches { Search }
+import ./spans { Reading, Span, max_length }
 
 // Only a hash of the key's token is kept.
 pub data Key { role: Role, hash: Text }

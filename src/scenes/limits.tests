@@ -1,12 +1,13 @@
-// The limits on values that several routes share. Each length of 31 days is tested with its
-// subject.
+// The limits on values that several routes share.
 import json
 import time
 import server/scenarios
 import ../main { with_server }
 import ./requests {
-  detect, detection_body, enroll, post_noise, retract, search_body, set_bands, set_calendar, small,
+  detect, detection_body, enroll, hour, noise, post_noise, post_search, remove_noise, retract,
+  search_body, set_bands, set_calendar, small,
 }
+import ./samples { Team, five_calm_hours, set_up }
 
 with scenarios
 
@@ -30,6 +31,19 @@ test "a time may be five minutes ahead of the clock, and no more" {
 
     for list in ["/noise", "/detections", "/searches"] {
       expect ann.get(list).int_at("items.size") == Int(is_accepted)
+    }
+  })
+}
+
+test "a reading, a search and a removal that are too long are all told the limit" {
+  with_server(() => {
+    Team { pipeline, ann, .. } = set_up(five_calm_hours)
+    for refused in [
+      post_noise(pipeline, [noise(-745, 0, 1)]),
+      post_search(ann, "a", -745, 0, 2),
+      remove_noise(pipeline, hour(-745), hour(0)),
+    ] {
+      expect refused.text_at("message").ends_with("lasts more than 31 days")
     }
   })
 }

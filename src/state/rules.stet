@@ -56,6 +56,9 @@ pub State is saved_state.Stored {
   }
 }
 
+// This isn't the routes' `max_length`, since a slip there would then be in the rules too.
+const thirty_one_days = 2_678_400s
+
 inline fn guard_readings(before: State, after: State, edit tx: Tx) {
   are_apart = after.readings.all_changes(before.readings, (start, _, saved) => {
     reading = saved else return true
@@ -67,7 +70,7 @@ inline fn guard_readings(before: State, after: State, edit tx: Tx) {
   // Longer ones were once accepted, and what a removal leaves of one may still be longer.
   are_short = after.readings.all_changes(before.readings, (_, _, saved) => {
     reading = saved else return true
-    reading.end - reading.start <= 2_678_400s or before.contains(reading)
+    reading.end - reading.start <= thirty_one_days or before.contains(reading)
   })
 
   tx.guard_rule("a new reading lasts at most 31 days, or is part of an old one", are_short)
@@ -76,7 +79,10 @@ inline fn guard_readings(before: State, after: State, edit tx: Tx) {
   }
 
   micros_lost = -after.readings.total_change(before.readings, reading => reading.micros())
-  tx.guard_rule("no change erases more than 31 days of noise", micros_lost <= 2_678_400_000_000)
+  tx.guard_rule(
+    "no change erases more than 31 days of noise",
+    micros_lost <= thirty_one_days.micros(),
+  )
 }
 
 fn State.contains(self, piece: Reading) -> Bool {

@@ -43,7 +43,7 @@ pub fn State.searches_near(
   self,
   span: Span,
 ) -> store.Iter<Name, Search, store.InMemory, store.ByIndex<Moment>> {
-  @searches.all_by(it => it.start).from(span.start - longest_search).before(span.end)
+  @searches.all_by(it => it.start).from(span.start - max_length).before(span.end)
 }
 
 // Each detection in the window, once. They go through a Map because a proof doesn't know that a
