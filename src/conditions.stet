@@ -1,7 +1,7 @@
 // All that decides when each band was listening, during one window.
 import ./bands { Scale }
 import ./coverage { Coverage, Stretch }
-import ./listening { Logbook }
+import ./logbooks { Logbook }
 import ./spans { moments, moments_join }
 
 // The logbook and the scale say when a band could be heard. The coverage and the lead's switch,

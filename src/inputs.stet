@@ -23,7 +23,8 @@ pub const max_batch = 10_000
 
 pub const batch_options = http.Options { max_body: 2_000_000 }
 
-// A report holds its window's readings in memory. This is enough for ten years of one a minute.
+// A report holds its window's readings in memory. This is enough for about 16 million, which is
+// thirty years of one a minute.
 pub const report_options = http.Options { memory: 1 << 30 }
 
 const clock_tolerance = 5m

@@ -9,7 +9,7 @@ import json { Json }
 import ./bands { Scale }
 import ./conditions { TimeKind }
 import ./coverage { Coverage }
-import ./listening { are_apart, covers }
+import ./logbooks { are_apart, covers }
 import ./names { Name }
 import ./paging { PageSize }
 import ./spans { Span }

@@ -9,7 +9,7 @@ import server/saved_state
 import ./access { Role }
 import ./detection_routes
 import ./key_routes
-import ./listening_routes
+import ./interval_routes
 import ./noise_routes
 import ./outage_routes
 import ./rate_routes
@@ -24,7 +24,7 @@ fn add_routes(edit router: http.Router<Text>) {
   outage_routes.add_routes(edit router)
   detection_routes.add_routes(edit router)
   search_routes.add_routes(edit router)
-  listening_routes.add_routes(edit router)
+  interval_routes.add_routes(edit router)
   rate_routes.add_routes(edit router)
   router.health("/healthz", () => true)
 }

@@ -6,7 +6,7 @@ import ./conditions { Conditions, TimeKind }
 import ./coverage { Bookmark }
 import ./detections { Detection }
 import ./groups { Grouping, Scope }
-import ./listening
+import ./logbooks
 import ./spans { Reading, moments, moments_join }
 import ./tallies { Tallies }
 
@@ -118,7 +118,7 @@ pub fn tally(conditions: Conditions, detections: [Detection]) -> Tallies {
     }
 
     if quake.retraction is not none { continue }
-    noise = listening.level_at(pieces, quake.time)
+    noise = logbooks.level_at(pieces, quake.time)
     proof noise_decides_hearing(conditions, quake.time, noise)
     total.add_quake(conditions, quake, noise)
   }
@@ -183,7 +183,7 @@ pub fn tally_groups(
     }
 
     if quake.retraction is not none { continue }
-    noise = listening.level_at(pieces, quake.time)
+    noise = logbooks.level_at(pieces, quake.time)
     proof noise_decides_hearing(conditions, quake.time, noise)
     own = grouping.group_at(quake.time).index
     spec before = groups

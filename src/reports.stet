@@ -8,7 +8,7 @@ import ./calendar { Calendar }
 import ./conditions { Conditions, TimeKind }
 import ./detections { Detection }
 import ./groups { Grouping, Scope, Split }
-import ./listening { Logbook }
+import ./logbooks { Logbook }
 import ./names { Name }
 import ./rates
 import ./spans { Span, moments }
@@ -275,18 +275,18 @@ const max_local_days = 200_000
 fn refuse_too_many_days(logbook: Logbook, calendar: Calendar) {
   claim if is_short(logbook.window, calendar) { succeeds }
   claim every mission: Span {
-    if is_short(mission, calendar) and listening.are_within(logbook.readings, mission) { succeeds }
+    if is_short(mission, calendar) and logbooks.are_within(logbook.readings, mission) { succeeds }
   }
 
   pieces = logbook.recorded()
   micros = pieces.sum(piece => piece.micros())
   proof pieces_fit(pieces, logbook.window.start, logbook.window.end)
   prove every mission: Span {
-    if listening.are_within(logbook.readings, mission) {
+    if logbooks.are_within(logbook.readings, mission) {
       micros <= mission.end.micros() - mission.start.micros()
     }
   } by {
-    if listening.are_within(logbook.readings, mission) {
+    if logbooks.are_within(logbook.readings, mission) {
       pieces_are_within(pieces, logbook, mission)
       pieces_fit(pieces, mission.start, mission.end)
     }

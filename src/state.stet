@@ -10,7 +10,7 @@ import ./calendar { Calendar }
 import ./conditions { Conditions, TimeKind }
 import ./coverage { Coverage, any_vouches }
 import ./detections { Detection }
-import ./listening { Logbook }
+import ./logbooks { Logbook }
 import ./names { Name }
 import ./retractions { Retraction }
 import ./searches { Search }

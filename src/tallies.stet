@@ -119,12 +119,12 @@ pub fn Tallies.add_quake(edit self, conditions: Conditions, quake: Detection, no
   claim every band in 0..@bands.size {
     was = (old @bands)[band]
     is_its_band = conditions.scale.is_in_band(band, quake.strength)
-    counts = is_its_band
+    qualifies = is_its_band
       and noise is some(level)
       and conditions.scale.is_quiet_for(band, level)
       and conditions.admits(:listening, band, quake.time)
-    @bands[band].quakes == was.quakes + if counts { 1 } else { 0 }
-      and @bands[band].left_out == was.left_out + if is_its_band and not counts { 1 } else { 0 }
+    @bands[band].quakes == was.quakes + if qualifies { 1 } else { 0 }
+      and @bands[band].left_out == was.left_out + if is_its_band and not qualifies { 1 } else { 0 }
       and @bands[band].listening_micros == was.listening_micros
       and @bands[band].unsearched_micros == was.unsearched_micros
   }

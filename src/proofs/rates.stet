@@ -30,7 +30,7 @@ spec fn Figure.is_quiet_for(self, level: Amplitude) -> Bool {
 }
 
 spec fn Figure.is_quiet_at(self, pieces: [Reading], moment: Moment) -> Bool {
-  listening.is_quiet_at(pieces, @conditions.scale, @band, moment)
+  logbooks.is_quiet_at(pieces, @conditions.scale, @band, moment)
 }
 
 spec fn micros_in(start: Moment, end: Moment, figure: Figure) -> Int {
@@ -124,7 +124,7 @@ proof fn admitted_time_joins(conditions: Conditions, start: Moment, middle: Mome
 
 // Adding up the quiet pieces gives the same as looking at each moment, since no two pieces overlap.
 proof fn pieces_count_each_moment(pieces: [Reading], start: Moment, end: Moment, figure: Figure) {
-  require listening.are_in_order(pieces),
+  require logbooks.are_in_order(pieces),
     every piece in pieces { start <= piece.start and piece.end <= end }
   claim quiet_micros_in(pieces, figure) == quiet_moments(pieces, start, end, figure)
 
@@ -171,10 +171,10 @@ proof fn pieces_make_listening_time(
   conditions: Conditions,
   scope: Scope,
 ) {
-  require has_time_of(tallies, pieces, conditions, scope), listening.are_in_order(pieces)
+  require has_time_of(tallies, pieces, conditions, scope), logbooks.are_in_order(pieces)
   require every moment: Moment {
     every level: Amplitude {
-      listening.has_level(pieces, moment, level) == conditions.logbook.was_recording(moment, level)
+      logbooks.has_level(pieces, moment, level) == conditions.logbook.was_recording(moment, level)
     }
   }
 
@@ -182,7 +182,7 @@ proof fn pieces_make_listening_time(
 
   window = conditions.logbook.window
   prove every piece in pieces { window.start <= piece.start and piece.end <= window.end } by {
-    prove listening.has_level(pieces, piece.start, piece.level)
+    prove logbooks.has_level(pieces, piece.start, piece.level)
   }
 
   prove every band: Int {

@@ -138,7 +138,7 @@ spec fn quakes_below(subject: Subject, band: Int) -> Int {
 
 proof fn pieces_fit(pieces: [spans.Reading], start: Moment, end: Moment) {
   require start <= end,
-    listening.are_in_order(pieces),
+    logbooks.are_in_order(pieces),
     every piece in pieces { start <= piece.start and piece.end <= end }
   claim pieces.sum(piece => piece.micros()) <= end.micros() - start.micros()
 
@@ -146,14 +146,14 @@ proof fn pieces_fit(pieces: [spans.Reading], start: Moment, end: Moment) {
 }
 
 proof fn pieces_are_within(pieces: [spans.Reading], logbook: Logbook, span: Span) {
-  require listening.are_within(logbook.readings, span)
+  require logbooks.are_within(logbook.readings, span)
   require every moment: Moment {
     every level: Amplitude {
-      listening.has_level(pieces, moment, level) == logbook.was_recording(moment, level)
+      logbooks.has_level(pieces, moment, level) == logbook.was_recording(moment, level)
     }
   }
 
-  claim listening.are_within(pieces, span)
+  claim logbooks.are_within(pieces, span)
 
   prove every piece in pieces { span.start <= piece.start and piece.end <= span.end }
 }

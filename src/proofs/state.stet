@@ -1,4 +1,4 @@
-// The lemmas that only the proofs in state.stet use.
+// The lemmas that only the proofs in state/windows.stet use.
 part of state
 
 proof fn map_has_the_window(state: State, window: Span, by_name: Map<Name, Detection>) {

@@ -97,7 +97,7 @@ pub fn State.logbook(self, window: Span) -> Logbook {
 
   claim if @is_valid() {
     every span: Span {
-      if @has_readings_only_in(span) { listening.are_within(result.readings, span) }
+      if @has_readings_only_in(span) { logbooks.are_within(result.readings, span) }
     }
   }
 
@@ -115,7 +115,7 @@ pub fn State.logbook(self, window: Span) -> Logbook {
   outages = @outages.all().before(window.end).values()
   prove if @is_valid() {
     every moment: Moment {
-      if window.has(moment) { listening.covers(outages, moment) == @was_down(moment) }
+      if window.has(moment) { logbooks.covers(outages, moment) == @was_down(moment) }
     }
   }
 
@@ -124,7 +124,7 @@ pub fn State.logbook(self, window: Span) -> Logbook {
       every band: Int {
         every moment: Moment {
           if window.has(moment) {
-            listening.is_quiet_at(readings, scale, band, moment) == @was_quiet(scale, band, moment)
+            logbooks.is_quiet_at(readings, scale, band, moment) == @was_quiet(scale, band, moment)
           }
         }
       }

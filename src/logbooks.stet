@@ -1,4 +1,5 @@
-// Finds the time when the lander was listening.
+// Finds when a band could be heard, from the noise and the outages. Whether that's listening time
+// also depends on the searches, which conditions.stet brings in.
 import ./bands { Amplitude, Scale }
 import ./spans { Reading, Span }
 
