@@ -27,7 +27,6 @@
 - A split over 200,000 or more local days of recorded time, searched or not, gets 422. A shorter window cures that.
 
 ### Noise and outages
-- A quake is judged by the reading that covers its time, so the pipeline has to keep a quake's own signal out of the noise level.
 - A reading that overlaps a different one gets 409. To correct readings, the pipeline removes that time and posts new ones.
 - If any reading is refused, nothing of its batch is saved.
 - What a removal leaves of a reading is an ordinary reading, or two if it reached past both ends, and is never joined to a neighbor. `removed` counts the readings that lost any time, once each, and `has_more` says whether any still overlaps the window.
@@ -41,7 +40,6 @@
 - Detections are listed by time and searches by start, and then by name. Retracted ones are listed too.
 
 ### Values
-- Noise and strength are amplitudes in one unit, not decibels. They run from 0 to a billion, with up to six decimal places. More places are refused, and not rounded.
 - A signal-to-noise ratio, shared or a band's own, is above 0 and at most a million, with up to three decimal places. More are refused, and not rounded.
 - There are 1 to 32 bands, and 1 to 24 seasons. A day lasts from one second to 50 million, with up to six places, and a season 0.1 to 100,000 local days, with up to three.
 - A name has 1 to 64 letters, digits, hyphens or underscores. A retraction's reason has up to 1,000 bytes.

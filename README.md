@@ -1,16 +1,21 @@
 # Quakes Above the Noise
 
-An HTTP service that works out a planetary lander's quake rates from only the hours when a quake of each size could have been heard.
+This is an HTTP service for the team of a planetary lander. It works out quake rates from only the hours when a quake of each size could have been heard, so that a windy afternoon doesn't pass for a time with few quakes.
 
-The pipeline posts noise levels and outages, and researchers append detections. A strength band is *listening* whenever there's a noise reading, there's no outage, and the noise times its signal-to-noise ratio is at most the band's weakest strength. The lead sets a shared ratio, and may give any band its own. The band's rate is its quakes in that time, divided by that time.
+The team's data pipeline posts noise levels and outages, and its researchers append the quakes that they detect. The team's lead divides quakes into *bands* by strength, and sets the calendar. Guest scientists then ask for each band's rate, in total or by season and local hour.
 
-Noise arrives long before anyone has looked through it for quakes, so researchers also post *searches*. Each says that every quake of at least its `min_strength` that could be heard in its time has been appended. A moment is *searched* for a band if an unretracted search includes it, and that search's `min_strength` is at most the band's. Once the lead sets `searched_only`, a band is listening only at such moments.
+A band *could be heard* whenever there's a noise reading, there's no outage, and the noise times the band's signal-to-noise ratio is at most its weakest strength. The lead sets a shared ratio, and may give any band its own. At first, all of that time is the band's *listening* time. The band's rate is its quakes in its listening time, divided by that time.
+
+Noise arrives long before anyone has looked through it for quakes, so researchers also post *searches*. Each says that every quake of at least its `min_strength` that could be heard in its time has been appended. A moment is *searched* for a band if an unretracted search includes it, and that search's `min_strength` is at most the band's. Once the lead sets `searched_only`, a band is listening only when it could be heard and is searched for.
 
 ## Running it
+
+Build the server, start it with a token for the lead, and wait until it's ready:
 
     stet build
     export LEAD_TOKEN=$(od -An -N24 -tx1 /dev/urandom | tr -d ' \n')
     tmp/main &
+    until curl -sf 127.0.0.1:8080/healthz; do sleep 1; done
 
 `LEAD_TOKEN` is the lead's bearer token, of at least 16 bytes. It's taken exactly as given, so it mustn't end in a newline. The server listens on `HOST` and `PORT` (127.0.0.1 and 8080), and keeps its data in the folder `DATA` (./data). If it's reached by a domain name, list that in `HOSTS`.
 
@@ -28,7 +33,7 @@ The lead issues keys, and sets the bands, the calendar and what counts:
       {"name": "autumn", "days": 142.7}, {"name": "winter", "days": 154}]}'
     api $LEAD_TOKEN /counting -X PUT --json '{"searched_only": true}'
 
-Then come a calm morning with an outage, a windy afternoon, a quake, and a search that gets as far as 15:00:
+Then come a calm morning with an outage, a windy afternoon, a quake, and a search that gets as far as 15:00. Last, a guest asks for the rates:
 
     api $PIPELINE /noise --json '{"readings": [
       {"start": "2026-01-01T06:00:00Z", "end": "2026-01-01T12:00:00Z", "level": 0.8},
@@ -60,6 +65,20 @@ The reply and `GET /bands` show a ratio on just the bands that have their own. E
 
 A stronger band never has less listening time than a weaker one, so a setting gets 400 if some noise level would be quiet enough for a weaker band and not for a stronger one. Above, small bears noise up to 2 / 1.25 = 1.6, so large's ratio can be at most 20 / 1.6 = 12.5. The error's `field`, such as `bands[1]`, is the weakest band that needs quieter noise than the band just below it, counting from 0, and its message names both.
 
+## Before you post real data
+
+**Keep a quake's own signal out of the noise level.** A quake is judged by the reading that covers its time. If the pipeline lets a quake raise that level, the quake can drown itself out, so the largest quakes go to `left_out` and their rate comes out too low. To mend that, remove those readings and post corrected ones.
+
+**Choose a unit in which six decimal places are enough, and round to them.** Noise levels and strengths are amplitudes in one unit, not decibels, and run from 0 to a billion. The service doesn't round, so `0.30000000000000004` gets 400. So does a level of `2.5e-10`, and the message only says that it's out of range. If that's in meters per second, send it in nanometers per second, as `0.25`.
+
+**Allow enough memory.** The server keeps the whole mission in memory, and each report needs more while it runs, in proportion to the readings in its window. These peaks were measured with one reading a minute, 32 bands, and reports on the whole mission by season and hour:
+
+| Mission | No report | One report | Four at once | Eight at once |
+|-|-|-|-|-|
+| 1 year | 30 MB | 60 MB | 150 MB | 190 MB |
+| 10 years | 210 MB | 470 MB | 1.2 GB | 2.2 GB |
+| 30 years | 580 MB | 1.3 GB | 3.6 GB | 6.5 GB |
+
 ## Routes
 
 | Route | Who | What |
@@ -81,6 +100,8 @@ A stronger band never has less listening time than a weaker one, so a setting ge
 
 Times are RFC 3339, kept to the microsecond. An interval includes its start and not its end, and a read's `from` and `to` are optional. An error is `{"error": code, "message": …}`. On every route but `/healthz`, a query name that the route doesn't take gets 400 `bad_request`, with that name as `field`.
 
+A page of any list has up to 1,000 items, unless `limit` asks for another number, from 1 to 10,000. So look at `next` or `next_from` before you take a page for the whole list.
+
 A list's `cursor` is empty or left out for the first page, and `next` is `null` on the last. A cursor still works after a restart, with another window or limit, and after its row is removed. One that's damaged, or is another list's, gets 400 `bad_request`, with `field` `cursor`.
 
 [NOTES.md](NOTES.md) has the finer rules.
@@ -98,54 +119,35 @@ A list's `cursor` is empty or left out for the first page, and `next` is `null` 
 
 ## How sure it is
 
-**Proved,** for any window, bands and calendar, and any data that the routes could have stored.
+### What's proved
 
-Here, a band *could be heard* at a moment that has a quiet enough reading and no outage. "Quiet enough" goes by the band's own ratio if it has one, and otherwise by the shared one. The band is *listening* at those moments, or just at the searched ones if `searched_only` is true.
-
-Reports, in the total and in each group:
-- Every band is there, with its own name and `min_strength`.
-- `listening_seconds` is exactly the time in the window when the band was listening, to the microsecond.
-- `unsearched_seconds` is exactly the time in the window when it could be heard but isn't searched for. Turning `searched_only` on takes just that much off its listening time, and doesn't change `unsearched_seconds`.
-- `quakes` counts each unretracted detection in the band and the window once, if it came while the band was listening. `left_out` counts the ones that came while it wasn't.
-- `quakes_per_hour` is `quakes` divided by the listening hours, to about 14 digits. It's unknown exactly when there's no listening time.
+**A report's figures are exact.** For any window, bands and calendar, and any data that the routes could have stored, `GET /rates` gives every band these figures, in the total and in each group:
+- `listening_seconds` and `unsearched_seconds` are just the time that this page says they are, to the microsecond. Turning `searched_only` on takes exactly the unsearched time off the listening time.
+- Each of the band's unretracted detections counts once, in `quakes` if the band was listening and in `left_out` if it wasn't. With `below_bands`, the total accounts for every unretracted detection in the window.
+- `quakes_per_hour` is `quakes` divided by the listening hours, to about 14 digits. It's unknown exactly when there's no listening time, as it is for a band that nobody has searched for while `searched_only` is true.
 - A stronger band never has less listening time than a weaker one.
-- With `searched_only` true, a band that nobody has searched for in the window has no listening time, no `quakes` and an unknown rate.
-- Each group has just the time and the quakes of its own season and local hour. The groups' listening times and `quakes` add up to the total's.
-- Once for the whole report, `below_bands` is exactly the number of unretracted detections in the window that are weaker than the weakest band. With the total's `quakes` and `left_out`, it adds up to all of the window's unretracted detections.
-- `GET /rates` answers with that report, for the `from`, `to` and `by` that it was given. Once the bands are set, making a report without `by` is never refused. Once the calendar is set too, a split is never refused if the window, or the mission's readings from first to last, span less than 200,000 local days.
+- A group has just the time and the quakes of its own season and local hour, and the groups' listening times and `quakes` add up to the total's.
 
-Lists of intervals:
-- `GET /bands/:name/intervals` gives exactly the time when that band was listening, from `from` up to `next_from`, or up to `to` on the last page. `/unsearched` does the same for its unsearched time.
-- An unbroken stretch inside the window is always one interval.
+Making a report is refused only if a setting that it needs is missing, or if it's split and both its window and the mission's readings span 200,000 local days or more.
 
-Changes to the data:
-- Removing noise changes no level or figure outside its window, and no detection, search, outage or setting. It never stretches or joins readings, and its `removed` and `has_more` are right.
-- `DELETE /noise` starts such a removal only for the window that was asked for, and never if that's longer than 31 days. That it accepts a shorter one is only tested.
-- No route saves a reading that overlaps another.
-- No route saves a reading of over 31 days, unless it's part of one that was already stored.
-- No route removes a detection or a search, or changes it, except to retract it once. Only its author or the lead can do that, in their own name.
+**The lists of intervals are exact too.** A page has just the band's listening time, or its unsearched time, from `from` up to `next_from` or the end of the window. An unbroken stretch is always one interval.
 
-Ratios:
-- The check that `PUT /bands` uses refuses ratios exactly when they clash, which means that some level would be quiet enough for a band and not for the one just above it. It finds the weakest such pair, and otherwise passes the setting on unchanged. Two bands that both follow the shared ratio never clash. Turning that answer into the reply is only tested.
+**The record isn't rewritten.** No route removes or changes a detection or a search, except that its author or the lead may retract it once, in their own name. No route saves a reading that overlaps another, or one of over 31 days that isn't part of a stored one. A removal of noise starts only for the window that was asked for, and only if that lasts at most 31 days. It changes nothing but the noise in that window, and its `removed` and `has_more` are right.
 
-The claims to read first are on `report` in src/reports.stet, and in `State.rules` in src/state/rules.stet.
+**The check on ratios refuses them exactly when they clash,** and finds the weakest band that does. Two bands that follow the shared ratio never clash.
 
-**Where the proofs stop:**
-- They begin at a request that has been read and signed in, and end at the reply's record, before it's JSON.
-- It's only tested that a route accepts a valid request, saves what was posted or retracted, and hands the proved functions the latest saved data.
-- They take the store's library on trust, and assume that only this server has written the data.
-- They're about the requests that finish. They don't say that one won't panic, or run out of time or memory.
+The proofs begin at a request that has been read and signed in, and end at the reply before it's written as JSON. They take the store's library on trust, and assume that only this server has written the data. They don't say that a request won't panic, or run out of time or memory. The claims to read first are on `report` in src/reports.stet, and in src/state/rules.stet.
 
-**Checked on every write:** that each role changes only its own kind of data, that a detection or a search is appended in its researcher's own name, that a search lasts at most 31 days, that the recorded noise doesn't shrink by more than 31 days, and that the caller's key hasn't been revoked. Overlaps, lengths, rewrites and retractions are checked then too, as well as being proved.
+### What's checked on every write
 
-**Only tested:**
-- That what's posted is what's stored, reading the query, and the JSON that's sent. Generated missions are posted to the server, and every field of its reports is compared with a model that looks at one second at a time.
-- The lists of noise, outages, detections, searches and keys, with their windows and paging, and the routes that remove noise and outages. That includes that a removal takes the earliest readings first, and leaves each end of a reading in one piece.
-- That a damaged cursor, or another list's, is refused. A cursor ends in a 32-bit checksum, so random damage could get past about once in four billion times.
-- That a query name that a route doesn't take is refused, and changes nothing. The test finds every route by itself, and tries each role.
-- Sign-in and who may read what. Nobody but the lead can tell who else holds a key, unless that holder has signed a detection or a search, and no token is saved or logged.
-- The limits, at their edges: five minutes ahead of the clock, 31 days for a posted reading (even a repeat), a search or a removal, 10,000 rows at a time, 200,000 local days, and most of the sizes in NOTES.md.
-- That a quake isn't in the catalog twice, which searches are repeats, and that accepted detections and searches outlast crashes and disk faults.
-- That `PUT /counting` sets the switch, and that it's off in data that was saved before there was one.
-- That `PUT /bands` saves and shows each band's ratio, that it answers a bad ratio or a clash with 400 and saves nothing, that a clash's `field` and message name the right bands, and that bands which were saved before they could have ratios follow the shared one.
-- Size. test/long_mission.py runs a year of one reading a minute, and slow/ten_years.sh runs ten, with 20,000 searches, which mustn't double a report's time, and with a ratio on each of 32 bands, which mustn't add half to it. A page of either list of intervals costs the same however much of the mission comes after it, and skips the noise in a long stretch that the searches rule out.
+A change is thrown away if a role edits data that isn't its own kind, if a detection or a search isn't in its researcher's own name, or if the caller's key has been revoked. So is one that saves a search of over 31 days, or shrinks the recorded noise by more than that.
+
+### What's only tested
+
+- **The way in and out.** It's only tested that a route accepts a valid request, saves what was sent, hands the proved code the latest data, and writes the right JSON. Generated missions are posted to the server, and every field of its reports and intervals is compared with a model that looks at one second at a time.
+- **Repeats and crashes.** Tests show that a quake isn't in the catalog twice, that accepted detections and searches outlast crashes and disk faults, and that data from earlier releases opens.
+- **Access.** Tests try each role on every route. Nobody but the lead can tell who else holds a key, unless that holder has signed a detection or a search, and no token is saved or logged.
+- **Refusals and the other lists.** Tests cover the limits at their edges, wrong query names, the errors' fields and messages, the order in which a removal takes readings, and the lists that have cursors. A cursor ends in a 32-bit checksum, so random damage could get past about once in four billion times.
+- **Size and speed.** test/long_mission.py runs a year of one reading a minute. slow/ten_years.sh runs ten, and checks that neither 20,000 searches nor a ratio on each of 32 bands slows a report much. A page of intervals costs the same however much of the mission comes after it.
+
+To check all of this yourself, run `stet prove --thorough` and then `stet test --thorough --scripts`. The ten-year run is separate: `slow/ten_years.sh tmp/main`.
