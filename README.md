@@ -123,7 +123,7 @@ A list's `cursor` is empty or left out for the first page, and `next` is `null` 
 
 **A report's figures are exact.** For any window, bands and calendar, and any data that the routes could have stored, `GET /rates` gives every band these figures, in the total and in each group:
 - `listening_seconds` and `unsearched_seconds` are just the time that this page says they are, to the microsecond. Turning `searched_only` on takes exactly the unsearched time off the listening time.
-- Each of the band's unretracted detections counts once, in `quakes` if the band was listening and in `left_out` if it wasn't. With `below_bands`, the total accounts for every unretracted detection in the window.
+- Each of the band's unretracted detections in the window counts once, in `quakes` if the band was listening and in `left_out` if it wasn't. The report's `below_bands` is exactly the number that are too weak for any band, so none goes missing.
 - `quakes_per_hour` is `quakes` divided by the listening hours, to about 14 digits. It's unknown exactly when there's no listening time, as it is for a band that nobody has searched for while `searched_only` is true.
 - A stronger band never has less listening time than a weaker one.
 - A group has just the time and the quakes of its own season and local hour, and the groups' listening times and `quakes` add up to the total's.
@@ -147,7 +147,7 @@ A change is thrown away if a role edits data that isn't its own kind, if a detec
 - **The way in and out.** It's only tested that a route accepts a valid request, saves what was sent, hands the proved code the latest data, and writes the right JSON. Generated missions are posted to the server, and every field of its reports and intervals is compared with a model that looks at one second at a time.
 - **Repeats and crashes.** Tests show that a quake isn't in the catalog twice, that accepted detections and searches outlast crashes and disk faults, and that data from earlier releases opens.
 - **Access.** Tests try each role on every route. Nobody but the lead can tell who else holds a key, unless that holder has signed a detection or a search, and no token is saved or logged.
-- **Refusals and the other lists.** Tests cover the limits at their edges, wrong query names, the errors' fields and messages, the order in which a removal takes readings, and the lists that have cursors. A cursor ends in a 32-bit checksum, so random damage could get past about once in four billion times.
+- **Refusals and the other lists.** Tests cover most of the limits at their edges, wrong query names, the errors' fields and messages, the order in which a removal takes readings, and the lists that have cursors. A cursor ends in a 32-bit checksum, so random damage could get past about once in four billion times.
 - **Size and speed.** test/long_mission.py runs a year of one reading a minute. slow/ten_years.sh runs ten, and checks that neither 20,000 searches nor a ratio on each of 32 bands slows a report much. A page of intervals costs the same however much of the mission comes after it.
 
 To check all of this yourself, run `stet prove --thorough` and then `stet test --thorough --scripts`. The ten-year run is separate: `slow/ten_years.sh tmp/main`.

@@ -48,7 +48,7 @@ test "a reading, a search and a removal that are too long are all told the limit
   })
 }
 
-test "each limit in NOTES.md takes its last value and refuses the next" {
+test "each limit on a size or a number takes its last value and refuses the next" {
   with_server(() => {
     ann = enroll("ann", "researcher")
     for extra, status in [200, 400] {
