@@ -60,11 +60,6 @@ pub proof fn adds_all_or_none(
   moments_join(start, stretch.start, stretch.end)
 
   // Every moment of the stretch is judged as its first one is.
-  prove conditions.coverage.has(band, stretch.start) == stretch.has_band(band)
-  prove every moment in moments(stretch.start, stretch.end) {
-    conditions.coverage.has(band, moment) == stretch.has_band(band)
-  }
-
   prove every moment in moments(stretch.start, stretch.end) {
     conditions.admits(kind, band, moment) == conditions.admits(kind, band, stretch.start)
   }
