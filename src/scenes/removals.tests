@@ -6,7 +6,7 @@ import ../helpers { at }
 import ../main { saved_before_length_limit, with_saved_data, with_server }
 import ../missions { Length, Mission, Second }
 import ../spans { Reading, Span }
-import ./replies { SentReport, figures, has_noise, refusal }
+import ./replies { figures, has_noise, refusal, sent_report }
 import ./requests { enroll, hour, noise, post_noise, remove_noise }
 import ./samples { Team, five_calm_hours, partly_searched, post_mission, set_up, ten_calm_hours }
 
@@ -43,7 +43,7 @@ test "removing the middle of a reading leaves both of its ends" {
 
 test "what a removal leaves are ordinary readings, with room for a correction between them" {
   with_server(() => {
-    Team { pipeline, guest, .. } = set_up(ten_calm_hours)
+    pipeline = set_up(ten_calm_hours).pipeline
     _ = remove_noise(pipeline, hour(4), hour(6))
     refused = post_noise(pipeline, [noise(0, 10, 0.5)])
     expect refused.status() == 409 and refused.text_at("error") == "overlap"
@@ -178,13 +178,13 @@ test "a removal takes just its window's time, and changes no figure on either si
   with_server(() => {
     (mission, pipeline) = (post_mission(planned), enroll("corrector", "pipeline"))
     window = helpers.span(from, from + length)
-    sides = ["to={window.start}", "from={window.end}"].map(side => "/rates?by=season&{side}")
-    before = sides.map(path => json.decode_strict<SentReport>(pipeline.get(path).body))
+    sides = ["to={window.start}", "from={window.end}"].map(side => "by=season&{side}")
+    before = sides.map(query => sent_report(query))
 
     (left, removed) = expected_removal(mission, window)
     expect remove_noise(pipeline, "{window.start}", "{window.end}").body
       == "\{\"removed\":{removed},\"has_more\":false}"
     expect pipeline.get("/noise").json_at("items") == json.encode(left)
-    expect sides.map(path => json.decode_strict<SentReport>(pipeline.get(path).body)) == before
+    expect sides.map(query => sent_report(query)) == before
   })
 }
